@@ -1,0 +1,27 @@
+# Notes
+
+## Open questions about the spec
+SPEC.md is silent on each of these. The answer given is what the package does today.
+
+- **Who answers for a callback?** The function that registered it, and not the dispatcher that ran
+  it. Permitting every callback would let anyone reach anything by way of a timer.
+- **What if several functions registered it?** A call tree can't say whose registration fired. The
+  call is counted once, and is forbidden if it's forbidden to any of them.
+- **Which permission is the most specific, if one has the narrower caller and the other the narrower
+  target?** Neither overrides the other, so if they disagree, the call is forbidden.
+- **Is a call between a component and one of its parts internal?** No. It needs a permission, like
+  any call between two components, and a link that no permission covers is forbidden.
+- **How is a call to a helper counted?** The helper runs as part of its caller, so the call is
+  internal, or unassigned if that caller has no component.
+- **Is the root of a call tree a call?** No, since nothing was recorded as calling it.
+- **What is the violation count?** The number of forbidden calls, and not of links. It includes the
+  calls that bypass an entry point.
+
+## Rules that must always hold
+1. Every call that I recorded is counted once, as internal, permitted, forbidden or unassigned.
+2. A transparent helper never hides a forbidden link between its caller and its target.
+3. A suggested move reduces my violation count by exactly the amount stated.
+4. No call between components is permitted unless I allowed it, and the most specific permission
+   decides.
+5. No call from outside a component is permitted to go round its entry points.
+6. If I delete the links that are reported as unseen, no recorded call becomes forbidden.

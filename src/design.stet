@@ -1,0 +1,75 @@
+// The intended architecture, as the user writes it.
+
+// A component's path says where it's nested: "shop/orders" is a part of "shop".
+pub data Component {
+  path: Text,
+  // Patterns for the functions that may be called from outside, including those of its parts. If
+  // there are none, any function may be.
+  entry_points: List<Text> = [],
+}
+
+// What a rule makes of a function: a member of the component with this path, or a transparent
+// helper, which runs as part of whoever calls it.
+pub type Role = member(Text) | helper
+
+// In a pattern, `*` matches any text, `?` matches one character, and `\` escapes the next one.
+pub data Rule { pattern: Text, role: Role }
+
+pub type Effect = allow | deny
+
+// Covers the calls from one component, or any part of it, to another, or any part of that.
+pub data Permission { effect: Effect, from: Text, to: Text }
+
+pub data Design {
+  components: List<Component>,
+  // The first rule that matches a function's name decides its role.
+  rules: List<Rule>,
+  permissions: List<Permission> = [],
+}
+
+pub type DesignError =
+  | invalid_path(Text)
+  | duplicate_component(Text)
+  | unknown_component(Text)
+  | contradiction(Text, Text)
+
+DesignError is Shown {
+  fn text(self) -> Text {
+    match self {
+      :invalid_path(path) => "the component path \"{path}\" has an empty name in it"
+      :duplicate_component(path) => "the component \"{path}\" is declared twice"
+      :unknown_component(path) => "the component \"{path}\" isn't declared"
+      :contradiction(from, to) => "calls from \"{from}\" to \"{to}\" are both allowed and denied"
+    }
+  }
+}
+
+// Refuses a design that has a likely slip in it, since a misspelled denial would forbid nothing.
+pub fn Design.validate(self) fails DesignError {
+  var paths = Set<Text>()
+  for component in @components {
+    if component.path.split('/').any(name => name.is_empty()) { fail :invalid_path(component.path) }
+    if paths.has(component.path) { fail :duplicate_component(component.path) }
+    paths.add(component.path)
+  }
+
+  for path in paths {
+    if path.find_last('/') is some(slash) { check_declared(paths, path[..slash]) }
+  }
+
+  for rule in @rules {
+    if rule.role is :member(path) { check_declared(paths, path) }
+  }
+
+  var effects = Map<(Text, Text), Effect>()
+  for permission in @permissions {
+    Permission { effect, from, to } = permission
+    check_declared(paths, from)
+    check_declared(paths, to)
+    if effects.get_or_insert((from, to), effect) != effect { fail :contradiction(from, to) }
+  }
+}
+
+fn check_declared(paths: Set<Text>, path: Str) fails DesignError {
+  if not paths.has(path) { fail :unknown_component(path) }
+}

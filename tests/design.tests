@@ -1,0 +1,38 @@
+import archcheck { Design, allow, assign, component, deny, helper }
+
+fn with_components(paths: [Str]) -> Design {
+  Design { components: paths.map(path => component(path)), rules: [] }
+}
+
+test "a part may be declared before its parent, and a permission may be repeated" {
+  design = Design {
+    components: [component("shop/orders"), component("shop"), component("ui")],
+    rules: [helper("util.*"), assign("orders.*", "shop/orders")],
+    permissions: [allow("ui", "shop"), allow("ui", "shop"), deny("shop", "ui")],
+  }
+
+  design.validate()
+}
+
+test "a path can't have an empty name" {
+  path = each("", "/", "/ui", "ui/", "ui//forms")
+  expect with_components(["ui", path]).validate() fails :invalid_path(_)
+}
+
+test "a component is declared once, and so is its parent" {
+  expect with_components(["ui", "ui"]).validate() fails :duplicate_component("ui")
+  expect with_components(["a", "a/b/c"]).validate() fails :unknown_component("a/b")
+}
+
+test "a misspelled component is refused" {
+  design = with_components(["ui"])
+  expect Design { ..design, rules: [assign("*", "iu")] }.validate() fails :unknown_component("iu")
+
+  permission = each(deny("iu", "ui"), allow("ui", "iu"))
+  expect Design { ..design, permissions: [permission] }.validate() fails :unknown_component("iu")
+}
+
+test "a link can't be both allowed and denied" {
+  design = Design { ..with_components(["a", "b"]), permissions: [allow("a", "b"), deny("a", "b")] }
+  expect design.validate() fails :contradiction("a", "b")
+}

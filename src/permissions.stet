@@ -1,0 +1,58 @@
+// Decides whether one component may call another, by the most specific permissions.
+
+import ./design { Permission }
+
+// Whether the component `inner` is `outer`, or is nested in it at any depth.
+pub fn is_within(inner: Str, outer: Str) -> Bool {
+  claim result == (inner == outer or (outer.bytes + ['/']).is_prefix_of(inner.bytes))
+
+  inner.starts_with(outer) and (inner.size == outer.size or inner[outer.size] == '/')
+}
+
+fn covers(permission: Permission, from: Str, to: Str) -> Bool {
+  is_within(from, permission.from) and is_within(to, permission.to)
+}
+
+// A permission overrides another if it's narrower at one end, and no wider at the other.
+fn overrides(narrow: Permission, wide: Permission) -> Bool {
+  covers(wide, narrow.from, narrow.to) and (narrow.from != wide.from or narrow.to != wide.to)
+}
+
+// A link is allowed if something allows it, and every denial of it has a narrower exception.
+pub fn is_allowed(permissions: [Permission], from: Str, to: Str) -> Bool {
+  // Nothing is allowed by default.
+  claim if result {
+    any p in permissions { p.effect is :allow and covers(p, from, to) }
+  }
+
+  // A permission that's more specific than all that disagree with it decides.
+  claim every p in permissions {
+    if covers(p, from, to) and overrides_opponents(p, permissions, from, to) {
+      result == (p.effect is :allow)
+    }
+  }
+
+  permissions.any(p => p.effect is :allow and covers(p, from, to)) and permissions.all(p => {
+    p.effect is :allow or not covers(p, from, to) or has_exception(p, permissions, from, to)
+  })
+}
+
+fn has_exception(denial: Permission, permissions: [Permission], from: Str, to: Str) -> Bool {
+  permissions.any(p => p.effect is :allow and covers(p, from, to) and overrides(p, denial))
+}
+
+spec fn overrides_opponents(p: Permission, permissions: [Permission], from: Str, to: Str) -> Bool {
+  every other in permissions {
+    if other.effect != p.effect and covers(other, from, to) { overrides(p, other) }
+  }
+}
+
+// Returns the most specific permissions that allow a link, or those that deny it if it isn't
+// allowed. There are none if the design says nothing about it.
+pub fn deciding(permissions: [Permission], from: Str, to: Str) -> List<Permission> {
+  covering = Set.of(permissions.filter(p => covers(p, from, to))).keys()
+  allowed = is_allowed(covering, from, to)
+  covering.filter(p => {
+    (p.effect is :allow) == allowed and not covering.any(other => overrides(other, p))
+  })
+}

@@ -1,0 +1,105 @@
+// Judges a call from one function to another, by the permissions and the entry points.
+
+import ./design { Component, Design, Permission }
+import ./functions { ComponentId, Function }
+import ./permissions { is_allowed, is_within }
+
+pub type Verdict = internal | permitted | forbidden | unassigned
+
+// The search for moves judges each call again for every component, so the answers that don't depend
+// on the function are worked out once.
+pub type Diagram {
+  pub readonly components: List<Component>,
+  pub readonly permissions: List<Permission>,
+  // For each calling component, whether it may call each component.
+  allowed: List<List<Bool>>,
+  // For each component, the components with entry points that it's within.
+  gates: List<List<ComponentId>>,
+}
+  claim @allowed.size == @components.size and @gates.size == @components.size
+  claim every from, row in @allowed {
+    is_row_of(row, @components[from].path, @components, @permissions)
+  }
+  claim every id, gates in @gates { are_gates_of(gates, @components[id].path, @components) }
+
+pub fn Diagram.new(design: Design) -> Diagram {
+  claim result.components == design.components and result.permissions == design.permissions
+
+  Design { components, permissions, .. } = design
+  var allowed = List<List<Bool>>(), gates = List<List<ComponentId>>()
+  for component in components {
+    allowed.push(row_of(component.path, components, permissions))
+    gates.push(gates_of(component.path, components))
+  }
+
+  Diagram { components, permissions, allowed, gates }
+}
+
+fn row_of(from: Str, components: [Component], permissions: [Permission]) -> List<Bool> {
+  claim is_row_of(result, from, components, permissions)
+
+  outgoing = permissions.filter(permission => is_within(from, permission.from))
+  components.map(to => is_allowed(outgoing, from, to.path))
+}
+
+fn gates_of(path: Str, components: [Component]) -> List<ComponentId> {
+  claim are_gates_of(result, path, components)
+
+  var gates = List<ComponentId>()
+  for id, component in components {
+    if not component.entry_points.is_empty() and is_within(path, component.path) { gates.push(id) }
+  }
+
+  gates
+}
+
+pub fn Diagram.allows(self, from: ComponentId, to: ComponentId) -> Bool { @allowed[from][to] }
+
+// Whether a call from a component would go round the entry points of one of its target's gates.
+fn Diagram.bypasses(self, from: ComponentId, target: Function, gate: ComponentId) -> Bool {
+  not target.entry_of.has(gate) and not is_within(@components[from].path, @components[gate].path)
+}
+
+pub fn Diagram.judge(self, caller: Function, target: Function) -> Verdict {
+  claim (result is :unassigned) == (caller.home is none or target.home is none)
+  claim (result is :internal) == (caller.home is not none and caller.home == target.home)
+  claim (result is :forbidden) == @forbids(caller, target)
+
+  from = caller.home else return :unassigned
+  to = target.home else return :unassigned
+  if from == to { return :internal }
+  if not @allows(from, to) { return :forbidden }
+  if @gates[to].any(gate => @bypasses(from, target, gate)) { :forbidden } else { :permitted }
+}
+
+// A call between two components is forbidden unless the permissions allow it, and its target is an
+// entry point of each component that it enters and that has any.
+pub spec fn Diagram.forbids(self, caller: Function, target: Function) -> Bool {
+  (some(from_id), some(to_id)) = (caller.home, target.home) else return false
+  from = @components.get(from_id) else return false
+  to = @components.get(to_id) else return false
+  if from_id == to_id { return false }
+
+  not is_allowed(@permissions, from.path, to.path) or any id, entered in @components {
+    is_within(to.path, entered.path)
+      and not is_within(from.path, entered.path)
+      and entered.entry_points.size > 0
+      and not target.entry_of.has(id)
+  }
+}
+
+spec fn is_row_of(
+  row: [Bool],
+  from: Str,
+  components: [Component],
+  permissions: [Permission],
+) -> Bool {
+  row.size == components.size
+    and every id, to in components { row[id] == is_allowed(permissions, from, to.path) }
+}
+
+spec fn are_gates_of(gates: [ComponentId], path: Str, components: [Component]) -> Bool {
+  (every gate in gates { gate < components.size }) and every id, component in components {
+    gates.has(id) == (component.entry_points.size > 0 and is_within(path, component.path))
+  }
+}

@@ -1,0 +1,33 @@
+// The functions that have been seen, and what the design says about each.
+
+import glob
+import ./design { Design }
+
+// A position in the design's list of components.
+pub type ComponentId = Size
+
+pub data Function {
+  name: Text,
+  is_helper: Bool,
+  // A helper has no home, and nor does a function that no rule matches.
+  home: ComponentId?,
+  // Every component whose entry points match the name, since a move may take the function there.
+  entry_of: List<ComponentId>,
+}
+
+// The design has to be valid.
+pub fn Function.new(design: Design, name: Str) -> Function {
+  role = design.rules.first_where(rule => glob.matches_wildcard(rule.pattern, name))?.role
+  var home: ComponentId? = none
+  if role is some(:member(path)) {
+    home = design.components.find_where(component => component.path == path)
+      else panic("a valid design declares each rule's component")
+  }
+
+  var entry_of = List<ComponentId>()
+  for id, component in design.components {
+    if component.entry_points.any(entry => glob.matches_wildcard(entry, name)) { entry_of.push(id) }
+  }
+
+  Function { name, is_helper: role is some(:helper), home, entry_of }
+}

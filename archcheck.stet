@@ -3,6 +3,7 @@
 pub module
 
 import ./src/design
+import ./src/trees
 
 pub type Design = design.Design
 pub type Component = design.Component
@@ -11,6 +12,9 @@ pub type Role = design.Role
 pub type Permission = design.Permission
 pub type Effect = design.Effect
 pub type DesignError = design.DesignError
+
+pub type CallTree = trees.CallTree
+pub type Times = trees.Times
 
 // Declares a component, such as "shop" or its part "shop/orders". If it has entry points, calls
 // from outside may only reach the functions that match one of those patterns.
@@ -29,3 +33,8 @@ pub fn allow(from: Str, to: Str) -> Permission { Permission { effect: :allow, fr
 
 // Makes an exception to a wider `allow`.
 pub fn deny(from: Str, to: Str) -> Permission { Permission { effect: :deny, from, to } }
+
+// Builds a node of a call tree: a function, the calls that it made, and how often it was called.
+pub fn call(function: Str, take calls: List<CallTree> = [], times: Times = 1) -> CallTree {
+  CallTree { function, calls, times }
+}

@@ -6,6 +6,9 @@ import ./design { Design }
 // A position in the design's list of components.
 pub type ComponentId = Size
 
+// A position in a FunctionTable's list.
+pub type FunctionId = Size
+
 pub data Function {
   name: Text,
   is_helper: Bool,
@@ -30,4 +33,22 @@ pub fn Function.new(design: Design, name: Str) -> Function {
   }
 
   Function { name, is_helper: role is some(:helper), home, entry_of }
+}
+
+// Matches each name against the design's patterns once, however often it's called.
+pub type FunctionTable {
+  design: Design,
+  ids: Map<Text, FunctionId> = Map(),
+  pub readonly functions: List<Function> = [],
+}
+
+pub fn FunctionTable.new(design: Design) -> FunctionTable { FunctionTable { design } }
+
+pub fn FunctionTable.id_of(edit self, name: Str) -> FunctionId {
+  if @ids.get(name) is some(known) { return known }
+
+  id = @functions.size
+  @ids[name] = id
+  @functions.push(Function(@design, name))
+  id
 }

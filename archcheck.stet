@@ -11,6 +11,7 @@ pub type Rule = design.Rule
 pub type Role = design.Role
 pub type Permission = design.Permission
 pub type Effect = design.Effect
+pub type Callback = design.Callback
 pub type DesignError = design.DesignError
 
 pub type CallTree = trees.CallTree
@@ -33,6 +34,12 @@ pub fn allow(from: Str, to: Str) -> Permission { Permission { effect: :allow, fr
 
 // Makes an exception to a wider `allow`.
 pub fn deny(from: Str, to: Str) -> Permission { Permission { effect: :deny, from, to } }
+
+// Says that the function named `registered_by` handed the functions that match `pattern` to those
+// that match `called_by`. Their calls of it are then judged as the registrant's.
+pub fn callback(pattern: Str, registered_by: Str, called_by: Str) -> Callback {
+  Callback { pattern, registered_by, called_by }
+}
 
 // Builds a node of a call tree: a function, the calls that it made, and how often it was called.
 pub fn call(function: Str, take calls: List<CallTree> = [], times: Times = 1) -> CallTree {

@@ -1,5 +1,7 @@
 // The intended architecture, as the user writes it.
 
+import glob
+
 // A component's path says where it's nested: "shop/orders" is a part of "shop".
 pub data Component {
   path: Text,
@@ -15,16 +17,27 @@ pub type Role = member(Text) | helper
 // In a pattern, `*` matches any text, `?` matches one character, and `\` escapes the next one.
 pub data Rule { pattern: Text, role: Role }
 
+const special_characters = ascii_set(`*?\`)
+
 pub type Effect = allow | deny
 
 // Covers the calls from one component, or any part of it, to another, or any part of that.
 pub data Permission { effect: Effect, from: Text, to: Text }
+
+// When a function that matches `called_by` calls one that matches `pattern`, it does so on behalf
+// of the function whose exact name is `registered_by`.
+pub data Callback { pattern: Text, registered_by: Text, called_by: Text }
 
 pub data Design {
   components: List<Component>,
   // The first rule that matches a function's name decides its role.
   rules: List<Rule>,
   permissions: List<Permission> = [],
+  callbacks: List<Callback> = [],
+}
+
+pub fn Design.role_of(self, function: Str) -> Role? {
+  @rules.first_where(rule => glob.matches_wildcard(rule.pattern, function))?.role
 }
 
 pub type DesignError =
@@ -32,6 +45,8 @@ pub type DesignError =
   | duplicate_component(Text)
   | unknown_component(Text)
   | contradiction(Text, Text)
+  | unassigned_registrant(Text)
+  | helper_in_callback(Text)
 
 DesignError is Shown {
   fn text(self) -> Text {
@@ -40,6 +55,8 @@ DesignError is Shown {
       :duplicate_component(path) => "the component \"{path}\" is declared twice"
       :unknown_component(path) => "the component \"{path}\" isn't declared"
       :contradiction(from, to) => "calls from \"{from}\" to \"{to}\" are both allowed and denied"
+      :unassigned_registrant(name) => "\"{name}\" registers a callback, but has no component"
+      :helper_in_callback(name) => "\"{name}\" is a helper, so it can't be a callback or call one"
     }
   }
 }
@@ -67,6 +84,21 @@ pub fn Design.validate(self) fails DesignError {
     check_declared(paths, from)
     check_declared(paths, to)
     if effects.get_or_insert((from, to), effect) != effect { fail :contradiction(from, to) }
+  }
+
+  for callback in @callbacks { @check_callback(callback) }
+}
+
+fn Design.check_callback(self, callback: Callback) fails DesignError {
+  // Otherwise a misspelled name would turn forbidden calls into unassigned ones.
+  if @role_of(callback.registered_by) is not some(:member(_)) {
+    fail :unassigned_registrant(callback.registered_by)
+  }
+
+  // Calls are followed through helpers first, so a registration that names one would never apply.
+  for pattern in [callback.pattern, callback.called_by] {
+    is_plain_name = pattern.find_in(special_characters) is none
+    if is_plain_name and @role_of(pattern) is some(:helper) { fail :helper_in_callback(pattern) }
   }
 }
 

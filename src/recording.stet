@@ -5,8 +5,8 @@ import ./functions { Function, FunctionId, FunctionTable }
 import ./routes { Route, routes_of }
 import ./trees { CallTree, Frame, Times, call_count, flatten }
 
-// All the recorded calls that took one route.
-pub data Traffic { route: Route, count: Times }
+// All the recorded calls that took one route, and the functions that answer for them.
+pub data Traffic { route: Route, count: Times, sources: List<FunctionId> } where sources.size > 0
 
 // The calls add up to more than an Int holds.
 pub data TooManyCalls {}
@@ -59,5 +59,8 @@ pub fn Recording.functions(self) -> [Function] { @table.functions }
 pub fn Recording.traffic(self) -> List<Traffic> {
   claim result.sum(traffic => traffic.count) == @total
 
-  @counts.entry_list().map(entry => Traffic { route: entry.key, count: entry.value })
+  @counts.entry_list().map(entry => {
+    route = entry.key
+    Traffic { route, count: entry.value, sources: @table.sources_of(route.caller, route.target) }
+  })
 }

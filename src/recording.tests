@@ -8,7 +8,7 @@ fn routes_in(trees: [CallTree]) -> List<Text> {
 
   names = recording.functions().map(function => function.name)
   recording.traffic().map(traffic => {
-    Traffic { route, count } = traffic
+    Traffic { route, count, .. } = traffic
     via = if route.helper is some(id) { " via {names[id]}" } else { "" }
     "{count} {names[route.caller]}>{names[route.target]}{via}"
   })

@@ -1,4 +1,4 @@
-// Attributes each call in a tree to the function that answers for it.
+// Follows each call in a tree back through transparent helpers to its caller.
 
 import ./functions { Function, FunctionId }
 import ./trees { Frame }

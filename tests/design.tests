@@ -1,4 +1,4 @@
-import archcheck { Design, allow, assign, component, deny, helper }
+import archcheck { Design, allow, assign, callback, component, deny, helper }
 
 fn with_components(paths: [Str]) -> Design {
   Design { components: paths.map(path => component(path)), rules: [] }
@@ -35,4 +35,27 @@ test "a misspelled component is refused" {
 test "a link can't be both allowed and denied" {
   design = Design { ..with_components(["a", "b"]), permissions: [allow("a", "b"), deny("a", "b")] }
   expect design.validate() fails :contradiction("a", "b")
+}
+
+fn with_callback(pattern: Str, registered_by: Str, called_by: Str) -> Design {
+  Design {
+    components: [component("ui")],
+    rules: [helper("util.*"), assign("ui.*", "ui")],
+    callbacks: [callback(pattern, registered_by, called_by)],
+  }
+}
+
+test "a callback's registrant needs a component, but its dispatcher doesn't" {
+  with_callback("ui.draw", "ui.start", "timer").validate()
+
+  name = each("iu.start", "util.bind")
+  expect with_callback("ui.draw", name, "timer").validate() fails :unassigned_registrant(_)
+}
+
+test "a callback can't name a helper, though its patterns may cover some" {
+  with_callback("*", "ui.start", "util.*").validate()
+
+  (pattern, called_by) = each(("util.run", "timer"), ("ui.draw", "util.run"))
+  design = with_callback(pattern, "ui.start", called_by)
+  expect design.validate() fails :helper_in_callback("util.run")
 }

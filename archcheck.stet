@@ -3,6 +3,10 @@
 pub module
 
 import ./src/design
+import ./src/diagram { Diagram }
+import ./src/recording { Recording }
+import ./src/report { report_on }
+import ./src/totals
 import ./src/trees
 
 pub type Design = design.Design
@@ -16,6 +20,10 @@ pub type DesignError = design.DesignError
 
 pub type CallTree = trees.CallTree
 pub type Times = trees.Times
+pub type TooManyCalls = recording.TooManyCalls
+
+pub type Report = report.Report
+pub type Totals = totals.Totals
 
 // Declares a component, such as "shop" or its part "shop/orders". If it has entry points, calls
 // from outside may only reach the functions that match one of those patterns.
@@ -44,4 +52,46 @@ pub fn callback(pattern: Str, registered_by: Str, called_by: Str) -> Callback {
 // Builds a node of a call tree: a function, the calls that it made, and how often it was called.
 pub fn call(function: Str, take calls: List<CallTree> = [], times: Times = 1) -> CallTree {
   CallTree { function, calls, times }
+}
+
+// Compares call trees with a design. For more trees than you'd hold at once, use a Checker.
+pub fn check(intended: Design, recorded: [CallTree]) -> Report fails DesignError | TooManyCalls {
+  // Every recorded call is counted once.
+  claim if succeeds {
+    result.totals.sum() == recorded.sum(tree => trees.call_count(tree))
+  }
+
+  var checker = Checker(intended)
+  for tree in recorded { checker.record(tree) }
+  checker.report()
+}
+
+// Takes call trees one at a time, and keeps only a count for each distinct call.
+pub type Checker { diagram: Diagram, recorded: Recording }
+
+pub fn Checker.new(intended: Design) -> Checker fails DesignError {
+  claim if succeeds { result.call_count() == 0 }
+
+  intended.validate()
+  Checker { diagram: Diagram(intended), recorded: Recording(intended) }
+}
+
+// Adds all of a tree's calls, or none of them if it fails.
+pub fn Checker.record(edit self, tree: CallTree) fails TooManyCalls {
+  spec total = (old self).call_count() + trees.call_count(tree)
+
+  claim fails == (total > Int.max_value())
+  claim if succeeds { @call_count() == total } else { identical(self, old self) }
+
+  @recorded.add(tree)
+}
+
+// The number of calls recorded so far.
+pub fn Checker.call_count(self) -> Int { @recorded.total }
+
+// Reports on the calls recorded so far. More may be recorded afterward.
+pub fn Checker.report(self) -> Report {
+  claim result.totals.sum() == @call_count()
+
+  report_on(@diagram, @recorded)
 }

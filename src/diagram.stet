@@ -4,7 +4,12 @@ import ./design { Component, Design, Permission }
 import ./functions { ComponentId, Function }
 import ./permissions { is_allowed, is_within }
 
-pub type Verdict = internal | permitted | forbidden | unassigned
+pub table Verdict | severity: Int {
+  internal        | 0
+  permitted       | 1
+  unassigned      | 2
+  forbidden       | 3
+}
 
 // The search for moves judges each call again for every component, so the answers that don't depend
 // on the function are worked out once.
@@ -61,11 +66,14 @@ fn Diagram.bypasses(self, from: ComponentId, target: Function, gate: ComponentId
 }
 
 pub fn Diagram.judge(self, caller: Function, target: Function) -> Verdict {
-  claim (result is :unassigned) == (caller.home is none or target.home is none)
-  claim (result is :internal) == (caller.home is not none and caller.home == target.home)
+  claim (result is :unassigned)
+    == (caller.home is none or (target.home is none and not target.is_helper))
+  claim (result is :internal)
+    == (caller.home is not none and (target.is_helper or caller.home == target.home))
   claim (result is :forbidden) == @forbids(caller, target)
 
   from = caller.home else return :unassigned
+  if target.is_helper { return :internal }
   to = target.home else return :unassigned
   if from == to { return :internal }
   if not @allows(from, to) { return :forbidden }

@@ -18,7 +18,7 @@ pub data Function {
   entry_of: List<ComponentId>,
   // The registrations that make this function a callback.
   callbacks: List<Callback>,
-}
+} where not is_helper or home is none
 
 // The design has to be valid.
 pub fn Function.new(design: Design, name: Str) -> Function {

@@ -1,0 +1,55 @@
+// Gives each recorded call one verdict, and counts them.
+
+import ./diagram { Diagram, Verdict }
+import ./functions { Function, FunctionId }
+import ./recording { Traffic }
+
+pub data Totals { internal: Int = 0, permitted: Int = 0, forbidden: Int = 0, unassigned: Int = 0 }
+
+pub spec fn Totals.sum(self) -> Int { @internal + @permitted + @forbidden + @unassigned }
+
+pub data Charge { source: FunctionId, verdict: Verdict }
+
+// Charges calls to the first of their sources that has the worst verdict, so that a registrant who
+// may use a callback never covers for one who may not.
+pub fn charge(diagram: Diagram, functions: [Function], calls: Traffic) -> Charge {
+  claim (result.verdict is :forbidden) == is_violation(diagram, functions, calls)
+
+  target = functions[calls.route.target]
+  var worst = Charge { source: calls.sources[0], verdict: :internal }
+  for source in calls.sources {
+    verdict = diagram.judge(functions[source], target)
+    if verdict.severity > worst.verdict.severity { worst = Charge { source, verdict } }
+  }
+
+  worst
+}
+
+pub fn count_verdicts(diagram: Diagram, functions: [Function], traffic: [Traffic]) -> Totals {
+  claim result.sum() == traffic.sum(calls => calls.count)
+  claim result.internal >= 0 and result.permitted >= 0 and result.unassigned >= 0
+  claim result.forbidden == violations(diagram, functions, traffic)
+
+  var totals = Totals {}
+  for calls in traffic {
+    match charge(diagram, functions, calls).verdict {
+      :internal => totals.internal += calls.count
+      :permitted => totals.permitted += calls.count
+      :forbidden => totals.forbidden += calls.count
+      :unassigned => totals.unassigned += calls.count
+    }
+  }
+
+  totals
+}
+
+pub spec fn violations(diagram: Diagram, functions: [Function], traffic: [Traffic]) -> Int {
+  traffic.sum(calls => if is_violation(diagram, functions, calls) { calls.count } else { 0 })
+}
+
+pub spec fn is_violation(diagram: Diagram, functions: [Function], calls: Traffic) -> Bool {
+  target = functions.get(calls.route.target) else return false
+  any id in calls.sources {
+    functions.get(id) is some(source) and diagram.forbids(source, target)
+  }
+}

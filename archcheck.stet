@@ -4,6 +4,7 @@ pub module
 
 import ./src/design
 import ./src/diagram { Diagram }
+import ./src/links
 import ./src/recording { Recording }
 import ./src/report { report_on }
 import ./src/totals
@@ -24,6 +25,9 @@ pub type TooManyCalls = recording.TooManyCalls
 
 pub type Report = report.Report
 pub type Totals = totals.Totals
+pub type Link = links.Link
+pub type Reason = links.Reason
+pub type Evidence = links.Evidence
 
 // Declares a component, such as "shop" or its part "shop/orders". If it has entry points, calls
 // from outside may only reach the functions that match one of those patterns.

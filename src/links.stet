@@ -1,0 +1,114 @@
+// Groups calls into links between components, and compares those with the declared ones.
+
+import ./design { Permission }
+import ./diagram { Diagram, Verdict }
+import ./functions { ComponentId, Function, FunctionId }
+import ./permissions { deciding }
+import ./recording { Traffic }
+import ./totals { charge }
+
+// The recorded calls from one function to another, by one route.
+pub data Evidence {
+  // For a callback, this is the function that registered it.
+  caller: Text,
+  target: Text,
+  count: Int,
+  // The function that ran the target as a callback, on the caller's behalf.
+  dispatcher: Text? = none,
+  // The first of the helpers that the calls went through.
+  helper: Text? = none,
+}
+
+// Why a link is confirmed or forbidden, with the most specific permissions that say so. A bypass is
+// a link that's allowed, but whose calls went round an entry point.
+pub type Reason = allowed(List<Permission>) | denied(List<Permission>) | undeclared | bypass
+
+pub data Link { from: Text, to: Text, reason: Reason, count: Int, calls: List<Evidence> }
+
+// Returns the links whose calls are permitted, or those whose calls are forbidden, busiest first.
+pub fn links_with(
+  verdict: Verdict,
+  diagram: Diagram,
+  functions: [Function],
+  traffic: [Traffic],
+) -> List<Link> {
+  require verdict is :permitted | :forbidden
+
+  var groups = Map<(ComponentId, ComponentId), List<Evidence>>()
+  for calls in traffic {
+    charged = charge(diagram, functions, calls)
+    if charged.verdict != verdict { continue }
+
+    ends = ends_of(functions[charged.source], functions[calls.route.target])
+      else panic("a call that's permitted or forbidden is between two components")
+    groups.get_or_insert(ends, []).push(evidence(functions, calls, charged.source))
+  }
+
+  var links = List<Link>()
+  for ((from, to), calls) in take groups.into_list() {
+    links.push(Link {
+      from: diagram.components[from].path,
+      to: diagram.components[to].path,
+      reason: reason_for(verdict, diagram, from, to),
+      count: calls.sum(call => call.count),
+      calls: busiest_first(calls),
+    })
+  }
+
+  links.sort_by(link => (-link.count, link.from[..], link.to[..]))
+  links
+}
+
+// Returns the allowing permissions that no call relied on, in the order that they were declared. A
+// callback relies on the permission of each of its registrants, and a bypass still uses its link.
+pub fn unseen_links(
+  diagram: Diagram,
+  functions: [Function],
+  traffic: [Traffic],
+) -> List<Permission> {
+  var seen = Set<(ComponentId, ComponentId)>()
+  for calls in traffic {
+    for source in calls.sources {
+      if ends_of(functions[source], functions[calls.route.target]) is some(ends) { seen.add(ends) }
+    }
+  }
+
+  var used = Set<Permission>()
+  for (from, to) in seen { used.extend(deciding_between(diagram, from, to)) }
+  Set.of(diagram.permissions.filter(p => p.effect is :allow and not used.has(p))).keys()
+}
+
+// Returns the components at the ends of a call, if it goes from one to another.
+fn ends_of(caller: Function, target: Function) -> (ComponentId, ComponentId)? {
+  if caller.home == target.home { none } else { (try caller.home, try target.home) }
+}
+
+fn reason_for(verdict: Verdict, diagram: Diagram, from: ComponentId, to: ComponentId) -> Reason {
+  deciders = deciding_between(diagram, from, to)
+  if verdict is :permitted { return :allowed(deciders) }
+  if diagram.allows(from, to) { return :bypass }
+  if deciders.is_empty() { :undeclared } else { :denied(deciders) }
+}
+
+fn deciding_between(diagram: Diagram, from: ComponentId, to: ComponentId) -> List<Permission> {
+  deciding(diagram.permissions, diagram.components[from].path, diagram.components[to].path)
+}
+
+fn evidence(functions: [Function], calls: Traffic, source: FunctionId) -> Evidence {
+  route = calls.route
+  Evidence {
+    caller: functions[source].name,
+    target: functions[route.target].name,
+    count: calls.count,
+    dispatcher: if source == route.caller { none } else { functions[route.caller].name },
+    helper: route.helper.map(id => functions[id].name),
+  }
+}
+
+fn busiest_first(take calls: List<Evidence>) -> List<Evidence> {
+  calls.sort_by(call => {
+    (-call.count, call.caller[..], call.target[..], call.dispatcher else "", call.helper else "")
+  })
+
+  calls
+}

@@ -1,0 +1,68 @@
+import archcheck { Design, Evidence, Link, allow, call, check, deny }
+import ./shop { shop_design }
+
+test "a confirmed link names its permission and its calls, busiest first" {
+  report = check(shop_design, [
+    call("ui.click", [call("orders.place"), call("util.retry", [call("orders.place", times: 4)])]),
+  ])
+
+  expect report.forbidden == []
+  expect report.confirmed == [
+    Link {
+      from: "ui",
+      to: "orders",
+      reason: :allowed([allow("ui", "orders")]),
+      count: 5,
+      calls: [
+        Evidence { caller: "ui.click", target: "orders.place", count: 4, helper: "util.retry" },
+        Evidence { caller: "ui.click", target: "orders.place", count: 1 },
+      ],
+    },
+  ]
+}
+
+test "a forbidden link says why" {
+  report = check(shop_design, [
+    call("orders.place", [
+      call("db.lock"),
+      call("ui.draw", times: 2),
+      call("vault.read", times: 3),
+      call("db.query"),
+    ]),
+  ])
+
+  expect report.confirmed.map(link => "{link.to} {link.count}") == ["data 1"]
+  expect report.forbidden.map(link => "{link.to} {link.count}")
+    == ["data/vault 3", "ui 2", "data 1"]
+  expect report.forbidden.map(link => link.reason)
+    == [:denied([deny("orders", "data/vault")]), :undeclared, :bypass]
+}
+
+test "a forbidden callback is a link from the registrant who's at fault" {
+  links = check(shop_design, [call("bus.tick", [call("db.query")])]).forbidden
+  expect links.size == 1 and links[0].from == "ui"
+  expect links[0].calls
+    == [Evidence { caller: "ui.start", target: "db.query", count: 1, dispatcher: "bus.tick" }]
+}
+
+test "with no calls, each allowed link is unseen, and no denial is" {
+  expect check(shop_design, []).unseen
+    == [allow("ui", "orders"), allow("orders", "data"), allow("orders", "bus")]
+}
+
+test "a link is seen by a call that bypasses its entry points, but not by one that's denied" {
+  (target, is_unseen) = each(("db.query", false), ("db.lock", false), ("vault.read", true))
+  report = check(shop_design, [call("orders.place", [call(target)])])
+  expect report.unseen.has(allow("orders", "data")) == is_unseen
+}
+
+test "a wide link is unseen if a narrower one took all its calls" {
+  design = Design { ..shop_design, permissions: [allow("ui", "data"), allow("ui", "data/vault")] }
+  expect check(design, [call("ui.click", [call("vault.read")])]).unseen == [allow("ui", "data")]
+}
+
+test "a callback uses the link of each of its registrants, though it's counted once" {
+  design = Design { ..shop_design, permissions: [allow("ui", "data"), allow("orders", "data")] }
+  report = check(design, [call("bus.tick", [call("db.query")])])
+  expect report.unseen == [] and report.confirmed.map(link => link.from) == ["orders"]
+}

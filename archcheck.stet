@@ -27,6 +27,7 @@ pub type Report = report.Report
 pub type Totals = totals.Totals
 pub type Link = links.Link
 pub type Reason = links.Reason
+pub type Bypass = links.Bypass
 pub type Evidence = links.Evidence
 
 // Declares a component, such as "shop" or its part "shop/orders". If it has entry points, calls

@@ -65,6 +65,15 @@ fn Diagram.bypasses(self, from: ComponentId, target: Function, gate: ComponentId
   not target.entry_of.has(gate) and not is_within(@components[from].path, @components[gate].path)
 }
 
+// Returns the outermost component whose entry points a call goes round.
+pub fn Diagram.bypassed(self, caller: Function, target: Function) -> ComponentId? {
+  claim if result is not none { @forbids(caller, target) }
+
+  from = try caller.home
+  bypassed = @gates[try target.home].filter(gate => @bypasses(from, target, gate))
+  bypassed.min_by(gate => @components[gate].path.size)
+}
+
 pub fn Diagram.judge(self, caller: Function, target: Function) -> Verdict {
   claim (result is :unassigned)
     == (caller.home is none or (target.home is none and not target.is_helper))

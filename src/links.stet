@@ -25,6 +25,9 @@ pub type Reason = allowed(List<Permission>) | denied(List<Permission>) | undecla
 
 pub data Link { from: Text, to: Text, reason: Reason, count: Int, calls: List<Evidence> }
 
+// The calls that entered a component by some other way than its entry points.
+pub data Bypass { component: Text, entry_points: List<Text>, count: Int, calls: List<Evidence> }
+
 // Returns the links whose calls are permitted, or those whose calls are forbidden, busiest first.
 pub fn links_with(
   verdict: Verdict,
@@ -57,6 +60,32 @@ pub fn links_with(
 
   links.sort_by(link => (-link.count, link.from[..], link.to[..]))
   links
+}
+
+// Returns the bypassed components, busiest first. That includes calls whose link isn't allowed
+// either, since allowing the link wouldn't mend them.
+pub fn bypasses(diagram: Diagram, functions: [Function], traffic: [Traffic]) -> List<Bypass> {
+  var groups = Map<ComponentId, List<Evidence>>()
+  for calls in traffic {
+    for source in calls.sources {
+      gate = diagram.bypassed(functions[source], functions[calls.route.target]) else continue
+      groups.get_or_insert(gate, []).push(evidence(functions, calls, source))
+      break
+    }
+  }
+
+  var found = List<Bypass>()
+  for (gate, calls) in take groups.into_list() {
+    found.push(Bypass {
+      component: diagram.components[gate].path,
+      entry_points: diagram.components[gate].entry_points,
+      count: calls.sum(call => call.count),
+      calls: busiest_first(calls),
+    })
+  }
+
+  found.sort_by(bypass => (-bypass.count, bypass.component[..]))
+  found
 }
 
 // Returns the allowing permissions that no call relied on, in the order that they were declared. A

@@ -1,4 +1,4 @@
-import archcheck { Design, Evidence, Link, allow, call, check, deny }
+import archcheck { Bypass, Design, Evidence, Link, allow, assign, call, check, component, deny }
 import ./shop { shop_design }
 
 test "a confirmed link names its permission and its calls, busiest first" {
@@ -65,4 +65,35 @@ test "a callback uses the link of each of its registrants, though it's counted o
   design = Design { ..shop_design, permissions: [allow("ui", "data"), allow("orders", "data")] }
   report = check(design, [call("bus.tick", [call("db.query")])])
   expect report.unseen == [] and report.confirmed.map(link => link.from) == ["orders"]
+}
+
+test "a bypass is shown through a helper, and whether or not its link is allowed" {
+  report = check(shop_design, [
+    call("ui.click", [call("db.lock"), call("db.query", [call("db.lock")])]),
+    call("orders.place", [call("util.retry", [call("db.lock", times: 2)])]),
+  ])
+
+  expect report.bypasses == [
+    Bypass {
+      component: "data",
+      entry_points: ["db.query", "vault.read"],
+      count: 3,
+      calls: [
+        Evidence { caller: "orders.place", target: "db.lock", count: 2, helper: "util.retry" },
+        Evidence { caller: "ui.click", target: "db.lock", count: 1 },
+      ],
+    },
+  ]
+}
+
+test "a call that bypasses several components is listed once, under the outermost" {
+  design = Design {
+    components: [component("a/b", ["inner"]), component("a", ["outer"]), component("ui")],
+    rules: [assign("click", "ui"), assign("*", "a/b")],
+    permissions: [allow("ui", "a")],
+  }
+
+  (target, bypassed) = each(("other", "a"), ("inner", "a"), ("outer", "a/b"))
+  report = check(design, [call("click", [call(target)])])
+  expect report.bypasses.map(bypass => bypass.component) == [bypassed]
 }

@@ -10,6 +10,8 @@ import ./src/report { report_on }
 import ./src/totals
 import ./src/trees
 
+pub type Move = report.Move
+
 pub type Design = design.Design
 pub type Component = design.Component
 pub type Rule = design.Rule

@@ -40,6 +40,17 @@ pub fn Design.role_of(self, function: Str) -> Role? {
   @rules.first_where(rule => glob.matches_wildcard(rule.pattern, function))?.role
 }
 
+// Returns this design with one function in another component, and every other where it was.
+pub fn Design.with_function_in(take self, function: Str, path: Str) -> Design {
+  @rules.insert(0, Rule { pattern: literal(function), role: :member(path) })
+  self
+}
+
+// Returns the pattern that matches only this name, even if it's `operator*` or `empty?`.
+fn literal(name: Str) -> Text {
+  name.replace(`\`, `\\`).replace("*", `\*`).replace("?", `\?`)
+}
+
 pub type DesignError =
   | invalid_path(Text)
   | duplicate_component(Text)

@@ -2,9 +2,15 @@
 
 import ./design { Permission }
 import ./diagram { Diagram }
+import ./functions { Function }
 import ./links { Bypass, Link, bypasses, links_with, unseen_links }
-import ./recording { Recording }
+import ./moves { best_moves }
+import ./recording { Recording, Traffic }
 import ./totals { Totals, count_verdicts }
+
+// Moving this one function would lower the violation count by `removes`, after allowing for any
+// violations that the move would add.
+pub data Move { function: Text, from: Text, to: Text, removes: Int }
 
 pub data Report {
   // These add up to the number of recorded calls. `forbidden` is the violation count.
@@ -18,6 +24,8 @@ pub data Report {
   unseen: List<Permission>,
   // The recorded functions that no rule matches, in order of name.
   unassigned: List<Text>,
+  // Each function's best move, if it helps, best first. They're alternatives, and don't add up.
+  moves: List<Move>,
 }
 
 pub fn report_on(diagram: Diagram, recorded: Recording) -> Report {
@@ -33,5 +41,18 @@ pub fn report_on(diagram: Diagram, recorded: Recording) -> Report {
     bypasses: bypasses(diagram, functions, traffic),
     unseen: unseen_links(diagram, functions, traffic),
     unassigned: unassigned.map(function => function.name).sorted(),
+    moves: suggest_moves(diagram, functions, traffic),
   }
+}
+
+fn suggest_moves(diagram: Diagram, functions: [Function], traffic: [Traffic]) -> List<Move> {
+  var suggested = best_moves(diagram, functions, traffic).map(move => Move {
+    function: functions[move.function].name,
+    from: diagram.components[move.from].path,
+    to: diagram.components[move.to].path,
+    removes: move.removes,
+  })
+
+  suggested.sort_by(move => (-move.removes, move.function[..]))
+  suggested
 }

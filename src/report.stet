@@ -2,6 +2,7 @@
 
 import ./design { Permission }
 import ./diagram { Diagram }
+import ./display { report_text }
 import ./functions { Function }
 import ./links { Bypass, Link, bypasses, links_with, unseen_links }
 import ./moves { best_moves }
@@ -26,6 +27,10 @@ pub data Report {
   unassigned: List<Text>,
   // Each function's best move, if it helps, best first. They're alternatives, and don't add up.
   moves: List<Move>,
+}
+
+Report is Shown {
+  fn text(self) -> Text { report_text(self) }
 }
 
 pub fn report_on(diagram: Diagram, recorded: Recording) -> Report {

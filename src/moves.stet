@@ -7,12 +7,52 @@ import ./totals { charge, is_violation, violations }
 
 pub data Relocation { function: FunctionId, from: ComponentId, to: ComponentId, removes: Int }
 
+// How far the violation count would fall if one function were moved, and everything counted again.
+pub spec fn gain(
+  diagram: Diagram,
+  functions: [Function],
+  traffic: [Traffic],
+  id: FunctionId,
+  to: ComponentId,
+) -> Int {
+  violations(diagram, functions, traffic) - violations(diagram, moved(functions, id, to), traffic)
+}
+
+spec fn moved(functions: [Function], id: FunctionId, to: ComponentId) -> [Function] {
+  function = functions.get(id) else return functions
+  if function.home is none { return functions }
+  functions.with_item_at(id, Function { ..function, home: to })
+}
+
 // Returns the best move of each function that has one that helps.
 pub fn best_moves(diagram: Diagram, functions: [Function], traffic: [Traffic]) -> List<Relocation> {
+  // A move reduces the violation count by exactly the amount stated.
+  claim every move in result {
+    0 < move.removes == gain(diagram, functions, traffic, move.function, move.to)
+  }
+
+  // Whatever move would help, one that's at least as good is suggested for that function.
+  claim every id in 0..functions.size {
+    every to in 0..diagram.components.size {
+      gain(diagram, functions, traffic, id, to) <= 0 or any move in result {
+        move.function == id and move.removes >= gain(diagram, functions, traffic, id, to)
+      }
+    }
+  }
+
   touching = index_by_function(functions.size, traffic)
   var trial = copy functions, moves = List<Relocation>()
   for id, positions in touching {
+    invariant identical(trial, functions)
+
     affected = positions.map(at => traffic[at])
+    prove affected == traffic.filter(calls => touches(calls, id))
+    prove every to in 0..diagram.components.size {
+      gain(diagram, functions, affected, id, to) == gain(diagram, functions, traffic, id, to)
+    } by {
+      only_touching_traffic_matters(diagram, functions, traffic, id, to)
+    }
+
     if best_move(diagram, edit trial, affected, id) is some(move) { moves.push(move) }
   }
 
@@ -26,13 +66,33 @@ fn best_move(
   affected: [Traffic],
   id: FunctionId,
 ) -> Relocation? {
+  claim identical(functions, old functions)
+  claim if result is some(move) {
+    move.function == id
+      and move.to < diagram.components.size
+      and 0 < move.removes == gain(diagram, functions, affected, id, move.to)
+  }
+
+  claim every to in 0..diagram.components.size {
+    gain(diagram, functions, affected, id, to) <= (result?.removes else 0)
+  }
+
   from = try functions[id].home
   before = count_violations(diagram, functions, affected)
   var best = from, fewest = before
   for to in 0..diagram.components.size {
+    invariant identical(functions, old functions) and fewest <= before
+    invariant fewest == before
+      or (best < diagram.components.size
+        and fewest == violations(diagram, moved(functions, id, best), affected))
+    invariant every tried in 0..to {
+      fewest <= violations(diagram, moved(functions, id, tried), affected)
+    }
+
     if fewest == 0 { break }
 
     functions[id].home = to
+    prove identical(functions, moved(old functions, id, to))
     left = count_violations(diagram, functions, affected)
     if left < fewest { (best, fewest) = (to, left) }
     functions[id].home = from
@@ -43,6 +103,8 @@ fn best_move(
 }
 
 fn count_violations(diagram: Diagram, functions: [Function], traffic: [Traffic]) -> Int {
+  claim result == violations(diagram, functions, traffic)
+
   var total = 0
   for calls in traffic {
     if charge(diagram, functions, calls).verdict is :forbidden { total += calls.count }
@@ -53,10 +115,64 @@ fn count_violations(diagram: Diagram, functions: [Function], traffic: [Traffic])
 
 // Lists, for each function, the positions of the traffic whose verdict depends on where it lives.
 fn index_by_function(function_count: Size, traffic: [Traffic]) -> List<List<Size>> {
+  claim result.size == function_count
+  claim every id, positions in result { positions == positions_touching(traffic, traffic.size, id) }
+
   var touching = List.filled(function_count, List<Size>())
   for at, calls in traffic {
-    for id in Set.of(calls.sources + [calls.route.target]) { touching[id].push(at) }
+    invariant touching.size == function_count
+    invariant every id, positions in touching { positions == positions_touching(traffic, at, id) }
+
+    push_to_each(edit touching, Set.of(calls.sources + [calls.route.target]), at)
   }
 
   touching
+}
+
+fn push_to_each(edit lists: List<List<Size>>, ids: Set<FunctionId>, position: Size) {
+  claim lists.size == (old lists).size
+  claim every id, list in lists {
+    list == (old lists)[id] + if ids.has(id) { [position] } else { [] }
+  }
+
+  for next in ids {
+    invariant lists.size == (old lists).size
+    invariant every id, list in lists {
+      list == (old lists)[id] + if ids.has(id) and not _rest.has(id) { [position] } else { [] }
+    }
+
+    lists[next].push(position)
+  }
+}
+
+spec fn touches(calls: Traffic, id: FunctionId) -> Bool {
+  calls.route.target == id or calls.sources.has(id)
+}
+
+spec fn positions_touching(traffic: [Traffic], end: Int, id: FunctionId) -> [Int] {
+  claim every at in result { 0 <= at < traffic.size }
+  claim if 0 <= end <= traffic.size {
+    result.map(at => traffic[at]) == traffic[..end].filter(calls => touches(calls, id))
+  }
+
+  calls = traffic.get(end - 1) else return []
+  positions_touching(traffic, end - 1, id) + if touches(calls, id) { [end - 1] } else { [] }
+}
+
+proof fn only_touching_traffic_matters(
+  diagram: Diagram,
+  functions: [Function],
+  traffic: [Traffic],
+  id: FunctionId,
+  to: ComponentId,
+) {
+  claim gain(diagram, functions, traffic.filter(calls => touches(calls, id)), id, to)
+    == gain(diagram, functions, traffic, id, to)
+
+  if traffic.last() is some(calls) {
+    only_touching_traffic_matters(diagram, functions, traffic[..traffic.size - 1], id, to)
+    prove touches(calls, id)
+      or is_violation(diagram, moved(functions, id, to), calls)
+        == is_violation(diagram, functions, calls)
+  }
 }

@@ -5,9 +5,9 @@ import ./diagram { Diagram }
 import ./display { report_text }
 import ./functions { Function }
 import ./links { Bypass, Link, bypasses, links_with, unseen_links }
-import ./moves { best_moves }
+import ./moves { best_moves, gain }
 import ./recording { Recording, Traffic }
-import ./totals { Totals, count_verdicts }
+import ./totals { Totals, count_verdicts, violations }
 
 // Moving this one function would lower the violation count by `removes`, after allowing for any
 // violations that the move would add.
@@ -36,6 +36,12 @@ Report is Shown {
 pub fn report_on(diagram: Diagram, recorded: Recording) -> Report {
   claim result.totals.sum() == recorded.total
 
+  // The violation count that's reported is the one that the moves are measured against.
+  claim result.totals.forbidden == violations(diagram, recorded.functions(), recorded.traffic())
+  claim every move in result.moves {
+    is_exact(move, diagram, recorded.functions(), recorded.traffic())
+  }
+
   functions = recorded.functions()
   traffic = recorded.traffic()
   unassigned = functions.filter(function => function.home is none and not function.is_helper)
@@ -51,6 +57,8 @@ pub fn report_on(diagram: Diagram, recorded: Recording) -> Report {
 }
 
 fn suggest_moves(diagram: Diagram, functions: [Function], traffic: [Traffic]) -> List<Move> {
+  claim every move in result { is_exact(move, diagram, functions, traffic) }
+
   var suggested = best_moves(diagram, functions, traffic).map(move => Move {
     function: functions[move.function].name,
     from: diagram.components[move.from].path,
@@ -60,4 +68,13 @@ fn suggest_moves(diagram: Diagram, functions: [Function], traffic: [Traffic]) ->
 
   suggested.sort_by(move => (-move.removes, move.function[..]))
   suggested
+}
+
+// Moving the function that's named to the component that's named removes what the move says.
+spec fn is_exact(move: Move, diagram: Diagram, functions: [Function], traffic: [Traffic]) -> Bool {
+  any id, function in functions {
+    function.name == move.function and any to, component in diagram.components {
+      component.path == move.to and 0 < move.removes == gain(diagram, functions, traffic, id, to)
+    }
+  }
 }

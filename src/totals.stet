@@ -44,6 +44,8 @@ pub fn count_verdicts(diagram: Diagram, functions: [Function], traffic: [Traffic
 }
 
 pub spec fn violations(diagram: Diagram, functions: [Function], traffic: [Traffic]) -> Int {
+  claim result >= 0
+
   traffic.sum(calls => if is_violation(diagram, functions, calls) { calls.count } else { 0 })
 }
 

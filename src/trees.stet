@@ -24,6 +24,10 @@ pub data Frame { node: read CallTree, parent: Size }
 pub fn flatten(tree: CallTree) -> List<Frame> {
   claim result.size > 0 and result[1..].sum(frame => frame.node.times) == call_count(tree)
   claim every at in 1..result.size { result[at].parent < at }
+  claim identical(result[0].node, tree)
+  claim every frame in result[1..] {
+    any call in result[frame.parent].node.calls { identical(call, frame.node) }
+  }
 
   var frames: List<Frame> = [Frame { node: tree, parent: 0 }]
   var parent = 0

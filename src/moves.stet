@@ -43,6 +43,7 @@ pub fn best_moves(diagram: Diagram, functions: [Function], traffic: [Traffic]) -
   touching = index_by_function(functions.size, traffic)
   var trial = copy functions, moves = List<Relocation>()
   for id, positions in touching {
+    // Each function is back in its own component before the next is tried.
     invariant identical(trial, functions)
 
     affected = positions.map(at => traffic[at])
@@ -92,7 +93,6 @@ fn best_move(
     if fewest == 0 { break }
 
     functions[id].home = to
-    prove identical(functions, moved(old functions, id, to))
     left = count_violations(diagram, functions, affected)
     if left < fewest { (best, fewest) = (to, left) }
     functions[id].home = from
@@ -120,7 +120,6 @@ fn index_by_function(function_count: Size, traffic: [Traffic]) -> List<List<Size
 
   var touching = List.filled(function_count, List<Size>())
   for at, calls in traffic {
-    invariant touching.size == function_count
     invariant every id, positions in touching { positions == positions_touching(traffic, at, id) }
 
     push_to_each(edit touching, Set.of(calls.sources + [calls.route.target]), at)
@@ -136,7 +135,6 @@ fn push_to_each(edit lists: List<List<Size>>, ids: Set<FunctionId>, position: Si
   }
 
   for next in ids {
-    invariant lists.size == (old lists).size
     invariant every id, list in lists {
       list == (old lists)[id] + if ids.has(id) and not _rest.has(id) { [position] } else { [] }
     }
@@ -149,6 +147,7 @@ spec fn touches(calls: Traffic, id: FunctionId) -> Bool {
   calls.route.target == id or calls.sources.has(id)
 }
 
+// The positions before `end` of the traffic that touches a function.
 spec fn positions_touching(traffic: [Traffic], end: Int, id: FunctionId) -> [Int] {
   claim every at in result { 0 <= at < traffic.size }
   claim if 0 <= end <= traffic.size {
@@ -159,6 +158,7 @@ spec fn positions_touching(traffic: [Traffic], end: Int, id: FunctionId) -> [Int
   positions_touching(traffic, end - 1, id) + if touches(calls, id) { [end - 1] } else { [] }
 }
 
+// This is why the search needn't judge the whole recording again for each move.
 proof fn only_touching_traffic_matters(
   diagram: Diagram,
   functions: [Function],

@@ -28,12 +28,6 @@ pub fn routes_of(frames: [Frame], ids: [FunctionId], functions: [Function]) -> L
 
   var routes: List<Route> = [Route { caller: ids[0], target: ids[0] }]
   for at in 1..frames.size {
-    invariant routes.size == at and routes[0].caller == ids[0]
-    invariant every done in 0..at { routes[done].target == ids[done] }
-    invariant every done in 1..at {
-      ids.get(above_helpers(frames[done].parent, frames, ids, functions)) == routes[done].caller
-    }
-
     routes.push(routes[frames[at].parent].onward_to(ids[at], functions))
   }
 

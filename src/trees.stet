@@ -32,7 +32,7 @@ pub fn flatten(tree: CallTree) -> List<Frame> {
   var frames: List<Frame> = [Frame { node: tree, parent: 0 }]
   var parent = 0
   while parent < frames.size {
-    invariant frames.size > 0 and parent <= frames.size
+    // Each call is either listed, or below a frame whose children haven't been listed yet.
     invariant frames[1..].sum(frame => frame.node.times)
         + frames[parent..].sum(frame => call_count(frame.node))
       == call_count(tree)
@@ -40,13 +40,9 @@ pub fn flatten(tree: CallTree) -> List<Frame> {
     node = frames[parent].node
     children = node.calls.map(call => Frame { node: call, parent })
     prove children.sum(frame => frame.node.times) == node.calls.sum(call => call.times)
-    prove children.sum(frame => call_count(frame.node)) == node.calls.sum(call => call_count(call))
     prove call_count(node)
       == node.calls.sum(call => call.times) + node.calls.sum(call => call_count(call))
-    spec before = frames
     frames.extend(children)
-    prove identical(frames[1..], before[1..] + children)
-    prove identical(frames[parent + 1..], before[parent + 1..] + children)
     parent += 1
   }
 

@@ -25,3 +25,16 @@ SPEC.md is silent on each of these. The answer given is what the package does to
    decides.
 5. No call from outside a component is permitted to go round its entry points.
 6. If I delete the links that are reported as unseen, no recorded call becomes forbidden.
+
+## Other rules that a user would notice
+- A callback with several registrants is listed under the first declared that has the worst verdict.
+  It uses the permissions of them all, so none of those is unseen.
+- A call that bypasses several nested components is listed once, under the outermost.
+- A link that only bypassing calls used is neither confirmed nor unseen.
+- An internal call uses no permission, and no denial forbids it.
+- If two components are equally good for a move, the one that was declared first is suggested.
+- A registrant may be suggested for a move even if it's in no tree. A helper or an unassigned
+  function never is.
+- A move leaves every component's entry point patterns as they are.
+- Findings with the same count are in order of name, so the order of the trees doesn't matter.
+- A permission that's repeated counts as one.

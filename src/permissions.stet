@@ -22,12 +22,15 @@ fn overrides(narrow: Permission, wide: Permission) -> Bool {
 pub fn is_allowed(permissions: [Permission], from: Str, to: Str) -> Bool {
   // Nothing is allowed by default.
   claim if result {
-    any p in permissions { p.effect is :allow and covers(p, from, to) }
+    any p in permissions { p.effect is :allow and applies(p, from, to) }
   }
+
+  // A denial of this very link can't be got round.
+  claim if permissions.any(p => p.effect is :deny and p.from == from and p.to == to) { not result }
 
   // A permission that's more specific than all that disagree with it decides.
   claim every p in permissions {
-    if covers(p, from, to) and overrides_opponents(p, permissions, from, to) {
+    if applies(p, from, to) and is_deeper_than_opponents(p, permissions, from, to) {
       result == (p.effect is :allow)
     }
   }
@@ -41,9 +44,19 @@ fn has_exception(denial: Permission, permissions: [Permission], from: Str, to: S
   permissions.any(p => p.effect is :allow and covers(p, from, to) and overrides(p, denial))
 }
 
-spec fn overrides_opponents(p: Permission, permissions: [Permission], from: Str, to: Str) -> Bool {
-  every other in permissions {
-    if other.effect != p.effect and covers(other, from, to) { overrides(p, other) }
+// The claims have their own terms, so that a slip in `covers` or `overrides` can't reach them.
+spec fn applies(p: Permission, from: Str, to: Str) -> Bool {
+  is_within(from, p.from) and is_within(to, p.to)
+}
+
+// Of two paths that enclose the same component, the longer is the deeper.
+spec fn is_deeper_than_opponents(p: Permission, all: [Permission], from: Str, to: Str) -> Bool {
+  every other in all {
+    if other.effect != p.effect and applies(other, from, to) {
+      p.from.size >= other.from.size
+        and p.to.size >= other.to.size
+        and p.from.size + p.to.size > other.from.size + other.to.size
+    }
   }
 }
 

@@ -3,10 +3,14 @@
 ## Open questions about the spec
 SPEC.md is silent on each of these. The answer given is what the package does today.
 
+- **How is a callback registered?** The design lists each registration, since call trees don't show
+  arguments. It holds for the whole recording.
 - **Who answers for a callback?** The function that registered it, and not the dispatcher that ran
   it. Permitting every callback would let anyone reach anything by way of a timer.
 - **What if several functions registered it?** A call tree can't say whose registration fired. The
   call is counted once, and is forbidden if it's forbidden to any of them.
+- **Can a helper be a callback, or call one back?** No. Calls are followed through helpers first, so
+  that rule 2 has no exception, and a registration that names a helper outright is refused.
 - **Which permission is the most specific, if one has the narrower caller and the other the narrower
   target?** Neither overrides the other, so if they disagree, the call is forbidden.
 - **Is a call between a component and one of its parts internal?** No. It needs a permission, like

@@ -39,3 +39,12 @@ test "two permissions may allow a link together, and each is named once" {
   permissions = [allow("ui/admin", "db"), allow("ui", "db/keys"), allow("ui/admin", "db")]
   expect deciding(permissions, "ui/admin", "db/keys") == permissions[..2]
 }
+
+test "a denial that a narrower permission overrides isn't named" {
+  nested = [deny("ui", "db"), deny("ui", "db/keys")]
+  expect deciding(nested, "ui", "db/keys") == [deny("ui", "db/keys")]
+
+  // The exception lifts the first denial, but is no narrower than the second.
+  crossed = [deny("ui", "db"), allow("ui/admin", "db"), deny("ui", "db/keys")]
+  expect deciding(crossed, "ui/admin", "db/keys") == [deny("ui", "db/keys")]
+}

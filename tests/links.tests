@@ -97,3 +97,23 @@ test "a call that bypasses several components is listed once, under the outermos
   report = check(design, [call("click", [call(target)])])
   expect report.bypasses.map(bypass => bypass.component) == [bypassed]
 }
+
+test "the bypassed components come busiest first, and then by name" {
+  design = Design {
+    components: ["c", "b", "a", "d"].map(path => component(path, ["open"])) + [component("ui")],
+    rules: ["a", "b", "c", "d", "ui"].map(path => assign("{path}.*", path)),
+  }
+
+  calls = [call("c.f", times: 2), call("a.f"), call("b.f", times: 2), call("d.f", times: 3)]
+  bypasses = check(design, [call("ui.click", calls)]).bypasses
+  expect bypasses.map(bypass => "{bypass.component} {bypass.count}") == ["d 3", "b 2", "c 2", "a 1"]
+}
+
+test "a repeated permission is unseen once, where it was first declared" {
+  design = Design {
+    ..shop_design,
+    permissions: [allow("ui", "orders"), allow("bus", "ui"), allow("ui", "orders")],
+  }
+
+  expect check(design, []).unseen == [allow("ui", "orders"), allow("bus", "ui")]
+}

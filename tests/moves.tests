@@ -55,3 +55,25 @@ test "a name that looks like a pattern moves alone" {
   expect tried_moves(design, [call("main", names.map(name => call(name)))])
     == ["main a>b 7"] + names.sorted().map(name => "{name} b>a 1")
 }
+
+test "a name with backslashes in it moves" {
+  design = Design {
+    components: [component("ui"), component("db")],
+    rules: [assign(`App\\Db\\*`, "db"), assign("*", "ui")],
+  }
+
+  tree = call("main", [call("draw", times: 5), call(`App\Db\query`, times: 2), call("AppDbquery")])
+  expect tried_moves(design, [tree]) == [`App\Db\query db>ui 2`]
+}
+
+test "moving a function moves no other, whatever characters their names have" {
+  letters = ["", "a", "é", "*", "?", `\`]
+  names = letters.flat_map(a => letters.flat_map(b => letters.map(c => "{a}{b}{c}")))
+  design = Design { components: [component("old"), component("new")], rules: [assign("*", "old")] }
+  for function in names {
+    moved = design.with_function_in(function, "new")
+    for name in names {
+      expect moved.role_of(name) == :member(if name == function { "new" } else { "old" })
+    }
+  }
+}

@@ -17,8 +17,6 @@ pub type Role = member(Text) | helper
 // In a pattern, `*` matches any text, `?` matches one character, and `\` escapes the next one.
 pub data Rule { pattern: Text, role: Role }
 
-const special_characters = ascii_set(`*?\`)
-
 pub type Effect = allow | deny
 
 // Covers the calls from one component, or any part of it, to another, or any part of that.
@@ -49,6 +47,20 @@ pub fn Design.with_function_in(take self, function: Str, path: Str) -> Design {
 // Returns the pattern that matches only this name, even if it's `operator*` or `empty?`.
 fn literal(name: Str) -> Text {
   name.replace(`\`, `\\`).replace("*", `\*`).replace("?", `\?`)
+}
+
+// Returns the one name that a pattern matches, or none if it has a wildcard.
+fn only_match(pattern: Str) -> Text? {
+  var name = "", is_escaped = false
+  for character in pattern.chars {
+    if not is_escaped and character is '*' | '?' { return none }
+    is_escaped = not is_escaped and character == '\\'
+    if not is_escaped { name.push_char(character) }
+  }
+
+  // A backslash at the very end has nothing to escape, and matches itself.
+  if is_escaped { name.push('\\') }
+  name
 }
 
 pub type DesignError =
@@ -108,8 +120,8 @@ fn Design.check_callback(self, callback: Callback) fails DesignError {
 
   // Calls are followed through helpers first, so a registration that names one would never apply.
   for pattern in [callback.pattern, callback.called_by] {
-    is_plain_name = pattern.find_in(special_characters) is none
-    if is_plain_name and @role_of(pattern) is some(:helper) { fail :helper_in_callback(pattern) }
+    name = only_match(pattern) else continue
+    if @role_of(name) is some(:helper) { fail :helper_in_callback(name) }
   }
 }
 

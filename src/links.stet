@@ -136,8 +136,17 @@ fn evidence(functions: [Function], calls: Traffic, source: FunctionId) -> Eviden
 
 fn busiest_first(take calls: List<Evidence>) -> List<Evidence> {
   calls.sort_by(call => {
-    (-call.count, call.caller[..], call.target[..], call.dispatcher else "", call.helper else "")
+    (
+      -call.count,
+      call.caller[..],
+      call.target[..],
+      name_key(call.dispatcher),
+      name_key(call.helper),
+    )
   })
 
   calls
 }
+
+// No name comes before every name, even the empty one that a tracer may give to a closure.
+fn name_key(name: Text?) -> (Bool, Str) { (name is not none, name else "") }

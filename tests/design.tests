@@ -1,4 +1,4 @@
-import archcheck { Design, allow, assign, callback, component, deny, helper }
+import archcheck { Design, DesignError, allow, assign, callback, component, deny, helper }
 
 fn with_components(paths: [Str]) -> Design {
   Design { components: paths.map(path => component(path)), rules: [] }
@@ -58,4 +58,21 @@ test "a callback can't name a helper, though its patterns may cover some" {
   (pattern, called_by) = each(("util.run", "timer"), ("ui.draw", "util.run"))
   design = with_callback(pattern, "ui.start", called_by)
   expect design.validate() fails :helper_in_callback("util.run")
+}
+
+test "a callback can't name a helper whose name needs escaping" {
+  (pattern, name) = each(
+    (`util.\\run`, `util.\run`),
+    (`util.op\*`, "util.op*"),
+    (`util.\é\?`, "util.é?"),
+    (`util.op\`, `util.op\`),
+  )
+
+  design =
+    each(with_callback(pattern, "ui.start", "timer"), with_callback("f", "ui.start", pattern))
+  expect design.validate() fails DesignError.helper_in_callback(refused) and refused == name
+}
+
+test "a wildcard after an escaped backslash is still a wildcard" {
+  with_callback("ui.draw", "ui.start", each(`util.\\*`, `util.\\?`)).validate()
 }

@@ -1,4 +1,6 @@
-import archcheck { Bypass, Design, Evidence, Link, allow, assign, call, check, component, deny }
+import archcheck {
+  Bypass, Design, Evidence, Link, allow, assign, call, callback, check, component, deny, helper,
+}
 import ./shop { shop_design }
 
 test "a confirmed link names its permission and its calls, busiest first" {
@@ -116,4 +118,16 @@ test "a repeated permission is unseen once, where it was first declared" {
   }
 
   expect check(design, []).unseen == [allow("ui", "orders"), allow("bus", "ui")]
+}
+
+test "a helper or a dispatcher with an empty name doesn't make the trees' order matter" {
+  design = Design {
+    components: [component("ui"), component("db")],
+    rules: [assign("click", "ui"), assign("query", "db")] + each([helper("")][..], []),
+    callbacks: [callback("query", registered_by: "click", called_by: "*")],
+  }
+
+  direct = call("click", [call("query")])
+  indirect = call("click", [call("", [call("query")])])
+  expect check(design, [indirect, direct]) == check(design, [direct, indirect])
 }

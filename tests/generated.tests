@@ -1,36 +1,46 @@
 // Tries the rules on small random designs, which use few names so that everything overlaps.
 
 import archcheck {
-  CallTree, Design, Effect, Evidence, Move, Permission, Rule, assign, call, callback, check,
-  component, helper,
+  CallTree, Design, Effect, Evidence, Permission, Rule, assign, call, callback, check, component,
+  helper,
 }
 import random { Rng }
-import ./model { home, outcome_of }
+import ./model { exactly, home, report_of, role }
 
 const paths: List<Text> = ["a/b/c", "a", "ab", "a/b", "a/d", "ab/e"]
-const names: List<Text> = ["f1", "f2", "f3", "g1", "g2", "g3", "h1", "h2"]
-const patterns: List<Text> = names + ["f*", "g*", "h*", "*"]
+const names: List<Text> = ["f1", "f2", "fé", "f*", "g1", "g?", `g\1`, ""]
+const wildcards: List<Text> = ["f*", "g*", "*", "*1", "?1", "f?", "g*1", "?*?", `g\\*`, `*\?`]
 
 fn pick(edit rng: Rng, choices: [Text]) -> Text { choices[rng.below(choices.size)] }
 
+fn random_rule(edit rng: Rng, pattern: Str) -> Rule {
+  if rng.below(7) == 0 { helper(pattern) } else { assign(pattern, pick(edit rng, paths)) }
+}
+
 fn random_design(edit rng: Rng) -> Design {
-  var design = Design { components: [], rules: [helper("wrap")] }
+  var design = Design { components: [], rules: [] }
+  patterns = names.map(name => exactly(name)) + wildcards
   for path in paths {
     design.components.push(
       component(path, List.filled_by(rng.below(3), _ => pick(edit rng, patterns)))
     )
   }
 
+  // Most functions have a rule of their own, which wider ones may come before or after.
   for name in names {
-    match rng.below(8) {
-      0 => {}
-      1 => design.rules.push(helper(name))
-      else => design.rules.push(assign(name, pick(edit rng, paths)))
-    }
+    if rng.below(8) > 0 { design.rules.push(random_rule(edit rng, exactly(name))) }
   }
 
+  for _ in 0..rng.below(3) {
+    design.rules.push(random_rule(edit rng, pick(edit rng, wildcards)))
+  }
+
+  rng.shuffle(edit design.rules)
+  design.rules.insert(0, helper("wrap"))
+
   // A callback that names a helper outright is refused, as design.tests shows.
-  usable = patterns.filter(pattern => not design.rules.has(helper(pattern)))
+  usable =
+    names.filter(name => role(design, name) != :helper).map(name => exactly(name)) + wildcards
   for name in names {
     if home(design, name) is not none and rng.below(2) == 0 {
       design.callbacks.push(callback(pick(edit rng, usable), name, pick(edit rng, usable)))
@@ -40,10 +50,14 @@ fn random_design(edit rng: Rng) -> Design {
   for from in paths {
     for to in paths {
       effect: Effect = if rng.below(3) == 0 { :deny } else { :allow }
-      if rng.below(2) == 0 { design.permissions.push(Permission { effect, from, to }) }
+      copies = [0, 0, 0, 1, 1, 2][rng.below(6)]
+      design.permissions.grow_by(copies, Permission { effect, from, to })
     }
   }
 
+  rng.shuffle(edit design.components)
+  rng.shuffle(edit design.callbacks)
+  rng.shuffle(edit design.permissions)
   design
 }
 
@@ -66,44 +80,17 @@ fn by_ends(calls: [Evidence]) -> Map<(Text, Text), Int> {
   counts
 }
 
-test "the totals, links and bypasses agree with the model" (seed: u64) {
+test "the whole report agrees with the model" (seed: u64) {
   (design, trees) = random_case(seed)
-  report = check(design, trees)
-  expected = outcome_of(design, trees)
-  expect report.totals == expected.totals
-  expect by_ends(report.confirmed.flat_map(link => link.calls)) == expected.confirmed
-  expect by_ends(report.forbidden.flat_map(link => link.calls)) == expected.forbidden
-  expect by_ends(report.bypasses.flat_map(bypass => bypass.calls)) == expected.bypassing
-  expect report.confirmed.sum(link => link.count) == expected.totals.permitted
-  expect report.forbidden.sum(link => link.count) == expected.totals.forbidden
-
-  for link in report.confirmed + report.forbidden {
-    for seen in link.calls {
-      expect home(design, seen.caller) == link.from and home(design, seen.target) == link.to
-    }
-  }
+  expect check(design, trees) == report_of(design, trees)
 }
 
-test "the moves are the best that the model finds by trying them all" (seed: u64) {
+test "taking a suggested move removes what it states" (seed: u64) {
   (design, trees) = random_case(seed)
-  before = outcome_of(design, trees).totals.forbidden
-  var expected = List<Move>()
-  for function in names {
-    from = home(design, function) else continue
-    var best = Move { function, from, to: from, removes: 0 }
-    for to in paths {
-      moved = Design { ..design, rules: [assign(function, to)] + design.rules }
-      removes = before - outcome_of(moved, trees).totals.forbidden
-      if removes > best.removes { best = Move { function, from, to, removes } }
-    }
-
-    if best.removes > 0 { expected.push(best) }
-  }
-
-  expect check(design, trees).moves == expected.sorted_by(move => -move.removes)
-  for move in expected {
+  before = check(design, trees)
+  for move in before.moves {
     after = check(design.with_function_in(move.function, move.to), trees)
-    expect after.totals.forbidden == before - move.removes
+    expect after.totals.forbidden == before.totals.forbidden - move.removes
   }
 }
 
@@ -148,4 +135,6 @@ test "the random cases reach every kind of finding" {
   expect links.any(link => link.reason is :bypass)
   expect links.any(link => link.calls.any(seen => seen.helper != none and seen.dispatcher != none))
   expect reports.any(report => report.moves.size > 1 and report.totals.unassigned > 0)
+  expect reports.any(report => report.bypasses.size > 1 and report.unassigned.size > 1)
+  expect reports.any(report => report.moves.any(move => move.function == `g\1`))
 }

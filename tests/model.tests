@@ -1,98 +1,39 @@
-// A slow, plain version of the rules, which judges one call at a time. It shares only the package's
-// data types, and its patterns are exact names or a prefix followed by `*`.
+// A slow, plain version of the rules, which judges one call at a time and builds a whole report. It
+// shares only the package's data types.
 
-import archcheck { CallTree, Design, Permission, Role, Totals }
-
-// What the model saw. Each key is a caller's name and a target's, and each value counts calls.
-pub data Outcome {
-  totals: Totals = Totals {},
-  confirmed: Map<(Text, Text), Int> = Map(),
-  forbidden: Map<(Text, Text), Int> = Map(),
-  bypassing: Map<(Text, Text), Int> = Map(),
+import archcheck {
+  Bypass, CallTree, Design, Evidence, Link, Move, Permission, Reason, Report, Role, Rule, Totals,
 }
 
-pub fn outcome_of(design: Design, trees: [CallTree]) -> Outcome {
-  var outcome = Outcome {}
-  for tree in trees { visit(edit outcome, design, tree.function, tree.calls) }
-  outcome
+type Verdict = internal | permitted | forbidden | unassigned
+
+// One node of a tree, with the functions that answer for it.
+type Call { caller: Text, helper: Text?, target: Text, times: Int, sources: List<Text> }
+
+pub fn report_of(design: Design, trees: [CallTree]) -> Report {
+  calls = calls_in(design, trees)
+  names = Set.of(trees.map(tree => tree.function) + calls.map(call => call.target)).keys()
+  Report {
+    totals: Totals {
+      internal: total(design, calls, :internal),
+      permitted: total(design, calls, :permitted),
+      forbidden: total(design, calls, :forbidden),
+      unassigned: total(design, calls, :unassigned),
+    },
+    confirmed: links(design, calls, :permitted),
+    forbidden: links(design, calls, :forbidden),
+    bypasses: bypasses(design, calls),
+    unseen: unseen(design, calls),
+    unassigned: names.filter(name => role(design, name) is none).sorted(),
+    moves: moves(design, calls, names + design.callbacks.map(callback => callback.registered_by)),
+  }
 }
 
 pub fn home(design: Design, name: Str) -> Text? {
   if role(design, name) is some(:member(path)) { path } else { none }
 }
 
-fn visit(edit outcome: Outcome, design: Design, caller: Str, calls: [CallTree]) {
-  for call in calls {
-    is_helper = role(design, call.function) == :helper
-    if not is_helper {
-      judge(edit outcome, design, caller, call.function, call.times)
-    } else if home(design, caller) is none {
-      outcome.totals.unassigned += call.times
-    } else {
-      outcome.totals.internal += call.times
-    }
-
-    visit(edit outcome, design, if is_helper { caller } else { call.function }, call.calls)
-  }
-}
-
-fn judge(edit outcome: Outcome, design: Design, caller: Str, target: Str, times: Int) {
-  var sources = design.callbacks
-    .filter(callback => matches(callback.pattern, target) and matches(callback.called_by, caller))
-    .map(callback => callback.registered_by)
-  if sources.is_empty() or role(design, caller) == :helper { sources = [caller] }
-
-  if home(design, target) is none or sources.any(source => home(design, source) is none) {
-    outcome.totals.unassigned += times
-    return
-  }
-
-  if sources.first_where(source => bypasses(design, source, target)) is some(source) {
-    outcome.bypassing.get_or_insert((source, target), 0) += times
-  }
-
-  outsiders = sources.filter(source => home(design, source) != home(design, target))
-  culprit = outsiders.first_where(source => {
-    bypasses(design, source, target) or not is_allowed(design, source, target)
-  })
-
-  if culprit is some(source) {
-    outcome.totals.forbidden += times
-    outcome.forbidden.get_or_insert((source, target), 0) += times
-  } else if outsiders.first() is some(source) {
-    outcome.totals.permitted += times
-    outcome.confirmed.get_or_insert((source, target), 0) += times
-  } else {
-    outcome.totals.internal += times
-  }
-}
-
-fn is_allowed(design: Design, caller: Str, target: Str) -> Bool {
-  covering =
-    design.permissions.filter(p => is_in(design, caller, p.from) and is_in(design, target, p.to))
-  most_specific = covering.filter(p => not covering.any(other => is_deeper(other, p)))
-  not most_specific.is_empty() and most_specific.all(p => p.effect == :allow)
-}
-
-// Both cover the same call, so the longer path is the deeper one.
-fn is_deeper(a: Permission, b: Permission) -> Bool {
-  a != b and a.from.size >= b.from.size and a.to.size >= b.to.size
-}
-
-fn bypasses(design: Design, caller: Str, target: Str) -> Bool {
-  design.components.any(entered => {
-    is_entered = is_in(design, target, entered.path) and not is_in(design, caller, entered.path)
-    is_entered
-      and entered.entry_points.size > 0
-      and not entered.entry_points.any(pattern => matches(pattern, target))
-  })
-}
-
-fn is_in(design: Design, name: Str, path: Str) -> Bool {
-  home(design, name) is some(own) and "{own}/".starts_with("{path}/")
-}
-
-fn role(design: Design, name: Str) -> Role? {
+pub fn role(design: Design, name: Str) -> Role? {
   for rule in design.rules {
     if matches(rule.pattern, name) { return rule.role }
   }
@@ -100,6 +41,195 @@ fn role(design: Design, name: Str) -> Role? {
   none
 }
 
+// Returns a pattern for just this name, by escaping every character.
+pub fn exactly(name: Str) -> Text { name.char_list().map(character => "\\{character}").join("") }
+
 fn matches(pattern: Str, name: Str) -> Bool {
-  if pattern.strip_suffix("*") is some(prefix) { name.starts_with(prefix) } else { name == pattern }
+  (first, next) = (pattern.char_list().first(), name.char_list().first())
+  wanted = first else return name.is_empty()
+  after = pattern[wanted.utf8_size()..]
+  if wanted == '*' and matches(after, name) { return true }
+
+  found = next else return false
+  rest = name[found.utf8_size()..]
+  if wanted == '*' { return matches(pattern, rest) }
+  if wanted == '\\' and not after.is_empty() {
+    return after.starts_with("{found}") and matches(after[found.utf8_size()..], rest)
+  }
+
+  (wanted == '?' or wanted == found) and matches(after, rest)
+}
+
+fn calls_in(design: Design, trees: [CallTree]) -> List<Call> {
+  trees.flat_map(tree => calls_below(design, tree.function, none, tree.calls))
+}
+
+fn calls_below(design: Design, caller: Str, helper: Text?, nodes: [CallTree]) -> List<Call> {
+  var calls = List<Call>()
+  for node in nodes {
+    target = node.function
+    sources = sources_of(design, caller, target)
+    calls.push(Call { caller, helper, target, times: node.times, sources })
+    calls += if role(design, target) == :helper {
+      calls_below(design, caller, helper else target, node.calls)
+    } else {
+      calls_below(design, target, none, node.calls)
+    }
+  }
+
+  calls
+}
+
+fn sources_of(design: Design, caller: Str, target: Str) -> List<Text> {
+  if role(design, caller) == :helper or role(design, target) == :helper { return [caller] }
+
+  registrants = design.callbacks
+    .filter(callback => matches(callback.pattern, target) and matches(callback.called_by, caller))
+    .map(callback => callback.registered_by)
+  if registrants.is_empty() { [caller] } else { registrants }
+}
+
+fn total(design: Design, calls: [Call], verdict: Verdict) -> Int {
+  calls.sum(call => if verdict_on(design, call) == verdict { call.times } else { 0 })
+}
+
+fn verdict_on(design: Design, call: Call) -> Verdict {
+  verdicts = call.sources.map(source => judge(design, source, call.target))
+  [Verdict.forbidden, :unassigned, :permitted].first_where(worst => verdicts.has(worst))
+    else :internal
+}
+
+fn judge(design: Design, caller: Str, target: Str) -> Verdict {
+  from = home(design, caller) else return :unassigned
+  if role(design, target) == :helper { return :internal }
+  to = home(design, target) else return :unassigned
+  if from == to { return :internal }
+
+  is_allowed = reason(design, from, to) is :allowed(_)
+  if is_allowed and bypassed(design, caller, target) is none { :permitted } else { :forbidden }
+}
+
+// What the permissions say about a link, leaving entry points aside.
+fn reason(design: Design, from: Str, to: Str) -> Reason {
+  covering = once_each(design.permissions.filter(p => is_in(from, p.from) and is_in(to, p.to)))
+  most_specific = covering.filter(p => not covering.any(other => is_deeper(other, p)))
+  denials = most_specific.filter(p => p.effect == :deny)
+  if covering.is_empty() { return :undeclared }
+  if denials.is_empty() { :allowed(most_specific) } else { :denied(denials) }
+}
+
+// Both cover the same call, so the longer path is the deeper one.
+fn is_deeper(a: Permission, b: Permission) -> Bool {
+  a != b and a.from.size >= b.from.size and a.to.size >= b.to.size
+}
+
+fn once_each(permissions: [Permission]) -> List<Permission> {
+  var distinct = List<Permission>()
+  for permission in permissions { distinct.push_unique(permission) }
+  distinct
+}
+
+// Returns the path of the outermost component whose entry points a call goes round.
+fn bypassed(design: Design, caller: Str, target: Str) -> Text? {
+  (from, to) = (try home(design, caller), try home(design, target))
+  passed = design.components.filter(entered => {
+    is_in(to, entered.path)
+      and not is_in(from, entered.path)
+      and entered.entry_points.size > 0
+      and not entered.entry_points.any(pattern => matches(pattern, target))
+  })
+
+  passed.first_where(outer => passed.all(inner => is_in(inner.path, outer.path)))?.path
+}
+
+fn is_in(inner: Str, outer: Str) -> Bool { "{inner}/".starts_with("{outer}/") }
+
+fn links(design: Design, calls: [Call], verdict: Verdict) -> List<Link> {
+  var links = List<Link>()
+  for call in calls.filter(call => verdict_on(design, call) == verdict) {
+    source = call.sources.filter(source => judge(design, source, call.target) == verdict)[0]
+    (some(from), some(to)) = (home(design, source), home(design, call.target)) else panic("no home")
+    if not links.any(link => link.from == from and link.to == to) {
+      said = reason(design, from, to)
+      why = if verdict == :forbidden and said is :allowed(_) { Reason.bypass } else { said }
+      links.push(Link { from, to, reason: why, count: 0, calls: [] })
+    }
+
+    edit link = links.first_where(link => link.from == from and link.to == to) else panic("no link")
+    link.count += call.times
+    add_evidence(edit link.calls, call, source)
+  }
+
+  links.sorted_by(link => (link.from[..], link.to[..])).sorted_by(link => -link.count)
+}
+
+fn bypasses(design: Design, calls: [Call]) -> List<Bypass> {
+  var found = List<Bypass>()
+  for component in design.components.sorted_by(component => component.path[..]) {
+    var evidence = List<Evidence>()
+    for call in calls {
+      source = call.sources.first_where(source => bypassed(design, source, call.target) != none)
+        else continue
+      if bypassed(design, source, call.target) == component.path {
+        add_evidence(edit evidence, call, source)
+      }
+    }
+
+    found.push(Bypass {
+      component: component.path,
+      entry_points: component.entry_points,
+      count: evidence.sum(seen => seen.count),
+      calls: evidence,
+    })
+  }
+
+  found.filter(bypass => bypass.count > 0).sorted_by(bypass => -bypass.count)
+}
+
+fn add_evidence(edit evidence: List<Evidence>, call: Call, source: Str) {
+  dispatcher: Text? = if source == call.caller { none } else { call.caller }
+  new = Evidence { caller: source, target: call.target, count: 0, dispatcher, helper: call.helper }
+  if not evidence.any(seen => Evidence { ..seen, count: 0 } == new) { evidence.push(new) }
+  for edit seen in evidence {
+    if (Evidence { ..seen, count: 0 }) == new { seen.count += call.times }
+  }
+
+  evidence.sort_by(seen => {
+    (-seen.count, seen.caller[..], seen.target[..], marked(seen.dispatcher), marked(seen.helper))
+  })
+}
+
+fn marked(name: Text?) -> Text {
+  if name is some(text) { "+{text}" } else { "" }
+}
+
+fn unseen(design: Design, calls: [Call]) -> List<Permission> {
+  var used = List<Permission>()
+  for call in calls {
+    for source in call.sources {
+      (some(from), some(to)) = (home(design, source), home(design, call.target)) else continue
+      if from != to and reason(design, from, to) is :allowed(permissions) { used += permissions }
+    }
+  }
+
+  once_each(design.permissions.filter(p => p.effect == :allow and not used.has(p)))
+}
+
+// Tries every function in every component, and counts all the calls again.
+fn moves(design: Design, calls: [Call], names: [Text]) -> List<Move> {
+  before = total(design, calls, :forbidden)
+  var found = List<Move>()
+  for function in Set.of(names).keys().sorted() {
+    from = home(design, function) else continue
+    var best = Move { function, from, to: from, removes: 0 }
+    for component in design.components {
+      rule = Rule { pattern: exactly(function), role: :member(component.path) }
+      removes = before - total(Design { ..design, rules: [rule] + design.rules }, calls, :forbidden)
+      if removes > best.removes { best = Move { function, from, to: component.path, removes } }
+    }
+
+    if best.removes > 0 { found.push(best) }
+  }
+
+  found.sorted_by(move => -move.removes)
 }

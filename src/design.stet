@@ -86,6 +86,8 @@ DesignError is Shown {
 
 // Refuses a design that has a likely slip in it, since a misspelled denial would forbid nothing.
 pub fn Design.validate(self) fails DesignError {
+  claim if succeeds { @components.all_distinct(component => component.path) }
+
   var paths = Set<Text>()
   for component in @components {
     if component.path.split('/').any(name => name.is_empty()) { fail :invalid_path(component.path) }

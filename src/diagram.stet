@@ -2,6 +2,7 @@
 
 import ./design { Component, Design, Permission }
 import ./functions { ComponentId, Function }
+import ./meaning { goes_round, judgment }
 import ./permissions { is_allowed, is_within }
 
 pub table Verdict | severity: Int {
@@ -75,11 +76,7 @@ pub fn Diagram.bypassed(self, caller: Function, target: Function) -> ComponentId
 }
 
 pub fn Diagram.judge(self, caller: Function, target: Function) -> Verdict {
-  claim (result is :unassigned)
-    == (caller.home is none or (target.home is none and not target.is_helper))
-  claim (result is :internal)
-    == (caller.home is not none and (target.is_helper or caller.home == target.home))
-  claim (result is :forbidden) == @forbids(caller, target)
+  claim result == @verdict(caller, target)
 
   from = caller.home else return :unassigned
   if target.is_helper { return :internal }
@@ -87,6 +84,25 @@ pub fn Diagram.judge(self, caller: Function, target: Function) -> Verdict {
   if from == to { return :internal }
   if not @allows(from, to) { return :forbidden }
   if @gates[to].any(gate => @bypasses(from, target, gate)) { :forbidden } else { :permitted }
+}
+
+pub spec fn Diagram.verdict(self, caller: Function, target: Function) -> Verdict {
+  if caller.home is none or (target.home is none and not target.is_helper) { return :unassigned }
+  if target.is_helper or caller.home == target.home { return :internal }
+  if @forbids(caller, target) { :forbidden } else { :permitted }
+}
+
+pub spec fn Diagram.follows(self, design: Design) -> Bool {
+  @components == design.components
+    and @permissions == design.permissions
+    and @components.all_distinct(component => component.path)
+}
+
+// Judging by the tables gives the verdict that the design gives to the two names.
+pub proof fn Diagram.judges_by_name(self, design: Design, caller: Function, target: Function) {
+  require @follows(design), caller.follows(design), target.follows(design)
+
+  claim @verdict(caller, target) == judgment(design, caller.name, target.name)
 }
 
 // A call between two components is forbidden unless the permissions allow it, and its target is an

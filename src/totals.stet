@@ -1,7 +1,9 @@
 // Gives each recorded call one verdict, and counts them.
 
+import ./design { Design }
 import ./diagram { Diagram, Verdict }
-import ./functions { Function, FunctionId }
+import ./functions { Function, FunctionId, are_sources }
+import ./meaning { verdict_on }
 import ./recording { Traffic }
 
 pub data Totals { internal: Int = 0, permitted: Int = 0, forbidden: Int = 0, unassigned: Int = 0 }
@@ -14,6 +16,9 @@ pub data Charge { source: FunctionId, verdict: Verdict }
 // may use a callback never covers for one who may not.
 pub fn charge(diagram: Diagram, functions: [Function], calls: Traffic) -> Charge {
   claim (result.verdict is :forbidden) == is_violation(diagram, functions, calls)
+  claim result.verdict == worst_verdict(diagram, functions, calls)
+  claim calls.sources.has(result.source) and result.source < functions.size
+  claim result.verdict == diagram.verdict(functions[result.source], functions[calls.route.target])
 
   target = functions[calls.route.target]
   var worst = Charge { source: calls.sources[0], verdict: :internal }
@@ -53,5 +58,45 @@ pub spec fn is_violation(diagram: Diagram, functions: [Function], calls: Traffic
   target = functions.get(calls.route.target) else return false
   any id in calls.sources {
     functions.get(id) is some(source) and diagram.forbids(source, target)
+  }
+}
+
+pub spec fn worst_verdict(diagram: Diagram, functions: [Function], calls: Traffic) -> Verdict {
+  if is_violation(diagram, functions, calls) { return :forbidden }
+  if has_verdict(diagram, functions, calls, :unassigned) { return :unassigned }
+  if has_verdict(diagram, functions, calls, :permitted) { :permitted } else { :internal }
+}
+
+spec fn has_verdict(
+  diagram: Diagram,
+  functions: [Function],
+  calls: Traffic,
+  verdict: Verdict,
+) -> Bool {
+  target = functions.get(calls.route.target) else return false
+  any id in calls.sources {
+    functions.get(id) is some(source) and diagram.verdict(source, target) == verdict
+  }
+}
+
+// Charging by the tables gives the verdict that the design gives to the route's two names.
+pub proof fn charges_by_name(
+  design: Design,
+  diagram: Diagram,
+  functions: [Function],
+  calls: Traffic,
+) {
+  require diagram.follows(design), every function in functions { function.follows(design) }
+  require are_sources(calls.sources, design, functions, calls.route.caller, calls.route.target)
+
+  claim worst_verdict(diagram, functions, calls)
+    == verdict_on(design, functions[calls.route.caller].name, functions[calls.route.target].name)
+
+  target = functions[calls.route.target]
+  prove every id in calls.sources {
+    diagram.verdict(functions[id], target)
+      == meaning.judgment(design, functions[id].name, target.name)
+  } by {
+    diagram.judges_by_name(design, functions[id], target)
   }
 }

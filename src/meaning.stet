@@ -1,0 +1,66 @@
+// What a design says about a call, in terms of names alone. The claims compare the package's
+// tables and reports with these definitions, which are never built, and so can be slow and plain.
+
+import glob { matches_wildcard }
+import ./design { Callback, Component, Design, Role }
+import ./diagram { Verdict }
+import ./permissions { is_allowed, is_within }
+
+// The first rule that matches a name decides.
+pub spec fn role(design: Design, name: Str) -> Role? {
+  at = try design.rules.find_where(rule => matches_wildcard(rule.pattern, name))
+  design.rules[at].role
+}
+
+pub spec fn is_helper(design: Design, name: Str) -> Bool { role(design, name) is some(:helper) }
+
+// The path of a function's component.
+pub spec fn home(design: Design, name: Str) -> Text? {
+  if role(design, name) is some(:member(path)) { path } else { none }
+}
+
+pub spec fn is_entry_point(component: Component, name: Str) -> Bool {
+  any pattern in component.entry_points { matches_wildcard(pattern, name) }
+}
+
+// Whether a call enters a component that has entry points by some other function.
+pub spec fn goes_round(design: Design, entered: Component, caller: Str, target: Str) -> Bool {
+  (some(from), some(to)) = (home(design, caller), home(design, target)) else return false
+  is_within(to, entered.path)
+    and not is_within(from, entered.path)
+    and entered.entry_points.size > 0
+    and not is_entry_point(entered, target)
+}
+
+// The verdict on a call that one function answers for.
+pub spec fn judgment(design: Design, source: Str, target: Str) -> Verdict {
+  from = home(design, source) else return :unassigned
+  if is_helper(design, target) { return :internal }
+  to = home(design, target) else return :unassigned
+  if from == to { return :internal }
+
+  is_bypass = any entered in design.components { goes_round(design, entered, source, target) }
+  if is_allowed(design.permissions, from, to) and not is_bypass { :permitted } else { :forbidden }
+}
+
+// The registrations that make a function a callback.
+pub spec fn callbacks_to(design: Design, target: Str) -> [Callback] {
+  design.callbacks.filter(callback => matches_wildcard(callback.pattern, target))
+}
+
+// A callback's registrants answer for it, and any other call's caller does.
+pub spec fn sources(design: Design, caller: Str, target: Str) -> [Text] {
+  fired =
+    callbacks_to(design, target).filter(callback => matches_wildcard(callback.called_by, caller))
+  if is_helper(design, caller) or is_helper(design, target) or fired.size == 0 { return [caller] }
+  fired.map(callback => callback.registered_by)
+}
+
+// A call gets the worst verdict of those who answer for it.
+pub spec fn verdict_on(design: Design, caller: Str, target: Str) -> Verdict {
+  names = sources(design, caller, target)
+  if any name in names { judgment(design, name, target) is :forbidden } { return :forbidden }
+  if any name in names { judgment(design, name, target) is :unassigned } { return :unassigned }
+  if any name in names { judgment(design, name, target) is :permitted } { return :permitted }
+  :internal
+}

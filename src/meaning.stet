@@ -5,6 +5,7 @@ import glob { matches_wildcard }
 import ./design { Callback, Component, Design, Role }
 import ./diagram { Verdict }
 import ./permissions { is_allowed, is_within }
+import ./trees { Call }
 
 // The first rule that matches a name decides.
 pub spec fn role(design: Design, name: Str) -> Role? {
@@ -63,4 +64,21 @@ pub spec fn verdict_on(design: Design, caller: Str, target: Str) -> Verdict {
   if any name in names { judgment(design, name, target) is :unassigned } { return :unassigned }
   if any name in names { judgment(design, name, target) is :permitted } { return :permitted }
   :internal
+}
+
+pub data NamedRoute { caller: Text, helper: Text?, target: Text }
+
+// However many helpers come between, a call's caller is the nearest function above it that isn't
+// one, or the root if they all are.
+pub spec fn route_of(design: Design, call: Call) -> NamedRoute {
+  nearest = call.stack.find_last_where(node => not is_helper(design, node.function))
+  NamedRoute {
+    caller: (call.stack.get(nearest else 0) else call.node).function,
+    helper: call.stack.get((nearest else -1) + 1)?.function,
+    target: call.node.function,
+  }
+}
+
+pub spec fn count_on(design: Design, calls: [Call], route: NamedRoute) -> Int {
+  calls.sum(call => if route_of(design, call) == route { call.node.times } else { 0 })
 }

@@ -1,7 +1,9 @@
 // Follows each call in a tree back through transparent helpers to its caller.
 
-import ./functions { Function, FunctionId }
-import ./trees { Frame }
+import ./design { Design }
+import ./functions { Function, FunctionId, FunctionTable }
+import ./meaning { NamedRoute, is_helper, route_of }
+import ./trees { Call, Frame, are_stacked }
 
 // How a call reached its target. It doesn't depend on which component any function is in, so a move
 // changes a route's verdict and never the route.
@@ -13,22 +15,48 @@ pub data Route {
   target: FunctionId,
 }
 
+pub spec fn Route.is_among(self, functions: [Function]) -> Bool {
+  @caller < functions.size and @target < functions.size and (@helper else 0) < functions.size
+}
+
+pub spec fn Route.named(self, functions: [Function]) -> NamedRoute {
+  NamedRoute {
+    caller: name_at(functions, @caller),
+    helper: if @helper is some(id) { name_at(functions, id) } else { none },
+    target: name_at(functions, @target),
+  }
+}
+
+spec fn name_at(functions: [Function], id: FunctionId) -> Text {
+  if functions.get(id) is some(function) { function.name } else { "" }
+}
+
 // Returns the route of each frame, given the id of each frame's function.
-pub fn routes_of(frames: [Frame], ids: [FunctionId], functions: [Function]) -> List<Route> {
-  proved require frames.size > 0 and ids.size == frames.size
-  proved require every at in 1..frames.size { frames[at].parent < at }
+pub fn routes_of(frames: [Frame], ids: [FunctionId], table: FunctionTable) -> List<Route> {
+  proved require are_stacked(frames) and ids.size == frames.size
+  proved require every at, id in ids {
+    id < table.functions.size and table.functions[id].name == frames[at].node.function
+  }
 
   claim result.size == frames.size
 
   // However many helpers come between, a call is a link from the function above them to its target.
   claim every at in 1..frames.size {
-    result[at].target == ids[at]
-      and ids.get(above_helpers(frames[at].parent, frames, ids, functions)) == result[at].caller
+    result[at].is_among(table.functions)
+      and result[at].named(table.functions) == route_of(table.design, frames[at].call())
   }
 
   var routes: List<Route> = [Route { caller: ids[0], target: ids[0] }]
   for at in 1..frames.size {
-    routes.push(routes[frames[at].parent].onward_to(ids[at], functions))
+    invariant routes.size == at and routes[0] == Route { caller: ids[0], target: ids[0] }
+    invariant every done in 1..at {
+      routes[done].is_among(table.functions)
+        and routes[done].target == ids[done]
+        and routes[done].named(table.functions) == route_of(table.design, frames[done].call())
+    }
+
+    proof one_call_deeper(table.design, frames[frames[at].parent].call(), frames[at].call())
+    routes.push(routes[frames[at].parent].onward_to(ids[at], table.functions))
   }
 
   routes
@@ -43,13 +71,14 @@ fn Route.onward_to(self, target: FunctionId, functions: [Function]) -> Route {
   }
 }
 
-// Climbs from a frame to the first one that isn't a helper's, or else to the root.
-spec fn above_helpers(at: Size, frames: [Frame], ids: [FunctionId], functions: [Function]) -> Size {
-  decreases at
+proof fn one_call_deeper(design: Design, parent: Call, call: Call) {
+  require identical(call.stack, parent.stack + [parent.node])
 
-  frame = frames.get(at) else return at
-  id = ids.get(at) else return at
-  function = functions.get(id) else return at
-  if not function.is_helper or frame.parent >= at { return at }
-  above_helpers(frame.parent, frames, ids, functions)
+  spec (above, route) = (route_of(design, parent), route_of(design, call))
+  claim if is_helper(design, parent.node.function) {
+    route.caller == (if parent.stack.size == 0 { parent.node.function } else { above.caller })
+      and route.helper == (above.helper else parent.node.function)
+  } else {
+    route.caller == parent.node.function and route.helper is none
+  }
 }

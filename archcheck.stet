@@ -6,7 +6,7 @@ import ./src/design
 import ./src/diagram { Diagram }
 import ./src/links
 import ./src/recording { Recording }
-import ./src/report { report_on }
+import ./src/report { is_true_of, report_on }
 import ./src/totals
 import ./src/trees
 
@@ -68,16 +68,33 @@ pub fn check(intended: Design, recorded: [CallTree]) -> Report fails DesignError
     result.totals.sum() == recorded.sum(tree => trees.call_count(tree))
   }
 
+  claim if succeeds { is_true_of(result, intended, trees.all_calls(recorded)) }
+
   var checker = Checker(intended)
-  for tree in recorded { checker.record(tree) }
+  for at, tree in recorded {
+    invariant identical(checker.design(), intended)
+    invariant identical(checker.calls(), trees.all_calls(recorded[..at]))
+
+    checker.record(tree)
+  }
+
   checker.report()
 }
 
 // Takes call trees one at a time, and keeps only a count for each distinct call.
 pub type Checker { diagram: Diagram, recorded: Recording }
+  claim @diagram.follows(@recorded.table.design)
+
+spec fn Checker.design(self) -> Design { @recorded.table.design }
+
+// All the calls recorded so far.
+spec fn Checker.calls(self) -> [trees.Call] { @recorded.calls }
 
 pub fn Checker.new(intended: Design) -> Checker fails DesignError {
   claim if succeeds { result.call_count() == 0 }
+  claim if succeeds {
+    identical(result.design(), intended) and result.calls().size == 0
+  }
 
   intended.validate()
   Checker { diagram: Diagram(intended), recorded: Recording(intended) }
@@ -89,6 +106,11 @@ pub fn Checker.record(edit self, tree: CallTree) fails TooManyCalls {
 
   claim fails == (total > Int.max_value())
   claim if succeeds { @call_count() == total } else { identical(self, old self) }
+  claim if succeeds {
+    identical(@calls(), (old self).calls() + trees.calls_in(tree, []))
+  }
+
+  claim identical(@design(), (old self).design())
 
   @recorded.add(tree)
 }
@@ -99,6 +121,7 @@ pub fn Checker.call_count(self) -> Int { @recorded.total }
 // Reports on the calls recorded so far. More may be recorded afterward.
 pub fn Checker.report(self) -> Report {
   claim result.totals.sum() == @call_count()
+  claim is_true_of(result, @design(), @calls())
 
   report_on(@diagram, @recorded)
 }

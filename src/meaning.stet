@@ -35,6 +35,8 @@ pub spec fn goes_round(design: Design, entered: Component, caller: Str, target: 
 
 // The verdict on a call that one function answers for.
 pub spec fn judgment(design: Design, source: Str, target: Str) -> Verdict {
+  opaque
+
   from = home(design, source) else return :unassigned
   if is_helper(design, target) { return :internal }
   to = home(design, target) else return :unassigned
@@ -51,6 +53,8 @@ pub spec fn callbacks_to(design: Design, target: Str) -> [Callback] {
 
 // A callback's registrants answer for it, and any other call's caller does.
 pub spec fn sources(design: Design, caller: Str, target: Str) -> [Text] {
+  opaque
+
   fired =
     callbacks_to(design, target).filter(callback => matches_wildcard(callback.called_by, caller))
   if is_helper(design, caller) or is_helper(design, target) or fired.size == 0 { return [caller] }
@@ -58,12 +62,18 @@ pub spec fn sources(design: Design, caller: Str, target: Str) -> [Text] {
 }
 
 // A call gets the worst verdict of those who answer for it.
-pub spec fn verdict_on(design: Design, caller: Str, target: Str) -> Verdict {
-  names = sources(design, caller, target)
-  if any name in names { judgment(design, name, target) is :forbidden } { return :forbidden }
-  if any name in names { judgment(design, name, target) is :unassigned } { return :unassigned }
-  if any name in names { judgment(design, name, target) is :permitted } { return :permitted }
-  :internal
+pub spec fn verdict_on(design: Design, route: NamedRoute) -> Verdict {
+  opaque
+
+  if gets(design, route, :forbidden) { return :forbidden }
+  if gets(design, route, :unassigned) { return :unassigned }
+  if gets(design, route, :permitted) { :permitted } else { :internal }
+}
+
+pub spec fn gets(design: Design, route: NamedRoute, verdict: Verdict) -> Bool {
+  any source in sources(design, route.caller, route.target) {
+    judgment(design, source, route.target) == verdict
+  }
 }
 
 pub data NamedRoute { caller: Text, helper: Text?, target: Text }
@@ -71,6 +81,8 @@ pub data NamedRoute { caller: Text, helper: Text?, target: Text }
 // However many helpers come between, a call's caller is the nearest function above it that isn't
 // one, or the root if they all are.
 pub spec fn route_of(design: Design, call: Call) -> NamedRoute {
+  opaque
+
   nearest = call.stack.find_last_where(node => not is_helper(design, node.function))
   NamedRoute {
     caller: (call.stack.get(nearest else 0) else call.node).function,
@@ -81,4 +93,12 @@ pub spec fn route_of(design: Design, call: Call) -> NamedRoute {
 
 pub spec fn count_on(design: Design, calls: [Call], route: NamedRoute) -> Int {
   calls.sum(call => if route_of(design, call) == route { call.node.times } else { 0 })
+}
+
+pub spec fn count_with(design: Design, calls: [Call], verdict: Verdict) -> Int {
+  calls.sum(call => if verdict_on(design, route_of(design, call)) == verdict {
+    call.node.times
+  } else {
+    0
+  })
 }

@@ -1,5 +1,7 @@
 // Gathers call trees into a count for each distinct route, so that the trees needn't be kept.
 
+part proofs/recording
+
 import ./design { Design }
 import ./functions { Function, FunctionId, FunctionTable, are_sources }
 import ./meaning { NamedRoute, count_on, route_of }
@@ -118,9 +120,10 @@ pub spec fn accounts_for(
   traffic: [Traffic],
   calls: [Call],
 ) -> Bool {
-  every merged in traffic {
-    are_sources(merged.sources, design, functions, merged.route.caller, merged.route.target)
-  }
+  (every function in functions { function.follows(design) })
+    and every merged in traffic {
+      are_sources(merged.sources, design, functions, merged.route.caller, merged.route.target)
+    }
     and every route: NamedRoute {
       merged_on(functions, traffic, route) == count_on(design, calls, route)
     }

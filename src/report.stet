@@ -1,13 +1,15 @@
 // What a check finds.
 
-import ./design { Permission }
-import ./diagram { Diagram }
+import ./design { Design, Permission }
+import ./diagram { Diagram, Verdict }
 import ./display { report_text }
 import ./functions { Function }
 import ./links { Bypass, Link, bypasses, links_with, unseen_links }
+import ./meaning { count_with }
 import ./moves { best_moves, gain }
 import ./recording { Recording, Traffic }
-import ./totals { Totals, count_verdicts, violations }
+import ./totals { Totals, charged_with, count_verdicts, counts_by_name, total_of, violations }
+import ./trees { Call }
 
 // Moving this one function would lower the violation count by `removes`, after allowing for any
 // violations that the move would add.
@@ -33,8 +35,25 @@ Report is Shown {
   fn text(self) -> Text { report_text(self) }
 }
 
+// All that's proved of a report, in terms of the user's own design and calls.
+pub spec fn is_true_of(found: Report, design: Design, calls: [Call]) -> Bool {
+  counts_each_call(found.totals, design, calls)
+}
+
+// Each call is in the total for its own verdict, and in no other.
+spec fn counts_each_call(totals: Totals, design: Design, calls: [Call]) -> Bool {
+  every verdict: Verdict {
+    total_of(totals, verdict) == count_with(design, calls, verdict)
+  }
+}
+
 pub fn report_on(diagram: Diagram, recorded: Recording) -> Report {
+  spec design = recorded.table.design
+  spec calls = recorded.calls
+  proved require diagram.follows(design)
+
   claim result.totals.sum() == recorded.total
+  claim is_true_of(result, design, calls)
 
   // The violation count that's reported is the one that the moves are measured against.
   claim result.totals.forbidden == violations(diagram, recorded.functions(), recorded.traffic())
@@ -44,6 +63,12 @@ pub fn report_on(diagram: Diagram, recorded: Recording) -> Report {
 
   functions = recorded.functions()
   traffic = recorded.traffic()
+  prove every verdict: Verdict {
+    charged_with(diagram, functions, traffic, verdict) == count_with(design, calls, verdict)
+  } by {
+    counts_by_name(design, diagram, functions, traffic, calls, verdict)
+  }
+
   unassigned = functions.filter(function => function.home is none and not function.is_helper)
   Report {
     totals: count_verdicts(diagram, functions, traffic),

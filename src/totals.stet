@@ -1,14 +1,26 @@
 // Gives each recorded call one verdict, and counts them.
 
+part proofs/totals
+
 import ./design { Design }
 import ./diagram { Diagram, Verdict }
 import ./functions { Function, FunctionId, are_sources }
-import ./meaning { verdict_on }
-import ./recording { Traffic }
+import ./meaning { count_with, verdict_on }
+import ./recording { Traffic, accounts_for, merging_keeps_counts }
+import ./trees { Call }
 
 pub data Totals { internal: Int = 0, permitted: Int = 0, forbidden: Int = 0, unassigned: Int = 0 }
 
 pub spec fn Totals.sum(self) -> Int { @internal + @permitted + @forbidden + @unassigned }
+
+pub spec fn total_of(totals: Totals, verdict: Verdict) -> Int {
+  match verdict {
+    :internal => totals.internal
+    :permitted => totals.permitted
+    :forbidden => totals.forbidden
+    :unassigned => totals.unassigned
+  }
+}
 
 pub data Charge { source: FunctionId, verdict: Verdict }
 
@@ -34,6 +46,9 @@ pub fn count_verdicts(diagram: Diagram, functions: [Function], traffic: [Traffic
   claim result.sum() == traffic.sum(calls => calls.count)
   claim result.internal >= 0 and result.permitted >= 0 and result.unassigned >= 0
   claim result.forbidden == violations(diagram, functions, traffic)
+  claim every verdict: Verdict {
+    total_of(result, verdict) == charged_with(diagram, functions, traffic, verdict)
+  }
 
   var totals = Totals {}
   for calls in traffic {
@@ -79,24 +94,15 @@ spec fn has_verdict(
   }
 }
 
-// Charging by the tables gives the verdict that the design gives to the route's two names.
-pub proof fn charges_by_name(
-  design: Design,
+pub spec fn charged_with(
   diagram: Diagram,
   functions: [Function],
-  calls: Traffic,
-) {
-  require diagram.follows(design), every function in functions { function.follows(design) }
-  require are_sources(calls.sources, design, functions, calls.route.caller, calls.route.target)
-
-  claim worst_verdict(diagram, functions, calls)
-    == verdict_on(design, functions[calls.route.caller].name, functions[calls.route.target].name)
-
-  target = functions[calls.route.target]
-  prove every id in calls.sources {
-    diagram.verdict(functions[id], target)
-      == meaning.judgment(design, functions[id].name, target.name)
-  } by {
-    diagram.judges_by_name(design, functions[id], target)
-  }
+  traffic: [Traffic],
+  verdict: Verdict,
+) -> Int {
+  traffic.sum(calls => if worst_verdict(diagram, functions, calls) == verdict {
+    calls.count
+  } else {
+    0
+  })
 }

@@ -26,6 +26,8 @@ pub spec fn calls_in(tree: CallTree, above: [CallTree]) -> [Call] {
   tree.calls.flat_map(node => [Call { stack, node }] + calls_in(node, stack))
 }
 
+pub spec fn all_calls(trees: [CallTree]) -> [Call] { trees.flat_map(tree => calls_in(tree, [])) }
+
 // One node of a tree, with its parent's position. The root is its own parent.
 pub data Frame { node: read CallTree, parent: Size, stack: ProofOnly<List<CallTree>> }
 

@@ -1,0 +1,66 @@
+// Why the totals are those that the design gives to the recorded calls.
+
+part of totals
+
+// Charging by the tables gives the verdict that the design gives to the route's two names.
+pub proof fn charges_by_name(
+  design: Design,
+  diagram: Diagram,
+  functions: [Function],
+  calls: Traffic,
+) {
+  require diagram.follows(design), every function in functions { function.follows(design) }
+  require are_sources(calls.sources, design, functions, calls.route.caller, calls.route.target)
+
+  claim worst_verdict(diagram, functions, calls) == verdict_on(design, calls.route.named(functions))
+
+  target = functions[calls.route.target]
+  route = calls.route.named(functions)
+  prove identical(route.caller, functions[calls.route.caller].name)
+    and identical(route.target, target.name)
+  prove every id in calls.sources {
+    diagram.verdict(functions[id], target)
+      == meaning.judgment(design, functions[id].name, target.name)
+  } by {
+    diagram.judges_by_name(design, functions[id], target)
+  }
+
+  prove every verdict: Verdict {
+    has_verdict(diagram, functions, calls, verdict) == meaning.gets(design, route, verdict)
+  }
+
+  prove is_violation(diagram, functions, calls)
+    == has_verdict(diagram, functions, calls, :forbidden)
+}
+
+// Counting the merged traffic gives what judging each recorded call by itself would.
+pub proof fn counts_by_name(
+  design: Design,
+  diagram: Diagram,
+  functions: [Function],
+  traffic: [Traffic],
+  calls: [Call],
+  verdict: Verdict,
+) {
+  require diagram.follows(design), accounts_for(design, functions, traffic, calls)
+
+  claim charged_with(diagram, functions, traffic, verdict) == count_with(design, calls, verdict)
+
+  prove every merged in traffic {
+    worst_verdict(diagram, functions, merged) == verdict_on(design, merged.route.named(functions))
+  } by {
+    charges_by_name(design, diagram, functions, merged)
+  }
+
+  prove charged_with(diagram, functions, traffic, verdict) == traffic.sum(merged => {
+    if verdict_on(design, merged.route.named(functions)) == verdict { merged.count } else { 0 }
+  })
+
+  merging_keeps_counts(
+    design,
+    functions,
+    traffic,
+    calls,
+    route => verdict_on(design, route) == verdict,
+  )
+}

@@ -2,7 +2,7 @@
 
 import glob
 import ./design { Callback, Design }
-import ./meaning { callbacks_to, is_entry_point }
+import ./meaning { callbacks_to, is_entry_point, matches }
 
 // A position in the design's list of components.
 pub type ComponentId = Size
@@ -104,12 +104,12 @@ pub fn FunctionTable.sources_of(self, caller: FunctionId, target: FunctionId) ->
   for at, callback in @functions[target].callbacks {
     invariant every id in registrants {
       id < @functions.size and any done in callbacks[..at] {
-        glob.matches_wildcard(done.called_by, name) and done.registered_by == @functions[id].name
+        matches(done.called_by, name) and done.registered_by == @functions[id].name
       }
     }
 
     invariant every done in callbacks[..at] {
-      if glob.matches_wildcard(done.called_by, name) {
+      if matches(done.called_by, name) {
         any id in registrants { @functions[id].name == done.registered_by }
       }
     }

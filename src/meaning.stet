@@ -1,15 +1,27 @@
 // What a design says about a call, in terms of names alone. The claims compare the package's
 // tables and reports with these definitions, which are never built, and so can be slow and plain.
 
-import glob { matches_wildcard }
+import glob
 import ./design { Callback, Component, Design, Role }
 import ./diagram { Verdict }
 import ./permissions { is_allowed, is_within }
 import ./trees { Call }
 
+// glob gives a definition of matching, except for a pattern with a `?` and a name that isn't ASCII.
+// There, the claims take its answer as it is.
+pub spec fn matches(pattern: Str, name: Str) -> Bool {
+  opaque
+
+  if not pattern.has('?') or name.is_ascii() {
+    glob.matches_bytewise(pattern, name)
+  } else {
+    glob.matches_wildcard(pattern, name)
+  }
+}
+
 // The first rule that matches a name decides.
 pub spec fn role(design: Design, name: Str) -> Role? {
-  at = try design.rules.find_where(rule => matches_wildcard(rule.pattern, name))
+  at = try design.rules.find_where(rule => matches(rule.pattern, name))
   design.rules[at].role
 }
 
@@ -21,7 +33,7 @@ pub spec fn home(design: Design, name: Str) -> Text? {
 }
 
 pub spec fn is_entry_point(component: Component, name: Str) -> Bool {
-  any pattern in component.entry_points { matches_wildcard(pattern, name) }
+  any pattern in component.entry_points { matches(pattern, name) }
 }
 
 // Whether a call enters a component that has entry points by some other function.
@@ -48,15 +60,14 @@ pub spec fn judgment(design: Design, source: Str, target: Str) -> Verdict {
 
 // The registrations that make a function a callback.
 pub spec fn callbacks_to(design: Design, target: Str) -> [Callback] {
-  design.callbacks.filter(callback => matches_wildcard(callback.pattern, target))
+  design.callbacks.filter(callback => matches(callback.pattern, target))
 }
 
 // A callback's registrants answer for it, and any other call's caller does.
 pub spec fn sources(design: Design, caller: Str, target: Str) -> [Text] {
   opaque
 
-  fired =
-    callbacks_to(design, target).filter(callback => matches_wildcard(callback.called_by, caller))
+  fired = callbacks_to(design, target).filter(callback => matches(callback.called_by, caller))
   if is_helper(design, caller) or is_helper(design, target) or fired.size == 0 { return [caller] }
   fired.map(callback => callback.registered_by)
 }
@@ -101,4 +112,15 @@ pub spec fn count_with(design: Design, calls: [Call], verdict: Verdict) -> Int {
   } else {
     0
   })
+}
+
+// Whether two designs differ only in that the second has one function in this component.
+pub spec fn is_moved(after: Design, before: Design, function: Str, path: Str) -> Bool {
+  identical(after, Design { ..before, rules: after.rules }) and every name: Text {
+    if name == function {
+      home(after, name) == path
+    } else {
+      role(after, name) == role(before, name)
+    }
+  }
 }

@@ -107,6 +107,8 @@ pub spec fn count_on(design: Design, calls: [Call], route: NamedRoute) -> Int {
 }
 
 pub spec fn count_with(design: Design, calls: [Call], verdict: Verdict) -> Int {
+  opaque
+
   calls.sum(call => if verdict_on(design, route_of(design, call)) == verdict {
     call.node.times
   } else {
@@ -116,6 +118,8 @@ pub spec fn count_with(design: Design, calls: [Call], verdict: Verdict) -> Int {
 
 // Whether two designs differ only in that the second has one function in this component.
 pub spec fn is_moved(after: Design, before: Design, function: Str, path: Str) -> Bool {
+  opaque
+
   identical(after, Design { ..before, rules: after.rules }) and every name: Text {
     if name == function {
       home(after, name) == path

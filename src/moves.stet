@@ -1,9 +1,14 @@
 // Finds the moves of a single function that would remove the most violations.
 
+part proofs/moves
+
+import ./design { Design }
 import ./diagram { Diagram }
-import ./functions { ComponentId, Function, FunctionId }
-import ./recording { Traffic }
-import ./totals { charge, is_violation, violations }
+import ./functions { ComponentId, Function, FunctionId, are_sources }
+import ./meaning { count_with, home, is_helper, is_moved, route_of, sources }
+import ./recording { Traffic, accounts_for }
+import ./totals { charge, counts_by_name, is_violation, violations }
+import ./trees { Call }
 
 pub data Relocation { function: FunctionId, from: ComponentId, to: ComponentId, removes: Int }
 
@@ -29,6 +34,12 @@ pub fn best_moves(diagram: Diagram, functions: [Function], traffic: [Traffic]) -
   // A move reduces the violation count by exactly the amount stated.
   claim every move in result {
     0 < move.removes == gain(diagram, functions, traffic, move.function, move.to)
+  }
+
+  claim every move in result {
+    move.function < functions.size
+      and functions[move.function].home == move.from
+      and move.to < diagram.components.size
   }
 
   // Whatever move would help, one that's at least as good is suggested for that function.
@@ -70,6 +81,7 @@ fn best_move(
   claim identical(functions, old functions)
   claim if result is some(move) {
     move.function == id
+      and functions[id].home == move.from
       and move.to < diagram.components.size
       and 0 < move.removes == gain(diagram, functions, affected, id, move.to)
   }

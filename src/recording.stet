@@ -120,6 +120,8 @@ pub spec fn accounts_for(
   traffic: [Traffic],
   calls: [Call],
 ) -> Bool {
+  opaque
+
   (every function in functions { function.follows(design) })
     and every merged in traffic {
       are_sources(merged.sources, design, functions, merged.route.caller, merged.route.target)

@@ -1,13 +1,15 @@
 // What a check finds.
 
+part proofs/report
+
 import ./design { Design, Permission }
 import ./diagram { Diagram, Verdict }
 import ./display { report_text }
 import ./functions { Function }
 import ./links { Bypass, Link, bypasses, links_with, unseen_links }
-import ./meaning { count_with }
-import ./moves { best_moves, gain }
-import ./recording { Recording, Traffic }
+import ./meaning { count_with, home, is_moved }
+import ./moves { best_moves, gain, moved_by_name, moving_follows, recounts_by_name }
+import ./recording { Recording, Traffic, accounts_for }
 import ./totals { Totals, charged_with, count_verdicts, counts_by_name, total_of, violations }
 import ./trees { Call }
 
@@ -38,6 +40,8 @@ Report is Shown {
 // All that's proved of a report, in terms of the user's own design and calls.
 pub spec fn is_true_of(found: Report, design: Design, calls: [Call]) -> Bool {
   counts_each_call(found.totals, design, calls)
+    and are_exact(found.moves, design, calls)
+    and are_best(found.moves, design, calls)
 }
 
 // Each call is in the total for its own verdict, and in no other.
@@ -45,6 +49,44 @@ spec fn counts_each_call(totals: Totals, design: Design, calls: [Call]) -> Bool 
   every verdict: Verdict {
     total_of(totals, verdict) == count_with(design, calls, verdict)
   }
+}
+
+// Each move is from the function's own component to a declared one. In any design that differs by
+// just that move, the calls have exactly as many fewer violations as it says.
+spec fn are_exact(moves: [Move], design: Design, calls: [Call]) -> Bool {
+  opaque
+
+  every move in moves {
+    move.removes > 0
+      and home(design, move.function) == move.from
+      and design.components.any(component => component.path == move.to)
+      and every after: Design {
+        if is_moved(after, design, move.function, move.to) {
+          removed(design, after, calls) == move.removes
+        }
+      }
+  }
+}
+
+// Whatever move of a function would help, one that's at least as good is suggested for it.
+spec fn are_best(moves: [Move], design: Design, calls: [Call]) -> Bool {
+  opaque
+
+  every name: Text {
+    every to in design.components {
+      every after: Design {
+        if home(design, name) is not none and is_moved(after, design, name, to.path) {
+          removed(design, after, calls) <= 0 or any move in moves {
+            move.function == name and move.removes >= removed(design, after, calls)
+          }
+        }
+      }
+    }
+  }
+}
+
+spec fn removed(before: Design, after: Design, calls: [Call]) -> Int {
+  count_with(before, calls, :forbidden) - count_with(after, calls, :forbidden)
 }
 
 pub fn report_on(diagram: Diagram, recorded: Recording) -> Report {
@@ -55,12 +97,6 @@ pub fn report_on(diagram: Diagram, recorded: Recording) -> Report {
   claim result.totals.sum() == recorded.total
   claim is_true_of(result, design, calls)
 
-  // The violation count that's reported is the one that the moves are measured against.
-  claim result.totals.forbidden == violations(diagram, recorded.functions(), recorded.traffic())
-  claim every move in result.moves {
-    is_exact(move, diagram, recorded.functions(), recorded.traffic())
-  }
-
   functions = recorded.functions()
   traffic = recorded.traffic()
   prove every verdict: Verdict {
@@ -69,6 +105,8 @@ pub fn report_on(diagram: Diagram, recorded: Recording) -> Report {
     counts_by_name(design, diagram, functions, traffic, calls, verdict)
   }
 
+  moves = suggest_moves(diagram, functions, traffic)
+  proof moves_by_name(moves, design, diagram, functions, traffic, calls)
   unassigned = functions.filter(function => function.home is none and not function.is_helper)
   Report {
     totals: count_verdicts(diagram, functions, traffic),
@@ -77,12 +115,13 @@ pub fn report_on(diagram: Diagram, recorded: Recording) -> Report {
     bypasses: bypasses(diagram, functions, traffic),
     unseen: unseen_links(diagram, functions, traffic),
     unassigned: unassigned.map(function => function.name).sorted(),
-    moves: suggest_moves(diagram, functions, traffic),
+    moves,
   }
 }
 
 fn suggest_moves(diagram: Diagram, functions: [Function], traffic: [Traffic]) -> List<Move> {
   claim every move in result { is_exact(move, diagram, functions, traffic) }
+  claim misses_none(result, diagram, functions, traffic)
 
   var suggested = best_moves(diagram, functions, traffic).map(move => Move {
     function: functions[move.function].name,
@@ -97,9 +136,31 @@ fn suggest_moves(diagram: Diagram, functions: [Function], traffic: [Traffic]) ->
 
 // Moving the function that's named to the component that's named removes what the move says.
 spec fn is_exact(move: Move, diagram: Diagram, functions: [Function], traffic: [Traffic]) -> Bool {
+  opaque
+
   any id, function in functions {
-    function.name == move.function and any to, component in diagram.components {
-      component.path == move.to and 0 < move.removes == gain(diagram, functions, traffic, id, to)
+    function.name == move.function
+      and function.home is some(from)
+      and diagram.components.get(from)?.path == move.from
+      and any to, component in diagram.components {
+        component.path == move.to and 0 < move.removes == gain(diagram, functions, traffic, id, to)
+      }
+  }
+}
+
+spec fn misses_none(
+  moves: [Move],
+  diagram: Diagram,
+  functions: [Function],
+  traffic: [Traffic],
+) -> Bool {
+  opaque
+
+  every id, function in functions {
+    every to in 0..diagram.components.size {
+      gain(diagram, functions, traffic, id, to) <= 0 or any move in moves {
+        move.function == function.name and move.removes >= gain(diagram, functions, traffic, id, to)
+      }
     }
   }
 }

@@ -45,6 +45,8 @@ pub proof fn counts_by_name(
   require diagram.follows(design), accounts_for(design, functions, traffic, calls)
 
   claim charged_with(diagram, functions, traffic, verdict) == count_with(design, calls, verdict)
+  claim violations(diagram, functions, traffic)
+    == charged_with(diagram, functions, traffic, :forbidden)
 
   prove every merged in traffic {
     worst_verdict(diagram, functions, merged) == verdict_on(design, merged.route.named(functions))

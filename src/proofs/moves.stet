@@ -1,0 +1,69 @@
+// Why the gain that the search measures is the one that the user would see.
+
+part of moves
+
+// The table with the function of this name moved, if it has one.
+pub spec fn moved_by_name(functions: [Function], name: Str, to: ComponentId) -> [Function] {
+  id = functions.find_where(function => function.name == name) else return functions
+  moved(functions, id, to)
+}
+
+// Whether a table is another with its functions placed as `after` says.
+pub spec fn is_replaced(
+  placed: [Function],
+  after: Design,
+  functions: [Function],
+  design: Design,
+) -> Bool {
+  identical(after, Design { ..design, rules: after.rules })
+    and (every name: Text { is_helper(after, name) == is_helper(design, name) })
+    and placed.size == functions.size
+    and every id, function in placed {
+      function.follows(after) and identical(function.name, functions[id].name)
+    }
+}
+
+// Moving a function in the table does what moving it in the design would.
+pub proof fn moving_follows(
+  design: Design,
+  after: Design,
+  functions: [Function],
+  name: Str,
+  to: ComponentId,
+) {
+  require every function in functions { function.follows(design) }
+  require functions.all_distinct(function => function.name)
+  require to < design.components.size, home(design, name) is not none
+  require is_moved(after, design, name, design.components[to].path)
+
+  claim is_replaced(moved_by_name(functions, name, to), after, functions, design)
+}
+
+// Routes and their sources depend on the helpers and the callbacks, and not on anyone's component.
+pub proof fn recounts_by_name(
+  design: Design,
+  after: Design,
+  diagram: Diagram,
+  functions: [Function],
+  placed: [Function],
+  traffic: [Traffic],
+  calls: [Call],
+) {
+  require diagram.follows(design), accounts_for(design, functions, traffic, calls)
+  require is_replaced(placed, after, functions, design)
+
+  claim violations(diagram, placed, traffic) == count_with(after, calls, :forbidden)
+
+  prove every call in calls { route_of(after, call) == route_of(design, call) }
+  prove every merged in traffic { merged.route.named(placed) == merged.route.named(functions) }
+  prove every merged in traffic {
+    are_sources(merged.sources, after, placed, merged.route.caller, merged.route.target)
+  } by {
+    prove sources(after, placed[merged.route.caller].name, placed[merged.route.target].name)
+      == sources(design, functions[merged.route.caller].name, functions[merged.route.target].name)
+  }
+
+  prove accounts_for(after, placed, traffic, calls)
+
+  counts_by_name(after, diagram, placed, traffic, calls, :forbidden)
+}

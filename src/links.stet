@@ -3,9 +3,10 @@
 import ./design { Permission }
 import ./diagram { Diagram, Verdict }
 import ./functions { ComponentId, Function, FunctionId }
+import ./meaning { NamedRoute }
 import ./permissions { deciding }
 import ./recording { Traffic }
-import ./totals { charge }
+import ./totals { charge, charged_with, worst_verdict }
 
 // The recorded calls from one function to another, by one route.
 pub data Evidence {
@@ -37,18 +38,22 @@ pub fn links_with(
 ) -> List<Link> {
   require verdict is :permitted | :forbidden
 
-  var groups = Map<(ComponentId, ComponentId), List<Evidence>>()
-  for calls in traffic {
-    charged = charge(diagram, functions, calls)
-    if charged.verdict != verdict { continue }
+  claim lists_traffic(result, verdict, diagram, functions, traffic)
 
-    ends = ends_of(functions[charged.source], functions[calls.route.target])
-      else panic("a call that's permitted or forbidden is between two components")
-    groups.get_or_insert(ends, []).push(evidence(functions, calls, charged.source))
-  }
-
+  groups = group_by_ends(verdict, diagram, functions, traffic).into_list()
+  spec all = groups
   var links = List<Link>()
-  for ((from, to), calls) in take groups.into_list() {
+  for at, ((from, to), calls) in take groups {
+    invariant links.size == at and every done, link in links {
+      link.from == diagram.components[all[done].0.0].path
+        and link.to == diagram.components[all[done].0.1].path
+        and link.count == all[done].1.sum(seen => seen.count)
+        and is_permutation(link.calls, all[done].1)
+    }
+
+    invariant links.sum(link => link.count)
+      == all[..at].sum(group => group.1.sum(seen => seen.count))
+
     links.push(Link {
       from: diagram.components[from].path,
       to: diagram.components[to].path,
@@ -58,8 +63,58 @@ pub fn links_with(
     })
   }
 
+  prove lists_traffic(links, verdict, diagram, functions, traffic)
   links.sort_by(link => (-link.count, link.from[..], link.to[..]))
   links
+}
+
+fn group_by_ends(
+  verdict: Verdict,
+  diagram: Diagram,
+  functions: [Function],
+  traffic: [Traffic],
+) -> Map<(ComponentId, ComponentId), List<Evidence>> {
+  claim result.values().sum(group => group.sum(seen => seen.count))
+    == charged_with(diagram, functions, traffic, verdict)
+  claim every ends, group in result {
+    every seen in group {
+      any calls in traffic { is_charged(seen, ends, verdict, diagram, functions, calls) }
+    }
+  }
+
+  claim every calls in traffic {
+    worst_verdict(diagram, functions, calls) != verdict or any ends, group in result {
+      any seen in group { is_charged(seen, ends, verdict, diagram, functions, calls) }
+    }
+  }
+
+  var groups = Map<(ComponentId, ComponentId), List<Evidence>>()
+  for at, calls in traffic {
+    invariant groups.values().sum(group => group.sum(seen => seen.count))
+      == charged_with(diagram, functions, traffic[..at], verdict)
+    invariant every ends, group in groups {
+      every seen in group {
+        any done in traffic { is_charged(seen, ends, verdict, diagram, functions, done) }
+      }
+    }
+
+    invariant every done in traffic[..at] {
+      worst_verdict(diagram, functions, done) != verdict or any ends, group in groups {
+        any seen in group { is_charged(seen, ends, verdict, diagram, functions, done) }
+      }
+    }
+
+    charged = charge(diagram, functions, calls)
+    if charged.verdict != verdict { continue }
+
+    ends = ends_of(functions[charged.source], functions[calls.route.target])
+      else panic("a call that's permitted or forbidden is between two components")
+    seen = evidence(functions, calls, charged.source)
+    prove is_charged(seen, ends, verdict, diagram, functions, calls)
+    groups.get_or_insert(ends, []).push(seen)
+  }
+
+  groups
 }
 
 // Returns the bypassed components, busiest first. That includes calls whose link isn't allowed
@@ -124,6 +179,8 @@ fn deciding_between(diagram: Diagram, from: ComponentId, to: ComponentId) -> Lis
 }
 
 fn evidence(functions: [Function], calls: Traffic, source: FunctionId) -> Evidence {
+  claim shows(result, functions, calls, source)
+
   route = calls.route
   Evidence {
     caller: functions[source].name,
@@ -135,6 +192,8 @@ fn evidence(functions: [Function], calls: Traffic, source: FunctionId) -> Eviden
 }
 
 fn busiest_first(take calls: List<Evidence>) -> List<Evidence> {
+  claim is_permutation(result, old calls)
+
   calls.sort_by(call => {
     (
       -call.count,
@@ -150,3 +209,78 @@ fn busiest_first(take calls: List<Evidence>) -> List<Evidence> {
 
 // No name comes before every name, even the empty one that a tracer may give to a closure.
 fn name_key(name: Text?) -> (Bool, Str) { (name is not none, name else "") }
+
+// The route that a piece of evidence is about.
+pub spec fn route_shown(seen: Evidence) -> NamedRoute {
+  NamedRoute { caller: seen.dispatcher else seen.caller, helper: seen.helper, target: seen.target }
+}
+
+pub spec fn shows(
+  seen: Evidence,
+  functions: [Function],
+  calls: Traffic,
+  source: FunctionId,
+) -> Bool {
+  functions.get(source)?.name == seen.caller
+    and route_shown(seen) == calls.route.named(functions)
+    and seen.count == calls.count
+}
+
+// Whether evidence shows some calls, under a source that gets their verdict and under its link.
+pub spec fn is_charged(
+  seen: Evidence,
+  ends: (ComponentId, ComponentId),
+  verdict: Verdict,
+  diagram: Diagram,
+  functions: [Function],
+  calls: Traffic,
+) -> Bool {
+  opaque
+
+  target = functions.get(calls.route.target) else return false
+  worst_verdict(diagram, functions, calls) == verdict and any id in calls.sources {
+    shows(seen, functions, calls, id)
+      and functions.get(id) is some(source)
+      and diagram.verdict(source, target) == verdict
+      and source.home == ends.0
+      and target.home == ends.1
+  }
+}
+
+pub spec fn is_under(
+  link: Link,
+  seen: Evidence,
+  verdict: Verdict,
+  diagram: Diagram,
+  functions: [Function],
+  calls: Traffic,
+) -> Bool {
+  any from in 0..diagram.components.size {
+    any to in 0..diagram.components.size {
+      link.from == diagram.components[from].path
+        and link.to == diagram.components[to].path
+        and is_charged(seen, (from, to), verdict, diagram, functions, calls)
+    }
+  }
+}
+
+// Whether some links have all the traffic with a verdict, and no other.
+pub spec fn lists_traffic(
+  links: [Link],
+  verdict: Verdict,
+  diagram: Diagram,
+  functions: [Function],
+  traffic: [Traffic],
+) -> Bool {
+  links.sum(link => link.count) == charged_with(diagram, functions, traffic, verdict)
+    and every link in links {
+      link.count == link.calls.sum(seen => seen.count) and every seen in link.calls {
+        any calls in traffic { is_under(link, seen, verdict, diagram, functions, calls) }
+      }
+    }
+    and every calls in traffic {
+      worst_verdict(diagram, functions, calls) != verdict or any link in links {
+        any seen in link.calls { is_under(link, seen, verdict, diagram, functions, calls) }
+      }
+    }
+}

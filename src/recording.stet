@@ -123,6 +123,7 @@ pub spec fn accounts_for(
   opaque
 
   (every function in functions { function.follows(design) })
+    and traffic.all_distinct(merged => merged.route.named(functions))
     and every merged in traffic {
       are_sources(merged.sources, design, functions, merged.route.caller, merged.route.target)
     }

@@ -6,11 +6,16 @@ import ./design { Design, Permission }
 import ./diagram { Diagram, Verdict }
 import ./display { report_text }
 import ./functions { Function }
-import ./links { Bypass, Link, bypasses, links_with, unseen_links }
-import ./meaning { count_with, home, is_moved }
+import ./links {
+  Bypass, Evidence, Link, bypasses, is_under, links_with, lists_traffic, route_shown, unseen_links,
+}
+import ./meaning { count_on, count_with, home, is_moved, judgment, route_of, sources, verdict_on }
 import ./moves { best_moves, gain, moved_by_name, moving_follows, recounts_by_name }
-import ./recording { Recording, Traffic, accounts_for }
-import ./totals { Totals, charged_with, count_verdicts, counts_by_name, total_of, violations }
+import ./recording { Recording, Traffic, accounts_for, each_call_is_merged }
+import ./totals {
+  Totals, charged_with, charges_by_name, count_verdicts, counts_by_name, total_of, violations,
+  worst_verdict,
+}
 import ./trees { Call }
 
 // Moving this one function would lower the violation count by `removes`, after allowing for any
@@ -40,6 +45,8 @@ Report is Shown {
 // All that's proved of a report, in terms of the user's own design and calls.
 pub spec fn is_true_of(found: Report, design: Design, calls: [Call]) -> Bool {
   counts_each_call(found.totals, design, calls)
+    and lists_calls(found.forbidden, :forbidden, design, calls)
+    and lists_calls(found.confirmed, :permitted, design, calls)
     and are_exact(found.moves, design, calls)
     and are_best(found.moves, design, calls)
 }
@@ -49,6 +56,40 @@ spec fn counts_each_call(totals: Totals, design: Design, calls: [Call]) -> Bool 
   every verdict: Verdict {
     total_of(totals, verdict) == count_with(design, calls, verdict)
   }
+}
+
+// Each call with a verdict is listed under its own route, through however many helpers it went.
+// Nothing else is listed, and the counts add up.
+pub spec fn lists_calls(links: [Link], verdict: Verdict, design: Design, calls: [Call]) -> Bool {
+  opaque
+
+  links.sum(link => link.count) == count_with(design, calls, verdict)
+    and every call in calls {
+      verdict_on(design, route_of(design, call)) != verdict or any link in links {
+        any seen in link.calls { route_shown(seen) == route_of(design, call) }
+      }
+    }
+    and every link in links {
+      link.count == link.calls.sum(seen => seen.count)
+        and every seen in link.calls { belongs_in(link, seen, verdict, design, calls) }
+    }
+}
+
+spec fn belongs_in(
+  link: Link,
+  seen: Evidence,
+  verdict: Verdict,
+  design: Design,
+  calls: [Call],
+) -> Bool {
+  route = route_shown(seen)
+  seen.count == count_on(design, calls, route)
+    and seen.count > 0
+    and verdict_on(design, route) == verdict
+    and sources(design, route.caller, route.target).has(seen.caller)
+    and judgment(design, seen.caller, seen.target) == verdict
+    and home(design, seen.caller) == link.from
+    and home(design, seen.target) == link.to
 }
 
 // Each move is from the function's own component to a declared one. In any design that differs by
@@ -105,13 +146,17 @@ pub fn report_on(diagram: Diagram, recorded: Recording) -> Report {
     counts_by_name(design, diagram, functions, traffic, calls, verdict)
   }
 
+  confirmed = links_with(:permitted, diagram, functions, traffic)
+  proof links_by_name(confirmed, :permitted, design, diagram, functions, traffic, calls)
+  forbidden = links_with(:forbidden, diagram, functions, traffic)
+  proof links_by_name(forbidden, :forbidden, design, diagram, functions, traffic, calls)
   moves = suggest_moves(diagram, functions, traffic)
   proof moves_by_name(moves, design, diagram, functions, traffic, calls)
   unassigned = functions.filter(function => function.home is none and not function.is_helper)
   Report {
     totals: count_verdicts(diagram, functions, traffic),
-    confirmed: links_with(:permitted, diagram, functions, traffic),
-    forbidden: links_with(:forbidden, diagram, functions, traffic),
+    confirmed,
+    forbidden,
     bypasses: bypasses(diagram, functions, traffic),
     unseen: unseen_links(diagram, functions, traffic),
     unassigned: unassigned.map(function => function.name).sorted(),

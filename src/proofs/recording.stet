@@ -72,3 +72,30 @@ proof fn listed_routes_agree(
         + if earlier.has(last) { 0 } else { count_on(design, calls, last) }
   }
 }
+
+pub proof fn each_call_is_merged(
+  design: Design,
+  functions: [Function],
+  traffic: [Traffic],
+  calls: [Call],
+) {
+  require accounts_for(design, functions, traffic, calls)
+
+  claim every call in calls {
+    any merged in traffic { merged.route.named(functions) == route_of(design, call) }
+  }
+
+  claim every merged in traffic {
+    merged.count == count_on(design, calls, merged.route.named(functions))
+  }
+
+  prove every call in calls { merged_on(functions, traffic, route_of(design, call)) > 0 } by {
+    prove count_on(design, calls, route_of(design, call)) > 0
+  }
+
+  prove every at, merged in traffic {
+    merged.count == merged_on(functions, traffic, merged.route.named(functions))
+  } by {
+    prove merged_on(functions, traffic.without(at), merged.route.named(functions)) == 0
+  }
+}

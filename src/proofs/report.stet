@@ -45,3 +45,44 @@ proof fn moves_by_name(
     )
   }
 }
+
+proof fn links_by_name(
+  links: [Link],
+  verdict: Verdict,
+  design: Design,
+  diagram: Diagram,
+  functions: [Function],
+  traffic: [Traffic],
+  calls: [Call],
+) {
+  require diagram.follows(design), accounts_for(design, functions, traffic, calls)
+  require lists_traffic(links, verdict, diagram, functions, traffic)
+
+  claim lists_calls(links, verdict, design, calls)
+
+  counts_by_name(design, diagram, functions, traffic, calls, verdict)
+  each_call_is_merged(design, functions, traffic, calls)
+  prove every merged in traffic {
+    worst_verdict(diagram, functions, merged) == verdict_on(design, merged.route.named(functions))
+  } by {
+    charges_by_name(design, diagram, functions, merged)
+  }
+
+  prove every link in links {
+    every seen in link.calls {
+      every merged in traffic {
+        if is_under(link, seen, verdict, diagram, functions, merged) {
+          route_shown(seen) == merged.route.named(functions)
+            and belongs_in(link, seen, verdict, design, calls)
+        }
+      }
+    }
+  } by {
+    prove every id in merged.sources {
+      diagram.verdict(functions[id], functions[merged.route.target])
+        == judgment(design, functions[id].name, functions[merged.route.target].name)
+    } by {
+      diagram.judges_by_name(design, functions[id], functions[merged.route.target])
+    }
+  }
+}

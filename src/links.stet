@@ -4,7 +4,7 @@ import ./design { Permission }
 import ./diagram { Diagram, Verdict }
 import ./functions { ComponentId, Function, FunctionId }
 import ./meaning { NamedRoute }
-import ./permissions { deciding }
+import ./permissions { decides, deciding }
 import ./recording { Traffic }
 import ./totals { charge, charged_with, worst_verdict }
 
@@ -150,6 +150,34 @@ pub fn unseen_links(
   functions: [Function],
   traffic: [Traffic],
 ) -> List<Permission> {
+  claim every p: Permission {
+    result.has(p)
+      == (diagram.permissions.has(p)
+        and p.effect is :allow
+        and not is_used(p, diagram, functions, traffic))
+  }
+
+  seen = ends_seen(functions, traffic)
+  var used = Set<Permission>()
+  for (from, to) in seen {
+    invariant every p: Permission {
+      used.has(p) == any ends in seen { not _rest.has(ends) and decides_between(p, diagram, ends) }
+    }
+
+    used.extend(deciding_between(diagram, from, to))
+  }
+
+  prove every p: Permission { used.has(p) == is_used(p, diagram, functions, traffic) }
+  Set.of(diagram.permissions.filter(p => p.effect is :allow and not used.has(p))).keys()
+}
+
+fn ends_seen(functions: [Function], traffic: [Traffic]) -> Set<(ComponentId, ComponentId)> {
+  claim every ends: (ComponentId, ComponentId) {
+    result.has(ends) == any calls in traffic {
+      any source in calls.sources { joins(ends, functions, source, calls) }
+    }
+  }
+
   var seen = Set<(ComponentId, ComponentId)>()
   for calls in traffic {
     for source in calls.sources {
@@ -157,9 +185,7 @@ pub fn unseen_links(
     }
   }
 
-  var used = Set<Permission>()
-  for (from, to) in seen { used.extend(deciding_between(diagram, from, to)) }
-  Set.of(diagram.permissions.filter(p => p.effect is :allow and not used.has(p))).keys()
+  seen
 }
 
 // Returns the components at the ends of a call, if it goes from one to another.
@@ -175,6 +201,8 @@ fn reason_for(verdict: Verdict, diagram: Diagram, from: ComponentId, to: Compone
 }
 
 fn deciding_between(diagram: Diagram, from: ComponentId, to: ComponentId) -> List<Permission> {
+  claim every p: Permission { result.has(p) == decides_between(p, diagram, (from, to)) }
+
   deciding(diagram.permissions, diagram.components[from].path, diagram.components[to].path)
 }
 
@@ -283,4 +311,41 @@ pub spec fn lists_traffic(
         any seen in link.calls { is_under(link, seen, verdict, diagram, functions, calls) }
       }
     }
+}
+
+// Whether some calls, as one of their sources answers for them, go from one component to another.
+pub spec fn joins(
+  ends: (ComponentId, ComponentId),
+  functions: [Function],
+  source: FunctionId,
+  calls: Traffic,
+) -> Bool {
+  (some(caller), some(target)) =
+    (functions.get(source), functions.get(calls.route.target)) else return false
+  ends.0 != ends.1 and caller.home == ends.0 and target.home == ends.1
+}
+
+pub spec fn decides_between(
+  p: Permission,
+  diagram: Diagram,
+  ends: (ComponentId, ComponentId),
+) -> Bool {
+  opaque
+
+  (some(from), some(to)) =
+    (diagram.components.get(ends.0), diagram.components.get(ends.1)) else return false
+  decides(p, diagram.permissions, from.path, to.path)
+}
+
+pub spec fn is_used(
+  p: Permission,
+  diagram: Diagram,
+  functions: [Function],
+  traffic: [Traffic],
+) -> Bool {
+  any ends: (ComponentId, ComponentId) {
+    decides_between(p, diagram, ends) and any calls in traffic {
+      any source in calls.sources { joins(ends, functions, source, calls) }
+    }
+  }
 }

@@ -2,9 +2,9 @@
 // tables and reports with these definitions, which are never built, and so can be slow and plain.
 
 import glob
-import ./design { Callback, Component, Design, Role }
+import ./design { Callback, Component, Design, Permission, Role }
 import ./diagram { Verdict }
-import ./permissions { is_allowed, is_within }
+import ./permissions { decides, is_allowed, is_within }
 import ./trees { Call }
 
 // glob gives a definition of matching, except for a pattern with a `?` and a name that isn't ASCII.
@@ -126,5 +126,17 @@ pub spec fn is_moved(after: Design, before: Design, function: Str, path: Str) ->
     } else {
       role(after, name) == role(before, name)
     }
+  }
+}
+
+// Whether a permission decides a call's link, for any of those who answer for the call.
+pub spec fn relies_on(design: Design, route: NamedRoute, permission: Permission) -> Bool {
+  opaque
+
+  any source in sources(design, route.caller, route.target) {
+    home(design, source) is some(from)
+      and home(design, route.target) is some(to)
+      and from != to
+      and decides(permission, design.permissions, from, to)
   }
 }

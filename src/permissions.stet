@@ -1,5 +1,7 @@
 // Decides whether one component may call another, by the most specific permissions.
 
+part proofs/permissions
+
 import ./design { Permission }
 
 // Whether the component `inner` is `outer`, or is nested in it at any depth.
@@ -28,6 +30,17 @@ pub fn is_allowed(permissions: [Permission], from: Str, to: Str) -> Bool {
   // A denial of this very link can't be got round.
   claim if permissions.any(p => p.effect is :deny and p.from == from and p.to == to) { not result }
 
+  // A denial stands unless an exception is narrower at one end, and no wider at the other.
+  claim result
+    == ((any p in permissions { p.effect is :allow and applies(p, from, to) })
+      and every denial in permissions {
+        if denial.effect is :deny and applies(denial, from, to) {
+          any p in permissions {
+            p.effect is :allow and applies(p, from, to) and is_deeper(p, denial)
+          }
+        }
+      })
+
   // A permission that's more specific than all that disagree with it decides.
   claim every p in permissions {
     if applies(p, from, to) and is_deeper_than_opponents(p, permissions, from, to) {
@@ -50,21 +63,49 @@ spec fn applies(p: Permission, from: Str, to: Str) -> Bool {
 }
 
 // Of two paths that enclose the same component, the longer is the deeper.
+spec fn is_deeper(p: Permission, other: Permission) -> Bool {
+  p.from.size >= other.from.size
+    and p.to.size >= other.to.size
+    and p.from.size + p.to.size > other.from.size + other.to.size
+}
+
 spec fn is_deeper_than_opponents(p: Permission, all: [Permission], from: Str, to: Str) -> Bool {
   every other in all {
-    if other.effect != p.effect and applies(other, from, to) {
-      p.from.size >= other.from.size
-        and p.to.size >= other.to.size
-        and p.from.size + p.to.size > other.from.size + other.to.size
-    }
+    if other.effect != p.effect and applies(other, from, to) { is_deeper(p, other) }
   }
+}
+
+// Whether a permission is among the most specific for a link, and is on the side that won.
+pub spec fn decides(p: Permission, all: [Permission], from: Str, to: Str) -> Bool {
+  opaque
+
+  all.has(p)
+    and applies(p, from, to)
+    and (p.effect is :allow) == is_allowed(all, from, to)
+    and every other in all { not (applies(other, from, to) and is_deeper(other, p)) }
 }
 
 // Returns the most specific permissions that allow a link, or those that deny it if it isn't
 // allowed. There are none if the design says nothing about it.
 pub fn deciding(permissions: [Permission], from: Str, to: Str) -> List<Permission> {
+  claim every p: Permission { result.has(p) == decides(p, permissions, from, to) }
+
   covering = Set.of(permissions.filter(p => covers(p, from, to))).keys()
   allowed = is_allowed(covering, from, to)
+  prove every p: Permission {
+    covering.has(p) == (permissions.has(p) and applies(p, from, to))
+  }
+
+  prove allowed == is_allowed(permissions, from, to)
+  prove every p in covering {
+    every other in covering { overrides(other, p) == is_deeper(other, p) }
+  }
+
+  prove every p in covering {
+    decides(p, permissions, from, to)
+      == ((p.effect is :allow) == allowed and not covering.any(other => overrides(other, p)))
+  }
+
   covering.filter(p => {
     (p.effect is :allow) == allowed and not covering.any(other => overrides(other, p))
   })

@@ -5,12 +5,17 @@ part proofs/report
 import ./design { Design, Permission }
 import ./diagram { Diagram, Verdict }
 import ./display { report_text }
-import ./functions { Function }
+import ./functions { ComponentId, Function, are_sources }
 import ./links {
-  Bypass, Evidence, Link, bypasses, is_under, links_with, lists_traffic, route_shown, unseen_links,
+  Bypass, Evidence, Link, bypasses, decides_between, is_under, is_used, joins, links_with,
+  lists_traffic, route_shown, unseen_links,
 }
-import ./meaning { count_on, count_with, home, is_moved, judgment, route_of, sources, verdict_on }
+import ./meaning {
+  count_on, count_with, home, is_moved, NamedRoute, judgment, relies_on, route_of, sources,
+  verdict_on,
+}
 import ./moves { best_moves, gain, moved_by_name, moving_follows, recounts_by_name }
+import ./permissions { decides, only_deciders_matter }
 import ./recording { Recording, Traffic, accounts_for, each_call_is_merged }
 import ./totals {
   Totals, charged_with, charges_by_name, count_verdicts, counts_by_name, total_of, violations,
@@ -47,6 +52,7 @@ pub spec fn is_true_of(found: Report, design: Design, calls: [Call]) -> Bool {
   counts_each_call(found.totals, design, calls)
     and lists_calls(found.forbidden, :forbidden, design, calls)
     and lists_calls(found.confirmed, :permitted, design, calls)
+    and are_unseen(found.unseen, design, calls)
     and are_exact(found.moves, design, calls)
     and are_best(found.moves, design, calls)
 }
@@ -90,6 +96,18 @@ spec fn belongs_in(
     and judgment(design, seen.caller, seen.target) == verdict
     and home(design, seen.caller) == link.from
     and home(design, seen.target) == link.to
+}
+
+// These are just the allowing permissions that no call relies on.
+pub spec fn are_unseen(unseen: [Permission], design: Design, calls: [Call]) -> Bool {
+  opaque
+
+  every p: Permission {
+    unseen.has(p)
+      == (design.permissions.has(p)
+        and p.effect is :allow
+        and every call in calls { not relies_on(design, route_of(design, call), p) })
+  }
 }
 
 // Each move is from the function's own component to a declared one. In any design that differs by
@@ -150,6 +168,8 @@ pub fn report_on(diagram: Diagram, recorded: Recording) -> Report {
   proof links_by_name(confirmed, :permitted, design, diagram, functions, traffic, calls)
   forbidden = links_with(:forbidden, diagram, functions, traffic)
   proof links_by_name(forbidden, :forbidden, design, diagram, functions, traffic, calls)
+  unseen = unseen_links(diagram, functions, traffic)
+  proof unseen_by_name(unseen, design, diagram, functions, traffic, calls)
   moves = suggest_moves(diagram, functions, traffic)
   proof moves_by_name(moves, design, diagram, functions, traffic, calls)
   unassigned = functions.filter(function => function.home is none and not function.is_helper)
@@ -158,7 +178,7 @@ pub fn report_on(diagram: Diagram, recorded: Recording) -> Report {
     confirmed,
     forbidden,
     bypasses: bypasses(diagram, functions, traffic),
-    unseen: unseen_links(diagram, functions, traffic),
+    unseen,
     unassigned: unassigned.map(function => function.name).sorted(),
     moves,
   }

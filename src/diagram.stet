@@ -69,6 +69,11 @@ fn Diagram.bypasses(self, from: ComponentId, target: Function, gate: ComponentId
 // Returns the outermost component whose entry points a call goes round.
 pub fn Diagram.bypassed(self, caller: Function, target: Function) -> ComponentId? {
   claim if result is not none { @forbids(caller, target) }
+  claim if result is some(gate) {
+    @goes_round(caller, target, gate)
+  } else {
+    every gate in 0..@components.size { not @goes_round(caller, target, gate) }
+  }
 
   from = try caller.home
   bypassed = @gates[try target.home].filter(gate => @bypasses(from, target, gate))
@@ -92,6 +97,22 @@ pub spec fn Diagram.verdict(self, caller: Function, target: Function) -> Verdict
   if @forbids(caller, target) { :forbidden } else { :permitted }
 }
 
+pub spec fn Diagram.goes_round(
+  self,
+  caller: Function,
+  target: Function,
+  gate: ComponentId,
+) -> Bool {
+  (some(from_id), some(to_id)) = (caller.home, target.home) else return false
+  from = @components.get(from_id) else return false
+  to = @components.get(to_id) else return false
+  entered = @components.get(gate) else return false
+  is_within(to.path, entered.path)
+    and not is_within(from.path, entered.path)
+    and entered.entry_points.size > 0
+    and not target.entry_of.has(gate)
+}
+
 pub spec fn Diagram.follows(self, design: Design) -> Bool {
   @components == design.components
     and @permissions == design.permissions
@@ -103,6 +124,10 @@ pub proof fn Diagram.judges_by_name(self, design: Design, caller: Function, targ
   require @follows(design), caller.follows(design), target.follows(design)
 
   claim @verdict(caller, target) == judgment(design, caller.name, target.name)
+  claim every gate, entered in design.components {
+    @goes_round(caller, target, gate)
+      == meaning.goes_round(design, entered, caller.name, target.name)
+  }
 }
 
 // A call between two components is forbidden unless the permissions allow it, and its target is an
@@ -113,12 +138,8 @@ pub spec fn Diagram.forbids(self, caller: Function, target: Function) -> Bool {
   to = @components.get(to_id) else return false
   if from_id == to_id { return false }
 
-  not is_allowed(@permissions, from.path, to.path) or any id, entered in @components {
-    is_within(to.path, entered.path)
-      and not is_within(from.path, entered.path)
-      and entered.entry_points.size > 0
-      and not target.entry_of.has(id)
-  }
+  not is_allowed(@permissions, from.path, to.path)
+    or any gate in 0..@components.size { @goes_round(caller, target, gate) }
 }
 
 spec fn is_row_of(

@@ -120,17 +120,17 @@ fn group_by_ends(
 // Returns the bypassed components, busiest first. That includes calls whose link isn't allowed
 // either, since allowing the link wouldn't mend them.
 pub fn bypasses(diagram: Diagram, functions: [Function], traffic: [Traffic]) -> List<Bypass> {
-  var groups = Map<ComponentId, List<Evidence>>()
-  for calls in traffic {
-    for source in calls.sources {
-      gate = diagram.bypassed(functions[source], functions[calls.route.target]) else continue
-      groups.get_or_insert(gate, []).push(evidence(functions, calls, source))
-      break
-    }
-  }
+  claim lists_bypasses(result, diagram, functions, traffic)
 
+  groups = group_by_gate(diagram, functions, traffic).into_list()
+  spec all = groups
   var found = List<Bypass>()
-  for (gate, calls) in take groups.into_list() {
+  for at, (gate, calls) in take groups {
+    invariant found.size == at and every done, bypass in found {
+      bypass.component == diagram.components[all[done].0].path
+        and is_permutation(bypass.calls, all[done].1)
+    }
+
     found.push(Bypass {
       component: diagram.components[gate].path,
       entry_points: diagram.components[gate].entry_points,
@@ -139,8 +139,67 @@ pub fn bypasses(diagram: Diagram, functions: [Function], traffic: [Traffic]) -> 
     })
   }
 
+  prove lists_bypasses(found, diagram, functions, traffic)
   found.sort_by(bypass => (-bypass.count, bypass.component[..]))
   found
+}
+
+fn group_by_gate(
+  diagram: Diagram,
+  functions: [Function],
+  traffic: [Traffic],
+) -> Map<ComponentId, List<Evidence>> {
+  claim every gate, group in result {
+    every seen in group {
+      any calls in traffic { shows_bypass(seen, gate, diagram, functions, calls) }
+    }
+  }
+
+  claim every calls in traffic {
+    not is_bypass(diagram, functions, calls) or any gate, group in result {
+      any seen in group { shows_bypass(seen, gate, diagram, functions, calls) }
+    }
+  }
+
+  var groups = Map<ComponentId, List<Evidence>>()
+  for at, calls in traffic {
+    invariant every gate, group in groups {
+      every seen in group {
+        any done in traffic { shows_bypass(seen, gate, diagram, functions, done) }
+      }
+    }
+
+    invariant every done in traffic[..at] {
+      not is_bypass(diagram, functions, done) or any gate, group in groups {
+        any seen in group { shows_bypass(seen, gate, diagram, functions, done) }
+      }
+    }
+
+    (gate, seen) = first_bypass(diagram, functions, calls) else continue
+    groups.get_or_insert(gate, []).push(seen)
+  }
+
+  groups
+}
+
+// A callback is listed once, under the first registrant whose call would go round an entry point.
+fn first_bypass(
+  diagram: Diagram,
+  functions: [Function],
+  calls: Traffic,
+) -> (ComponentId, Evidence)? {
+  claim if result is some((gate, seen)) {
+    shows_bypass(seen, gate, diagram, functions, calls)
+  } else {
+    not is_bypass(diagram, functions, calls)
+  }
+
+  for source in calls.sources {
+    gate = diagram.bypassed(functions[source], functions[calls.route.target]) else continue
+    return (gate, evidence(functions, calls, source))
+  }
+
+  none
 }
 
 // Returns the allowing permissions that no call relied on, in the order that they were declared. A
@@ -348,4 +407,62 @@ pub spec fn is_used(
       any source in calls.sources { joins(ends, functions, source, calls) }
     }
   }
+}
+
+pub spec fn is_bypass(diagram: Diagram, functions: [Function], calls: Traffic) -> Bool {
+  opaque
+
+  target = functions.get(calls.route.target) else return false
+  any id in calls.sources {
+    functions.get(id) is some(source)
+      and any gate in 0..diagram.components.size { diagram.goes_round(source, target, gate) }
+  }
+}
+
+pub spec fn shows_bypass(
+  seen: Evidence,
+  gate: ComponentId,
+  diagram: Diagram,
+  functions: [Function],
+  calls: Traffic,
+) -> Bool {
+  opaque
+
+  target = functions.get(calls.route.target) else return false
+  any id in calls.sources {
+    shows(seen, functions, calls, id)
+      and functions.get(id) is some(source)
+      and diagram.goes_round(source, target, gate)
+  }
+}
+
+pub spec fn is_behind(
+  bypass: Bypass,
+  seen: Evidence,
+  diagram: Diagram,
+  functions: [Function],
+  calls: Traffic,
+) -> Bool {
+  any gate, component in diagram.components {
+    bypass.component == component.path and shows_bypass(seen, gate, diagram, functions, calls)
+  }
+}
+
+// Whether some bypasses have all the traffic that goes round an entry point, and no other.
+pub spec fn lists_bypasses(
+  found: [Bypass],
+  diagram: Diagram,
+  functions: [Function],
+  traffic: [Traffic],
+) -> Bool {
+  (every bypass in found {
+    every seen in bypass.calls {
+      any calls in traffic { is_behind(bypass, seen, diagram, functions, calls) }
+    }
+  })
+    and every calls in traffic {
+      not is_bypass(diagram, functions, calls) or any bypass in found {
+        any seen in bypass.calls { is_behind(bypass, seen, diagram, functions, calls) }
+      }
+    }
 }

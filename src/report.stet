@@ -7,12 +7,12 @@ import ./diagram { Diagram, Verdict }
 import ./display { report_text }
 import ./functions { ComponentId, Function, are_sources }
 import ./links {
-  Bypass, Evidence, Link, bypasses, decides_between, is_under, is_used, joins, links_with,
-  lists_traffic, route_shown, unseen_links,
+  Bypass, Evidence, Link, bypasses, decides_between, is_behind, is_bypass, is_under, lists_bypasses,
+  is_used, joins, links_with, lists_traffic, route_shown, unseen_links,
 }
 import ./meaning {
-  count_on, count_with, home, is_moved, NamedRoute, judgment, relies_on, route_of, sources,
-  verdict_on,
+  count_on, count_with, home, is_moved, NamedRoute, goes_round, judgment, relies_on, route_of,
+  sources, verdict_on,
 }
 import ./moves { best_moves, gain, moved_by_name, moving_follows, recounts_by_name }
 import ./permissions { decides, only_deciders_matter }
@@ -52,6 +52,7 @@ pub spec fn is_true_of(found: Report, design: Design, calls: [Call]) -> Bool {
   counts_each_call(found.totals, design, calls)
     and lists_calls(found.forbidden, :forbidden, design, calls)
     and lists_calls(found.confirmed, :permitted, design, calls)
+    and are_bypasses(found.bypasses, design, calls)
     and are_unseen(found.unseen, design, calls)
     and are_exact(found.moves, design, calls)
     and are_best(found.moves, design, calls)
@@ -88,14 +89,45 @@ spec fn belongs_in(
   design: Design,
   calls: [Call],
 ) -> Bool {
-  route = route_shown(seen)
-  seen.count == count_on(design, calls, route)
-    and seen.count > 0
-    and verdict_on(design, route) == verdict
-    and sources(design, route.caller, route.target).has(seen.caller)
+  is_recorded(seen, design, calls)
+    and verdict_on(design, route_shown(seen)) == verdict
     and judgment(design, seen.caller, seen.target) == verdict
     and home(design, seen.caller) == link.from
     and home(design, seen.target) == link.to
+}
+
+// Evidence gives the number of calls on its route, and names someone who answers for them.
+spec fn is_recorded(seen: Evidence, design: Design, calls: [Call]) -> Bool {
+  route = route_shown(seen)
+  0 < seen.count == count_on(design, calls, route)
+    and sources(design, route.caller, route.target).has(seen.caller)
+}
+
+// Each call that goes round an entry point is listed, and each that's listed does go round those of
+// the component that it's under.
+spec fn are_bypasses(found: [Bypass], design: Design, calls: [Call]) -> Bool {
+  opaque
+
+  (every call in calls {
+    not is_bypassing(design, route_of(design, call)) or any bypass in found {
+      any seen in bypass.calls { route_shown(seen) == route_of(design, call) }
+    }
+  })
+    and every bypass in found {
+      every seen in bypass.calls { belongs_under(bypass, seen, design, calls) }
+    }
+}
+
+spec fn is_bypassing(design: Design, route: NamedRoute) -> Bool {
+  any source in sources(design, route.caller, route.target) {
+    any entered in design.components { goes_round(design, entered, source, route.target) }
+  }
+}
+
+spec fn belongs_under(bypass: Bypass, seen: Evidence, design: Design, calls: [Call]) -> Bool {
+  is_recorded(seen, design, calls) and any entered in design.components {
+    entered.path == bypass.component and goes_round(design, entered, seen.caller, seen.target)
+  }
 }
 
 // These are just the allowing permissions that no call relies on.
@@ -168,6 +200,8 @@ pub fn report_on(diagram: Diagram, recorded: Recording) -> Report {
   proof links_by_name(confirmed, :permitted, design, diagram, functions, traffic, calls)
   forbidden = links_with(:forbidden, diagram, functions, traffic)
   proof links_by_name(forbidden, :forbidden, design, diagram, functions, traffic, calls)
+  bypassed = bypasses(diagram, functions, traffic)
+  proof bypasses_by_name(bypassed, design, diagram, functions, traffic, calls)
   unseen = unseen_links(diagram, functions, traffic)
   proof unseen_by_name(unseen, design, diagram, functions, traffic, calls)
   moves = suggest_moves(diagram, functions, traffic)
@@ -177,7 +211,7 @@ pub fn report_on(diagram: Diagram, recorded: Recording) -> Report {
     totals: count_verdicts(diagram, functions, traffic),
     confirmed,
     forbidden,
-    bypasses: bypasses(diagram, functions, traffic),
+    bypasses: bypassed,
     unseen,
     unassigned: unassigned.map(function => function.name).sorted(),
     moves,

@@ -87,6 +87,47 @@ proof fn links_by_name(
   }
 }
 
+proof fn bypasses_by_name(
+  found: [Bypass],
+  design: Design,
+  diagram: Diagram,
+  functions: [Function],
+  traffic: [Traffic],
+  calls: [Call],
+) {
+  require diagram.follows(design), accounts_for(design, functions, traffic, calls)
+  require lists_bypasses(found, diagram, functions, traffic)
+
+  claim are_bypasses(found, design, calls)
+
+  each_call_is_merged(design, functions, traffic, calls)
+  prove every merged in traffic {
+    every id in merged.sources {
+      every gate, entered in design.components {
+        diagram.goes_round(functions[id], functions[merged.route.target], gate)
+          == goes_round(design, entered, functions[id].name, functions[merged.route.target].name)
+      }
+    }
+  } by {
+    diagram.judges_by_name(design, functions[id], functions[merged.route.target])
+  }
+
+  prove every merged in traffic {
+    if is_bypassing(design, merged.route.named(functions)) { is_bypass(diagram, functions, merged) }
+  }
+
+  prove every bypass in found {
+    every seen in bypass.calls {
+      every merged in traffic {
+        if is_behind(bypass, seen, diagram, functions, merged) {
+          route_shown(seen) == merged.route.named(functions)
+            and belongs_under(bypass, seen, design, calls)
+        }
+      }
+    }
+  }
+}
+
 proof fn unseen_by_name(
   unseen: [Permission],
   design: Design,

@@ -1,9 +1,71 @@
-// The rules that take two checks to state. Each function tries one as a user would, and is proved
-// to return true.
+// The harms that must never happen, each put to the real `check` as a user would see it.
 
 import ./archcheck { CallTree, Design, check }
+import ./src/meaning { home, is_helper, judgment, matches, route_of, sources, verdict_on }
+import ./src/links { route_shown }
+import ./src/permissions { is_within }
 import ./src/report { no_verdict_changes }
-import ./src/trees { all_calls }
+import ./src/trees { Call, all_calls }
+
+// Take any call with only helpers between it and some function above it. If that function may not
+// call the target, and it isn't a callback, the report names the two of them.
+pub proof fn no_helper_hides_a_link(design: Design, trees: [CallTree], index: Size, at: Size) {
+  spec calls = all_calls(trees)
+
+  require index < calls.size, at < calls[index].stack.size
+
+  spec stack = calls[index].stack
+  spec caller = stack[at].function
+  spec target = calls[index].node.function
+
+  require every node in stack[at + 1..] { is_helper(design, node.function) }
+  require judgment(design, caller, target) is :forbidden
+  require every callback in design.callbacks {
+    not (matches(callback.pattern, target) and matches(callback.called_by, caller))
+  }
+
+  claim if check(design, trees) returns report {
+    report.totals.forbidden > 0 and any link in report.forbidden {
+      any seen in link.calls { seen.caller == caller and seen.target == target }
+    }
+  }
+
+  route = route_of(design, calls[index])
+  prove not is_helper(design, caller)
+  prove stack.find_last_where(node => not is_helper(design, node.function)) == at
+  prove route.caller == caller and route.target == target
+  prove sources(design, caller, target) == [caller]
+  prove verdict_on(design, route) is :forbidden
+}
+
+// No link is confirmed unless an `allow` covers it, or if that very link is denied.
+pub proof fn no_link_is_confirmed_unasked(design: Design, trees: [CallTree]) {
+  claim if check(design, trees) returns report {
+    every link in report.confirmed {
+      (any p in design.permissions {
+        p.effect is :allow and is_within(link.from, p.from) and is_within(link.to, p.to)
+      })
+        and every p in design.permissions {
+          not (p.effect is :deny and p.from == link.from and p.to == link.to)
+        }
+    }
+  }
+}
+
+// A confirmed call that enters a component with entry points is to a function that one matches.
+pub proof fn no_confirmed_call_goes_round(design: Design, trees: [CallTree]) {
+  claim if check(design, trees) returns report {
+    every link in report.confirmed {
+      every entered in design.components {
+        if is_within(link.to, entered.path) and not is_within(link.from, entered.path) {
+          entered.entry_points.size == 0 or every seen in link.calls {
+            any pattern in entered.entry_points { matches(pattern, seen.target) }
+          }
+        }
+      }
+    }
+  }
+}
 
 // Taking a suggested move, and checking the same trees again, removes exactly what it states.
 pub fn a_move_removes_what_it_states(design: Design, trees: [CallTree], at: Size) -> Bool {

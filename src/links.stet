@@ -76,6 +76,7 @@ fn group_by_ends(
 ) -> Map<(ComponentId, ComponentId), List<Evidence>> {
   claim result.values().sum(group => group.sum(seen => seen.count))
     == charged_with(diagram, functions, traffic, verdict)
+  claim every _, group in result { group.size > 0 }
   claim every ends, group in result {
     every seen in group {
       any calls in traffic { is_charged(seen, ends, verdict, diagram, functions, calls) }
@@ -92,6 +93,7 @@ fn group_by_ends(
   for at, calls in traffic {
     invariant groups.values().sum(group => group.sum(seen => seen.count))
       == charged_with(diagram, functions, traffic[..at], verdict)
+    invariant every _, group in groups { group.size > 0 }
     invariant every ends, group in groups {
       every seen in group {
         any done in traffic { is_charged(seen, ends, verdict, diagram, functions, done) }
@@ -361,9 +363,11 @@ pub spec fn lists_traffic(
 ) -> Bool {
   links.sum(link => link.count) == charged_with(diagram, functions, traffic, verdict)
     and every link in links {
-      link.count == link.calls.sum(seen => seen.count) and every seen in link.calls {
-        any calls in traffic { is_under(link, seen, verdict, diagram, functions, calls) }
-      }
+      link.calls.size > 0
+        and link.count == link.calls.sum(seen => seen.count)
+        and every seen in link.calls {
+          any calls in traffic { is_under(link, seen, verdict, diagram, functions, calls) }
+        }
     }
     and every calls in traffic {
       worst_verdict(diagram, functions, calls) != verdict or any link in links {

@@ -77,7 +77,8 @@ pub spec fn lists_calls(links: [Link], verdict: Verdict, design: Design, calls: 
       }
     }
     and every link in links {
-      link.count == link.calls.sum(seen => seen.count)
+      link.calls.size > 0
+        and link.count == link.calls.sum(seen => seen.count)
         and every seen in link.calls { belongs_in(link, seen, verdict, design, calls) }
     }
 }

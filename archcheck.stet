@@ -5,8 +5,9 @@ pub module
 import ./src/design
 import ./src/diagram { Diagram }
 import ./src/links
+import ./src/promises { is_true_of }
 import ./src/recording { Recording }
-import ./src/report { is_true_of, report_on }
+import ./src/report { report_on }
 import ./src/totals
 import ./src/trees
 

@@ -2,7 +2,6 @@
 
 import ./archcheck { CallTree, Design, check }
 import ./src/meaning { home, is_helper, judgment, matches, route_of, sources, verdict_on }
-import ./src/links { route_shown }
 import ./src/permissions { is_within }
 import ./src/report { no_verdict_changes }
 import ./src/trees { Call, all_calls }

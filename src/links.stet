@@ -299,6 +299,8 @@ fn busiest_first(take calls: List<Evidence>) -> List<Evidence> {
 // No name comes before every name, even the empty one that a tracer may give to a closure.
 fn name_key(name: Text?) -> (Bool, Str) { (name is not none, name else "") }
 
+// The rest of this file is the terms of the claims above.
+
 // The route that a piece of evidence is about.
 pub spec fn route_shown(seen: Evidence) -> NamedRoute {
   NamedRoute { caller: seen.dispatcher else seen.caller, helper: seen.helper, target: seen.target }

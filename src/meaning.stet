@@ -87,6 +87,7 @@ pub spec fn gets(design: Design, route: NamedRoute, verdict: Verdict) -> Bool {
   }
 }
 
+// A route as the user would write it. `helper` is the first one that the call went through.
 pub data NamedRoute { caller: Text, helper: Text?, target: Text }
 
 // However many helpers come between, a call's caller is the nearest function above it that isn't
@@ -102,10 +103,12 @@ pub spec fn route_of(design: Design, call: Call) -> NamedRoute {
   }
 }
 
+// The number of calls that took a route.
 pub spec fn count_on(design: Design, calls: [Call], route: NamedRoute) -> Int {
   calls.sum(call => if route_of(design, call) == route { call.node.times } else { 0 })
 }
 
+// The number of calls that get a verdict, with each judged by itself.
 pub spec fn count_with(design: Design, calls: [Call], verdict: Verdict) -> Int {
   opaque
 

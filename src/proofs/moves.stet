@@ -9,7 +9,7 @@ pub spec fn moved_by_name(functions: [Function], name: Str, to: ComponentId) -> 
 }
 
 // Whether a table is another with its functions placed as `after` says.
-pub spec fn is_replaced(
+pub spec fn is_rearranged(
   placed: [Function],
   after: Design,
   functions: [Function],
@@ -36,7 +36,7 @@ pub proof fn moving_follows(
   require to < design.components.size, home(design, name) is not none
   require is_moved(after, design, name, design.components[to].path)
 
-  claim is_replaced(moved_by_name(functions, name, to), after, functions, design)
+  claim is_rearranged(moved_by_name(functions, name, to), after, functions, design)
 }
 
 // Routes and their sources depend on the helpers and the callbacks, and not on anyone's component.
@@ -50,7 +50,7 @@ pub proof fn recounts_by_name(
   calls: [Call],
 ) {
   require diagram.follows(design), accounts_for(design, functions, traffic, calls)
-  require is_replaced(placed, after, functions, design)
+  require is_rearranged(placed, after, functions, design)
 
   claim violations(diagram, placed, traffic) == count_with(after, calls, :forbidden)
 

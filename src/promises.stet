@@ -1,0 +1,146 @@
+// What's proved of a report, in terms of the user's own design and calls. README.md has it in
+// words.
+
+import ./design { Design, Permission }
+import ./diagram { Verdict }
+import ./links { Bypass, Evidence, Link, route_shown }
+import ./meaning {
+  NamedRoute, count_on, count_with, goes_round, home, is_moved, judgment, relies_on, route_of,
+  sources, verdict_on,
+}
+import ./report { Move, Report }
+import ./totals { Totals, total_of }
+import ./trees { Call }
+
+pub spec fn is_true_of(found: Report, design: Design, calls: [Call]) -> Bool {
+  counts_each_call(found.totals, design, calls)
+    and lists_calls(found.forbidden, :forbidden, design, calls)
+    and lists_calls(found.confirmed, :permitted, design, calls)
+    and are_bypasses(found.bypasses, design, calls)
+    and are_unseen(found.unseen, design, calls)
+    and are_exact(found.moves, design, calls)
+    and are_best(found.moves, design, calls)
+}
+
+// Each call is in the total for its own verdict, and in no other.
+spec fn counts_each_call(totals: Totals, design: Design, calls: [Call]) -> Bool {
+  every verdict: Verdict {
+    total_of(totals, verdict) == count_with(design, calls, verdict)
+  }
+}
+
+// Each call with a verdict is listed under its own route, through however many helpers it went.
+// Nothing else is listed, and the counts add up.
+pub spec fn lists_calls(links: [Link], verdict: Verdict, design: Design, calls: [Call]) -> Bool {
+  opaque
+
+  links.sum(link => link.count) == count_with(design, calls, verdict)
+    and every call in calls {
+      verdict_on(design, route_of(design, call)) != verdict or any link in links {
+        any seen in link.calls { route_shown(seen) == route_of(design, call) }
+      }
+    }
+    and every link in links {
+      link.calls.size > 0
+        and link.count == link.calls.sum(seen => seen.count)
+        and every seen in link.calls { belongs_in(link, seen, verdict, design, calls) }
+    }
+}
+
+pub spec fn belongs_in(
+  link: Link,
+  seen: Evidence,
+  verdict: Verdict,
+  design: Design,
+  calls: [Call],
+) -> Bool {
+  is_recorded(seen, design, calls)
+    and verdict_on(design, route_shown(seen)) == verdict
+    and judgment(design, seen.caller, seen.target) == verdict
+    and home(design, seen.caller) == link.from
+    and home(design, seen.target) == link.to
+}
+
+// Evidence gives the number of calls on its route, and names someone who answers for them.
+pub spec fn is_recorded(seen: Evidence, design: Design, calls: [Call]) -> Bool {
+  route = route_shown(seen)
+  0 < seen.count == count_on(design, calls, route)
+    and sources(design, route.caller, route.target).has(seen.caller)
+}
+
+// Each call that goes round an entry point is listed, and each that's listed does go round those of
+// the component that it's under.
+pub spec fn are_bypasses(found: [Bypass], design: Design, calls: [Call]) -> Bool {
+  opaque
+
+  (every call in calls {
+    not is_bypassing(design, route_of(design, call)) or any bypass in found {
+      any seen in bypass.calls { route_shown(seen) == route_of(design, call) }
+    }
+  })
+    and every bypass in found {
+      every seen in bypass.calls { belongs_under(bypass, seen, design, calls) }
+    }
+}
+
+pub spec fn is_bypassing(design: Design, route: NamedRoute) -> Bool {
+  any source in sources(design, route.caller, route.target) {
+    any entered in design.components { goes_round(design, entered, source, route.target) }
+  }
+}
+
+pub spec fn belongs_under(bypass: Bypass, seen: Evidence, design: Design, calls: [Call]) -> Bool {
+  is_recorded(seen, design, calls) and any entered in design.components {
+    entered.path == bypass.component and goes_round(design, entered, seen.caller, seen.target)
+  }
+}
+
+// These are just the allowing permissions that no call relies on.
+pub spec fn are_unseen(unseen: [Permission], design: Design, calls: [Call]) -> Bool {
+  opaque
+
+  every p: Permission {
+    unseen.has(p)
+      == (design.permissions.has(p)
+        and p.effect is :allow
+        and every call in calls { not relies_on(design, route_of(design, call), p) })
+  }
+}
+
+// Each move is from the function's own component to a declared one. In any design that differs by
+// just that move, the calls have exactly as many fewer violations as it says.
+pub spec fn are_exact(moves: [Move], design: Design, calls: [Call]) -> Bool {
+  opaque
+
+  every move in moves {
+    move.removes > 0
+      and home(design, move.function) == move.from
+      and design.components.any(component => component.path == move.to)
+      and every after: Design {
+        if is_moved(after, design, move.function, move.to) {
+          removed(design, after, calls) == move.removes
+        }
+      }
+  }
+}
+
+// Whatever move of a function would help, one that's at least as good is suggested for it.
+pub spec fn are_best(moves: [Move], design: Design, calls: [Call]) -> Bool {
+  opaque
+
+  every name: Text {
+    every to in design.components {
+      every after: Design {
+        if home(design, name) is not none and is_moved(after, design, name, to.path) {
+          removed(design, after, calls) <= 0 or any move in moves {
+            move.function == name and move.removes >= removed(design, after, calls)
+          }
+        }
+      }
+    }
+  }
+}
+
+pub spec fn removed(before: Design, after: Design, calls: [Call]) -> Int {
+  count_with(before, calls, :forbidden) - count_with(after, calls, :forbidden)
+}

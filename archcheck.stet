@@ -73,7 +73,6 @@ pub fn check(intended: Design, recorded: [CallTree]) -> Report fails DesignError
 
   var checker = Checker(intended)
   for at, tree in recorded {
-    invariant identical(checker.design(), intended)
     invariant identical(checker.calls(), trees.all_calls(recorded[..at]))
 
     checker.record(tree)

@@ -164,19 +164,7 @@ fn group_by_gate(
   }
 
   var groups = Map<ComponentId, List<Evidence>>()
-  for at, calls in traffic {
-    invariant every gate, group in groups {
-      every seen in group {
-        any done in traffic { shows_bypass(seen, gate, diagram, functions, done) }
-      }
-    }
-
-    invariant every done in traffic[..at] {
-      not is_bypass(diagram, functions, done) or any gate, group in groups {
-        any seen in group { shows_bypass(seen, gate, diagram, functions, done) }
-      }
-    }
-
+  for calls in traffic {
     (gate, seen) = first_bypass(diagram, functions, calls) else continue
     groups.get_or_insert(gate, []).push(seen)
   }

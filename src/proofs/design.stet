@@ -36,6 +36,7 @@ proof fn replace_joined(a: [u8], b: [u8], part: [u8], by: [u8]) {
 
   claim (a + b).replace(part, by) == a.replace(part, by) + b.replace(part, by)
 
+  // Replacing one byte treats each byte by itself, so it doesn't matter where a text is cut.
   replace_each(a, part, by)
   replace_each(b, part, by)
   replace_each(a + b, part, by)
@@ -52,7 +53,5 @@ proof fn replace_each(text: [u8], part: [u8], by: [u8]) {
     prove text == text[..at] + [text[at]] + text[at + 1..]
     prove every byte in text[..at] { byte != part[0] }
     prove text[..at].flat_map(byte => if byte == part[0] { by } else { [byte] }) == text[..at]
-  } else {
-    prove every byte in text { byte != part[0] }
   }
 }

@@ -63,6 +63,7 @@ pub proof fn recounts_by_name(
       == sources(design, functions[merged.route.caller].name, functions[merged.route.target].name)
   }
 
+  // So the same traffic stands for the same calls in the moved design.
   prove accounts_for(after, placed, traffic, calls)
 
   counts_by_name(after, diagram, placed, traffic, calls, :forbidden)

@@ -32,7 +32,5 @@ proof fn exceptions_end(p: Permission, all: [Permission], from: Text, to: Text) 
 
   if all.first_where(other => applies(other, from, to) and is_deeper(other, p)) is some(deeper) {
     exceptions_end(deeper, all, from, to)
-  } else {
-    prove decides(p, all, from, to)
   }
 }

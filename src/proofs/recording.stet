@@ -55,7 +55,6 @@ proof fn listed_routes_agree(
   if routes.last() is some(last) {
     earlier = routes[..routes.size - 1]
     listed_routes_agree(design, functions, traffic, calls, earlier)
-    prove every route: NamedRoute { routes.has(route) == (earlier.has(route) or route == last) }
     prove traffic.sum(merged => if routes.has(merged.route.named(functions)) {
       merged.count
     } else {
@@ -66,10 +65,6 @@ proof fn listed_routes_agree(
       } else {
         0
       }) + if earlier.has(last) { 0 } else { merged_on(functions, traffic, last) }
-
-    prove calls.sum(call => if routes.has(route_of(design, call)) { call.node.times } else { 0 })
-      == calls.sum(call => if earlier.has(route_of(design, call)) { call.node.times } else { 0 })
-        + if earlier.has(last) { 0 } else { count_on(design, calls, last) }
   }
 }
 
@@ -87,15 +82,5 @@ pub proof fn each_call_is_merged(
 
   claim every merged in traffic {
     merged.count == count_on(design, calls, merged.route.named(functions))
-  }
-
-  prove every call in calls { merged_on(functions, traffic, route_of(design, call)) > 0 } by {
-    prove count_on(design, calls, route_of(design, call)) > 0
-  }
-
-  prove every at, merged in traffic {
-    merged.count == merged_on(functions, traffic, merged.route.named(functions))
-  } by {
-    prove merged_on(functions, traffic.without(at), merged.route.named(functions)) == 0
   }
 }

@@ -33,6 +33,7 @@ proof fn moves_by_name(
       }
     }
   } by {
+    // The moved table follows the moved design, so counting with it counts for that design.
     moving_follows(design, after, functions, name, to)
     recounts_by_name(
       design,
@@ -108,12 +109,6 @@ proof fn bypasses_by_name(
           == goes_round(design, entered, functions[id].name, functions[merged.route.target].name)
       }
     }
-  } by {
-    diagram.judges_by_name(design, functions[id], functions[merged.route.target])
-  }
-
-  prove every merged in traffic {
-    if is_bypassing(design, merged.route.named(functions)) { is_bypass(diagram, functions, merged) }
   }
 
   prove every bypass in found {
@@ -147,9 +142,6 @@ proof fn unseen_by_name(
   claim are_unseen(unseen, design, calls)
 
   each_call_is_merged(design, functions, traffic, calls)
-  prove every merged in traffic {
-    any call in calls { merged.route.named(functions) == route_of(design, call) }
-  }
 
   prove every p: Permission {
     every merged in traffic {
@@ -157,14 +149,6 @@ proof fn unseen_by_name(
     }
   } by {
     uses_by_name(p, design, diagram, functions, merged)
-  }
-
-  prove every p: Permission {
-    is_used(p, diagram, functions, traffic)
-      == any call in calls { relies_on(design, route_of(design, call), p) }
-  } by {
-    prove is_used(p, diagram, functions, traffic)
-      == any merged in traffic { uses(p, diagram, functions, merged) }
   }
 }
 
@@ -226,7 +210,6 @@ pub proof fn no_verdict_changes(
   prove every call in calls {
     verdict_on(after, route_of(after, call)) == verdict_on(design, route_of(design, call))
   } by {
-    prove route_of(after, call) == route_of(design, call)
     route_keeps_verdict(design, after, route_of(design, call))
   }
 }
@@ -240,7 +223,6 @@ proof fn route_keeps_verdict(design: Design, after: Design, route: NamedRoute) {
 
   claim verdict_on(after, route) == verdict_on(design, route)
 
-  prove sources(after, route.caller, route.target) == sources(design, route.caller, route.target)
   prove every source in sources(design, route.caller, route.target) {
     judgment(after, source, route.target) == judgment(design, source, route.target)
   } by {

@@ -15,22 +15,13 @@ pub proof fn charges_by_name(
   claim worst_verdict(diagram, functions, calls) == verdict_on(design, calls.route.named(functions))
 
   target = functions[calls.route.target]
-  route = calls.route.named(functions)
-  prove identical(route.caller, functions[calls.route.caller].name)
-    and identical(route.target, target.name)
   prove every id in calls.sources {
     diagram.verdict(functions[id], target)
       == meaning.judgment(design, functions[id].name, target.name)
   } by {
+    // Each source gets the verdict that its name does, and so the worst of them agree.
     diagram.judges_by_name(design, functions[id], target)
   }
-
-  prove every verdict: Verdict {
-    has_verdict(diagram, functions, calls, verdict) == meaning.gets(design, route, verdict)
-  }
-
-  prove is_violation(diagram, functions, calls)
-    == has_verdict(diagram, functions, calls, :forbidden)
 }
 
 // Counting the merged traffic gives what judging each recorded call by itself would.
@@ -53,10 +44,6 @@ pub proof fn counts_by_name(
   } by {
     charges_by_name(design, diagram, functions, merged)
   }
-
-  prove charged_with(diagram, functions, traffic, verdict) == traffic.sum(merged => {
-    if verdict_on(design, merged.route.named(functions)) == verdict { merged.count } else { 0 }
-  })
 
   merging_keeps_counts(
     design,

@@ -11,6 +11,7 @@ SPEC.md is silent on each of these. The answer given is what the package does to
   call is counted once, and is forbidden if it's forbidden to any of them.
 - **Can a helper be a callback, or call one back?** No. Calls are followed through helpers first, so
   that rule 2 has no exception, and a registration that names a helper outright is refused.
+  That means any pattern without a wildcard, even one with escapes.
 - **Which permission is the most specific, if one has the narrower caller and the other the narrower
   target?** Neither overrides the other, so if they disagree, the call is forbidden.
 - **Is a call between a component and one of its parts internal?** No. It needs a permission, like
@@ -33,7 +34,8 @@ SPEC.md is silent on each of these. The answer given is what the package does to
 ## Other rules that a user would notice
 - A callback with several registrants is listed under the first declared that has the worst verdict.
   It uses the permissions of them all, so none of those is unseen.
-- A call that bypasses several nested components is listed once, under the outermost.
+- A call that bypasses several nested components is listed once, under the outermost. Among the
+  bypasses, a callback is listed under the first registrant whose call would be one.
 - A link that only bypassing calls used is neither confirmed nor unseen.
 - An internal call uses no permission, and no denial forbids it.
 - If two components are equally good for a move, the one that was declared first is suggested.
@@ -41,4 +43,4 @@ SPEC.md is silent on each of these. The answer given is what the package does to
   function never is.
 - A move leaves every component's entry point patterns as they are.
 - Findings with the same count are in order of name, so the order of the trees doesn't matter.
-- A permission that's repeated counts as one.
+- A permission that's repeated counts as one. Unseen links are in the order first declared.

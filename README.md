@@ -105,22 +105,43 @@ components, and with the square of the components. test/large.stet checks 4 mill
 
 ## What's proved
 
-- The four totals add up to the number of calls in the trees, and a tree that's refused changes
-  nothing.
-- Each call in a tree is attributed to the nearest function above it that isn't a helper, however
-  many helpers come between. Merging equal calls and listing them as links is only tested.
-- A call between two components is forbidden exactly when its link isn't allowed or it goes round an
-  entry point. No link is allowed without an `allow` that covers it, and a permission that's more
-  specific than all that disagree with it decides.
-- Putting a suggested function in its suggested component, and judging all the merged calls again,
-  lowers the reported violation count by exactly the amount stated. The search misses no better
-  component for any function.
+These hold of every report that `check` or a `Checker` returns, for any design and any trees.
+src/promises.stet and proved.stet state them, in the terms that src/meaning.stet defines.
 
-These are only tested, by examples and against a plain model on random designs: matching names to
-rules, entry points and callbacks; that a denial wins when neither permission is more specific; how
-the calls that aren't forbidden divide among the other three totals; the report's lists and their
-order; that deleting the unseen links changes no verdict; and that `with_function_in` makes just the
-move that was measured. Refusing a bad design, and the report's text, are tested by examples.
+- **Every call is counted once.** Each of the four totals is the number of calls in the trees that
+  the design gives that verdict, by its rules, helpers, callbacks, permissions and entry points. They
+  add up to the number of calls, and a tree that's refused changes nothing.
+- **No helper hides a link.** Each forbidden call is listed in `forbidden`, and each permitted one in
+  `confirmed`, under the nearest function above it that isn't a helper, or for a callback under a
+  registrant who gets that verdict. What's listed has the right components, helper, dispatcher and
+  count, and nothing else is listed.
+- **No call is permitted unless an `allow` covers it.** A permission that's more specific than all
+  that disagree with it decides, and a denial stands unless an `allow` overrides it.
+- **No permitted call goes round an entry point.** Each call that goes round one is in `bypasses`,
+  and each that's there does go round those of the component that it's under.
+- **The unseen links can be deleted.** They're exactly the `allow`s that decide no call's link, and
+  without them every call keeps its verdict.
+- **A move removes exactly what it states.** It's from the function's own component to a declared
+  one, and its gain is exact in any design that differs by just that move. No function that has a
+  component has a better move than the one suggested, or a helpful one if none is. Checking again
+  with `with_function_in` shows that gain, if the function's name has no `?` in it.
 
-The proofs are about calls that return. Indexes, arithmetic and `times` are checked at run time
-wherever they aren't proved.
+Where the proofs stop:
+
+- They're about calls that return a report. That a good design is accepted, including one that a
+  move or a deletion has changed, and that a bad one is refused, is only tested.
+- They rely on the `glob` package's proof of what a pattern matches. That leaves out a pattern with a
+  `?` on a name that isn't ASCII, where they take its answer as it is. This is why moving a name such
+  as `empty?` is only tested.
+- Indexes, arithmetic and `times` are checked at run time wherever they aren't proved.
+
+## What's only tested
+
+The whole report is compared with a plain model on random designs, which have overlapping rules and
+every kind of pattern. With the examples, that's all that checks:
+
+- the order of every list, and that no link, bypass, unseen link or move is repeated;
+- a link's `reason`, a bypass's own `count` and `entry_points`, and the `unassigned` list;
+- which registrant, bypassed component or move is named when several could be.
+
+The report's text, the errors' messages and the builders, such as `allow`, are tested by examples.

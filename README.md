@@ -109,10 +109,10 @@ These hold of every report that `check` or a `Checker` returns, for any design a
 src/promises.stet and proved.stet state them, in the terms that src/meaning.stet defines.
 
 - **Every call is counted once.** Each of the four totals is the number of calls in the trees that
-  the design gives that verdict, by its rules, helpers, callbacks, permissions and entry points. They
-  add up to the number of calls, and a tree that's refused changes nothing.
-- **No helper hides a link.** Each forbidden call is listed in `forbidden`, and each permitted one in
-  `confirmed`, under the nearest function above it that isn't a helper, or for a callback under a
+  the design gives that verdict, by its rules, helpers, callbacks, permissions and entry points.
+  They add up to the number of calls, and a tree that's refused changes nothing.
+- **No helper hides a link.** Each forbidden call is listed in `forbidden`, and each permitted one
+  in `confirmed`, under the nearest function above it that isn't a helper, or for a callback under a
   registrant who gets that verdict. What's listed has the right components, helper, dispatcher and
   count, and nothing else is listed.
 - **No call is permitted unless an `allow` covers it.** A permission that's more specific than all
@@ -130,9 +130,9 @@ Where the proofs stop:
 
 - They're about calls that return a report. That a good design is accepted, including one that a
   move or a deletion has changed, and that a bad one is refused, is only tested.
-- They rely on the `glob` package's proof of what a pattern matches. That leaves out a pattern with a
-  `?` on a name that isn't ASCII, where they take its answer as it is. This is why moving a name such
-  as `empty?` is only tested.
+- They rely on the `glob` package's proof of what a pattern matches. That leaves out a pattern with
+  a `?` on a name that isn't ASCII, where they take its answer as it is. This is why moving a name
+  such as `empty?` is only tested.
 - Indexes, arithmetic and `times` are checked at run time wherever they aren't proved.
 
 ## What's only tested

@@ -53,10 +53,11 @@ Report is Shown {
 pub fn report_on(diagram: Diagram, recorded: Recording) -> Report {
   spec design = recorded.table.design
   spec calls = recorded.calls
-  proved require diagram.follows(design)
 
   claim result.totals.sum() == recorded.total
-  claim is_true_of(result, design, calls)
+
+  // As a `proved require`, this condition would be proved again by each program that imports us.
+  claim if diagram.follows(design) { is_true_of(result, design, calls) }
 
   functions = recorded.functions()
   traffic = recorded.traffic()
@@ -67,7 +68,7 @@ pub fn report_on(diagram: Diagram, recorded: Recording) -> Report {
   moves = suggest_moves(diagram, functions, traffic)
 
   // Each finding was claimed of the package's tables, and these carry it over to names.
-  proof {
+  proof if diagram.follows(design) {
     prove every verdict: Verdict {
       charged_with(diagram, functions, traffic, verdict) == count_with(design, calls, verdict)
     } by {

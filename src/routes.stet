@@ -33,15 +33,14 @@ spec fn name_at(functions: [Function], id: FunctionId) -> Text {
 
 // Returns the route of each frame, given the id of each frame's function.
 pub fn routes_of(frames: [Frame], ids: [FunctionId], table: FunctionTable) -> List<Route> {
-  proved require are_stacked(frames) and ids.size == frames.size
-  proved require every at, id in ids {
+  spec is_numbered = are_stacked(frames) and ids.size == frames.size and every at, id in ids {
     id < table.functions.size and table.functions[id].name == frames[at].node.function
   }
 
-  claim result.size == frames.size
+  claim if is_numbered { result.size == frames.size }
 
   // However many helpers come between, a call is a link from the function above them to its target.
-  claim every at in 1..frames.size {
+  claim not is_numbered or every at in 1..frames.size {
     result[at].is_among(table.functions)
       and result[at].named(table.functions) == route_of(table.design, frames[at].call())
   }
@@ -49,13 +48,16 @@ pub fn routes_of(frames: [Frame], ids: [FunctionId], table: FunctionTable) -> Li
   var routes: List<Route> = [Route { caller: ids[0], target: ids[0] }]
   for at in 1..frames.size {
     invariant routes.size == at and routes[0] == Route { caller: ids[0], target: ids[0] }
-    invariant every done in 1..at {
+    invariant not is_numbered or every done in 1..at {
       routes[done].is_among(table.functions)
         and routes[done].target == ids[done]
         and routes[done].named(table.functions) == route_of(table.design, frames[done].call())
     }
 
-    proof one_call_deeper(table.design, frames[frames[at].parent].call(), frames[at].call())
+    proof if is_numbered {
+      one_call_deeper(table.design, frames[frames[at].parent].call(), frames[at].call())
+    }
+
     routes.push(routes[frames[at].parent].onward_to(ids[at], table.functions))
   }
 

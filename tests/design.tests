@@ -53,11 +53,21 @@ test "a callback's registrant needs a component, but its dispatcher doesn't" {
 }
 
 test "a callback can't name a helper, though its patterns may cover some" {
-  with_callback("*", "ui.start", "util.*").validate()
+  with_callback("*", "ui.start", "*.run").validate()
 
   (pattern, called_by) = each(("util.run", "timer"), ("ui.draw", "util.run"))
   design = with_callback(pattern, "ui.start", called_by)
   expect design.validate() fails :helper_in_callback("util.run")
+}
+
+test "a callback's pattern can't cover only helpers" {
+  only_helpers = each("util.*", "util.timer_*", "util.run?")
+  design = each(
+    with_callback(only_helpers, "ui.start", "timer"),
+    with_callback("ui.draw", "ui.start", only_helpers),
+  )
+
+  expect design.validate() fails DesignError.helper_in_callback(refused) and refused == only_helpers
 }
 
 test "a callback can't name a helper whose name needs escaping" {
@@ -74,5 +84,6 @@ test "a callback can't name a helper whose name needs escaping" {
 }
 
 test "a wildcard after an escaped backslash is still a wildcard" {
-  with_callback("ui.draw", "ui.start", each(`util.\\*`, `util.\\?`)).validate()
+  design = with_callback("ui.draw", "ui.start", each(`util.\\*`, `util.\\?`))
+  Design { ..design, rules: [assign(`util.\\x`, "ui")] + design.rules }.validate()
 }

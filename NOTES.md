@@ -10,8 +10,10 @@ SPEC.md is silent on each of these. The answer given is what the package does to
 - **What if several functions registered it?** A call tree can't say whose registration fired. The
   call is counted once, and is forbidden if it's forbidden to any of them.
 - **Can a helper be a callback, or call one back?** No. Calls are followed through helpers first, so
-  that rule 2 has no exception, and a registration that names a helper outright is refused.
-  That means any pattern without a wildcard, even one with escapes.
+  that rule 2 has no exception. A registration is refused if one `helper` rule covers either of its
+  patterns, and no `assign` before that rule overlaps the pattern. Any other, such as `*.emit`, is
+  accepted, and silently skips the helpers that it matches. The alternative is to judge a call that
+  a helper dispatches for both the helper's caller and the registrant.
 - **Which permission is the most specific, if one has the narrower caller and the other the narrower
   target?** Neither overrides the other, so if they disagree, the call is forbidden.
 - **Is a call between a component and one of its parts internal?** No. It needs a permission, like

@@ -4,6 +4,7 @@ part proofs/design
 
 import glob
 import ./meaning { is_moved, matches, role }
+import ./patterns { includes, only_match, overlap }
 
 // A component's path says where it's nested: "shop/orders" is a part of "shop".
 pub data Component {
@@ -68,20 +69,6 @@ fn literal(name: Str) -> Text {
   name.replace(`\`, `\\`).replace("*", `\*`).replace("?", `\?`)
 }
 
-// Returns the one name that a pattern matches, or none if it has a wildcard.
-fn only_match(pattern: Str) -> Text? {
-  var name = "", is_escaped = false
-  for character in pattern.chars {
-    if not is_escaped and character is '*' | '?' { return none }
-    is_escaped = not is_escaped and character == '\\'
-    if not is_escaped { name.push_char(character) }
-  }
-
-  // A backslash at the very end has nothing to escape, and matches itself.
-  if is_escaped { name.push('\\') }
-  name
-}
-
 pub type DesignError =
   | invalid_path(Text)
   | duplicate_component(Text)
@@ -141,9 +128,17 @@ fn Design.check_callback(self, callback: Callback) fails DesignError {
 
   // Calls are followed through helpers first, so a registration that names one would never apply.
   for pattern in [callback.pattern, callback.called_by] {
-    name = only_match(pattern) else continue
-    if @role_of(name) is some(:helper) { fail :helper_in_callback(name) }
+    if @names_only_helpers(pattern) { fail :helper_in_callback(only_match(pattern) else pattern) }
   }
+}
+
+// Whether one `helper` rule covers a pattern, and no `assign` before it takes any of its names.
+fn Design.names_only_helpers(self, pattern: Str) -> Bool {
+  if only_match(pattern) is some(name) { return @role_of(name) is some(:helper) }
+
+  at = @rules.find_where(rule => rule.role is :helper and includes(rule.pattern, pattern))
+    else return false
+  @rules[..at].all(rule => rule.role is :helper or not overlap(rule.pattern, pattern))
 }
 
 fn check_declared(paths: Set<Text>, path: Str) fails DesignError {

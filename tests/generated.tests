@@ -5,7 +5,7 @@ import archcheck {
   helper,
 }
 import random { Rng }
-import ./model { exactly, home, report_of, role }
+import ./model { exactly, home, report_of }
 
 const paths: List<Text> = ["a/b/c", "a", "ab", "a/b", "a/d", "ab/e"]
 const names: List<Text> = ["f1", "f2", "fé", "f*", "g1", "g?", `g\1`, ""]
@@ -15,6 +15,13 @@ fn pick(edit rng: Rng, choices: [Text]) -> Text { choices[rng.below(choices.size
 
 fn random_rule(edit rng: Rng, pattern: Str) -> Rule {
   if rng.below(7) == 0 { helper(pattern) } else { assign(pattern, pick(edit rng, paths)) }
+}
+
+// A callback's pattern is refused if it covers only helpers, which registrations.tests checks.
+fn may_register(design: Design, registrant: Str, pattern: Str) -> Bool {
+  trial = Design { ..design, callbacks: [callback(pattern, registrant, pattern)] }
+  trial.validate() catch :helper_in_callback(_) { return false }
+  true
 }
 
 fn random_design(edit rng: Rng) -> Design {
@@ -38,11 +45,9 @@ fn random_design(edit rng: Rng) -> Design {
   rng.shuffle(edit design.rules)
   design.rules.insert(0, helper("wrap"))
 
-  // A callback that names a helper outright is refused, as design.tests shows.
-  usable =
-    names.filter(name => role(design, name) != :helper).map(name => exactly(name)) + wildcards
   for name in names {
     if home(design, name) is not none and rng.below(2) == 0 {
+      usable = patterns.filter(pattern => may_register(design, name, pattern))
       design.callbacks.push(callback(pick(edit rng, usable), name, pick(edit rng, usable)))
     }
   }

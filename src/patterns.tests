@@ -1,0 +1,18 @@
+import glob { matches_wildcard }
+
+fn words(letters: [Str], longest: Int) -> List<Text> {
+  if longest == 0 { return [""] }
+  [""] + words(letters, longest - 1).flat_map(word => letters.map(letter => "{word}{letter}"))
+}
+
+test "every two short patterns compare as the names that they match do" {
+  names = words(["a", "b", "x"], 4)
+  patterns = words(["a", "b", "?", "*"], 3)
+  matched = patterns.map(pattern => Set.of(names.filter(name => matches_wildcard(pattern, name))))
+  for i, first in patterns {
+    for j, second in patterns {
+      expect overlap(first, second) == matched[i].has_any(matched[j])
+      expect includes(first, second) == matched[i].has_all(matched[j])
+    }
+  }
+}

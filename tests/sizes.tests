@@ -1,12 +1,45 @@
-// Designs and recordings that are large in one way or another.
+// Designs and recordings that are large in one way or another. test/growth.sh measures each.
 
-import archcheck { CallTree, Design, Totals, allow, assign, call, callback, check, component }
+import archcheck {
+  CallTree, Design, Totals, allow, assign, call, callback, check, component, helper,
+}
 
 fn layers(count: Int) -> Design {
   Design {
     components: List.filled_by(count, at => component("layer{at}")),
     rules: List.filled_by(count, at => assign("layer{at}.*", "layer{at}")),
   }
+}
+
+fn repeated_trees(count: Int) -> Totals {
+  check(layers(4), List.filled(count, call("layer0.f", [call("layer1.f")]))).totals
+}
+
+fn deep_helpers(count: Int) -> Totals {
+  var design = layers(4), tree = call("layer1.f")
+  design.rules.push(helper("util.*"))
+  for at in 0..count { tree = call("util.f{at}", [tree]) }
+  check(design, [call("layer0.f", [tree])]).totals
+}
+
+fn one_busy_caller(count: Int) -> Totals {
+  check(layers(4), [call("layer0.f", List.filled_by(count, at => call("layer1.f{at}")))]).totals
+}
+
+fn one_busy_target(count: Int) -> Totals {
+  check(layers(4), List.filled_by(count, at => call("layer0.f{at}", [call("layer1.f")]))).totals
+}
+
+// Each layer calls the next, which it may, and goes round its entry point.
+fn chained_layers(count: Int) -> Totals {
+  var design = layers(count), trees = List<CallTree>()
+  for at in 1..count {
+    design.components[at].entry_points = ["*.open"]
+    design.permissions.push(allow("layer{at - 1}", "layer{at}"))
+    trees.push(call("layer{at - 1}.open", [call("layer{at}.open"), call("layer{at}.f")]))
+  }
+
+  check(design, trees).totals
 }
 
 // Each layer may call every layer below it, and does.
@@ -25,6 +58,13 @@ fn shared_handlers(count: Int) -> Totals {
   var design = layers(20)
   design.callbacks = List.filled_by(count, at => callback("*.on_*", "layer{at % 20}.f{at}", "bus"))
   check(design, [call("bus", List.filled_by(count, at => call("layer{at % 20}.on_{at}")))]).totals
+}
+
+// Each handler has a registrant of its own.
+fn own_handlers(count: Int) -> Totals {
+  var design = layers(4)
+  design.callbacks = List.filled_by(count, at => callback("*.on_{at}", "layer0.f{at}", "bus"))
+  check(design, [call("bus", List.filled_by(count, at => call("layer1.on_{at}")))]).totals
 }
 
 test "300 layers may each call every layer below" {

@@ -1,0 +1,30 @@
+#!/bin/sh
+# Checks that the work grows no faster than README.md says, for each shape in tests/sizes.tests.
+# stet counts the work, so the result doesn't depend on how fast or busy the machine is.
+
+status=0
+
+work() {
+  stet eval tests/sizes.tests --cost "$1($2)" | sed -n 's/.*cost: \([0-9]*\) units.*/\1/p'
+}
+
+# Doubling the size may multiply the work by this factor, and by a quarter more.
+grows() {
+  shape=$1 size=$2 factor=$3
+  small=$(work "$shape" "$size")
+  large=$(work "$shape" $((2 * size)))
+  if [ -z "$small" ] || [ -z "$large" ] || [ $((4 * large)) -gt $((5 * factor * small)) ]; then
+    echo "$shape: the work grew from $small to $large, which is more than $factor times"
+    status=1
+  fi
+}
+
+grows repeated_trees 2000 2   # the trees' nodes
+grows deep_helpers 2000 2
+grows one_busy_caller 2000 2  # distinct calls
+grows one_busy_target 2000 2
+grows chained_layers 200 4    # functions times patterns, and the square of the components
+grows own_handlers 200 4
+grows shared_handlers 60 4    # distinct calls times their registrants
+grows dense_links 40 8        # distinct calls, and permissions, times components
+exit $status

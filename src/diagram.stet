@@ -3,7 +3,9 @@
 import ./design { Component, Design, Permission }
 import ./functions { ComponentId, Function }
 import ./meaning { goes_round, judgment }
-import ./permissions { is_allowed, is_within }
+import ./permissions {
+  are_outgoing, decides, deciding, is_allowed, is_within, only_outgoing_matter,
+}
 
 pub table Verdict | severity: Int {
   internal        | 0
@@ -17,12 +19,18 @@ pub table Verdict | severity: Int {
 pub type Diagram {
   pub readonly components: List<Component>,
   pub readonly permissions: List<Permission>,
+  // For each calling component, the permissions that cover it, so that a link needn't read them
+  // all.
+  outgoing: List<List<Permission>>,
   // For each calling component, whether it may call each component.
   allowed: List<List<Bool>>,
   // For each component, the components with entry points that it's within.
   gates: List<List<ComponentId>>,
 }
   claim @allowed.size == @components.size and @gates.size == @components.size
+  claim @outgoing.size == @components.size and every from, outgoing in @outgoing {
+    are_outgoing(outgoing, @components[from].path, @permissions)
+  }
   claim every from, row in @allowed {
     is_row_of(row, @components[from].path, @components, @permissions)
   }
@@ -32,19 +40,27 @@ pub fn Diagram.new(design: Design) -> Diagram {
   claim result.components == design.components and result.permissions == design.permissions
 
   Design { components, permissions, .. } = design
+  var outgoing = List<List<Permission>>()
   var allowed = List<List<Bool>>(), gates = List<List<ComponentId>>()
   for component in components {
+    outgoing.push(outgoing_of(component.path, permissions))
     allowed.push(row_of(component.path, components, permissions))
     gates.push(gates_of(component.path, components))
   }
 
-  Diagram { components, permissions, allowed, gates }
+  Diagram { components, permissions, outgoing, allowed, gates }
+}
+
+fn outgoing_of(from: Str, permissions: [Permission]) -> List<Permission> {
+  claim are_outgoing(result, from, permissions)
+
+  permissions.filter(permission => is_within(from, permission.from))
 }
 
 fn row_of(from: Str, components: [Component], permissions: [Permission]) -> List<Bool> {
   claim is_row_of(result, from, components, permissions)
 
-  outgoing = permissions.filter(permission => is_within(from, permission.from))
+  outgoing = outgoing_of(from, permissions)
   components.map(to => is_allowed(outgoing, from, to.path))
 }
 
@@ -60,6 +76,22 @@ fn gates_of(path: Str, components: [Component]) -> List<ComponentId> {
 }
 
 pub fn Diagram.allows(self, from: ComponentId, to: ComponentId) -> Bool { @allowed[from][to] }
+
+// Returns the most specific permissions that allow a link, or that deny it.
+pub fn Diagram.deciders(self, from: ComponentId, to: ComponentId) -> List<Permission> {
+  claim every p: Permission { result.has(p) == decides_between(p, self, (from, to)) }
+
+  proof if from < @components.size and to < @components.size {
+    only_outgoing_matter(
+      @outgoing[from],
+      @permissions,
+      @components[from].path,
+      @components[to].path,
+    )
+  }
+
+  deciding(@outgoing[from], @components[from].path, @components[to].path)
+}
 
 // Whether a call from a component would go round the entry points of one of its target's gates.
 fn Diagram.bypasses(self, from: ComponentId, target: Function, gate: ComponentId) -> Bool {
@@ -140,6 +172,18 @@ pub spec fn Diagram.forbids(self, caller: Function, target: Function) -> Bool {
 
   not is_allowed(@permissions, from.path, to.path)
     or any gate in 0..@components.size { @goes_round(caller, target, gate) }
+}
+
+pub spec fn decides_between(
+  p: Permission,
+  diagram: Diagram,
+  ends: (ComponentId, ComponentId),
+) -> Bool {
+  opaque
+
+  (some(from), some(to)) =
+    (diagram.components.get(ends.0), diagram.components.get(ends.1)) else return false
+  decides(p, diagram.permissions, from.path, to.path)
 }
 
 spec fn is_row_of(

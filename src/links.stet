@@ -1,10 +1,9 @@
 // Groups calls into links between components, and compares those with the declared ones.
 
 import ./design { Permission }
-import ./diagram { Diagram, Verdict }
+import ./diagram { Diagram, Verdict, decides_between }
 import ./functions { ComponentId, Function, FunctionId }
 import ./meaning { NamedRoute }
-import ./permissions { decides, deciding }
 import ./recording { Traffic }
 import ./totals { charge, charged_with, worst_verdict }
 
@@ -213,7 +212,7 @@ pub fn unseen_links(
       used.has(p) == any ends in seen { not _rest.has(ends) and decides_between(p, diagram, ends) }
     }
 
-    used.extend(deciding_between(diagram, from, to))
+    used.extend(diagram.deciders(from, to))
   }
 
   prove every p: Permission { used.has(p) == is_used(p, diagram, functions, traffic) }
@@ -243,16 +242,10 @@ fn ends_of(caller: Function, target: Function) -> (ComponentId, ComponentId)? {
 }
 
 fn reason_for(verdict: Verdict, diagram: Diagram, from: ComponentId, to: ComponentId) -> Reason {
-  deciders = deciding_between(diagram, from, to)
+  deciders = diagram.deciders(from, to)
   if verdict is :permitted { return :allowed(deciders) }
   if diagram.allows(from, to) { return :bypass }
   if deciders.is_empty() { :undeclared } else { :denied(deciders) }
-}
-
-fn deciding_between(diagram: Diagram, from: ComponentId, to: ComponentId) -> List<Permission> {
-  claim every p: Permission { result.has(p) == decides_between(p, diagram, (from, to)) }
-
-  deciding(diagram.permissions, diagram.components[from].path, diagram.components[to].path)
 }
 
 fn evidence(functions: [Function], calls: Traffic, source: FunctionId) -> Evidence {
@@ -376,18 +369,6 @@ pub spec fn joins(
   (some(caller), some(target)) =
     (functions.get(source), functions.get(calls.route.target)) else return false
   ends.0 != ends.1 and caller.home == ends.0 and target.home == ends.1
-}
-
-pub spec fn decides_between(
-  p: Permission,
-  diagram: Diagram,
-  ends: (ComponentId, ComponentId),
-) -> Bool {
-  opaque
-
-  (some(from), some(to)) =
-    (diagram.components.get(ends.0), diagram.components.get(ends.1)) else return false
-  decides(p, diagram.permissions, from.path, to.path)
 }
 
 pub spec fn is_used(

@@ -3,12 +3,12 @@
 part proofs/report
 
 import ./design { Design, Permission }
-import ./diagram { Diagram, Verdict }
+import ./diagram { Diagram, Verdict, decides_between }
 import ./display { report_text }
 import ./functions { ComponentId, Function, are_sources }
 import ./links {
-  Bypass, Link, bypasses, decides_between, is_behind, is_bypass, is_under, is_used, joins,
-  links_with, lists_bypasses, lists_traffic, route_shown, unseen_links,
+  Bypass, Link, bypasses, is_behind, is_bypass, is_under, is_used, joins, links_with,
+  lists_bypasses, lists_traffic, route_shown, unseen_links,
 }
 import ./meaning {
   NamedRoute, count_with, goes_round, home, is_moved, judgment, relies_on, route_of, sources,

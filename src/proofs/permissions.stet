@@ -1,4 +1,4 @@
-// Why a permission that decides nothing can be deleted.
+// Why a permission that decides nothing can be deleted, or left unread.
 
 part of permissions
 
@@ -33,4 +33,19 @@ proof fn exceptions_end(p: Permission, all: [Permission], from: Text, to: Text) 
   if all.first_where(other => applies(other, from, to) and is_deeper(other, p)) is some(deeper) {
     exceptions_end(deeper, all, from, to)
   }
+}
+
+pub spec fn are_outgoing(outgoing: [Permission], from: Str, permissions: [Permission]) -> Bool {
+  every p: Permission {
+    outgoing.has(p) == (permissions.has(p) and is_within(from, p.from))
+  }
+}
+
+// Permissions that don't cover the caller have no say in a link.
+pub proof fn only_outgoing_matter(outgoing: [Permission], all: [Permission], from: Text, to: Text) {
+  require are_outgoing(outgoing, from, all)
+
+  claim every p: Permission { decides(p, outgoing, from, to) == decides(p, all, from, to) }
+
+  prove is_allowed(outgoing, from, to) == is_allowed(all, from, to)
 }

@@ -100,9 +100,10 @@ distinct call. Both fail with `TooManyCalls` if the total wouldn't fit in an Int
 Moves are alternatives, and don't add up. Take one with
 `design.with_function_in(move.function, move.to)`, and check again.
 
-Time grows with the trees' nodes, with functions times patterns, with distinct calls times
-components, and with the square of the components. test/large.stet checks 4 million calls among
-100,000 functions and 500 components, in about 5 seconds and 160 MB.
+Time grows with the trees' nodes, with functions times patterns, and with the components times each
+of these: the components, the permissions that cover each, and the distinct calls. A callback's call
+counts once for each registrant. test/large.stet checks 4 million calls among 100,000 functions and
+500 components, in about 7 seconds and 170 MB.
 
 ## What's proved
 

@@ -52,16 +52,25 @@ pub fn best_moves(diagram: Diagram, functions: [Function], traffic: [Traffic]) -
   }
 
   touching = index_by_function(functions.size, traffic)
+  culprits = traffic.map(calls => two_culprits(diagram, functions, calls))
   var trial = copy functions, moves = List<Relocation>()
   for id, positions in touching {
     // Each function is back in its own component before the next is tried.
     invariant identical(trial, functions)
 
-    affected = positions.map(at => traffic[at])
-    prove affected == traffic.filter(calls => touches(calls, id))
+    affected = positions.map(at => narrowed(traffic[at], id, culprits[at]))
+    spec whole = positions.map(at => traffic[at])
+    prove whole == traffic.filter(calls => touches(calls, id))
     prove every to in 0..diagram.components.size {
       gain(diagram, functions, affected, id, to) == gain(diagram, functions, traffic, id, to)
     } by {
+      prove every nth, at in positions {
+        stands_for(affected[nth], whole[nth], diagram, functions, id, to)
+      } by {
+        two_culprits_are_enough(diagram, functions, traffic[at], culprits[at], id, to)
+      }
+
+      stand_ins_gain_alike(diagram, functions, affected, whole, id, to)
       only_touching_traffic_matters(diagram, functions, traffic, id, to)
     }
 
@@ -69,6 +78,29 @@ pub fn best_moves(diagram: Diagram, functions: [Function], traffic: [Traffic]) -
   }
 
   moves
+}
+
+// Returns the first two sources that some calls are forbidden to, or as many as there are. If one
+// is moved, the other shows that the calls are still forbidden.
+fn two_culprits(diagram: Diagram, functions: [Function], calls: Traffic) -> List<FunctionId> {
+  claim are_culprits(result, diagram, functions, calls)
+
+  target = functions[calls.route.target]
+  var found = List<FunctionId>()
+  for source in calls.sources {
+    if found.size < 2 and diagram.judge(functions[source], target) is :forbidden {
+      found.push_unique(source)
+    }
+  }
+
+  found
+}
+
+// Leaves out the sources that don't matter to one function's move, since a callback may have
+// hundreds, and each of them is tried in every component.
+fn narrowed(calls: Traffic, id: FunctionId, culprits: [FunctionId]) -> Traffic {
+  if id == calls.route.target { return calls }
+  Traffic { route: calls.route, count: calls.count, sources: [id] + culprits }
 }
 
 // Tries a function in each component, and then puts it back. A tie goes to the first component.

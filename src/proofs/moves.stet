@@ -68,3 +68,82 @@ pub proof fn recounts_by_name(
 
   counts_by_name(after, diagram, placed, traffic, calls, :forbidden)
 }
+
+spec fn is_culprit(
+  id: FunctionId,
+  diagram: Diagram,
+  functions: [Function],
+  calls: Traffic,
+) -> Bool {
+  (some(source), some(target)) =
+    (functions.get(id), functions.get(calls.route.target)) else return false
+  diagram.forbids(source, target)
+}
+
+// Whether these are sources that the calls are forbidden to, and are either two or all of those.
+spec fn are_culprits(
+  found: [FunctionId],
+  diagram: Diagram,
+  functions: [Function],
+  calls: Traffic,
+) -> Bool {
+  (every id in found {
+    calls.sources.has(id) and is_culprit(id, diagram, functions, calls)
+  })
+    and if found.size >= 2 {
+      found[0] != found[1]
+    } else {
+      every id in calls.sources {
+        found.has(id) or not is_culprit(id, diagram, functions, calls)
+      }
+    }
+}
+
+// Whether some traffic has as many violations as some other, both before a move and after it.
+spec fn stands_for(
+  part: Traffic,
+  whole: Traffic,
+  diagram: Diagram,
+  functions: [Function],
+  id: FunctionId,
+  to: ComponentId,
+) -> Bool {
+  opaque
+
+  after = moved(functions, id, to)
+  part.count == whole.count
+    and is_violation(diagram, functions, part) == is_violation(diagram, functions, whole)
+    and is_violation(diagram, after, part) == is_violation(diagram, after, whole)
+}
+
+proof fn two_culprits_are_enough(
+  diagram: Diagram,
+  functions: [Function],
+  calls: Traffic,
+  culprits: [FunctionId],
+  id: FunctionId,
+  to: ComponentId,
+) {
+  require touches(calls, id), are_culprits(culprits, diagram, functions, calls)
+
+  claim stands_for(narrowed(calls, id, culprits), calls, diagram, functions, id, to)
+}
+
+proof fn stand_ins_gain_alike(
+  diagram: Diagram,
+  functions: [Function],
+  parts: [Traffic],
+  wholes: [Traffic],
+  id: FunctionId,
+  to: ComponentId,
+) {
+  require parts.size == wholes.size
+  require every at, part in parts { stands_for(part, wholes[at], diagram, functions, id, to) }
+
+  claim gain(diagram, functions, parts, id, to) == gain(diagram, functions, wholes, id, to)
+
+  if parts.size > 0 {
+    last = parts.size - 1
+    stand_ins_gain_alike(diagram, functions, parts[..last], wholes[..last], id, to)
+  }
+}

@@ -120,7 +120,8 @@ src/promises.stet and proved.stet state them, in the terms that src/meaning.stet
 - **No call is permitted unless an `allow` covers it.** A permission that's more specific than all
   that disagree with it decides, and a denial stands unless an `allow` overrides it.
 - **No permitted call goes round an entry point.** Each call that goes round one is in `bypasses`,
-  and each that's there does go round those of the component that it's under.
+  and each that's there does go round those of the component that it's under. A bypass has that
+  component's `entry_points` and at least one call, and its `count` is the sum of its calls'.
 - **The unseen links can be deleted.** They're exactly the `allow`s that decide no call's link, and
   without them every call keeps its verdict.
 - **A move removes exactly what it states.** It's from the function's own component to a declared
@@ -143,7 +144,7 @@ The whole report is compared with a plain model on random designs, which have ov
 every kind of pattern. With the examples, that's all that checks:
 
 - the order of every list, and that no link, bypass, unseen link or move is repeated;
-- a link's `reason`, a bypass's own `count` and `entry_points`, and the `unassigned` list;
+- a link's `reason`, and the `unassigned` list;
 - which registrant, bypassed component or move is named when several could be.
 
 The report's text, the errors' messages and the builders, such as `allow`, are tested by examples.

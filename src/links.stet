@@ -129,6 +129,8 @@ pub fn bypasses(diagram: Diagram, functions: [Function], traffic: [Traffic]) -> 
   for at, (gate, calls) in take groups {
     invariant found.size == at and every done, bypass in found {
       bypass.component == diagram.components[all[done].0].path
+        and bypass.entry_points == diagram.components[all[done].0].entry_points
+        and bypass.count == all[done].1.sum(seen => seen.count)
         and is_permutation(bypass.calls, all[done].1)
     }
 
@@ -150,6 +152,7 @@ fn group_by_gate(
   functions: [Function],
   traffic: [Traffic],
 ) -> Map<ComponentId, List<Evidence>> {
+  claim every _, group in result { group.size > 0 }
   claim every gate, group in result {
     every seen in group {
       any calls in traffic { shows_bypass(seen, gate, diagram, functions, calls) }
@@ -252,11 +255,13 @@ fn evidence(functions: [Function], calls: Traffic, source: FunctionId) -> Eviden
   claim shows(result, functions, calls, source)
 
   route = calls.route
+  caller = functions[source].name
+  dispatcher = functions[route.caller].name
   Evidence {
-    caller: functions[source].name,
+    caller,
     target: functions[route.target].name,
     count: calls.count,
-    dispatcher: if source == route.caller { none } else { functions[route.caller].name },
+    dispatcher: if dispatcher == caller { none } else { dispatcher },
     helper: route.helper.map(id => functions[id].name),
   }
 }
@@ -295,6 +300,7 @@ pub spec fn shows(
 ) -> Bool {
   functions.get(source)?.name == seen.caller
     and route_shown(seen) == calls.route.named(functions)
+    and seen.dispatcher != seen.caller
     and seen.count == calls.count
 }
 
@@ -419,7 +425,9 @@ pub spec fn is_behind(
   calls: Traffic,
 ) -> Bool {
   any gate, component in diagram.components {
-    bypass.component == component.path and shows_bypass(seen, gate, diagram, functions, calls)
+    bypass.component == component.path
+      and bypass.entry_points == component.entry_points
+      and shows_bypass(seen, gate, diagram, functions, calls)
   }
 }
 
@@ -431,9 +439,11 @@ pub spec fn lists_bypasses(
   traffic: [Traffic],
 ) -> Bool {
   (every bypass in found {
-    every seen in bypass.calls {
-      any calls in traffic { is_behind(bypass, seen, diagram, functions, calls) }
-    }
+    bypass.calls.size > 0
+      and bypass.count == bypass.calls.sum(seen => seen.count)
+      and every seen in bypass.calls {
+        any calls in traffic { is_behind(bypass, seen, diagram, functions, calls) }
+      }
   })
     and every calls in traffic {
       not is_bypass(diagram, functions, calls) or any bypass in found {

@@ -61,15 +61,17 @@ pub spec fn belongs_in(
     and home(design, seen.target) == link.to
 }
 
-// Evidence gives the number of calls on its route, and names someone who answers for them.
+// Evidence gives the number of calls on its route, and names someone who answers for them. It names
+// a dispatcher only if that's another function.
 pub spec fn is_recorded(seen: Evidence, design: Design, calls: [Call]) -> Bool {
   route = route_shown(seen)
   0 < seen.count == count_on(design, calls, route)
     and sources(design, route.caller, route.target).has(seen.caller)
+    and seen.dispatcher != seen.caller
 }
 
 // Each call that goes round an entry point is listed, and each that's listed does go round those of
-// the component that it's under.
+// the component that it's under, whose count is the sum of those listed.
 pub spec fn are_bypasses(found: [Bypass], design: Design, calls: [Call]) -> Bool {
   opaque
 
@@ -79,7 +81,9 @@ pub spec fn are_bypasses(found: [Bypass], design: Design, calls: [Call]) -> Bool
     }
   })
     and every bypass in found {
-      every seen in bypass.calls { belongs_under(bypass, seen, design, calls) }
+      bypass.calls.size > 0
+        and bypass.count == bypass.calls.sum(seen => seen.count)
+        and every seen in bypass.calls { belongs_under(bypass, seen, design, calls) }
     }
 }
 
@@ -91,7 +95,9 @@ pub spec fn is_bypassing(design: Design, route: NamedRoute) -> Bool {
 
 pub spec fn belongs_under(bypass: Bypass, seen: Evidence, design: Design, calls: [Call]) -> Bool {
   is_recorded(seen, design, calls) and any entered in design.components {
-    entered.path == bypass.component and goes_round(design, entered, seen.caller, seen.target)
+    entered.path == bypass.component
+      and entered.entry_points == bypass.entry_points
+      and goes_round(design, entered, seen.caller, seen.target)
   }
 }
 

@@ -1,8 +1,8 @@
 // Tries the rules on small random designs, which use few names so that everything overlaps.
 
 import archcheck {
-  CallTree, Design, Effect, Evidence, Permission, Rule, assign, call, callback, check, component,
-  helper,
+  CallTree, Design, DesignError, Effect, Evidence, Permission, Rule, allow, assign, call, callback,
+  check, component, deny, helper,
 }
 import random { Rng }
 import ./model { exactly, home, report_of }
@@ -125,6 +125,61 @@ test "deleting the unseen links changes no verdict, and leaves none unseen" (see
 test "the order of the trees doesn't matter" (seed: u64) {
   (design, trees) = random_case(seed)
   expect check(design, trees.reversed()) == check(design, trees)
+}
+
+fn insert_anywhere<T: Owned>(edit rng: Rng, edit list: List<T>, take item: T) {
+  list.insert(rng.below(list.size + 1), item)
+}
+
+// Makes one slip in a good design, and returns the error that it should get.
+fn spoil(edit rng: Rng, edit design: Design) -> DesignError {
+  (from, to) = (pick(edit rng, paths), pick(edit rng, paths))
+  effect: Effect = if rng.below(2) == 0 { :deny } else { :allow }
+  match rng.below(8) {
+    0 => {
+      insert_anywhere(edit rng, edit design.components, component("{from}/"))
+      :invalid_path("{from}/")
+    }
+    1 => {
+      insert_anywhere(edit rng, edit design.components, component(from))
+      :duplicate_component(from)
+    }
+    2 => {
+      insert_anywhere(edit rng, edit design.components, component("{from}/x/y"))
+      :unknown_component("{from}/x")
+    }
+    3 => {
+      insert_anywhere(edit rng, edit design.rules, assign("f1", "x"))
+      :unknown_component("x")
+    }
+    4 => {
+      ends = [Permission { effect, from, to: "x" }, Permission { effect, from: "x", to }]
+      insert_anywhere(edit rng, edit design.permissions, ends[rng.below(2)])
+      :unknown_component("x")
+    }
+    5 => {
+      design.permissions.retain(permission => permission.from != from or permission.to != to)
+      insert_anywhere(edit rng, edit design.permissions, allow(from, to))
+      insert_anywhere(edit rng, edit design.permissions, deny(from, to))
+      :contradiction(from, to)
+    }
+    6 => {
+      insert_anywhere(edit rng, edit design.callbacks, callback("f1", "wrap", "f2"))
+      :unassigned_registrant("wrap")
+    }
+    else => {
+      design.rules.insert(0, assign("main", from))
+      insert_anywhere(edit rng, edit design.callbacks, callback("main", "main", "wrap"))
+      :helper_in_callback("wrap")
+    }
+  }
+}
+
+test "a slip is refused wherever it is in a design" (seed: u64) {
+  var rng = random.new(seed)
+  var design = random_design(edit rng)
+  expected = spoil(edit rng, edit design)
+  expect check(design, []) fails DesignError(refused) and refused == expected
 }
 
 test "the random cases reach every kind of finding" {

@@ -8,7 +8,11 @@ SPEC.md is silent on each of these. The answer given is what the package does to
 - **Who answers for a callback?** The function that registered it, and not the dispatcher that ran
   it. Permitting every callback would let anyone reach anything by way of a timer.
 - **What if several functions registered it?** A call tree can't say whose registration fired. The
-  call is counted once, and is forbidden if it's forbidden to any of them.
+  call is counted once, and is forbidden if it's forbidden to any of them. Only the first of those
+  is named in `forbidden`, so mending its link may reveal the next one's, and `bypasses` may name
+  another. The alternative is to name them all beside the one count.
+- **Is a registrant such as `ui.*` a slip?** It's taken as an exact name, as `operator*` has to be,
+  and a move may be suggested for it. The alternative is to refuse a `*` or `?` that isn't escaped.
 - **Can a helper be a callback, or call one back?** No. Calls are followed through helpers first, so
   that rule 2 has no exception. A registration is refused if one `helper` rule covers either of its
   patterns, and no `assign` before that rule overlaps the pattern. Any other, such as `*.emit`, is
@@ -21,6 +25,11 @@ SPEC.md is silent on each of these. The answer given is what the package does to
 - **How is a call to a helper counted?** The helper runs as part of its caller, so the call is
   internal, or unassigned if that caller has no component.
 - **Is the root of a call tree a call?** No, since nothing was recorded as calling it.
+- **What if that root is a helper,** such as a thread's trampoline? Its calls are unassigned, even a
+  registered callback, and no list in the report names it. The alternative is to list it among the
+  unassigned functions.
+- **Can the report's text trust the names?** It prints them as they are, so a name with a line break
+  can pass for more lines of the report. The alternative is to escape control characters.
 - **What is the violation count?** The number of forbidden calls, and not of links. It includes the
   calls that bypass an entry point.
 
@@ -39,6 +48,7 @@ SPEC.md is silent on each of these. The answer given is what the package does to
 - A call that bypasses several nested components is listed once, under the outermost. Among the
   bypasses, a callback is listed under the first registrant whose call would be one.
 - A link that only bypassing calls used is neither confirmed nor unseen.
+- A rule that earlier rules hide completely is accepted, and does nothing.
 - An internal call uses no permission, and no denial forbids it.
 - If two components are equally good for a move, the one that was declared first is suggested.
 - A registrant may be suggested for a move even if it's in no tree. A helper or an unassigned

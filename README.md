@@ -94,8 +94,12 @@ distinct call. Both fail with `TooManyCalls` if the total wouldn't fit in an Int
 | `confirmed`, `forbidden` | Links between components, busiest first, each with its `reason` and the `calls` behind it. |
 | `bypasses` | Those of the forbidden calls that went round an entry point, by component. |
 | `unseen` | Each `allow` that no call relied on. |
-| `unassigned` | The functions that no rule matches. Their calls aren't judged, so look at this as well as at the violation count. |
+| `unassigned` | The functions that no rule matches. |
 | `moves` | Each function's best move, if it helps, and the net number of violations that it `removes`. The best comes first. |
+
+Unassigned calls aren't judged, so look at `totals.unassigned` as well as at the violation count. It
+can be above 0 while the `unassigned` list is empty, since a helper at a tree's root has no caller to
+answer for its calls.
 
 Moves are alternatives, and don't add up. Take one with
 `design.with_function_in(move.function, move.to)`, and check again.
@@ -147,4 +151,6 @@ every kind of pattern. With the examples, that's all that checks:
 - a link's `reason`, and the `unassigned` list;
 - which registrant, bypassed component or move is named when several could be.
 
-The report's text, the errors' messages and the builders, such as `allow`, are tested by examples.
+Which designs are refused is tested on random ones, with and without a slip, and test/growth.sh checks
+how the work grows. The report's text, the errors' messages and the builders, such as `allow`, are
+tested by examples.

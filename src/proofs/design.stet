@@ -38,7 +38,7 @@ proof fn replace_joined(a: [u8], b: [u8], part: [u8], by: [u8]) {
 
   // Replacing one byte treats each byte by itself, so it doesn't matter where a text is cut.
   replace_each(a, part, by)
-  replace_each(b, part, by)
+  replace_each(b, part, by)  // The same goes for the second part, and then for the whole.
   replace_each(a + b, part, by)
 }
 

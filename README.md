@@ -73,9 +73,10 @@ with `stet build demo/main.stet -o tmp/demo`.
   wider at the other. If neither overrides the other, the denial wins.
 
 A design is refused with a `DesignError` if it has a malformed, repeated or undeclared component,
-both allows and denies the same link, or has a callback whose registrant has no component. A callback
-never applies to a helper, so it's also refused if one of its patterns names a helper, or lies within
-a `helper` rule as `util.timer_*` does. Assign a dispatcher to a component instead.
+both allows and denies the same link, or has a callback whose registrant has no component. A
+callback never applies to a helper, so it's also refused if a `helper` rule takes every name that
+one of its patterns matches, as `util.*` does for `util.timer_*`. Assign the dispatcher to a
+component instead.
 
 ## The calls
 

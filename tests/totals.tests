@@ -34,6 +34,23 @@ test "an unassigned function isn't transparent, and is named in the report" {
   expect report.unassigned == ["abs", "qsort"]
 }
 
+test "a helper at a root is named if it leaves calls unjudged" {
+  report = check(shop_design, [call("util.thread", [call("db.query", times: 3)])])
+  expect report.totals == Totals { unassigned: 3 }
+  expect report.unassigned == ["util.thread"]
+}
+
+test "a root is named once, in order of name, and no other helper is" {
+  report = check(shop_design, [
+    call("util.thread", [call("zip"), call("util.retry", [call("abs")])]),
+    call("util.pool", [call("util.log")]),
+    call("util.idle"),
+    call("main", [call("util.each", [call("db.query")])]),
+  ])
+
+  expect report.unassigned == ["abs", "main", "util.pool", "util.thread", "zip"]
+}
+
 test "a dispatcher may call back only what was registered, with or without a helper" {
   expect totals_of(call("bus.emit", [call("ui.on_paid")])) == Totals { internal: 1 }
   expect totals_of(call("bus.emit", [call("util.each", [call("ui.on_paid"), call("ui.draw")])]))

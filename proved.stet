@@ -37,6 +37,13 @@ pub proof fn no_helper_hides_a_link(design: Design, trees: [CallTree], index: Si
   prove verdict_on(design, route) is :forbidden
 }
 
+// If any call went unjudged, the report names a function that the user could assign.
+pub proof fn no_call_is_unjudged_silently(design: Design, trees: [CallTree]) {
+  claim if check(design, trees) returns report {
+    report.totals.unassigned == 0 or any name in report.unassigned { home(design, name) is none }
+  }
+}
+
 // No link is confirmed unless an `allow` covers it, or if that very link is denied.
 pub proof fn no_link_is_confirmed_unasked(design: Design, trees: [CallTree]) {
   claim if check(design, trees) returns report {

@@ -87,6 +87,16 @@ pub spec fn gets(design: Design, route: NamedRoute, verdict: Verdict) -> Bool {
   }
 }
 
+// Whether a call is unassigned because no rule matches this function, its target, or because this
+// function answers for it and has no component.
+pub spec fn is_unjudged_for(design: Design, route: NamedRoute, name: Text) -> Bool {
+  opaque
+
+  verdict_on(design, route) is :unassigned
+    and ((name == route.target and role(design, name) is none)
+      or (sources(design, route.caller, route.target).has(name) and home(design, name) is none))
+}
+
 // A route as the user would write it. `helper` is the first one that the call went through.
 pub data NamedRoute { caller: Text, helper: Text?, target: Text }
 

@@ -5,8 +5,8 @@ import ./design { Design, Permission }
 import ./diagram { Verdict }
 import ./links { Bypass, Evidence, Link, route_shown }
 import ./meaning {
-  NamedRoute, count_on, count_with, goes_round, home, is_moved, judgment, relies_on, route_of,
-  sources, verdict_on,
+  NamedRoute, count_on, count_with, goes_round, home, is_moved, is_unjudged_for, judgment,
+  relies_on, role, route_of, sources, verdict_on,
 }
 import ./report { Move, Report }
 import ./totals { Totals, total_of }
@@ -18,6 +18,7 @@ pub spec fn is_true_of(found: Report, design: Design, calls: [Call]) -> Bool {
     and lists_calls(found.confirmed, :permitted, design, calls)
     and are_bypasses(found.bypasses, design, calls)
     and are_unseen(found.unseen, design, calls)
+    and are_unassigned(found.unassigned, design, calls)
     and are_exact(found.moves, design, calls)
     and are_best(found.moves, design, calls)
 }
@@ -111,6 +112,22 @@ pub spec fn are_unseen(unseen: [Permission], design: Design, calls: [Call]) -> B
         and p.effect is :allow
         and every call in calls { not relies_on(design, route_of(design, call), p) })
   }
+}
+
+// Each function that's the reason for an unassigned call is listed. Any other that's listed is one
+// that no rule matches.
+pub spec fn are_unassigned(names: [Text], design: Design, calls: [Call]) -> Bool {
+  opaque
+
+  (every call in calls {
+    every name: Text {
+      if is_unjudged_for(design, route_of(design, call), name) { names.has(name) }
+    }
+  })
+    and every name in names {
+      role(design, name) is none
+        or any call in calls { is_unjudged_for(design, route_of(design, call), name) }
+    }
 }
 
 // Each move is from the function's own component to a declared one. In any design that differs by

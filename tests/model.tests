@@ -24,7 +24,9 @@ pub fn report_of(design: Design, trees: [CallTree]) -> Report {
     forbidden: links(design, calls, :forbidden),
     bypasses: bypasses(design, calls),
     unseen: unseen(design, calls),
-    unassigned: names.filter(name => role(design, name) is none).sorted(),
+    unassigned: names
+      .filter(name => role(design, name) is none or is_blamed_root(design, calls, name))
+      .sorted(),
     moves: moves(design, calls, names + design.callbacks.map(callback => callback.registered_by)),
   }
 }
@@ -87,6 +89,13 @@ fn sources_of(design: Design, caller: Str, target: Str) -> List<Text> {
     .filter(callback => matches(callback.pattern, target) and matches(callback.called_by, caller))
     .map(callback => callback.registered_by)
   if registrants.is_empty() { [caller] } else { registrants }
+}
+
+// Whether a helper is a tree's root, and some call is unassigned because it answers for it.
+fn is_blamed_root(design: Design, calls: [Call], name: Text) -> Bool {
+  role(design, name) == :helper and calls.any(call => {
+    call.caller == name and call.sources.has(name) and verdict_on(design, call) == :unassigned
+  })
 }
 
 fn total(design: Design, calls: [Call], verdict: Verdict) -> Int {

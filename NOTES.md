@@ -25,9 +25,6 @@ SPEC.md is silent on each of these. The answer given is what the package does to
 - **How is a call to a helper counted?** The helper runs as part of its caller, so the call is
   internal, or unassigned if that caller has no component.
 - **Is the root of a call tree a call?** No, since nothing was recorded as calling it.
-- **What if that root is a helper,** such as a thread's trampoline? Its calls are unassigned, even a
-  registered callback, and no list in the report names it. The alternative is to list it among the
-  unassigned functions.
 - **Can the report's text trust the names?** It prints them as they are, so a name with a line break
   can pass for more lines of the report. The alternative is to escape control characters.
 - **What is the violation count?** The number of forbidden calls, and not of links. It includes the
@@ -41,8 +38,11 @@ SPEC.md is silent on each of these. The answer given is what the package does to
    decides.
 5. No call from outside a component is permitted to go round its entry points.
 6. If I delete the links that are reported as unseen, no recorded call becomes forbidden.
+7. If any call is unassigned, the `unassigned` list names a function that's the reason.
 
 ## Other rules that a user would notice
+- A helper is in the `unassigned` list exactly when it's a tree's root and answers for an unassigned
+  call, even one whose target has no component either.
 - A callback with several registrants is listed under the first declared that has the worst verdict.
   It uses the permissions of them all, so none of those is unseen.
 - A call that bypasses several nested components is listed once, under the outermost. Among the

@@ -95,12 +95,11 @@ distinct call. Both fail with `TooManyCalls` if the total wouldn't fit in an Int
 | `confirmed`, `forbidden` | Links between components, busiest first, each with its `reason` and the `calls` behind it. |
 | `bypasses` | Those of the forbidden calls that went round an entry point, by component. |
 | `unseen` | Each `allow` that no call relied on. |
-| `unassigned` | The functions that no rule matches. |
+| `unassigned` | The functions that no rule matches, and each helper that leaves calls unassigned by being a tree's root. |
 | `moves` | Each function's best move, if it helps, and the net number of violations that it `removes`. The best comes first. |
 
-Unassigned calls aren't judged, so look at `totals.unassigned` as well as at the violation count. It
-can be above 0 while the `unassigned` list is empty, since a helper at a tree's root has no caller to
-answer for its calls.
+Unassigned calls aren't judged, so look at `totals.unassigned` as well as at the violation count. If
+it's above 0, the `unassigned` list says what to assign.
 
 Moves are alternatives, and don't add up. Take one with
 `design.with_function_in(move.function, move.to)`, and check again.

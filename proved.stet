@@ -1,7 +1,9 @@
 // The harms that must never happen, each put to the real `check` as a user would see it.
 
 import ./archcheck { CallTree, Design, check }
-import ./src/meaning { home, is_helper, judgment, matches, route_of, sources, verdict_on }
+import ./src/meaning {
+  count_with, home, is_helper, is_unjudged_for, judgment, matches, route_of, sources, verdict_on,
+}
 import ./src/permissions { is_within }
 import ./src/report { no_verdict_changes }
 import ./src/trees { Call, all_calls }
@@ -41,6 +43,18 @@ pub proof fn no_helper_hides_a_link(design: Design, trees: [CallTree], index: Si
 pub proof fn no_call_is_unjudged_silently(design: Design, trees: [CallTree]) {
   claim if check(design, trees) returns report {
     report.totals.unassigned == 0 or any name in report.unassigned { home(design, name) is none }
+  }
+
+  calls = all_calls(trees)
+  if calls.first_where(call => verdict_on(design, route_of(design, call)) is :unassigned)
+      is some(call) {
+    route = route_of(design, call)
+    prove is_unjudged_for(design, route, route.target)
+      or any source in sources(design, route.caller, route.target) {
+        is_unjudged_for(design, route, source)
+      }
+  } else {
+    prove count_with(design, calls, :unassigned) == 0
   }
 }
 

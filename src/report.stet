@@ -5,24 +5,25 @@ part proofs/report
 import ./design { Design, Permission }
 import ./diagram { Diagram, Verdict, decides_between }
 import ./display { report_text }
-import ./functions { ComponentId, Function, are_sources }
+import ./functions { ComponentId, Function, FunctionId, are_sources }
 import ./links {
   Bypass, Link, bypasses, is_behind, is_bypass, is_under, is_used, joins, links_with,
   lists_bypasses, lists_traffic, route_shown, unseen_links,
 }
 import ./meaning {
-  NamedRoute, count_with, goes_round, home, is_moved, judgment, relies_on, route_of, sources,
-  verdict_on,
+  NamedRoute, count_with, goes_round, home, is_moved, is_unjudged_for, judgment, relies_on,
+  route_of, sources, verdict_on,
 }
 import ./moves { best_moves, gain, moved_by_name, moving_follows, recounts_by_name }
 import ./permissions { decides, only_deciders_matter }
 import ./promises {
-  are_best, are_bypasses, are_exact, are_unseen, belongs_in, belongs_under, is_bypassing,
-  is_true_of, lists_calls, removed,
+  are_best, are_bypasses, are_exact, are_unassigned, are_unseen, belongs_in, belongs_under,
+  is_bypassing, is_true_of, lists_calls, removed,
 }
 import ./recording { Recording, Traffic, accounts_for, each_call_is_merged }
 import ./totals {
-  Totals, charged_with, charges_by_name, count_verdicts, counts_by_name, violations, worst_verdict,
+  Totals, charge, charged_with, charges_by_name, count_verdicts, counts_by_name, violations,
+  worst_verdict,
 }
 import ./trees { Call }
 
@@ -40,7 +41,8 @@ pub data Report {
   bypasses: List<Bypass>,
   // The links that were allowed and never used.
   unseen: List<Permission>,
-  // The recorded functions that no rule matches, in order of name.
+  // The recorded functions that no rule matches, and the helpers that leave calls unassigned by
+  // being a tree's root, in order of name.
   unassigned: List<Text>,
   // Each function's best move, if it helps, best first. They're alternatives, and don't add up.
   moves: List<Move>,
@@ -65,6 +67,7 @@ pub fn report_on(diagram: Diagram, recorded: Recording) -> Report {
   forbidden = links_with(:forbidden, diagram, functions, traffic)
   bypassed = bypasses(diagram, functions, traffic)
   unseen = unseen_links(diagram, functions, traffic)
+  unassigned = unassigned_names(diagram, functions, traffic)
   moves = suggest_moves(diagram, functions, traffic)
 
   // Each finding was claimed of the package's tables, and these carry it over to names.
@@ -79,19 +82,58 @@ pub fn report_on(diagram: Diagram, recorded: Recording) -> Report {
     links_by_name(forbidden, :forbidden, design, diagram, functions, traffic, calls)
     bypasses_by_name(bypassed, design, diagram, functions, traffic, calls)
     unseen_by_name(unseen, design, diagram, functions, traffic, calls)
+    unassigned_by_name(unassigned, design, diagram, functions, traffic, calls)
     moves_by_name(moves, design, diagram, functions, traffic, calls)
   }
 
-  unassigned = functions.filter(function => function.home is none and not function.is_helper)
   Report {
     totals: count_verdicts(diagram, functions, traffic),
     confirmed,
     forbidden,
     bypasses: bypassed,
     unseen,
-    unassigned: unassigned.map(function => function.name).sorted(),
+    unassigned,
     moves,
   }
+}
+
+fn unassigned_names(diagram: Diagram, functions: [Function], traffic: [Traffic]) -> List<Text> {
+  claim lists_unassigned(result, diagram, functions, traffic)
+
+  answering = unjudged_sources(diagram, functions, traffic)
+  var names = List<Text>()
+  for id, function in functions {
+    invariant every name: Text {
+      names.has(name) == any done in 0..id {
+        functions[done].name == name and is_listed(done, diagram, functions, traffic)
+      }
+    }
+
+    // A helper only answers for a call if it's the root of that call's tree.
+    if function.home is none and (not function.is_helper or answering.has(id)) {
+      names.push(function.name)
+    }
+  }
+
+  names.sorted()
+}
+
+// Returns the functions that answer for an unassigned call.
+fn unjudged_sources(
+  diagram: Diagram,
+  functions: [Function],
+  traffic: [Traffic],
+) -> Set<FunctionId> {
+  claim every id: FunctionId {
+    result.has(id) == answers_unjudged(id, diagram, functions, traffic)
+  }
+
+  var found = Set<FunctionId>()
+  for calls in traffic {
+    if charge(diagram, functions, calls).verdict is :unassigned { found.extend(calls.sources) }
+  }
+
+  found
 }
 
 fn suggest_moves(diagram: Diagram, functions: [Function], traffic: [Traffic]) -> List<Move> {
@@ -107,6 +149,41 @@ fn suggest_moves(diagram: Diagram, functions: [Function], traffic: [Traffic]) ->
 
   suggested.sort_by(move => (-move.removes, move.function[..]))
   suggested
+}
+
+spec fn answers_unjudged(
+  id: FunctionId,
+  diagram: Diagram,
+  functions: [Function],
+  traffic: [Traffic],
+) -> Bool {
+  any calls in traffic {
+    worst_verdict(diagram, functions, calls) is :unassigned and calls.sources.has(id)
+  }
+}
+
+spec fn is_listed(
+  id: FunctionId,
+  diagram: Diagram,
+  functions: [Function],
+  traffic: [Traffic],
+) -> Bool {
+  function = functions.get(id) else return false
+  function.home is none
+    and (not function.is_helper or answers_unjudged(id, diagram, functions, traffic))
+}
+
+spec fn lists_unassigned(
+  names: [Text],
+  diagram: Diagram,
+  functions: [Function],
+  traffic: [Traffic],
+) -> Bool {
+  every name: Text {
+    names.has(name) == any id, function in functions {
+      function.name == name and is_listed(id, diagram, functions, traffic)
+    }
+  }
 }
 
 // Moving the function that's named to the component that's named removes what the move says.

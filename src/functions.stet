@@ -122,7 +122,8 @@ pub fn FunctionTable.sources_of(self, caller: FunctionId, target: FunctionId) ->
   if registrants.is_empty() { [caller] } else { registrants }
 }
 
-// Whether these are all the functions that answer for a call, and no others.
+// Whether these are all the functions that answer for a call, and no others, in the order in which
+// each first appears among them.
 pub spec fn are_sources(
   sources: [FunctionId],
   design: Design,
@@ -133,7 +134,10 @@ pub spec fn are_sources(
   (some(from), some(to)) = (functions.get(caller), functions.get(target)) else return false
   names = meaning.sources(design, from.name, to.name)
   (every id in sources { id < functions.size and names.has(functions[id].name) })
-    and every name in names {
-      any id in sources { functions[id].name == name }
+    and every at, name in names {
+      any nth, id in sources {
+        functions[id].name == name
+          and every earlier in sources[..nth] { names[..at].has(functions[earlier].name) }
+      }
     }
 }

@@ -3,11 +3,11 @@
 import ./design { Permission }
 import ./diagram { Diagram, Verdict, decides_between }
 import ./functions { ComponentId, Function, FunctionId }
-import ./meaning { NamedRoute }
+import ./lines { Line }
 import ./recording { Traffic }
-import ./totals { charge, charged_with, worst_verdict }
+import ./trees { Times }
 
-// The recorded calls from one function to another, by one route.
+// The recorded calls from one function to another that are shown alike.
 pub data Evidence {
   // For a callback, this is the function that registered it.
   caller: Text,
@@ -33,13 +33,13 @@ pub fn links_with(
   verdict: Verdict,
   diagram: Diagram,
   functions: [Function],
-  traffic: [Traffic],
+  lines: [(Line, Times)],
 ) -> List<Link> {
   require verdict is :permitted | :forbidden
 
-  claim lists_traffic(result, verdict, diagram, functions, traffic)
+  claim lists_lines(result, diagram, functions, lines)
 
-  groups = group_by_ends(verdict, diagram, functions, traffic).into_list()
+  groups = group_by_ends(functions, lines).into_list()
   spec all = groups
   var links = List<Link>()
   for at, ((from, to), calls) in take groups {
@@ -62,56 +62,50 @@ pub fn links_with(
     })
   }
 
-  prove lists_traffic(links, verdict, diagram, functions, traffic)
+  prove lists_lines(links, diagram, functions, lines)
   links.sort_by(link => (-link.count, link.from[..], link.to[..]))
   links
 }
 
 fn group_by_ends(
-  verdict: Verdict,
-  diagram: Diagram,
   functions: [Function],
-  traffic: [Traffic],
+  lines: [(Line, Times)],
 ) -> Map<(ComponentId, ComponentId), List<Evidence>> {
-  claim result.values().sum(group => group.sum(seen => seen.count))
-    == charged_with(diagram, functions, traffic, verdict)
+  claim result.values().sum(group => group.sum(seen => seen.count)) == lines.sum(entry => entry.1)
   claim every _, group in result { group.size > 0 }
   claim every ends, group in result {
     every seen in group {
-      any calls in traffic { is_charged(seen, ends, verdict, diagram, functions, calls) }
+      any entry in lines { shows_link(seen, ends, functions, entry) }
     }
   }
 
-  claim every calls in traffic {
-    worst_verdict(diagram, functions, calls) != verdict or any ends, group in result {
-      any seen in group { is_charged(seen, ends, verdict, diagram, functions, calls) }
+  claim every entry in lines {
+    any ends, group in result {
+      any seen in group { shows_link(seen, ends, functions, entry) }
     }
   }
 
   var groups = Map<(ComponentId, ComponentId), List<Evidence>>()
-  for at, calls in traffic {
+  for at, (line, count) in lines {
     invariant groups.values().sum(group => group.sum(seen => seen.count))
-      == charged_with(diagram, functions, traffic[..at], verdict)
+      == lines[..at].sum(entry => entry.1)
     invariant every _, group in groups { group.size > 0 }
     invariant every ends, group in groups {
       every seen in group {
-        any done in traffic { is_charged(seen, ends, verdict, diagram, functions, done) }
+        any done in lines { shows_link(seen, ends, functions, done) }
       }
     }
 
-    invariant every done in traffic[..at] {
-      worst_verdict(diagram, functions, done) != verdict or any ends, group in groups {
-        any seen in group { is_charged(seen, ends, verdict, diagram, functions, done) }
+    invariant every done in lines[..at] {
+      any ends, group in groups {
+        any seen in group { shows_link(seen, ends, functions, done) }
       }
     }
 
-    charged = charge(diagram, functions, calls)
-    if charged.verdict != verdict { continue }
-
-    ends = ends_of(functions[charged.source], functions[calls.route.target])
+    ends = ends_of(functions[line.source], functions[line.target])
       else panic("a call that's permitted or forbidden is between two components")
-    seen = evidence(functions, calls, charged.source)
-    prove is_charged(seen, ends, verdict, diagram, functions, calls)
+    seen = evidence(functions, line, count)
+    prove shows_link(seen, ends, functions, lines[at])
     groups.get_or_insert(ends, []).push(seen)
   }
 
@@ -120,10 +114,10 @@ fn group_by_ends(
 
 // Returns the bypassed components, busiest first. That includes calls whose link isn't allowed
 // either, since allowing the link wouldn't mend them.
-pub fn bypasses(diagram: Diagram, functions: [Function], traffic: [Traffic]) -> List<Bypass> {
-  claim lists_bypasses(result, diagram, functions, traffic)
+pub fn bypasses(diagram: Diagram, functions: [Function], lines: [(Line, Times)]) -> List<Bypass> {
+  claim lists_bypasses(result, diagram, functions, lines)
 
-  groups = group_by_gate(diagram, functions, traffic).into_list()
+  groups = group_by_gate(diagram, functions, lines).into_list()
   spec all = groups
   var found = List<Bypass>()
   for at, (gate, calls) in take groups {
@@ -142,7 +136,7 @@ pub fn bypasses(diagram: Diagram, functions: [Function], traffic: [Traffic]) -> 
     })
   }
 
-  prove lists_bypasses(found, diagram, functions, traffic)
+  prove lists_bypasses(found, diagram, functions, lines)
   found.sort_by(bypass => (-bypass.count, bypass.component[..]))
   found
 }
@@ -150,48 +144,31 @@ pub fn bypasses(diagram: Diagram, functions: [Function], traffic: [Traffic]) -> 
 fn group_by_gate(
   diagram: Diagram,
   functions: [Function],
-  traffic: [Traffic],
+  lines: [(Line, Times)],
 ) -> Map<ComponentId, List<Evidence>> {
   claim every _, group in result { group.size > 0 }
   claim every gate, group in result {
     every seen in group {
-      any calls in traffic { shows_bypass(seen, gate, diagram, functions, calls) }
+      any entry in lines { shows_bypass(seen, gate, diagram, functions, entry) }
     }
   }
 
-  claim every calls in traffic {
-    not is_bypass(diagram, functions, calls) or any gate, group in result {
-      any seen in group { shows_bypass(seen, gate, diagram, functions, calls) }
+  claim every entry in lines {
+    any gate, group in result {
+      any seen in group { shows_bypass(seen, gate, diagram, functions, entry) }
     }
   }
 
   var groups = Map<ComponentId, List<Evidence>>()
-  for calls in traffic {
-    (gate, seen) = first_bypass(diagram, functions, calls) else continue
+  for at, (line, count) in lines {
+    gate = diagram.bypassed(functions[line.source], functions[line.target])
+      else panic("a call is only among the bypasses if it goes round an entry point")
+    seen = evidence(functions, line, count)
+    prove shows_bypass(seen, gate, diagram, functions, lines[at])
     groups.get_or_insert(gate, []).push(seen)
   }
 
   groups
-}
-
-// A callback is listed once, under the first registrant whose call would go round an entry point.
-fn first_bypass(
-  diagram: Diagram,
-  functions: [Function],
-  calls: Traffic,
-) -> (ComponentId, Evidence)? {
-  claim if result is some((gate, seen)) {
-    shows_bypass(seen, gate, diagram, functions, calls)
-  } else {
-    not is_bypass(diagram, functions, calls)
-  }
-
-  for source in calls.sources {
-    gate = diagram.bypassed(functions[source], functions[calls.route.target]) else continue
-    return (gate, evidence(functions, calls, source))
-  }
-
-  none
 }
 
 // Returns the allowing permissions that no call relied on, in the order that they were declared. A
@@ -251,18 +228,17 @@ fn reason_for(verdict: Verdict, diagram: Diagram, from: ComponentId, to: Compone
   if deciders.is_empty() { :undeclared } else { :denied(deciders) }
 }
 
-fn evidence(functions: [Function], calls: Traffic, source: FunctionId) -> Evidence {
-  claim shows(result, functions, calls, source)
+fn evidence(functions: [Function], line: Line, count: Times) -> Evidence {
+  claim shows(result, functions, (line, count))
 
-  route = calls.route
-  caller = functions[source].name
-  dispatcher = functions[route.caller].name
+  caller = functions[line.source].name
+  dispatcher = functions[line.caller].name
   Evidence {
     caller,
-    target: functions[route.target].name,
-    count: calls.count,
+    target: functions[line.target].name,
+    count,
     dispatcher: if dispatcher == caller { none } else { dispatcher },
-    helper: route.helper.map(id => functions[id].name),
+    helper: line.helper.map(id => functions[id].name),
   }
 }
 
@@ -287,80 +263,67 @@ fn name_key(name: Text?) -> (Bool, Str) { (name is not none, name else "") }
 
 // The rest of this file is the terms of the claims above.
 
-// The route that a piece of evidence is about.
-pub spec fn route_shown(seen: Evidence) -> NamedRoute {
-  NamedRoute { caller: seen.dispatcher else seen.caller, helper: seen.helper, target: seen.target }
-}
-
-pub spec fn shows(
-  seen: Evidence,
-  functions: [Function],
-  calls: Traffic,
-  source: FunctionId,
-) -> Bool {
-  functions.get(source)?.name == seen.caller
-    and route_shown(seen) == calls.route.named(functions)
+pub spec fn shows(seen: Evidence, functions: [Function], entry: (Line, Times)) -> Bool {
+  (line, count) = entry
+  functions.get(line.source)?.name == seen.caller
+    and functions.get(line.caller)?.name == (seen.dispatcher else seen.caller)
+    and functions.get(line.target)?.name == seen.target
+    and (if line.helper is some(id) {
+      seen.helper is not none and functions.get(id)?.name == seen.helper
+    } else {
+      seen.helper is none
+    })
     and seen.dispatcher != seen.caller
-    and seen.count == calls.count
+    and seen.count == count
 }
 
-// Whether evidence shows some calls, under a source that gets their verdict and under its link.
-pub spec fn is_charged(
+pub spec fn shows_link(
   seen: Evidence,
   ends: (ComponentId, ComponentId),
-  verdict: Verdict,
-  diagram: Diagram,
   functions: [Function],
-  calls: Traffic,
+  entry: (Line, Times),
 ) -> Bool {
   opaque
 
-  target = functions.get(calls.route.target) else return false
-  worst_verdict(diagram, functions, calls) == verdict and any id in calls.sources {
-    shows(seen, functions, calls, id)
-      and functions.get(id) is some(source)
-      and diagram.verdict(source, target) == verdict
-      and source.home == ends.0
-      and target.home == ends.1
-  }
+  (some(source), some(target)) =
+    (functions.get(entry.0.source), functions.get(entry.0.target)) else return false
+  shows(seen, functions, entry) and source.home == ends.0 and target.home == ends.1
 }
 
 pub spec fn is_under(
   link: Link,
   seen: Evidence,
-  verdict: Verdict,
   diagram: Diagram,
   functions: [Function],
-  calls: Traffic,
+  entry: (Line, Times),
 ) -> Bool {
   any from in 0..diagram.components.size {
     any to in 0..diagram.components.size {
       link.from == diagram.components[from].path
         and link.to == diagram.components[to].path
-        and is_charged(seen, (from, to), verdict, diagram, functions, calls)
+        and shows_link(seen, (from, to), functions, entry)
     }
   }
 }
 
-// Whether some links have all the traffic with a verdict, and no other.
-pub spec fn lists_traffic(
+// Whether some links have all these lines, and no others.
+pub spec fn lists_lines(
   links: [Link],
-  verdict: Verdict,
   diagram: Diagram,
   functions: [Function],
-  traffic: [Traffic],
+  lines: [(Line, Times)],
 ) -> Bool {
-  links.sum(link => link.count) == charged_with(diagram, functions, traffic, verdict)
+  links.sum(link => link.count) == lines.sum(entry => entry.1)
     and every link in links {
       link.calls.size > 0
         and link.count == link.calls.sum(seen => seen.count)
         and every seen in link.calls {
-          any calls in traffic { is_under(link, seen, verdict, diagram, functions, calls) }
+          any entry in lines { is_under(link, seen, diagram, functions, entry) }
         }
     }
-    and every calls in traffic {
-      worst_verdict(diagram, functions, calls) != verdict or any link in links {
-        any seen in link.calls { is_under(link, seen, verdict, diagram, functions, calls) }
+    and every entry in lines {
+      any link in links {
+        any seen in link.calls { is_under(link, seen, diagram, functions, entry) }
       }
     }
 }
@@ -390,31 +353,18 @@ pub spec fn is_used(
   }
 }
 
-pub spec fn is_bypass(diagram: Diagram, functions: [Function], calls: Traffic) -> Bool {
-  opaque
-
-  target = functions.get(calls.route.target) else return false
-  any id in calls.sources {
-    functions.get(id) is some(source)
-      and any gate in 0..diagram.components.size { diagram.goes_round(source, target, gate) }
-  }
-}
-
 pub spec fn shows_bypass(
   seen: Evidence,
   gate: ComponentId,
   diagram: Diagram,
   functions: [Function],
-  calls: Traffic,
+  entry: (Line, Times),
 ) -> Bool {
   opaque
 
-  target = functions.get(calls.route.target) else return false
-  any id in calls.sources {
-    shows(seen, functions, calls, id)
-      and functions.get(id) is some(source)
-      and diagram.goes_round(source, target, gate)
-  }
+  (some(source), some(target)) =
+    (functions.get(entry.0.source), functions.get(entry.0.target)) else return false
+  shows(seen, functions, entry) and diagram.goes_round(source, target, gate)
 }
 
 pub spec fn is_behind(
@@ -422,32 +372,32 @@ pub spec fn is_behind(
   seen: Evidence,
   diagram: Diagram,
   functions: [Function],
-  calls: Traffic,
+  entry: (Line, Times),
 ) -> Bool {
   any gate, component in diagram.components {
     bypass.component == component.path
       and bypass.entry_points == component.entry_points
-      and shows_bypass(seen, gate, diagram, functions, calls)
+      and shows_bypass(seen, gate, diagram, functions, entry)
   }
 }
 
-// Whether some bypasses have all the traffic that goes round an entry point, and no other.
+// Whether some bypasses have all these lines, and no others.
 pub spec fn lists_bypasses(
   found: [Bypass],
   diagram: Diagram,
   functions: [Function],
-  traffic: [Traffic],
+  lines: [(Line, Times)],
 ) -> Bool {
   (every bypass in found {
     bypass.calls.size > 0
       and bypass.count == bypass.calls.sum(seen => seen.count)
       and every seen in bypass.calls {
-        any calls in traffic { is_behind(bypass, seen, diagram, functions, calls) }
+        any entry in lines { is_behind(bypass, seen, diagram, functions, entry) }
       }
   })
-    and every calls in traffic {
-      not is_bypass(diagram, functions, calls) or any bypass in found {
-        any seen in bypass.calls { is_behind(bypass, seen, diagram, functions, calls) }
+    and every entry in lines {
+      any bypass in found {
+        any seen in bypass.calls { is_behind(bypass, seen, diagram, functions, entry) }
       }
     }
 }

@@ -4,6 +4,7 @@
 import glob
 import ./design { Callback, Component, Design, Permission, Role }
 import ./diagram { Verdict }
+import ./lines { Section }
 import ./permissions { decides, is_allowed, is_within }
 import ./trees { Call }
 
@@ -85,6 +86,31 @@ pub spec fn gets(design: Design, route: NamedRoute, verdict: Verdict) -> Bool {
   any source in sources(design, route.caller, route.target) {
     judgment(design, source, route.target) == verdict
   }
+}
+
+// Whether a function that answers for a call is a reason for listing it in a section.
+pub spec fn could_be_named(
+  design: Design,
+  route: NamedRoute,
+  section: Section,
+  source: Str,
+) -> Bool {
+  match section {
+    :links(verdict) =>
+      verdict_on(design, route) == verdict and judgment(design, source, route.target) == verdict
+    :bypasses => any entered in design.components {
+      goes_round(design, entered, source, route.target)
+    }
+  }
+}
+
+// A call is listed under the first function that could be named, and isn't listed if none could.
+pub spec fn named_in(design: Design, route: NamedRoute, section: Section) -> Text? {
+  opaque
+
+  answering = sources(design, route.caller, route.target)
+  at = try answering.find_where(source => could_be_named(design, route, section, source))
+  answering[at]
 }
 
 // Whether a call is unassigned because no rule matches this function, its target, or because this

@@ -3,10 +3,11 @@
 
 import ./design { Design, Permission }
 import ./diagram { Verdict }
-import ./links { Bypass, Evidence, Link, route_shown }
+import ./lines { Section }
+import ./links { Bypass, Evidence, Link }
 import ./meaning {
-  NamedRoute, count_on, count_with, goes_round, home, is_moved, is_unjudged_for, judgment,
-  relies_on, role, route_of, sources, verdict_on,
+  NamedRoute, count_with, goes_round, home, is_moved, is_unjudged_for, judgment, named_in,
+  relies_on, role, route_of, verdict_on,
 }
 import ./report { Move, Report }
 import ./totals { Totals, total_of }
@@ -38,7 +39,9 @@ pub spec fn lists_calls(links: [Link], verdict: Verdict, design: Design, calls: 
   links.sum(link => link.count) == count_with(design, calls, verdict)
     and every call in calls {
       verdict_on(design, route_of(design, call)) != verdict or any link in links {
-        any seen in link.calls { route_shown(seen) == route_of(design, call) }
+        any seen in link.calls {
+          is_line_for(seen, :links(verdict), design, route_of(design, call))
+        }
       }
     }
     and every link in links {
@@ -55,20 +58,34 @@ pub spec fn belongs_in(
   design: Design,
   calls: [Call],
 ) -> Bool {
-  is_recorded(seen, design, calls)
-    and verdict_on(design, route_shown(seen)) == verdict
+  is_recorded(seen, :links(verdict), design, calls)
     and judgment(design, seen.caller, seen.target) == verdict
     and home(design, seen.caller) == link.from
     and home(design, seen.target) == link.to
 }
 
-// Evidence gives the number of calls on its route, and names someone who answers for them. It names
-// a dispatcher only if that's another function.
-pub spec fn is_recorded(seen: Evidence, design: Design, calls: [Call]) -> Bool {
-  route = route_shown(seen)
-  0 < seen.count == count_on(design, calls, route)
-    and sources(design, route.caller, route.target).has(seen.caller)
-    and seen.dispatcher != seen.caller
+// Whether evidence shows a route's caller, first helper and target, under the right function.
+pub spec fn is_line_for(
+  seen: Evidence,
+  section: Section,
+  design: Design,
+  route: NamedRoute,
+) -> Bool {
+  named_in(design, route, section) == seen.caller
+    and (seen.dispatcher else seen.caller) == route.caller
+    and seen.helper == route.helper
+    and seen.target == route.target
+}
+
+// Evidence gives the number of all the calls that it's the line for. It names a dispatcher only if
+// that's another function.
+pub spec fn is_recorded(seen: Evidence, section: Section, design: Design, calls: [Call]) -> Bool {
+  opaque
+
+  seen.dispatcher != seen.caller
+    and 0 < seen.count == calls.sum(call => {
+      if is_line_for(seen, section, design, route_of(design, call)) { call.node.times } else { 0 }
+    })
 }
 
 // Each call that goes round an entry point is listed, and each that's listed does go round those of
@@ -77,8 +94,8 @@ pub spec fn are_bypasses(found: [Bypass], design: Design, calls: [Call]) -> Bool
   opaque
 
   (every call in calls {
-    not is_bypassing(design, route_of(design, call)) or any bypass in found {
-      any seen in bypass.calls { route_shown(seen) == route_of(design, call) }
+    named_in(design, route_of(design, call), :bypasses) is none or any bypass in found {
+      any seen in bypass.calls { is_line_for(seen, :bypasses, design, route_of(design, call)) }
     }
   })
     and every bypass in found {
@@ -88,14 +105,8 @@ pub spec fn are_bypasses(found: [Bypass], design: Design, calls: [Call]) -> Bool
     }
 }
 
-pub spec fn is_bypassing(design: Design, route: NamedRoute) -> Bool {
-  any source in sources(design, route.caller, route.target) {
-    any entered in design.components { goes_round(design, entered, source, route.target) }
-  }
-}
-
 pub spec fn belongs_under(bypass: Bypass, seen: Evidence, design: Design, calls: [Call]) -> Bool {
-  is_recorded(seen, design, calls) and any entered in design.components {
+  is_recorded(seen, :bypasses, design, calls) and any entered in design.components {
     entered.path == bypass.component
       and entered.entry_points == bypass.entry_points
       and goes_round(design, entered, seen.caller, seen.target)

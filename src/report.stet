@@ -6,26 +6,27 @@ import ./design { Design, Permission }
 import ./diagram { Diagram, Verdict, decides_between }
 import ./display { report_text }
 import ./functions { ComponentId, Function, FunctionId, are_sources }
+import ./lines { Line, Section, are_lines, could_name, first_named, line_of, lines_in }
 import ./links {
-  Bypass, Link, bypasses, is_behind, is_bypass, is_under, is_used, joins, links_with,
-  lists_bypasses, lists_traffic, route_shown, unseen_links,
+  Bypass, Evidence, Link, bypasses, is_behind, is_under, is_used, joins, links_with, lists_bypasses,
+  lists_lines, shows, unseen_links,
 }
 import ./meaning {
-  NamedRoute, count_with, goes_round, home, is_moved, is_unjudged_for, judgment, relies_on,
-  route_of, sources, verdict_on,
+  NamedRoute, count_with, could_be_named, named_in, goes_round, home, is_moved, is_unjudged_for,
+  judgment, relies_on, route_of, sources, verdict_on,
 }
 import ./moves { best_moves, gain, moved_by_name, moving_follows, recounts_by_name }
 import ./permissions { decides, only_deciders_matter }
 import ./promises {
   are_best, are_bypasses, are_exact, are_unassigned, are_unseen, belongs_in, belongs_under,
-  is_bypassing, is_true_of, lists_calls, removed,
+  is_line_for, is_recorded, is_true_of, lists_calls, removed,
 }
-import ./recording { Recording, Traffic, accounts_for, each_call_is_merged }
+import ./recording { Recording, Traffic, accounts_for, each_call_is_merged, merging_keeps_counts }
 import ./totals {
   Totals, charge, charged_with, charges_by_name, count_verdicts, counts_by_name, violations,
   worst_verdict,
 }
-import ./trees { Call }
+import ./trees { Call, Times }
 
 // Moving this one function would lower the violation count by `removes`, after allowing for any
 // violations that the move would add.
@@ -63,9 +64,12 @@ pub fn report_on(diagram: Diagram, recorded: Recording) -> Report {
 
   functions = recorded.functions()
   traffic = recorded.traffic()
-  confirmed = links_with(:permitted, diagram, functions, traffic)
-  forbidden = links_with(:forbidden, diagram, functions, traffic)
-  bypassed = bypasses(diagram, functions, traffic)
+  permitted_lines = lines_in(:links(:permitted), diagram, functions, traffic)
+  forbidden_lines = lines_in(:links(:forbidden), diagram, functions, traffic)
+  bypass_lines = lines_in(:bypasses, diagram, functions, traffic)
+  confirmed = links_with(:permitted, diagram, functions, permitted_lines)
+  forbidden = links_with(:forbidden, diagram, functions, forbidden_lines)
+  bypassed = bypasses(diagram, functions, bypass_lines)
   unseen = unseen_links(diagram, functions, traffic)
   unassigned = unassigned_names(diagram, functions, traffic)
   moves = suggest_moves(diagram, functions, traffic)
@@ -78,9 +82,13 @@ pub fn report_on(diagram: Diagram, recorded: Recording) -> Report {
       counts_by_name(design, diagram, functions, traffic, calls, verdict)
     }
 
-    links_by_name(confirmed, :permitted, design, diagram, functions, traffic, calls)
-    links_by_name(forbidden, :forbidden, design, diagram, functions, traffic, calls)
-    bypasses_by_name(bypassed, design, diagram, functions, traffic, calls)
+    links_by_name(
+      confirmed, permitted_lines, :permitted, design, diagram, functions, traffic, calls,
+    )
+    links_by_name(
+      forbidden, forbidden_lines, :forbidden, design, diagram, functions, traffic, calls,
+    )
+    bypasses_by_name(bypassed, bypass_lines, design, diagram, functions, traffic, calls)
     unseen_by_name(unseen, design, diagram, functions, traffic, calls)
     unassigned_by_name(unassigned, design, diagram, functions, traffic, calls)
     moves_by_name(moves, design, diagram, functions, traffic, calls)

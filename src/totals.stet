@@ -31,6 +31,11 @@ pub fn charge(diagram: Diagram, functions: [Function], calls: Traffic) -> Charge
   claim result.verdict == worst_verdict(diagram, functions, calls)
   claim calls.sources.has(result.source) and result.source < functions.size
   claim result.verdict == diagram.verdict(functions[result.source], functions[calls.route.target])
+  claim any at, id in calls.sources {
+    id == result.source and every earlier in calls.sources[..at] {
+      diagram.verdict(functions[earlier], functions[calls.route.target]) != result.verdict
+    }
+  }
 
   target = functions[calls.route.target]
   var worst = Charge { source: calls.sources[0], verdict: :internal }

@@ -49,6 +49,7 @@ proof fn moves_by_name(
 
 proof fn links_by_name(
   links: [Link],
+  lines: [(Line, Times)],
   verdict: Verdict,
   design: Design,
   diagram: Diagram,
@@ -57,39 +58,19 @@ proof fn links_by_name(
   calls: [Call],
 ) {
   require diagram.follows(design), accounts_for(design, functions, traffic, calls)
-  require lists_traffic(links, verdict, diagram, functions, traffic)
+  require functions.all_distinct(function => function.name)
+  require are_lines(lines, :links(verdict), diagram, functions, traffic)
+  require lists_lines(links, diagram, functions, lines)
 
   claim lists_calls(links, verdict, design, calls)
 
   counts_by_name(design, diagram, functions, traffic, calls, verdict)
   each_call_is_merged(design, functions, traffic, calls)
-  prove every merged in traffic {
-    worst_verdict(diagram, functions, merged) == verdict_on(design, merged.route.named(functions))
-  } by {
-    charges_by_name(design, diagram, functions, merged)
-  }
-
-  prove every link in links {
-    every seen in link.calls {
-      every merged in traffic {
-        if is_under(link, seen, verdict, diagram, functions, merged) {
-          route_shown(seen) == merged.route.named(functions)
-            and belongs_in(link, seen, verdict, design, calls)
-        }
-      }
-    }
-  } by {
-    prove every id in merged.sources {
-      diagram.verdict(functions[id], functions[merged.route.target])
-        == judgment(design, functions[id].name, functions[merged.route.target].name)
-    } by {
-      diagram.judges_by_name(design, functions[id], functions[merged.route.target])
-    }
-  }
 }
 
 proof fn bypasses_by_name(
   found: [Bypass],
+  lines: [(Line, Times)],
   design: Design,
   diagram: Diagram,
   functions: [Function],
@@ -97,30 +78,13 @@ proof fn bypasses_by_name(
   calls: [Call],
 ) {
   require diagram.follows(design), accounts_for(design, functions, traffic, calls)
-  require lists_bypasses(found, diagram, functions, traffic)
+  require functions.all_distinct(function => function.name)
+  require are_lines(lines, :bypasses, diagram, functions, traffic)
+  require lists_bypasses(found, diagram, functions, lines)
 
   claim are_bypasses(found, design, calls)
 
   each_call_is_merged(design, functions, traffic, calls)
-  prove every merged in traffic {
-    every id in merged.sources {
-      every gate, entered in design.components {
-        diagram.goes_round(functions[id], functions[merged.route.target], gate)
-          == goes_round(design, entered, functions[id].name, functions[merged.route.target].name)
-      }
-    }
-  }
-
-  prove every bypass in found {
-    every seen in bypass.calls {
-      every merged in traffic {
-        if is_behind(bypass, seen, diagram, functions, merged) {
-          route_shown(seen) == merged.route.named(functions)
-            and belongs_under(bypass, seen, design, calls)
-        }
-      }
-    }
-  }
 }
 
 proof fn unassigned_by_name(

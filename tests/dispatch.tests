@@ -1,0 +1,121 @@
+// Callbacks that a helper dispatches, as a timer, a thread pool or an event loop does.
+
+import archcheck {
+  CallTree, Callback, Design, Evidence, Link, Move, Report, Totals, allow, assign, call, callback,
+  check, component, helper,
+}
+
+const layers = Design {
+  components: [component("ui"), component("orders"), component("db")],
+  rules: [
+    helper("util.*"),
+    assign("ui.*", "ui"),
+    assign("orders.*", "orders"),
+    assign("db.*", "db"),
+  ],
+  permissions: [allow("ui", "orders"), allow("orders", "db")],
+}
+
+fn report_with(callbacks: [Callback], tree: CallTree) -> Report {
+  check(Design { ..layers, callbacks }, [tree])
+}
+
+fn calls_of(links: [Link]) -> List<Evidence> { links.flat_map(link => link.calls) }
+
+const emitted = call("orders.place", [call("util.emit", [call("db.query", times: 3)])])
+
+test "a registrant answers for a callback that a helper dispatches" {
+  called_by = each("*.emit", "util.emit", "util.*")
+  report = report_with([callback("db.query", "ui.start", called_by)], emitted)
+  expect "{report}" == """
+    4 calls: 1 internal, 0 permitted, 3 forbidden, 0 unassigned
+
+    Forbidden links
+      ui -> db: 3 calls, not declared
+        ui.start -> db.query: 3 calls, called back by orders.place, through util.emit
+
+    Unseen links
+      ui -> orders
+
+    Suggested moves (each on its own)
+      db.query from db to orders removes 3 violations
+      ui.start from ui to orders removes 3 violations
+    """
+}
+
+const retried = call("orders.place", [
+  call("util.retry", [
+    call("db.query", times: 2),
+    call("util.emit", [call("util.wrap", [call("db.query", times: 3)])]),
+  ]),
+])
+
+test "the dispatcher may be any helper on the way, and only the calls below it are callbacks" {
+  report = report_with([callback("db.query", "ui.start", "util.emit")], retried)
+  expect report.totals == Totals { internal: 3, permitted: 2, forbidden: 3 }
+  expect report.confirmed.map(link => "{link.from} -> {link.to}: {link.count}")
+    == ["orders -> db: 2"]
+  expect calls_of(report.forbidden) == [
+    Evidence {
+      caller: "ui.start",
+      target: "db.query",
+      count: 3,
+      dispatcher: "orders.place",
+      helper: "util.retry",
+    },
+  ]
+}
+
+test "calls that would be shown alike share one line" {
+  report = report_with([callback("db.query", "orders.setup", "util.emit")], retried)
+  expect report.totals == Totals { internal: 3, permitted: 5 }
+  expect calls_of(report.confirmed)
+    == [Evidence { caller: "orders.place", target: "db.query", count: 5, helper: "util.retry" }]
+}
+
+const rows = call("db.query", [call("util.each", [call("ui.on_row", times: 4)])])
+
+const rows_line = Evidence {
+  caller: "db.query",
+  target: "ui.on_row",
+  count: 4,
+  helper: "util.each",
+}
+
+test "naming a helper doesn't excuse the function that called it" {
+  report = report_with([callback("ui.on_row", "ui.start", "util.each")], rows)
+  expect report.totals == Totals { internal: 1, forbidden: 4 }
+  expect report.forbidden
+    == [Link { from: "db", to: "ui", reason: :undeclared, count: 4, calls: [rows_line] }]
+  expect report.moves == [Move { function: "db.query", from: "db", to: "ui", removes: 4 }]
+}
+
+test "naming the caller excuses it" {
+  report = report_with([callback("ui.on_row", "ui.start", "db.query")], rows)
+  expect report.totals == Totals { internal: 5 }
+}
+
+test "if both are at fault, the caller is named, and a move has to mend both" {
+  report = report_with([callback("ui.on_row", "orders.place", "util.each")], rows)
+  expect report.totals == Totals { internal: 1, forbidden: 4 }
+  expect report.forbidden
+    == [Link { from: "db", to: "ui", reason: :undeclared, count: 4, calls: [rows_line] }]
+  expect report.moves == [Move { function: "ui.on_row", from: "ui", to: "db", removes: 4 }]
+}
+
+const threaded = callback("orders.run", "ui.start", "util.thread")
+
+test "only the registrant answers for a callback that a helper at the root dispatches" {
+  report = report_with([threaded], call("util.thread", [call("orders.run", times: 2)]))
+  expect report.totals == Totals { permitted: 2 } and report.unassigned == []
+  expect report.confirmed.map(link => "{link.from} -> {link.to}") == ["ui -> orders"]
+  expect calls_of(report.confirmed)
+    == [Evidence { caller: "ui.start", target: "orders.run", count: 2, dispatcher: "util.thread" }]
+}
+
+test "a helper at the root still answers for its other calls" {
+  tree = call("util.thread", [call("orders.run", times: 2), call("db.query")])
+  report = report_with([threaded], tree)
+  expect report.totals == Totals { permitted: 2, unassigned: 1 }
+  expect report.unassigned == ["util.thread"]
+}

@@ -1,6 +1,6 @@
 // The harms that must never happen, each put to the real `check` as a user would see it.
 
-import ./archcheck { CallTree, Design, check }
+import ./archcheck { CallTree, Callback, Design, check }
 import ./src/meaning {
   count_with, home, is_helper, is_unjudged_for, judgment, matches, route_of, sources, verdict_on,
 }
@@ -37,6 +37,36 @@ pub proof fn no_helper_hides_a_link(design: Design, trees: [CallTree], index: Si
   prove route.caller == caller and route.target == target
   prove sources(design, caller, target) == [caller]
   prove verdict_on(design, route) is :forbidden
+}
+
+// Take any call with only helpers between it and some function above it, which may be a helper too.
+// If someone who may not call the target registered it with that function, the call is reported.
+pub proof fn no_helper_hides_a_registrant(
+  design: Design,
+  trees: [CallTree],
+  index: Size,
+  at: Size,
+  callback: Callback,
+) {
+  spec calls = all_calls(trees)
+
+  require index < calls.size, at < calls[index].stack.size
+
+  spec stack = calls[index].stack
+  spec target = calls[index].node.function
+
+  require every node in stack[at + 1..] { is_helper(design, node.function) }
+  require design.callbacks.has(callback)
+  require matches(callback.pattern, target), matches(callback.called_by, stack[at].function)
+  require judgment(design, callback.registered_by, target) is :forbidden
+
+  claim if check(design, trees) returns report {
+    report.totals.forbidden >= calls[index].node.times and any link in report.forbidden {
+      any seen in link.calls {
+        seen.target == target and seen.count >= calls[index].node.times
+      }
+    }
+  }
 }
 
 // If any call went unjudged, the report names a function that the user could assign.

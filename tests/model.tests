@@ -63,32 +63,38 @@ fn matches(pattern: Str, name: Str) -> Bool {
 }
 
 fn calls_in(design: Design, trees: [CallTree]) -> List<Call> {
-  trees.flat_map(tree => calls_below(design, tree.function, none, tree.calls))
+  trees.flat_map(tree => calls_below(design, tree.function, [], tree.calls))
 }
 
-fn calls_below(design: Design, caller: Str, helper: Text?, nodes: [CallTree]) -> List<Call> {
+fn calls_below(design: Design, caller: Str, helpers: [Text], nodes: [CallTree]) -> List<Call> {
   var calls = List<Call>()
   for node in nodes {
     target = node.function
-    sources = sources_of(design, caller, target)
-    calls.push(Call { caller, helper, target, times: node.times, sources })
+    sources = sources_of(design, caller, helpers, target)
+    calls.push(Call { caller, helper: helpers.first(), target, times: node.times, sources })
     calls += if role(design, target) == :helper {
-      calls_below(design, caller, helper else target, node.calls)
+      calls_below(design, caller, helpers + [target], node.calls)
     } else {
-      calls_below(design, target, none, node.calls)
+      calls_below(design, target, [], node.calls)
     }
   }
 
   calls
 }
 
-fn sources_of(design: Design, caller: Str, target: Str) -> List<Text> {
-  if role(design, caller) == :helper or role(design, target) == :helper { return [caller] }
+fn sources_of(design: Design, caller: Text, helpers: [Text], target: Str) -> List<Text> {
+  if role(design, target) == :helper { return [caller] }
 
-  registrants = design.callbacks
-    .filter(callback => matches(callback.pattern, target) and matches(callback.called_by, caller))
-    .map(callback => callback.registered_by)
-  if registrants.is_empty() { [caller] } else { registrants }
+  applying = design.callbacks.filter(callback => {
+    matches(callback.pattern, target)
+      and ([caller] + helpers).any(name => matches(callback.called_by, name))
+  })
+
+  if applying.is_empty() { return [caller] }
+
+  registrants = applying.map(callback => callback.registered_by)
+  is_named = applying.any(callback => matches(callback.called_by, caller))
+  if is_named or role(design, caller) == :helper { registrants } else { [caller] + registrants }
 }
 
 // Whether a helper is a tree's root, and some call is unassigned because it answers for it.

@@ -13,11 +13,6 @@ SPEC.md is silent on each of these. The answer given is what the package does to
   another. The alternative is to name them all beside the one count.
 - **Is a registrant such as `ui.*` a slip?** It's taken as an exact name, as `operator*` has to be,
   and a move may be suggested for it. The alternative is to refuse a `*` or `?` that isn't escaped.
-- **Can a helper be a callback, or call one back?** No. Calls are followed through helpers first, so
-  that rule 2 has no exception. A registration is refused if one `helper` rule covers either of its
-  patterns, and no `assign` before that rule overlaps the pattern. Any other, such as `*.emit`, is
-  accepted, and silently skips the helpers that it matches. The alternative is to judge a call that
-  a helper dispatches for both the helper's caller and the registrant.
 - **Which permission is the most specific, if one has the narrower caller and the other the narrower
   target?** Neither overrides the other, so if they disagree, the call is forbidden.
 - **Is a call between a component and one of its parts internal?** No. It needs a permission, like
@@ -32,7 +27,8 @@ SPEC.md is silent on each of these. The answer given is what the package does to
 
 ## Rules that must always hold
 1. Every call that I recorded is counted once, as internal, permitted, forbidden or unassigned.
-2. A transparent helper never hides a forbidden link between its caller and its target.
+2. A transparent helper never hides a forbidden link, from its caller or from a callback's
+   registrant.
 3. A suggested move reduces my violation count by exactly the amount stated.
 4. No call between components is permitted unless I allowed it, and the most specific permission
    decides.

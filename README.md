@@ -71,12 +71,15 @@ with `stet build demo/main.stet -o tmp/demo`.
   and its own part. `allow("data", "data")` lets all the parts of `data` call each other.
 - **The most specific permission decides.** One overrides another if it's narrower at one end and no
   wider at the other. If neither overrides the other, the denial wins.
+- **A helper may dispatch a callback.** A registration applies if its `called_by` matches the caller,
+  or any helper between the caller and the target. Each registrant whose registration applies answers
+  for the call. So does the caller, unless one of those matches the caller itself, or it's a helper
+  at a tree's root. The call is counted once, with the worst of their verdicts.
 
 A design is refused with a `DesignError` if it has a malformed, repeated or undeclared component,
-both allows and denies the same link, or has a callback whose registrant has no component. A
-callback never applies to a helper, so it's also refused if a `helper` rule takes every name that
-one of its patterns matches, as `util.*` does for `util.timer_*`. Assign the dispatcher to a
-component instead.
+both allows and denies the same link, or has a callback whose registrant has no component. A helper
+can't be a callback, so it's also refused if a `helper` rule takes every name that a callback's
+`pattern` matches, as `util.*` does for `util.on_*`.
 
 ## The calls
 

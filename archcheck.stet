@@ -52,7 +52,8 @@ pub fn allow(from: Str, to: Str) -> Permission { Permission { effect: :allow, fr
 pub fn deny(from: Str, to: Str) -> Permission { Permission { effect: :deny, from, to } }
 
 // Says that the function named `registered_by` handed the functions that match `pattern` to those
-// that match `called_by`. Their calls of it are then judged as the registrant's.
+// that match `called_by`. Their calls of it are then judged as the registrant's. A helper's are
+// judged as its own caller's too.
 pub fn callback(pattern: Str, registered_by: Str, called_by: Str) -> Callback {
   Callback { pattern, registered_by, called_by }
 }

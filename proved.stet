@@ -35,7 +35,7 @@ pub proof fn no_helper_hides_a_link(design: Design, trees: [CallTree], index: Si
   prove not is_helper(design, caller)
   prove stack.find_last_where(node => not is_helper(design, node.function)) == at
   prove route.caller == caller and route.target == target
-  prove sources(design, caller, target) == [caller]
+  prove sources(design, route).has(caller)
   prove verdict_on(design, route) is :forbidden
 }
 
@@ -80,9 +80,7 @@ pub proof fn no_call_is_unjudged_silently(design: Design, trees: [CallTree]) {
       is some(call) {
     route = route_of(design, call)
     prove is_unjudged_for(design, route, route.target)
-      or any source in sources(design, route.caller, route.target) {
-        is_unjudged_for(design, route, source)
-      }
+      or any source in sources(design, route) { is_unjudged_for(design, route, source) }
   } else {
     prove count_with(design, calls, :unassigned) == 0
   }

@@ -27,7 +27,8 @@ pub type Effect = allow | deny
 pub data Permission { effect: Effect, from: Text, to: Text }
 
 // When a function that matches `called_by` calls one that matches `pattern`, it does so on behalf
-// of the function whose exact name is `registered_by`.
+// of the function whose exact name is `registered_by`. If it's a helper, its own caller still
+// answers for the call too.
 pub data Callback { pattern: Text, registered_by: Text, called_by: Text }
 
 pub data Design {
@@ -85,7 +86,7 @@ DesignError is Shown {
       :unknown_component(path) => "the component \"{path}\" isn't declared"
       :contradiction(from, to) => "calls from \"{from}\" to \"{to}\" are both allowed and denied"
       :unassigned_registrant(name) => "\"{name}\" registers a callback, but has no component"
-      :helper_in_callback(name) => "\"{name}\" is a helper, so it can't be a callback or call one"
+      :helper_in_callback(name) => "\"{name}\" is a helper, so it can't be a callback"
     }
   }
 }
@@ -126,9 +127,9 @@ fn Design.check_callback(self, callback: Callback) fails DesignError {
     fail :unassigned_registrant(callback.registered_by)
   }
 
-  // Calls are followed through helpers first, so a registration that names one would never apply.
-  for pattern in [callback.pattern, callback.called_by] {
-    if @names_only_helpers(pattern) { fail :helper_in_callback(only_match(pattern) else pattern) }
+  // A helper is never a callback, so such a registration would never apply.
+  if @names_only_helpers(callback.pattern) {
+    fail :helper_in_callback(only_match(callback.pattern) else callback.pattern)
   }
 }
 

@@ -3,6 +3,7 @@
 import glob
 import ./design { Callback, Design }
 import ./meaning { callbacks_to, is_entry_point, matches }
+import ./routes { Route }
 
 // A position in the design's list of components.
 pub type ComponentId = Size
@@ -19,6 +20,8 @@ pub data Function {
   entry_of: List<ComponentId>,
   // The registrations that make this function a callback.
   callbacks: List<Callback>,
+  // For a helper, each `called_by` pattern that matches it.
+  dispatches: List<Text>,
 } where not is_helper or home is none
 
 // Whether all that's stored about a function is what the design says of its name.
@@ -30,6 +33,12 @@ pub spec fn Function.follows(self, design: Design) -> Bool {
     }
 }
 
+pub spec fn Function.follows_callbacks(self, design: Design) -> Bool {
+  @callbacks == callbacks_to(design, @name) and every callback in design.callbacks {
+    @dispatches.has(callback.called_by) == (@is_helper and matches(callback.called_by, @name))
+  }
+}
+
 pub spec fn Function.is_in(self, design: Design, path: Text?) -> Bool {
   id = @home else return path is none
   design.components.get(id) is some(component) and path == component.path
@@ -38,7 +47,7 @@ pub spec fn Function.is_in(self, design: Design, path: Text?) -> Bool {
 // The design has to be valid.
 pub fn Function.new(design: Design, name: Str) -> Function {
   claim result.name == name and result.follows(design)
-  claim result.callbacks == callbacks_to(design, name)
+  claim result.follows_callbacks(design)
 
   role = design.role_of(name)
   var home: ComponentId? = none
@@ -52,8 +61,17 @@ pub fn Function.new(design: Design, name: Str) -> Function {
     if component.entry_points.any(entry => glob.matches_wildcard(entry, name)) { entry_of.push(id) }
   }
 
-  callbacks = design.callbacks.filter(callback => glob.matches_wildcard(callback.pattern, name))
-  Function { name, is_helper: role is some(:helper), home, entry_of, callbacks }
+  is_helper = role is some(:helper)
+  var callbacks = List<Callback>(), dispatches = List<Text>()
+  if is_helper {
+    dispatched =
+      design.callbacks.filter(callback => glob.matches_wildcard(callback.called_by, name))
+    dispatches = Set.of(dispatched.map(callback => callback.called_by)).keys()
+  } else {
+    callbacks = design.callbacks.filter(callback => glob.matches_wildcard(callback.pattern, name))
+  }
+
+  Function { name, is_helper, home, entry_of, callbacks, dispatches }
 }
 
 // Matches each name against the design's patterns once, however often it's called.
@@ -63,7 +81,7 @@ pub type FunctionTable {
   pub readonly functions: List<Function> = [],
 }
   claim every function in @functions { function.follows(@design) }
-  claim every function in @functions { function.callbacks == callbacks_to(@design, function.name) }
+  claim every function in @functions { function.follows_callbacks(@design) }
   claim every id, function in @functions { @ids.get(function.name) == id }
   claim every name, id in @ids { id < @functions.size and @functions[id].name == name }
 
@@ -89,37 +107,24 @@ pub fn FunctionTable.id_of(edit self, name: Str) -> FunctionId {
   id
 }
 
-// Returns the functions that answer for a call: those that registered its target with its caller,
-// or else the caller itself.
-pub fn FunctionTable.sources_of(self, caller: FunctionId, target: FunctionId) -> List<FunctionId> {
-  claim if caller < @functions.size and target < @functions.size {
-    are_sources(result, @design, @functions, caller, target)
-  }
+// Returns the functions that answer for a call: its caller, unless that only dispatched it, and
+// then those that registered its target with the caller or with a helper on the way.
+pub fn FunctionTable.sources_of(self, route: Route) -> List<FunctionId> {
+  claim if route.is_among(@functions) { are_sources(result, @design, @functions, route) }
 
-  if @functions[caller].is_helper or @functions[target].is_helper { return [caller] }
+  caller = @functions[route.caller]
+  fired = @functions[route.target].callbacks.filter(callback => {
+    route.dispatchers.has(callback.called_by)
+      or glob.matches_wildcard(callback.called_by, caller.name)
+  })
 
-  var registrants = List<FunctionId>()
-  spec callbacks = @functions[target].callbacks
-  spec name = @functions[caller].name
-  for at, callback in @functions[target].callbacks {
-    invariant every id in registrants {
-      id < @functions.size and any done in callbacks[..at] {
-        matches(done.called_by, name) and done.registered_by == @functions[id].name
-      }
-    }
+  is_excused = fired.any(callback => {
+    caller.is_helper or glob.matches_wildcard(callback.called_by, caller.name)
+  })
 
-    invariant every done in callbacks[..at] {
-      if matches(done.called_by, name) {
-        any id in registrants { @functions[id].name == done.registered_by }
-      }
-    }
-
-    if glob.matches_wildcard(callback.called_by, @functions[caller].name) {
-      registrants.push_unique(@ids[callback.registered_by])
-    }
-  }
-
-  if registrants.is_empty() { [caller] } else { registrants }
+  var sources: List<FunctionId> = if is_excused { [] } else { [route.caller] }
+  for callback in fired { sources.push_unique(@ids[callback.registered_by]) }
+  sources
 }
 
 // Whether these are all the functions that answer for a call, and no others, in the order in which
@@ -128,12 +133,11 @@ pub spec fn are_sources(
   sources: [FunctionId],
   design: Design,
   functions: [Function],
-  caller: FunctionId,
-  target: FunctionId,
+  route: Route,
 ) -> Bool {
-  (some(from), some(to)) = (functions.get(caller), functions.get(target)) else return false
-  names = meaning.sources(design, from.name, to.name)
-  (every id in sources { id < functions.size and names.has(functions[id].name) })
+  names = meaning.sources(design, route.named(functions))
+  route.is_among(functions)
+    and (every id in sources { id < functions.size and names.has(functions[id].name) })
     and every at, name in names {
       any nth, id in sources {
         functions[id].name == name

@@ -12,7 +12,7 @@ fn sources(caller: Str, target: Str) -> List<Text> {
   })
 
   (from, to) = (table.id_of(caller), table.id_of(target))
-  table.sources_of(from, to).map(id => table.functions[id].name)
+  table.sources_of(Route { caller: from, target: to }).map(id => table.functions[id].name)
 }
 
 test "whoever registered a callback answers for its dispatcher's call" {
@@ -25,7 +25,7 @@ test "a registration covers no other caller or target" {
   expect sources("bus.emit", "db.save") == ["bus.emit"]
 }
 
-test "a helper is neither a callback nor a dispatcher" {
+test "a helper isn't a callback, but may be a dispatcher" {
   expect sources("bus.emit", "ui.wrap") == ["bus.emit"]
-  expect sources("bus.wrap", "ui.draw") == ["bus.wrap"]
+  expect sources("bus.wrap", "ui.draw") == ["ui.start"]
 }

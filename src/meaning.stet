@@ -59,18 +59,25 @@ pub spec fn judgment(design: Design, source: Str, target: Str) -> Verdict {
   if is_allowed(design.permissions, from, to) and not is_bypass { :permitted } else { :forbidden }
 }
 
-// The registrations that make a function a callback.
+// The registrations that make a function a callback, which a helper can't be.
 pub spec fn callbacks_to(design: Design, target: Str) -> [Callback] {
+  if is_helper(design, target) { return [] }
   design.callbacks.filter(callback => matches(callback.pattern, target))
 }
 
-// A callback's registrants answer for it, and any other call's caller does.
-pub spec fn sources(design: Design, caller: Str, target: Str) -> [Text] {
+// The registrant of each registration that applies answers for a call. So does its caller, who
+// comes first, unless one of those registrations matches it or it's a helper at the root.
+pub spec fn sources(design: Design, route: NamedRoute) -> [Text] {
   opaque
 
-  fired = callbacks_to(design, target).filter(callback => matches(callback.called_by, caller))
-  if is_helper(design, caller) or is_helper(design, target) or fired.size == 0 { return [caller] }
-  fired.map(callback => callback.registered_by)
+  fired = callbacks_to(design, route.target)
+    .filter(callback => matches(callback.called_by, route.caller) or route.relayed.has(callback))
+  is_excused = any callback in fired {
+    matches(callback.called_by, route.caller) or is_helper(design, route.caller)
+  }
+
+  registrants = fired.map(callback => callback.registered_by)
+  if is_excused { registrants } else { [route.caller] + registrants }
 }
 
 // A call gets the worst verdict of those who answer for it.
@@ -83,9 +90,7 @@ pub spec fn verdict_on(design: Design, route: NamedRoute) -> Verdict {
 }
 
 pub spec fn gets(design: Design, route: NamedRoute, verdict: Verdict) -> Bool {
-  any source in sources(design, route.caller, route.target) {
-    judgment(design, source, route.target) == verdict
-  }
+  any source in sources(design, route) { judgment(design, source, route.target) == verdict }
 }
 
 // Whether a function that answers for a call is a reason for listing it in a section.
@@ -108,7 +113,7 @@ pub spec fn could_be_named(
 pub spec fn named_in(design: Design, route: NamedRoute, section: Section) -> Text? {
   opaque
 
-  answering = sources(design, route.caller, route.target)
+  answering = sources(design, route)
   at = try answering.find_where(source => could_be_named(design, route, section, source))
   answering[at]
 }
@@ -120,22 +125,42 @@ pub spec fn is_unjudged_for(design: Design, route: NamedRoute, name: Text) -> Bo
 
   verdict_on(design, route) is :unassigned
     and ((name == route.target and role(design, name) is none)
-      or (sources(design, route.caller, route.target).has(name) and home(design, name) is none))
+      or (sources(design, route).has(name) and home(design, name) is none))
 }
 
-// A route as the user would write it. `helper` is the first one that the call went through.
-pub data NamedRoute { caller: Text, helper: Text?, target: Text }
+// A route as the user would write it.
+pub spec data NamedRoute {
+  caller: Text,
+  // The first of the helpers between the caller and the target.
+  helper: Text?,
+  target: Text,
+  // The target's registrations whose `called_by` matches any of those helpers.
+  relayed: List<Callback>,
+}
 
 // However many helpers come between, a call's caller is the nearest function above it that isn't
 // one, or the root if they all are.
+pub spec fn caller_at(design: Design, call: Call) -> Int {
+  call.stack.find_last_where(node => not is_helper(design, node.function)) else 0
+}
+
+// Whether a pattern matches any of the helpers between a call's caller and its target.
+pub spec fn passes(design: Design, call: Call, pattern: Str) -> Bool {
+  any at in caller_at(design, call) + 1..call.stack.size {
+    matches(pattern, call.stack[at].function)
+  }
+}
+
 pub spec fn route_of(design: Design, call: Call) -> NamedRoute {
   opaque
 
-  nearest = call.stack.find_last_where(node => not is_helper(design, node.function))
+  at = caller_at(design, call)
   NamedRoute {
-    caller: (call.stack.get(nearest else 0) else call.node).function,
-    helper: call.stack.get((nearest else -1) + 1)?.function,
+    caller: (call.stack.get(at) else call.node).function,
+    helper: call.stack.get(at + 1)?.function,
     target: call.node.function,
+    relayed: callbacks_to(design, call.node.function)
+      .filter(callback => passes(design, call, callback.called_by)),
   }
 }
 
@@ -172,7 +197,7 @@ pub spec fn is_moved(after: Design, before: Design, function: Str, path: Str) ->
 pub spec fn relies_on(design: Design, route: NamedRoute, permission: Permission) -> Bool {
   opaque
 
-  any source in sources(design, route.caller, route.target) {
+  any source in sources(design, route) {
     home(design, source) is some(from)
       and home(design, route.target) is some(to)
       and from != to

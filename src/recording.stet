@@ -109,7 +109,7 @@ pub fn Recording.traffic(self) -> List<Traffic> {
 
   @counts.entry_list().map(entry => {
     route = entry.key
-    Traffic { route, count: entry.value, sources: @table.sources_of(route.caller, route.target) }
+    Traffic { route, count: entry.value, sources: @table.sources_of(route) }
   })
 }
 
@@ -123,10 +123,7 @@ pub spec fn accounts_for(
   opaque
 
   (every function in functions { function.follows(design) })
-    and traffic.all_distinct(merged => merged.route.named(functions))
-    and every merged in traffic {
-      are_sources(merged.sources, design, functions, merged.route.caller, merged.route.target)
-    }
+    and every merged in traffic { are_sources(merged.sources, design, functions, merged.route) }
     and every route: NamedRoute {
       merged_on(functions, traffic, route) == count_on(design, calls, route)
     }

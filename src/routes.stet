@@ -2,7 +2,7 @@
 
 import ./design { Design }
 import ./functions { Function, FunctionId, FunctionTable }
-import ./meaning { NamedRoute, is_helper, route_of }
+import ./meaning { NamedRoute, is_helper, matches, passes, route_of }
 import ./trees { Call, Frame, are_stacked }
 
 // How a call reached its target. It doesn't depend on which component any function is in, so a move
@@ -13,6 +13,8 @@ pub data Route {
   // The first of the helpers between the caller and the target.
   helper: FunctionId? = none,
   target: FunctionId,
+  // The `called_by` patterns of the target's registrations that match any of those helpers.
+  dispatchers: List<Text> = [],
 }
 
 pub spec fn Route.is_among(self, functions: [Function]) -> Bool {
@@ -24,6 +26,11 @@ pub spec fn Route.named(self, functions: [Function]) -> NamedRoute {
     caller: name_at(functions, @caller),
     helper: if @helper is some(id) { name_at(functions, id) } else { none },
     target: name_at(functions, @target),
+    relayed: if functions.get(@target) is some(target) {
+      target.callbacks.filter(callback => @dispatchers.has(callback.called_by))
+    } else {
+      []
+    },
   }
 }
 
@@ -45,42 +52,76 @@ pub fn routes_of(frames: [Frame], ids: [FunctionId], table: FunctionTable) -> Li
       and result[at].named(table.functions) == route_of(table.design, frames[at].call())
   }
 
+  // For each frame, the `called_by` patterns that match a helper on the way to the calls it makes.
+  // Frames share a list until a helper adds to it, since a chain of helpers may be very long.
+  no_patterns = Frozen.of(List<Text>())
+  var passed: List<Frozen<List<Text>>> = [no_patterns]
   var routes: List<Route> = [Route { caller: ids[0], target: ids[0] }]
   for at in 1..frames.size {
-    invariant routes.size == at and routes[0] == Route { caller: ids[0], target: ids[0] }
+    invariant routes.size == at and passed.size == at
     invariant not is_numbered or every done in 1..at {
       routes[done].is_among(table.functions)
         and routes[done].target == ids[done]
         and routes[done].named(table.functions) == route_of(table.design, frames[done].call())
     }
 
+    parent = frames[at].parent
     proof if is_numbered {
-      one_call_deeper(table.design, frames[frames[at].parent].call(), frames[at].call())
+      one_call_deeper(table.design, frames[parent].call(), frames[at].call())
     }
 
-    routes.push(routes[frames[at].parent].onward_to(ids[at], table.functions))
+    target = table.functions[ids[at]]
+    dispatchers = passed[parent].value.filter(pattern => {
+      target.callbacks.any(callback => callback.called_by == pattern)
+    })
+
+    // The root is a caller even if it's a helper.
+    routes.push(
+      if parent > 0 and table.functions[ids[parent]].is_helper {
+        above = routes[parent]
+        Route {
+          caller: above.caller,
+          helper: above.helper else ids[parent],
+          target: ids[at],
+          dispatchers,
+        }
+      } else {
+        Route { caller: ids[parent], target: ids[at] }
+      }
+    )
+
+    passed.push(
+      if target.is_helper { with_all(passed[parent], target.dispatches) } else { no_patterns }
+    )
   }
 
   routes
 }
 
-// Returns the route of a call that this route's target made.
-fn Route.onward_to(self, target: FunctionId, functions: [Function]) -> Route {
-  if functions[@target].is_helper {
-    Route { ..self, helper: @helper else @target, target }
-  } else {
-    Route { caller: @target, target }
+// The result is sorted, so that the order of the helpers doesn't make routes differ.
+fn with_all(patterns: Frozen<List<Text>>, more: [Text]) -> Frozen<List<Text>> {
+  claim every pattern: Text {
+    result.value.has(pattern) == (patterns.value.has(pattern) or more.has(pattern))
   }
+
+  added = more.filter(pattern => not patterns.value.has(pattern))
+  if added.is_empty() { patterns } else { Frozen.of((patterns.value + added).sorted()) }
 }
 
 proof fn one_call_deeper(design: Design, parent: Call, call: Call) {
   require identical(call.stack, parent.stack + [parent.node])
 
   spec (above, route) = (route_of(design, parent), route_of(design, call))
-  claim if is_helper(design, parent.node.function) {
-    route.caller == (if parent.stack.size == 0 { parent.node.function } else { above.caller })
+  claim if parent.stack.size > 0 and is_helper(design, parent.node.function) {
+    route.caller == above.caller
       and route.helper == (above.helper else parent.node.function)
+      and every pattern: Text {
+        passes(design, call, pattern)
+          == (passes(design, parent, pattern) or matches(pattern, parent.node.function))
+      }
   } else {
-    route.caller == parent.node.function and route.helper is none
+    route.caller == parent.node.function
+      and route.helper is none
+      and every pattern: Text { not passes(design, call, pattern) }
   }
 }

@@ -52,25 +52,25 @@ test "a callback's registrant needs a component, but its dispatcher doesn't" {
   expect with_callback("ui.draw", name, "timer").validate() fails :unassigned_registrant(_)
 }
 
-test "a callback can't name a helper, though its patterns may cover some" {
+test "a callback can't be a helper, though its pattern may cover some" {
   with_callback("*", "ui.start", "*.run").validate()
 
-  (pattern, called_by) = each(("util.run", "timer"), ("ui.draw", "util.run"))
-  design = with_callback(pattern, "ui.start", called_by)
+  design = with_callback("util.run", "ui.start", "timer")
   expect design.validate() fails :helper_in_callback("util.run")
 }
 
-test "a callback's pattern can't cover only helpers" {
-  only_helpers = each("util.*", "util.timer_*", "util.run?")
-  design = each(
-    with_callback(only_helpers, "ui.start", "timer"),
-    with_callback("ui.draw", "ui.start", only_helpers),
-  )
+test "a callback's dispatcher may be a helper" {
+  called_by = each("util.run", "util.*", "util.timer_*", "util.run?", `util.op\*`, `util.op\`)
+  with_callback("ui.draw", "ui.start", called_by).validate()
+}
 
+test "a callback's pattern can't cover only helpers" {
+  only_helpers = each("util.*", "util.on_*", "util.timer_*", "util.run?")
+  design = with_callback(only_helpers, "ui.start", each("timer", "orders.*"))
   expect design.validate() fails DesignError.helper_in_callback(refused) and refused == only_helpers
 }
 
-test "a callback can't name a helper whose name needs escaping" {
+test "a callback can't be a helper whose name needs escaping" {
   (pattern, name) = each(
     (`util.\\run`, `util.\run`),
     (`util.op\*`, "util.op*"),
@@ -78,12 +78,13 @@ test "a callback can't name a helper whose name needs escaping" {
     (`util.op\`, `util.op\`),
   )
 
-  design =
-    each(with_callback(pattern, "ui.start", "timer"), with_callback("f", "ui.start", pattern))
+  with_callback("f", "ui.start", pattern).validate()
+
+  design = with_callback(pattern, "ui.start", "timer")
   expect design.validate() fails DesignError.helper_in_callback(refused) and refused == name
 }
 
 test "a wildcard after an escaped backslash is still a wildcard" {
-  design = with_callback("ui.draw", "ui.start", each(`util.\\*`, `util.\\?`))
+  design = with_callback(each(`util.\\*`, `util.\\?`), "ui.start", "timer")
   Design { ..design, rules: [assign(`util.\\x`, "ui")] + design.rules }.validate()
 }

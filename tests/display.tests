@@ -33,5 +33,5 @@ test message {
   :unknown_component("a")     => `the component "a" isn't declared`
   :contradiction("a", "b")    => `calls from "a" to "b" are both allowed and denied`
   :unassigned_registrant("f") => `"f" registers a callback, but has no component`
-  :helper_in_callback("f")    => `"f" is a helper, so it can't be a callback or call one`
+  :helper_in_callback("f")    => `"f" is a helper, so it can't be a callback`
 }

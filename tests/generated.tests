@@ -11,6 +11,10 @@ const paths: List<Text> = ["a/b/c", "a", "ab", "a/b", "a/d", "ab/e"]
 const names: List<Text> = ["f1", "f2", "fé", "f*", "g1", "g?", `g\1`, ""]
 const wildcards: List<Text> = ["f*", "g*", "*", "*1", "?1", "f?", "g*1", "?*?", `g\\*`, `*\?`]
 
+// A helper that dispatches nothing of its own: only `*` matches it, and that matches its caller
+// too.
+const wrapper = "w"
+
 fn pick(edit rng: Rng, choices: [Text]) -> Text { choices[rng.below(choices.size)] }
 
 fn random_rule(edit rng: Rng, pattern: Str) -> Rule {
@@ -43,12 +47,12 @@ fn random_design(edit rng: Rng) -> Design {
   }
 
   rng.shuffle(edit design.rules)
-  design.rules.insert(0, helper("wrap"))
+  design.rules.insert(0, helper(wrapper))
 
   for name in names {
     if home(design, name) is not none and rng.below(2) == 0 {
       usable = patterns.filter(pattern => may_register(design, name, pattern))
-      design.callbacks.push(callback(pick(edit rng, usable), name, pick(edit rng, usable)))
+      design.callbacks.push(callback(pick(edit rng, usable), name, pick(edit rng, patterns)))
     }
   }
 
@@ -99,18 +103,27 @@ test "taking a suggested move removes what it states" (seed: u64) {
   }
 }
 
-fn with_helpers(tree: CallTree) -> CallTree {
-  call(tree.function, tree.calls.map(made => call("wrap", [with_helpers(made)])), tree.times)
+fn with_helpers(tree: CallTree, name: Str) -> CallTree {
+  call(tree.function, tree.calls.map(made => call(name, [with_helpers(made, name)])), tree.times)
 }
 
 test "putting a helper into every call changes no finding" (seed: u64) {
   (design, trees) = random_case(seed)
   direct = check(design, trees)
-  wrapped = check(design, trees.map(with_helpers))
+  wrapped = check(design, trees.map(tree => with_helpers(tree, wrapper)))
   expect by_ends(wrapped.forbidden.flat_map(link => link.calls))
     == by_ends(direct.forbidden.flat_map(link => link.calls))
   expect wrapped.totals.permitted == direct.totals.permitted
   expect wrapped.unseen == direct.unseen and wrapped.moves == direct.moves
+}
+
+test "putting a dispatching helper into every call excuses no forbidden call" (seed: u64) {
+  var (design, trees) = random_case(seed)
+  dispatcher = each("f11", "g11")
+  design.rules.insert(0, helper(dispatcher))
+  wrapped = trees.map(tree => with_helpers(tree, dispatcher))
+  expect check(design, wrapped).totals.forbidden >= check(design, trees).totals.forbidden
+  expect check(design, wrapped) == report_of(design, wrapped)
 }
 
 test "deleting the unseen links changes no verdict, and leaves none unseen" (seed: u64) {
@@ -164,13 +177,13 @@ fn spoil(edit rng: Rng, edit design: Design) -> DesignError {
       :contradiction(from, to)
     }
     6 => {
-      insert_anywhere(edit rng, edit design.callbacks, callback("f1", "wrap", "f2"))
-      :unassigned_registrant("wrap")
+      insert_anywhere(edit rng, edit design.callbacks, callback("f1", wrapper, "f2"))
+      :unassigned_registrant(wrapper)
     }
     else => {
       design.rules.insert(0, assign("main", from))
-      insert_anywhere(edit rng, edit design.callbacks, callback("main", "main", "wrap"))
-      :helper_in_callback("wrap")
+      insert_anywhere(edit rng, edit design.callbacks, callback(wrapper, "main", "main"))
+      :helper_in_callback(wrapper)
     }
   }
 }

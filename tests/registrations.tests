@@ -41,20 +41,18 @@ test "a callback is accepted if it can apply, and refused if a helper rule stops
   for _ in 0..10 {
     pattern = random_pattern(edit rng)
     matched = names.filter(name => matches_wildcard(pattern, name))
-    for registration in [
-      callback(pattern, registrant, registrant),
-      callback(registrant, registrant, pattern),
-    ] {
-      design = Design {
-        components: [component("ui")],
-        rules: [assign(registrant, "ui")] + rules,
-        callbacks: [registration],
-      }
-
-      if matched.any(name => design.role_of(name) != :helper) { design.validate() }
-      if are_taken_by_a_helper(matched, design.rules) {
-        expect design.validate() fails :helper_in_callback(_)
-      }
+    design = Design {
+      components: [component("ui")],
+      rules: [assign(registrant, "ui")] + rules,
+      callbacks: [callback(pattern, registrant, registrant)],
     }
+
+    if matched.any(name => design.role_of(name) != :helper) { design.validate() }
+    if are_taken_by_a_helper(matched, design.rules) {
+      expect design.validate() fails :helper_in_callback(_)
+    }
+
+    // Anything may be a dispatcher.
+    Design { ..design, callbacks: [callback(registrant, registrant, pattern)] }.validate()
   }
 }

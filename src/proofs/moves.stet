@@ -19,7 +19,9 @@ pub spec fn is_rearranged(
     and (every name: Text { is_helper(after, name) == is_helper(design, name) })
     and placed.size == functions.size
     and every id, function in placed {
-      function.follows(after) and identical(function.name, functions[id].name)
+      function.follows(after)
+        and identical(function.name, functions[id].name)
+        and identical(function.callbacks, functions[id].callbacks)
     }
 }
 
@@ -56,11 +58,9 @@ pub proof fn recounts_by_name(
 
   prove every call in calls { route_of(after, call) == route_of(design, call) }
   prove every merged in traffic { merged.route.named(placed) == merged.route.named(functions) }
-  prove every merged in traffic {
-    are_sources(merged.sources, after, placed, merged.route.caller, merged.route.target)
-  } by {
-    prove sources(after, placed[merged.route.caller].name, placed[merged.route.target].name)
-      == sources(design, functions[merged.route.caller].name, functions[merged.route.target].name)
+  prove every merged in traffic { are_sources(merged.sources, after, placed, merged.route) } by {
+    prove sources(after, merged.route.named(placed))
+      == sources(design, merged.route.named(functions))
   }
 
   // So the same traffic stands for the same calls in the moved design.

@@ -81,6 +81,6 @@ pub proof fn each_call_is_merged(
   }
 
   claim every merged in traffic {
-    merged.count == count_on(design, calls, merged.route.named(functions))
+    any call in calls { merged.route.named(functions) == route_of(design, call) }
   }
 }

@@ -164,7 +164,7 @@ proof fn uses_by_name(
   merged: Traffic,
 ) {
   require diagram.follows(design), every function in functions { function.follows(design) }
-  require are_sources(merged.sources, design, functions, merged.route.caller, merged.route.target)
+  require are_sources(merged.sources, design, functions, merged.route)
 
   claim relies_on(design, merged.route.named(functions), p) == uses(p, diagram, functions, merged)
 
@@ -220,7 +220,7 @@ proof fn route_keeps_verdict(design: Design, after: Design, route: NamedRoute) {
 
   claim verdict_on(after, route) == verdict_on(design, route)
 
-  prove every source in sources(design, route.caller, route.target) {
+  prove every source in sources(design, route) {
     judgment(after, source, route.target) == judgment(design, source, route.target)
   } by {
     if home(design, source) is some(from)

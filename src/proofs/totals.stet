@@ -10,7 +10,7 @@ pub proof fn charges_by_name(
   calls: Traffic,
 ) {
   require diagram.follows(design), every function in functions { function.follows(design) }
-  require are_sources(calls.sources, design, functions, calls.route.caller, calls.route.target)
+  require are_sources(calls.sources, design, functions, calls.route)
 
   claim worst_verdict(diagram, functions, calls) == verdict_on(design, calls.route.named(functions))
 

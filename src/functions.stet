@@ -20,6 +20,8 @@ pub data Function {
   entry_of: List<ComponentId>,
   // The registrations that make this function a callback.
   callbacks: List<Callback>,
+  // Their `called_by` patterns, so that recording a call needn't read every registration.
+  called_by: Set<Text>,
   // For a helper, each `called_by` pattern that matches it.
   dispatches: List<Text>,
 } where not is_helper or home is none
@@ -34,9 +36,13 @@ pub spec fn Function.follows(self, design: Design) -> Bool {
 }
 
 pub spec fn Function.follows_callbacks(self, design: Design) -> Bool {
-  @callbacks == callbacks_to(design, @name) and every callback in design.callbacks {
-    @dispatches.has(callback.called_by) == (@is_helper and matches(callback.called_by, @name))
-  }
+  @callbacks == callbacks_to(design, @name)
+    and (every callback in @callbacks { @called_by.has(callback.called_by) })
+    and every callback in design.callbacks {
+      if @is_helper {
+        @dispatches.has(callback.called_by) == matches(callback.called_by, @name)
+      }
+    }
 }
 
 pub spec fn Function.is_in(self, design: Design, path: Text?) -> Bool {
@@ -62,16 +68,28 @@ pub fn Function.new(design: Design, name: Str) -> Function {
   }
 
   is_helper = role is some(:helper)
-  var callbacks = List<Callback>(), dispatches = List<Text>()
-  if is_helper {
-    dispatched =
-      design.callbacks.filter(callback => glob.matches_wildcard(callback.called_by, name))
-    dispatches = Set.of(dispatched.map(callback => callback.called_by)).keys()
-  } else {
-    callbacks = design.callbacks.filter(callback => glob.matches_wildcard(callback.pattern, name))
+  callbacks = design.callbacks.filter(
+    callback => not is_helper and glob.matches_wildcard(callback.pattern, name)
+  )
+  Function {
+    name,
+    is_helper,
+    home,
+    entry_of,
+    callbacks,
+    called_by: Set.of(callbacks.map(callback => callback.called_by)),
+    dispatches: if is_helper { patterns_matching(design.callbacks, name) } else { [] },
+  }
+}
+
+// Returns each `called_by` pattern that matches a name, once.
+fn patterns_matching(callbacks: [Callback], name: Str) -> List<Text> {
+  claim every callback in callbacks {
+    result.has(callback.called_by) == matches(callback.called_by, name)
   }
 
-  Function { name, is_helper, home, entry_of, callbacks, dispatches }
+  patterns = callbacks.map(callback => callback.called_by)
+  Set.of(patterns.filter(pattern => glob.matches_wildcard(pattern, name))).keys()
 }
 
 // Matches each name against the design's patterns once, however often it's called.

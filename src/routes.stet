@@ -71,9 +71,7 @@ pub fn routes_of(frames: [Frame], ids: [FunctionId], table: FunctionTable) -> Li
     }
 
     target = table.functions[ids[at]]
-    dispatchers = passed[parent].value.filter(pattern => {
-      target.callbacks.any(callback => callback.called_by == pattern)
-    })
+    dispatchers = passed[parent].value.filter(pattern => target.called_by.has(pattern))
 
     // The root is a caller even if it's a helper.
     routes.push(

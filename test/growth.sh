@@ -21,10 +21,13 @@ grows() {
 
 grows repeated_trees 2000 2   # the trees' nodes
 grows deep_helpers 2000 2
+grows deep_dispatchers 2000 2
+grows busy_dispatcher 2000 2
 grows one_busy_caller 2000 2  # distinct calls
 grows one_busy_target 2000 2
 grows chained_layers 200 4    # functions times patterns, and the square of the components
 grows own_handlers 200 4
 grows shared_handlers 60 4    # distinct calls times their registrants
 grows dense_links 40 8        # distinct calls, and permissions, times components
+grows shared_entry_points 40 8  # and times the components that share a pattern
 exit $status

@@ -67,6 +67,40 @@ fn own_handlers(count: Int) -> Totals {
   check(design, [call("bus", List.filled_by(count, at => call("layer1.on_{at}")))]).totals
 }
 
+// Each helper in a chain is a dispatcher, and runs the same callback.
+fn deep_dispatchers(count: Int) -> Totals {
+  var design = layers(4), tree = call("layer1.f")
+  design.rules.push(helper("util.*"))
+  design.callbacks = [callback("layer1.f", "layer2.f", "util.*")]
+  for at in 0..count { tree = call("util.f{at}", [call("layer1.f"), tree]) }
+  check(design, [call("layer1.g", [tree])]).totals
+}
+
+// A helper runs one handler over and over, and only the last of its many registrations applies.
+fn busy_dispatcher(count: Int) -> Totals {
+  var design = layers(4)
+  design.rules.push(helper("util.*"))
+  design.callbacks = List.filled_by(count, at => callback("layer1.f", "layer0.f", "*.emit{at}"))
+  tree = call("layer1.g", [call("util.emit{count - 1}", [call("layer1.f")])])
+  check(design, List.filled(count, tree)).totals
+}
+
+// Every layer has the same entry point pattern, and may call every layer below it.
+fn shared_entry_points(count: Int) -> Totals {
+  var design = layers(count), trees = List<CallTree>()
+  for from in 1..count {
+    design.components[from].entry_points = ["*.open"]
+    design.permissions += List.filled_by(from, to => allow("layer{from}", "layer{to}"))
+    trees.push(call("layer{from - 1}.open", [call("layer{from}.open")]))
+  }
+
+  check(design, trees).totals
+}
+
+test "each of 20,000 helpers in a chain may dispatch a callback" {
+  expect deep_dispatchers(20_000) == Totals { internal: 20_000, forbidden: 20_001 }
+}
+
 test "300 layers may each call every layer below" {
   expect dense_links(300) == Totals { permitted: 44_850 }
 }

@@ -1,10 +1,12 @@
 // The harms that must never happen, each put to the real `check` as a user would see it.
 
-import ./archcheck { CallTree, Callback, Design, check }
+import ./archcheck { CallTree, Callback, Design, Evidence, check }
 import ./src/meaning {
-  count_with, home, is_helper, is_unjudged_for, judgment, matches, route_of, sources, verdict_on,
+  callbacks_to, caller_at, count_with, named_in, home, is_helper, is_unjudged_for, judgment,
+  matches, route_of, sources, verdict_on,
 }
 import ./src/permissions { is_within }
+import ./src/promises { is_line_for, is_recorded }
 import ./src/report { no_verdict_changes }
 import ./src/trees { Call, all_calls }
 
@@ -33,10 +35,11 @@ pub proof fn no_helper_hides_a_link(design: Design, trees: [CallTree], index: Si
 
   route = route_of(design, calls[index])
   prove not is_helper(design, caller)
-  prove stack.find_last_where(node => not is_helper(design, node.function)) == at
+  prove caller_at(design, calls[index]) == at
   prove route.caller == caller and route.target == target
-  prove sources(design, route).has(caller)
+  prove sources(design, route).first() == caller
   prove verdict_on(design, route) is :forbidden
+  prove named_in(design, route, :links(:forbidden)) == caller
 }
 
 // Take any call with only helpers between it and some function above it, which may be a helper too.
@@ -65,6 +68,51 @@ pub proof fn no_helper_hides_a_registrant(
       any seen in link.calls {
         seen.target == target and seen.count >= calls[index].node.times
       }
+    }
+  }
+
+  route = route_of(design, calls[index])
+  registrant_answers(design, calls[index], at, callback)
+  prove verdict_on(design, route) is :forbidden
+  forbidden_call_is_reported(design, trees, index)
+}
+
+proof fn registrant_answers(design: Design, call: Call, at: Size, callback: Callback) {
+  require at < call.stack.size, matches(callback.called_by, call.stack[at].function)
+  require every node in call.stack[at + 1..] { is_helper(design, node.function) }
+  require callbacks_to(design, call.node.function).has(callback)
+
+  claim sources(design, route_of(design, call)).has(callback.registered_by)
+
+  route = route_of(design, call)
+  prove caller_at(design, call) <= at
+  prove matches(callback.called_by, route.caller) or route.relayed.has(callback)
+  fired = callbacks_to(design, route.target)
+    .filter(other => matches(other.called_by, route.caller) or route.relayed.has(other))
+  prove fired.has(callback)
+  prove fired.map(other => other.registered_by).has(callback.registered_by)
+}
+
+proof fn forbidden_call_is_reported(design: Design, trees: [CallTree], index: Size) {
+  spec calls = all_calls(trees)
+
+  require index < calls.size, verdict_on(design, route_of(design, calls[index])) is :forbidden
+
+  spec node = calls[index].node
+
+  claim if check(design, trees) returns report {
+    report.totals.forbidden >= node.times and any link in report.forbidden {
+      any seen in link.calls { seen.target == node.function and seen.count >= node.times }
+    }
+  }
+
+  route = route_of(design, calls[index])
+  prove route.target == node.function
+  prove count_with(design, calls, :forbidden) >= node.times
+  prove every seen: Evidence {
+    if is_recorded(seen, :links(:forbidden), design, calls)
+        and is_line_for(seen, :links(:forbidden), design, route) {
+      seen.count >= node.times
     }
   }
 }

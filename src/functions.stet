@@ -64,13 +64,21 @@ pub fn Function.new(design: Design, name: Str) -> Function {
 
   var entry_of = List<ComponentId>()
   for id, component in design.components {
+    invariant every done in entry_of { done < id }
+    invariant every done in 0..id {
+      entry_of.has(done) == is_entry_point(design.components[done], name)
+    }
+
     if component.entry_points.any(entry => glob.matches_wildcard(entry, name)) { entry_of.push(id) }
   }
 
   is_helper = role is some(:helper)
-  callbacks = design.callbacks.filter(
-    callback => not is_helper and glob.matches_wildcard(callback.pattern, name)
-  )
+  callbacks = if is_helper {
+    []
+  } else {
+    design.callbacks.filter(callback => glob.matches_wildcard(callback.pattern, name))
+  }
+
   Function {
     name,
     is_helper,
@@ -132,34 +140,66 @@ pub fn FunctionTable.sources_of(self, route: Route) -> List<FunctionId> {
 
   caller = @functions[route.caller]
   fired = @functions[route.target].callbacks.filter(callback => {
-    route.dispatchers.has(callback.called_by)
-      or glob.matches_wildcard(callback.called_by, caller.name)
+    route.dispatchers.has(callback.called_by) or is_dispatcher(caller, callback)
   })
 
-  is_excused = fired.any(callback => {
-    caller.is_helper or glob.matches_wildcard(callback.called_by, caller.name)
-  })
+  is_excused = fired.any(callback => { caller.is_helper or is_dispatcher(caller, callback) })
 
   var sources: List<FunctionId> = if is_excused { [] } else { [route.caller] }
-  for callback in fired { sources.push_unique(@ids[callback.registered_by]) }
+  spec first = sources.size
+  spec names =
+    sources.map(id => @functions[id].name) + fired.map(callback => callback.registered_by)
+  proof if route.is_among(@functions) {
+    named = route.named(@functions)
+    registered = @functions[route.target].callbacks
+    prove registered == callbacks_to(@design, named.target)
+    prove every callback in registered {
+      named.relayed.has(callback) == route.dispatchers.has(callback.called_by)
+    }
+
+    prove fired == registered.filter(
+      callback => matches(callback.called_by, named.caller) or named.relayed.has(callback)
+    )
+    prove is_excused == any callback in fired {
+      matches(callback.called_by, named.caller) or meaning.is_helper(@design, named.caller)
+    }
+
+    prove names == meaning.sources(@design, named)
+  }
+
+  for at, callback in fired {
+    invariant stand_for(sources, names[..first + at], @functions)
+
+    sources.push_unique(@ids[callback.registered_by])
+  }
+
   sources
 }
 
-// Whether these are all the functions that answer for a call, and no others, in the order in which
-// each first appears among them.
+fn is_dispatcher(function: Function, callback: Callback) -> Bool {
+  claim result == matches(callback.called_by, function.name)
+
+  glob.matches_wildcard(callback.called_by, function.name)
+}
+
+// Whether these are all the functions that answer for a call, and no others.
 pub spec fn are_sources(
   sources: [FunctionId],
   design: Design,
   functions: [Function],
   route: Route,
 ) -> Bool {
-  names = meaning.sources(design, route.named(functions))
   route.is_among(functions)
-    and (every id in sources { id < functions.size and names.has(functions[id].name) })
+    and stand_for(sources, meaning.sources(design, route.named(functions)), functions)
+}
+
+// Whether some ids have just these names, in the order in which each first appears.
+pub spec fn stand_for(ids: [FunctionId], names: [Text], functions: [Function]) -> Bool {
+  (every id in ids { id < functions.size and names.has(functions[id].name) })
     and every at, name in names {
-      any nth, id in sources {
+      any nth, id in ids {
         functions[id].name == name
-          and every earlier in sources[..nth] { names[..at].has(functions[earlier].name) }
+          and every earlier in ids[..nth] { names[..at].has(functions[earlier].name) }
       }
     }
 }

@@ -1,10 +1,16 @@
 // Chooses who each call is listed under, and adds up the calls that would be shown alike.
 
+part proofs/lines
+
+import ./design { Design }
 import ./diagram { Diagram, Verdict }
-import ./functions { Function, FunctionId }
-import ./recording { Traffic }
-import ./totals { charge, worst_verdict }
-import ./trees { Times }
+import ./functions { Function, FunctionId, are_sources, stand_for }
+import ./links { Evidence, shows }
+import ./meaning { could_be_named, judgment, named_in, sources }
+import ./promises { is_line_for, is_recorded }
+import ./recording { Traffic, accounts_for, merging_keeps_counts }
+import ./totals { charge, charges_by_name, worst_verdict }
+import ./trees { Call, Times }
 
 // A part of the report that lists calls: the links with one verdict, or the bypasses.
 pub type Section = links(Verdict) | bypasses
@@ -22,7 +28,12 @@ pub fn lines_in(
   claim are_lines(result, section, diagram, functions, traffic)
 
   var counts = Map<Line, Times>()
-  for calls in traffic {
+  for at, calls in traffic {
+    invariant counts.values().sum() == count_listed(section, diagram, functions, traffic[..at])
+    invariant every line: Line {
+      (counts.get(line) else 0) == count_in(line, section, diagram, functions, traffic[..at])
+    }
+
     source = listed_under(section, diagram, functions, calls) else continue
     route = calls.route
     line = Line { source, caller: route.caller, helper: route.helper, target: route.target }
@@ -97,6 +108,33 @@ pub spec fn line_of(
   }
 }
 
+pub spec fn count_listed(
+  section: Section,
+  diagram: Diagram,
+  functions: [Function],
+  traffic: [Traffic],
+) -> Int {
+  traffic.sum(calls => if line_of(section, diagram, functions, calls) is none {
+    0
+  } else {
+    calls.count
+  })
+}
+
+pub spec fn count_in(
+  line: Line,
+  section: Section,
+  diagram: Diagram,
+  functions: [Function],
+  traffic: [Traffic],
+) -> Int {
+  traffic.sum(calls => if line_of(section, diagram, functions, calls) == line {
+    calls.count
+  } else {
+    0
+  })
+}
+
 // Whether some lines have all of a section's traffic and no other, each with its whole count.
 pub spec fn are_lines(
   lines: [(Line, Times)],
@@ -105,18 +143,9 @@ pub spec fn are_lines(
   functions: [Function],
   traffic: [Traffic],
 ) -> Bool {
-  lines.sum(entry => entry.1)
-      == traffic.sum(calls => if line_of(section, diagram, functions, calls) is none {
-        0
-      } else {
-        calls.count
-      })
+  lines.sum(entry => entry.1) == count_listed(section, diagram, functions, traffic)
     and every entry in lines {
-      entry.1 == traffic.sum(calls => if line_of(section, diagram, functions, calls) == entry.0 {
-        calls.count
-      } else {
-        0
-      })
+      entry.1 == count_in(entry.0, section, diagram, functions, traffic)
     }
     and every calls in traffic {
       if line_of(section, diagram, functions, calls) is some(line) {

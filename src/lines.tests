@@ -1,13 +1,13 @@
-import ../archcheck { Design, assign, component }
+import ../archcheck { assign, component }
 import ./routes { Route }
 
-const design = Design {
+const gated = Design {
   components: [component("ui"), component("db", ["db.open"])],
   rules: [assign("ui.*", "ui"), assign("db.*", "db")],
 }
 
 test "calls that are listed under the same source share a line, whoever else answers for them" {
-  functions = ["db.emit", "db.lock", "ui.start", "ui.stop"].map(name => Function(design, name))
+  functions = ["db.emit", "db.lock", "ui.start", "ui.stop"].map(name => Function(gated, name))
   route = Route { caller: 0, target: 1 }
   traffic = [
     Traffic { route, count: 1, sources: [0] },
@@ -17,7 +17,7 @@ test "calls that are listed under the same source share a line, whoever else ans
   ]
 
   section = each(Section.links(:forbidden), :bypasses)
-  lines = lines_in(section, Diagram(design), functions, traffic)
+  lines = lines_in(section, Diagram(gated), functions, traffic)
   expect lines.map(((line, count)) => "{functions[line.source].name} {count}")
     == ["ui.start 4020", "ui.stop 300"]
 }

@@ -70,6 +70,8 @@ pub spec fn callbacks_to(design: Design, target: Str) -> [Callback] {
 pub spec fn sources(design: Design, route: NamedRoute) -> [Text] {
   opaque
 
+  claim every source in result { source.size <= Size.max_items() }
+
   fired = callbacks_to(design, route.target)
     .filter(callback => matches(callback.called_by, route.caller) or route.relayed.has(callback))
   is_excused = any callback in fired {
@@ -129,7 +131,7 @@ pub spec fn is_unjudged_for(design: Design, route: NamedRoute, name: Text) -> Bo
 }
 
 // A route as the user would write it.
-pub spec data NamedRoute {
+pub data NamedRoute {
   caller: Text,
   // The first of the helpers between the caller and the target.
   helper: Text?,

@@ -5,7 +5,9 @@ part proofs/moves
 import ./design { Design }
 import ./diagram { Diagram }
 import ./functions { ComponentId, Function, FunctionId, are_sources }
-import ./meaning { count_with, home, is_helper, is_moved, route_of, sources }
+import ./meaning {
+  callbacks_to, caller_at, count_with, home, is_helper, is_moved, passes, route_of, sources,
+}
 import ./recording { Traffic, accounts_for }
 import ./totals { charge, counts_by_name, is_violation, violations }
 import ./trees { Call }

@@ -6,7 +6,10 @@ import ./design { Design, Permission }
 import ./diagram { Diagram, Verdict, decides_between }
 import ./display { report_text }
 import ./functions { ComponentId, Function, FunctionId, are_sources }
-import ./lines { Line, Section, are_lines, could_name, first_named, line_of, lines_in }
+import ./lines {
+  count_listed, line_by_name, names_by_name, Line, Section, are_lines, could_name, first_named,
+  line_of, lines_in,
+}
 import ./links {
   Bypass, Evidence, Link, bypasses, is_behind, is_under, is_used, joins, links_with, lists_bypasses,
   lists_lines, shows, unseen_links,

@@ -65,6 +65,14 @@ pub fn routes_of(frames: [Frame], ids: [FunctionId], table: FunctionTable) -> Li
         and routes[done].named(table.functions) == route_of(table.design, frames[done].call())
     }
 
+    invariant passed[0].value.size == 0
+    invariant not is_numbered or every done in 1..at {
+      every callback in table.design.callbacks {
+        passed[done].value.has(callback.called_by)
+          == passes_on(table.design, frames[done].call(), callback.called_by)
+      }
+    }
+
     parent = frames[at].parent
     proof if is_numbered {
       one_call_deeper(table.design, frames[parent].call(), frames[at].call())
@@ -72,6 +80,24 @@ pub fn routes_of(frames: [Frame], ids: [FunctionId], table: FunctionTable) -> Li
 
     target = table.functions[ids[at]]
     dispatchers = passed[parent].value.filter(pattern => target.called_by.has(pattern))
+
+    prove not is_numbered
+        or target.callbacks.filter(callback => dispatchers.has(callback.called_by))
+          == route_of(table.design, frames[at].call()).relayed by {
+      prove every callback in target.callbacks {
+        table.design.callbacks.has(callback) and target.called_by.has(callback.called_by)
+      }
+
+      prove not is_numbered or every callback in table.design.callbacks {
+        passed[parent].value.has(callback.called_by)
+          == passes(table.design, frames[at].call(), callback.called_by)
+      }
+
+      prove not is_numbered or every callback in target.callbacks {
+        dispatchers.has(callback.called_by)
+          == passes(table.design, frames[at].call(), callback.called_by)
+      }
+    }
 
     // The root is a caller even if it's a helper.
     routes.push(
@@ -106,20 +132,25 @@ fn with_all(patterns: Frozen<List<Text>>, more: [Text]) -> Frozen<List<Text>> {
   if added.is_empty() { patterns } else { Frozen.of((patterns.value + added).sorted()) }
 }
 
+// Whether a pattern matches any helper between the calls that a call's target makes and their
+// caller.
+spec fn passes_on(design: Design, call: Call, pattern: Str) -> Bool {
+  is_helper(design, call.node.function)
+    and (passes(design, call, pattern) or matches(pattern, call.node.function))
+}
+
 proof fn one_call_deeper(design: Design, parent: Call, call: Call) {
   require identical(call.stack, parent.stack + [parent.node])
 
   spec (above, route) = (route_of(design, parent), route_of(design, call))
   claim if parent.stack.size > 0 and is_helper(design, parent.node.function) {
-    route.caller == above.caller
-      and route.helper == (above.helper else parent.node.function)
-      and every pattern: Text {
-        passes(design, call, pattern)
-          == (passes(design, parent, pattern) or matches(pattern, parent.node.function))
-      }
+    route.caller == above.caller and route.helper == (above.helper else parent.node.function)
   } else {
-    route.caller == parent.node.function
-      and route.helper is none
-      and every pattern: Text { not passes(design, call, pattern) }
+    route.caller == parent.node.function and route.helper is none
+  }
+
+  claim every callback in design.callbacks {
+    passes(design, call, callback.called_by)
+      == (parent.stack.size > 0 and passes_on(design, parent, callback.called_by))
   }
 }

@@ -56,7 +56,10 @@ pub proof fn recounts_by_name(
 
   claim violations(diagram, placed, traffic) == count_with(after, calls, :forbidden)
 
-  prove every call in calls { route_of(after, call) == route_of(design, call) }
+  prove every call in calls { route_of(after, call) == route_of(design, call) } by {
+    same_route(design, after, call)
+  }
+
   prove every merged in traffic { merged.route.named(placed) == merged.route.named(functions) }
   prove every merged in traffic { are_sources(merged.sources, after, placed, merged.route) } by {
     prove sources(after, merged.route.named(placed))
@@ -67,6 +70,19 @@ pub proof fn recounts_by_name(
   prove accounts_for(after, placed, traffic, calls)
 
   counts_by_name(after, diagram, placed, traffic, calls, :forbidden)
+}
+
+proof fn same_route(design: Design, after: Design, call: Call) {
+  require identical(after.callbacks, design.callbacks)
+  require every name: Text { is_helper(after, name) == is_helper(design, name) }
+
+  claim route_of(after, call) == route_of(design, call)
+
+  prove caller_at(after, call) == caller_at(design, call)
+  prove identical(callbacks_to(after, call.node.function), callbacks_to(design, call.node.function))
+  prove every callback in callbacks_to(design, call.node.function) {
+    passes(after, call, callback.called_by) == passes(design, call, callback.called_by)
+  }
 }
 
 spec fn is_culprit(

@@ -71,9 +71,7 @@ pub proof fn no_helper_hides_a_registrant(
     }
   }
 
-  route = route_of(design, calls[index])
   registrant_answers(design, calls[index], at, callback)
-  prove verdict_on(design, route) is :forbidden
   forbidden_call_is_reported(design, trees, index)
 }
 
@@ -85,8 +83,6 @@ proof fn registrant_answers(design: Design, call: Call, at: Size, callback: Call
   claim sources(design, route_of(design, call)).has(callback.registered_by)
 
   route = route_of(design, call)
-  prove caller_at(design, call) <= at
-  prove matches(callback.called_by, route.caller) or route.relayed.has(callback)
   fired = callbacks_to(design, route.target)
     .filter(other => matches(other.called_by, route.caller) or route.relayed.has(other))
   prove fired.has(callback)

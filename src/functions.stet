@@ -152,16 +152,8 @@ pub fn FunctionTable.sources_of(self, route: Route) -> List<FunctionId> {
   proof if route.is_among(@functions) {
     named = route.named(@functions)
     registered = @functions[route.target].callbacks
-    prove registered == callbacks_to(@design, named.target)
     prove every callback in registered {
       named.relayed.has(callback) == route.dispatchers.has(callback.called_by)
-    }
-
-    prove fired == registered.filter(
-      callback => matches(callback.called_by, named.caller) or named.relayed.has(callback)
-    )
-    prove is_excused == any callback in fired {
-      matches(callback.called_by, named.caller) or meaning.is_helper(@design, named.caller)
     }
 
     prove names == meaning.sources(@design, named)

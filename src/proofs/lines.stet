@@ -35,31 +35,6 @@ pub proof fn names_by_name(
   } by {
     diagram.judges_by_name(design, functions[id], functions[merged.route.target])
   }
-
-  first_of_both(
-    merged.sources,
-    sources(design, route),
-    functions,
-    id => could_name(id, section, diagram, functions, merged),
-    name => could_be_named(design, route, section, name),
-  )
-}
-
-proof fn first_of_both(
-  ids: [FunctionId],
-  names: [Text],
-  functions: [Function],
-  by_id: fn(FunctionId) -> Bool,
-  by_name: fn(Text) -> Bool,
-) {
-  require stand_for(ids, names, functions)
-  require every id in ids { by_id(id) == by_name(functions[id].name) }
-
-  claim if ids.find_where(id => by_id(id)) is some(nth) {
-    names.find_where(name => by_name(name)) is some(at) and names[at] == functions[ids[nth]].name
-  } else {
-    names.find_where(name => by_name(name)) is none
-  }
 }
 
 // Evidence that shows a line is for the same calls as the line, and so has their number.

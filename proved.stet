@@ -2,8 +2,8 @@
 
 import ./archcheck { CallTree, Callback, Design, Evidence, check }
 import ./src/meaning {
-  callbacks_to, caller_at, count_with, named_in, home, is_helper, is_unjudged_for, judgment,
-  matches, route_of, sources, verdict_on,
+  callbacks_to, caller_at, count_with, home, is_helper, is_unjudged_for, judgment, matches,
+  named_in, route_of, sources, verdict_on,
 }
 import ./src/permissions { is_within }
 import ./src/promises { is_line_for, is_recorded }

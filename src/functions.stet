@@ -35,6 +35,7 @@ pub spec fn Function.follows(self, design: Design) -> Bool {
     }
 }
 
+// The same, for the registrations that it's a callback of or a dispatcher for.
 pub spec fn Function.follows_callbacks(self, design: Design) -> Bool {
   @callbacks == callbacks_to(design, @name)
     and (every callback in @callbacks { @called_by.has(callback.called_by) })
@@ -143,7 +144,7 @@ pub fn FunctionTable.sources_of(self, route: Route) -> List<FunctionId> {
     route.dispatchers.has(callback.called_by) or is_dispatcher(caller, callback)
   })
 
-  is_excused = fired.any(callback => { caller.is_helper or is_dispatcher(caller, callback) })
+  is_excused = fired.any(callback => caller.is_helper or is_dispatcher(caller, callback))
 
   var sources: List<FunctionId> = if is_excused { [] } else { [route.caller] }
   spec first = sources.size

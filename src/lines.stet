@@ -4,7 +4,7 @@ part proofs/lines
 
 import ./design { Design }
 import ./diagram { Diagram, Verdict }
-import ./functions { Function, FunctionId, are_sources, stand_for }
+import ./functions { Function, FunctionId, are_sources }
 import ./links { Evidence, shows }
 import ./meaning { could_be_named, judgment, named_in, sources }
 import ./promises { is_line_for, is_recorded }

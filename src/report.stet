@@ -7,27 +7,25 @@ import ./diagram { Diagram, Verdict, decides_between }
 import ./display { report_text }
 import ./functions { ComponentId, Function, FunctionId, are_sources }
 import ./lines {
-  count_listed, line_by_name, names_by_name, Line, Section, are_lines, could_name, first_named,
-  line_of, lines_in,
+  Line, Section, are_lines, count_listed, line_by_name, line_of, lines_in, names_by_name,
 }
 import ./links {
-  Bypass, Evidence, Link, bypasses, is_behind, is_under, is_used, joins, links_with, lists_bypasses,
-  lists_lines, shows, unseen_links,
+  Bypass, Link, bypasses, is_behind, is_under, is_used, joins, links_with, lists_bypasses,
+  lists_lines, unseen_links,
 }
 import ./meaning {
-  NamedRoute, count_with, could_be_named, named_in, goes_round, home, is_moved, is_unjudged_for,
-  judgment, relies_on, route_of, sources, verdict_on,
+  NamedRoute, count_with, home, is_moved, is_unjudged_for, judgment, named_in, relies_on, route_of,
+  sources, verdict_on,
 }
 import ./moves { best_moves, gain, moved_by_name, moving_follows, recounts_by_name }
 import ./permissions { decides, only_deciders_matter }
 import ./promises {
   are_best, are_bypasses, are_exact, are_unassigned, are_unseen, belongs_in, belongs_under,
-  is_line_for, is_recorded, is_true_of, lists_calls, removed,
+  is_line_for, is_true_of, lists_calls, removed,
 }
-import ./recording { Recording, Traffic, accounts_for, each_call_is_merged, merging_keeps_counts }
+import ./recording { Recording, Traffic, accounts_for, each_call_is_merged }
 import ./totals {
-  Totals, charge, charged_with, charges_by_name, count_verdicts, counts_by_name, violations,
-  worst_verdict,
+  Totals, charge, charged_with, charges_by_name, count_verdicts, counts_by_name, worst_verdict,
 }
 import ./trees { Call, Times }
 

@@ -81,22 +81,8 @@ pub fn routes_of(frames: [Frame], ids: [FunctionId], table: FunctionTable) -> Li
     target = table.functions[ids[at]]
     dispatchers = passed[parent].value.filter(pattern => target.called_by.has(pattern))
 
-    prove not is_numbered
-        or target.callbacks.filter(callback => dispatchers.has(callback.called_by))
-          == route_of(table.design, frames[at].call()).relayed by {
-      prove every callback in target.callbacks {
-        table.design.callbacks.has(callback) and target.called_by.has(callback.called_by)
-      }
-
-      prove not is_numbered or every callback in table.design.callbacks {
-        passed[parent].value.has(callback.called_by)
-          == passes(table.design, frames[at].call(), callback.called_by)
-      }
-
-      prove not is_numbered or every callback in target.callbacks {
-        dispatchers.has(callback.called_by)
-          == passes(table.design, frames[at].call(), callback.called_by)
-      }
+    proof if is_numbered {
+      relays_agree(table.design, frames[at].call(), target, passed[parent].value, dispatchers)
     }
 
     // The root is a caller even if it's a helper.
@@ -132,8 +118,7 @@ fn with_all(patterns: Frozen<List<Text>>, more: [Text]) -> Frozen<List<Text>> {
   if added.is_empty() { patterns } else { Frozen.of((patterns.value + added).sorted()) }
 }
 
-// Whether a pattern matches any helper between the calls that a call's target makes and their
-// caller.
+// Whether a pattern matches a helper on the way to the calls that this call's target makes.
 spec fn passes_on(design: Design, call: Call, pattern: Str) -> Bool {
   is_helper(design, call.node.function)
     and (passes(design, call, pattern) or matches(pattern, call.node.function))
@@ -152,5 +137,28 @@ proof fn one_call_deeper(design: Design, parent: Call, call: Call) {
   claim every callback in design.callbacks {
     passes(design, call, callback.called_by)
       == (parent.stack.size > 0 and passes_on(design, parent, callback.called_by))
+  }
+}
+
+// Keeping only the patterns that a target is registered with loses none of its registrations.
+proof fn relays_agree(design: Design, call: Call, target: Function, passed: [Text], kept: [Text]) {
+  require target.follows_callbacks(design), target.name == call.node.function
+  require every callback in design.callbacks {
+    passed.has(callback.called_by) == passes(design, call, callback.called_by)
+  }
+
+  require every pattern: Text {
+    kept.has(pattern) == (passed.has(pattern) and target.called_by.has(pattern))
+  }
+
+  claim target.callbacks.filter(callback => kept.has(callback.called_by))
+    == route_of(design, call).relayed
+
+  prove every callback in target.callbacks {
+    design.callbacks.has(callback) and target.called_by.has(callback.called_by)
+  }
+
+  prove every callback in target.callbacks {
+    kept.has(callback.called_by) == passes(design, call, callback.called_by)
   }
 }

@@ -119,3 +119,44 @@ test "a helper at the root still answers for its other calls" {
   expect report.totals == Totals { permitted: 2, unassigned: 1 }
   expect report.unassigned == ["util.thread"]
 }
+
+test "a root's callback shows the first helper below the root, whose own call is unassigned" {
+  tree = call("util.thread", [call("util.wrap", [call("orders.run", times: 2)])])
+  report = report_with([threaded], tree)
+  expect report.totals == Totals { permitted: 2, unassigned: 1 }
+  expect report.unassigned == ["util.thread"]
+  expect calls_of(report.confirmed).map(seen => seen.helper else "") == ["util.wrap"]
+}
+
+test "a root isn't named for a callback that it doesn't answer for" {
+  tree = call("util.thread", [call("malloc")])
+  report = report_with([callback("malloc", "ui.start", "util.thread")], tree)
+  expect report.totals == Totals { unassigned: 1 } and report.unassigned == ["malloc"]
+}
+
+test "an unassigned caller leaves a helper's callback unassigned, unless it's forbidden" {
+  (registrant, totals) = each(
+    ("orders.setup", Totals { unassigned: 2 }),
+    ("ui.start", Totals { forbidden: 1, unassigned: 1 }),
+  )
+
+  tree = call("main", [call("util.emit", [call("db.query")])])
+  report = report_with([callback("db.query", registrant, "util.emit")], tree)
+  expect report.totals == totals and report.unassigned == ["main"]
+}
+
+test "a bypass is listed under the caller, or else under the first registrant declared" {
+  design = Design {
+    ..layers,
+    components: [component("ui"), component("orders"), component("db", ["db.query"])],
+    callbacks: [
+      callback("db.lock", "ui.start", "util.inner"),
+      callback("db.lock", "orders.setup", "util.outer"),
+    ],
+  }
+
+  (caller, named) = each(("orders.place", "orders.place"), ("db.query", "ui.start"))
+  tree = call(caller, [call("util.outer", [call("util.inner", [call("db.lock")])])])
+  bypasses = check(design, [tree]).bypasses
+  expect bypasses.flat_map(bypass => bypass.calls).map(seen => seen.caller) == [named]
+}

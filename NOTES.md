@@ -1,29 +1,9 @@
 # Notes
 
 ## Open questions about the spec
-SPEC.md is silent on each of these. The answer given is what the package does today.
-
-- **How is a callback registered?** The design lists each registration, since call trees don't show
-  arguments. It holds for the whole recording.
-- **Who answers for a callback?** The function that registered it, and not the dispatcher that ran
-  it. Permitting every callback would let anyone reach anything by way of a timer.
-- **What if several functions registered it?** A call tree can't say whose registration fired. The
-  call is counted once, and is forbidden if it's forbidden to any of them. Only the first of those
-  is named in `forbidden`, so mending its link may reveal the next one's, and `bypasses` may name
-  another. The alternative is to name them all beside the one count.
-- **Is a registrant such as `ui.*` a slip?** It's taken as an exact name, as `operator*` has to be,
-  and a move may be suggested for it. The alternative is to refuse a `*` or `?` that isn't escaped.
-- **Which permission is the most specific, if one has the narrower caller and the other the narrower
-  target?** Neither overrides the other, so if they disagree, the call is forbidden.
-- **Is a call between a component and one of its parts internal?** No. It needs a permission, like
-  any call between two components, and a link that no permission covers is forbidden.
-- **How is a call to a helper counted?** The helper runs as part of its caller, so the call is
-  internal, or unassigned if that caller has no component.
-- **Is the root of a call tree a call?** No, since nothing was recorded as calling it.
-- **Can the report's text trust the names?** It prints them as they are, so a name with a line break
-  can pass for more lines of the report. The alternative is to escape control characters.
-- **What is the violation count?** The number of forbidden calls, and not of links. It includes the
-  calls that bypass an entry point.
+- **Does a caller come first if it answers for a callback only as one of its registrants?** No. If a
+  registration matches it, it takes its place among the registrants, in the order declared. This
+  only changes who's named. The alternative is to name it ahead of them.
 
 ## Rules that must always hold
 1. Every call that I recorded is counted once, as internal, permitted, forbidden or unassigned.
@@ -37,12 +17,26 @@ SPEC.md is silent on each of these. The answer given is what the package does to
 7. If any call is unassigned, the `unassigned` list names a function that's the reason.
 
 ## Other rules that a user would notice
+- A registration holds for the whole recording, since call trees don't show arguments.
+- `registered_by` is an exact name even if it looks like a pattern, and a move may be suggested for
+  it.
+- A `called_by` is never refused for matching helpers.
+- Only one of those who answer for a call is named in a link: the first with the worst verdict,
+  taking the caller first and then the registrants in the order declared. So mending its link may
+  reveal the next one's. The call uses the permissions of them all, and moves take them all into
+  account.
+- The worst verdict is forbidden, then unassigned, then permitted.
+- A call that bypasses several nested components is listed once, under the outermost. It's listed
+  under the first, in the same order, whose call would be a bypass, who may not be the one that its
+  link names.
+- A call that's listed under a registrant shows the caller as its `dispatcher`, unless they're the
+  same function. A call's `helper` is the first one below the caller, even if that's a helper at the
+  root. Calls that would be shown alike share one line, with their total.
+- A call to a helper is internal, or unassigned if its caller has no component.
 - A helper is in the `unassigned` list exactly when it's a tree's root and answers for an unassigned
   call, even one whose target has no component either.
-- A callback with several registrants is listed under the first declared that has the worst verdict.
-  It uses the permissions of them all, so none of those is unseen.
-- A call that bypasses several nested components is listed once, under the outermost. Among the
-  bypasses, a callback is listed under the first registrant whose call would be one.
+- The violation count is of forbidden calls, and not of links. It includes the bypasses.
+- The report's text prints names as they are, even one with a line break.
 - A link that only bypassing calls used is neither confirmed nor unseen.
 - A rule that earlier rules hide completely is accepted, and does nothing.
 - An internal call uses no permission, and no denial forbids it.

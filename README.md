@@ -71,10 +71,10 @@ with `stet build demo/main.stet -o tmp/demo`.
   and its own part. `allow("data", "data")` lets all the parts of `data` call each other.
 - **The most specific permission decides.** One overrides another if it's narrower at one end and no
   wider at the other. If neither overrides the other, the denial wins.
-- **A helper may dispatch a callback.** A registration applies if its `called_by` matches the caller,
-  or any helper between the caller and the target. Each registrant whose registration applies answers
-  for the call. So does the caller, unless one of those matches the caller itself, or it's a helper
-  at a tree's root. The call is counted once, with the worst of their verdicts.
+- **A helper may dispatch a callback.** A registration applies if its `called_by` matches the
+  caller, or any helper between the caller and the target. Each registrant whose registration
+  applies answers for the call. So does the caller, unless one of those matches the caller itself,
+  or it's a helper at a tree's root. The call is counted once, with the worst of their verdicts.
 
 A design is refused with a `DesignError` if it has a malformed, repeated or undeclared component,
 both allows and denies the same link, or has a callback whose registrant has no component. A helper
@@ -108,9 +108,17 @@ Moves are alternatives, and don't add up. Take one with
 `design.with_function_in(move.function, move.to)`, and check again.
 
 Time grows with the trees' nodes, with functions times patterns, and with the components times each
-of these: the components, the permissions that cover each, and the distinct calls. A callback's call
-counts once for each registrant. test/large.stet checks 4 million calls among 100,000 functions and
-500 components, in about 7 seconds and 170 MB.
+of these: the components, the permissions that cover each, and the distinct calls. test/large.stet
+checks 4 million calls among 100,000 functions and 500 components, in about 7 seconds and 210 MB.
+
+- **A callback's call** counts once for each registrant. A node counts once for each different
+  `called_by` pattern that the helpers between it and its caller match, in time and in the memory
+  that recording its tree takes.
+- **If many components share an entry point pattern,** such as `*.open`, a call to a function that
+  matches it counts once for each of them, and so does that function's memory. If they all share it,
+  time can grow with the distinct calls times the square of the components. 500 components with
+  50,000 such entry points take about 4 seconds and 500 MB, where patterns of their own take 2 or 3
+  seconds and 150 MB or less.
 
 ## What's proved
 
@@ -120,10 +128,14 @@ src/promises.stet and proved.stet state them, in the terms that src/meaning.stet
 - **Every call is counted once.** Each of the four totals is the number of calls in the trees that
   the design gives that verdict, by its rules, helpers, callbacks, permissions and entry points.
   They add up to the number of calls, and a tree that's refused changes nothing.
-- **No helper hides a link.** Each forbidden call is listed in `forbidden`, and each permitted one
-  in `confirmed`, under the nearest function above it that isn't a helper, or for a callback under a
-  registrant who gets that verdict. What's listed has the right components, helper, dispatcher and
-  count, and nothing else is listed.
+- **No helper hides a link,** from its caller or from a callback's registrant. Each forbidden call
+  is listed in `forbidden`, and each permitted one in `confirmed`, under the first who answers for
+  it and gets that verdict: the caller, and then the registrants in the order declared. What's
+  listed has the right components, helper and dispatcher, and the count of all the calls that are
+  shown alike. Nothing else is listed.
+- **No call goes unjudged without a reason.** For each unassigned call, the `unassigned` list has
+  its target if no rule matches that, and each function that answers for it and has no component. No
+  other helper is listed, and nor is any function that has a component.
 - **No call is permitted unless an `allow` covers it.** A permission that's more specific than all
   that disagree with it decides, and a denial stands unless an `allow` overrides it.
 - **No permitted call goes round an entry point.** Each call that goes round one is in `bypasses`,
@@ -150,9 +162,12 @@ Where the proofs stop:
 The whole report is compared with a plain model on random designs, which have overlapping rules and
 every kind of pattern. With the examples, that's all that checks:
 
-- the order of every list, and that no link, bypass, unseen link or move is repeated;
-- a link's `reason`, and the `unassigned` list;
-- which registrant, bypassed component or move is named when several could be.
+- the order of every list, and that no link, bypass, line of a bypass, unseen link, unassigned
+  function or move is repeated;
+- a link's `reason`;
+- that a function which no rule matches is in the `unassigned` list just when it was recorded, if
+  it's behind no unassigned call;
+- which bypassed component or move is named when several could be.
 
 Which designs are refused is tested on random ones, with and without a slip, and test/growth.sh checks
 how the work grows. The report's text, the errors' messages and the builders, such as `allow`, are

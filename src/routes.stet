@@ -155,10 +155,6 @@ proof fn relays_agree(design: Design, call: Call, target: Function, passed: [Tex
     == route_of(design, call).relayed
 
   prove every callback in target.callbacks {
-    design.callbacks.has(callback) and target.called_by.has(callback.called_by)
-  }
-
-  prove every callback in target.callbacks {
     kept.has(callback.called_by) == passes(design, call, callback.called_by)
   }
 }

@@ -33,6 +33,7 @@ pub proof fn names_by_name(
     could_name(id, section, diagram, functions, merged)
       == could_be_named(design, route, section, functions[id].name)
   } by {
+    // Each source is judged as its name is, and they're in the same order, so the first agree.
     diagram.judges_by_name(design, functions[id], functions[merged.route.target])
   }
 }

@@ -1,9 +1,10 @@
 # Notes
 
 ## Open questions about the spec
-- **Does a caller come first if it answers for a callback only as one of its registrants?** No. If a
-  registration matches it, it takes its place among the registrants, in the order declared. This
-  only changes who's named. The alternative is to name it ahead of them.
+- **Should a byte order mark at the start of a baseline's text be dropped?** No. A name may begin
+  with U+FEFF, and is then written as it is, so dropping it would break rule 9. If an editor adds
+  one, the first line is refused or its entry goes stale, and no call is hidden. The alternative is
+  to write such a name as a JSON string, and drop the mark.
 
 ## Rules that must always hold
 1. Every call that I recorded is counted once, as internal, permitted, forbidden or unassigned.
@@ -15,6 +16,11 @@
 5. No call from outside a component is permitted to go round its entry points.
 6. If I delete the links that are reported as unseen, no recorded call becomes forbidden.
 7. If any call is unassigned, the `unassigned` list names a function that's the reason.
+8. A baseline never hides a new violation. Each forbidden call is counted once, as known or new, and
+   it's new exactly when someone at fault has no entry.
+9. A baseline that I take, write and read back is unchanged, whatever the names, and leaves nothing
+   new or stale in that recording. Tightening makes no recorded call new.
+10. Each move leaves exactly as many new calls as it states.
 
 ## Other rules that a user would notice
 - A registration holds for the whole recording, since call trees don't show arguments.
@@ -25,6 +31,8 @@
   taking the caller first and then the registrants in the order declared. So mending its link may
   reveal the next one's. The call uses the permissions of them all, and moves take them all into
   account.
+- A caller that answers for a callback only as one of its registrants takes its place among them, in
+  the order declared.
 - The worst verdict is forbidden, then unassigned, then permitted.
 - A call that bypasses several nested components is listed once, under the outermost. It's listed
   under the first, in the same order, whose call would be a bypass, who may not be the one that its
@@ -46,3 +54,12 @@
 - A move leaves every component's entry point patterns as they are.
 - Findings with the same count are in order of name, so the order of the trees doesn't matter.
 - A permission that's repeated counts as one. Unseen links are in the order first declared.
+- A new call is listed under the first at fault who has no entry, in the same order as for a link.
+- A stale entry whose function is a helper is `now unassigned`. One whose target is a helper is
+  `now internal`, if its function has a component.
+- Names are ordered by their code points, and not by how they're quoted.
+- In a baseline's text, a line of only spaces and tabs is blank, and spaces may come before a
+  comment's `#`. Otherwise a tab isn't a space, and a carriage return is only part of a CRLF.
+- An entry's line is refused if its arrow lacks a space on either side, even beside a quote, or if a
+  name lacks the quotes that it would be written with. So no comment can follow an entry.
+- A quoted name with half a surrogate pair, such as `"\ud83d"`, is refused, since no name has one.

@@ -2,8 +2,10 @@
 
 pub module
 
+import ./src/baseline
 import ./src/design
 import ./src/diagram { Diagram }
+import ./src/faults { faults_in }
 import ./src/links
 import ./src/promises { is_true_of }
 import ./src/recording { Recording }
@@ -32,6 +34,9 @@ pub type Link = links.Link
 pub type Reason = links.Reason
 pub type Bypass = links.Bypass
 pub type Evidence = links.Evidence
+
+pub type Baseline = baseline.Baseline
+pub type Entry = baseline.Entry
 
 // Declares a component, such as "shop" or its part "shop/orders". If it has entry points, calls
 // from outside may only reach the functions that match one of those patterns.
@@ -72,6 +77,22 @@ pub fn check(intended: Design, recorded: [CallTree]) -> Report fails DesignError
 
   claim if succeeds { is_true_of(result, intended, trees.all_calls(recorded)) }
 
+  checker_of(intended, recorded).report()
+}
+
+// Returns the baseline that accepts just the violations in these trees.
+pub fn take_baseline(intended: Design, recorded: [CallTree]) -> Baseline
+    fails DesignError | TooManyCalls {
+  checker_of(intended, recorded).take_baseline()
+}
+
+fn checker_of(intended: Design, recorded: [CallTree]) -> Checker {
+  claim if succeeds {
+    result.call_count() == recorded.sum(tree => trees.call_count(tree))
+      and identical(result.design(), intended)
+      and identical(result.calls(), trees.all_calls(recorded))
+  }
+
   var checker = Checker(intended)
   for at, tree in recorded {
     invariant identical(checker.calls(), trees.all_calls(recorded[..at]))
@@ -79,7 +100,7 @@ pub fn check(intended: Design, recorded: [CallTree]) -> Report fails DesignError
     checker.record(tree)
   }
 
-  checker.report()
+  checker
 }
 
 // Takes call trees one at a time, and keeps only a count for each distinct call.
@@ -125,4 +146,9 @@ pub fn Checker.report(self) -> Report {
   claim is_true_of(result, @design(), @calls())
 
   report_on(@diagram, @recorded)
+}
+
+// Returns the baseline that accepts just the violations recorded so far.
+pub fn Checker.take_baseline(self) -> Baseline {
+  faults_in(@diagram, @recorded.functions(), @recorded.traffic())
 }

@@ -2,10 +2,10 @@
 
 import archcheck {
   CallTree, Design, DesignError, Effect, Evidence, Permission, Rule, allow, assign, call, callback,
-  check, component, deny, helper,
+  check, component, deny, helper, take_baseline,
 }
 import random { Rng }
-import ./model { exactly, home, report_of }
+import ./model { exactly, faults_of, home, report_of }
 
 const paths: List<Text> = ["a/b/c", "a", "ab", "a/b", "a/d", "ab/e"]
 const names: List<Text> = ["f1", "f2", "fé", "f*", "g1", "g?", `g\1`, ""]
@@ -138,6 +138,11 @@ test "deleting the unseen links changes no verdict, and leaves none unseen" (see
 test "the order of the trees doesn't matter" (seed: u64) {
   (design, trees) = random_case(seed)
   expect check(design, trees.reversed()) == check(design, trees)
+}
+
+test "the baseline that's taken agrees with the model" (seed: u64) {
+  (design, trees) = random_case(seed)
+  expect take_baseline(design, trees).entries() == faults_of(design, trees)
 }
 
 fn insert_anywhere<T: Owned>(edit rng: Rng, edit list: List<T>, take item: T) {

@@ -2,7 +2,8 @@
 // shares only the package's data types.
 
 import archcheck {
-  Bypass, CallTree, Design, Evidence, Link, Move, Permission, Reason, Report, Role, Rule, Totals,
+  Bypass, CallTree, Design, Entry, Evidence, Link, Move, Permission, Reason, Report, Role, Rule,
+  Totals,
 }
 
 type Verdict = internal | permitted | forbidden | unassigned
@@ -29,6 +30,26 @@ pub fn report_of(design: Design, trees: [CallTree]) -> Report {
       .sorted(),
     moves: moves(design, calls, names + design.callbacks.map(callback => callback.registered_by)),
   }
+}
+
+// The entries of the baseline that's taken from some trees, in order.
+pub fn faults_of(design: Design, trees: [CallTree]) -> List<Entry> {
+  var entries = List<Entry>()
+  for call in calls_in(design, trees) {
+    for function in at_fault(design, call) {
+      entries.push_unique(Entry { function, target: call.target })
+    }
+  }
+
+  in_order(entries)
+}
+
+fn in_order(entries: [Entry]) -> List<Entry> {
+  entries.sorted_by(entry => entry.target[..]).sorted_by(entry => entry.function[..])
+}
+
+fn at_fault(design: Design, call: Call) -> List<Text> {
+  call.sources.filter(source => judge(design, source, call.target) == :forbidden)
 }
 
 pub fn home(design: Design, name: Str) -> Text? {

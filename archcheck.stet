@@ -3,6 +3,7 @@
 pub module
 
 import ./src/baseline
+import ./src/baseline_text
 import ./src/design
 import ./src/diagram { Diagram }
 import ./src/faults { faults_in }
@@ -37,6 +38,7 @@ pub type Evidence = links.Evidence
 
 pub type Baseline = baseline.Baseline
 pub type Entry = baseline.Entry
+pub type InvalidLine = baseline_text.InvalidLine
 
 // Declares a component, such as "shop" or its part "shop/orders". If it has entry points, calls
 // from outside may only reach the functions that match one of those patterns.

@@ -1,5 +1,7 @@
 // The violations that the user has accepted for now.
 
+import ./baseline_text { InvalidLine, read_entries, write_entries }
+
 // Accepts one function being at fault for calls to one target. These are exact names, not patterns.
 pub data Entry { function: Text, target: Text }
 
@@ -9,12 +11,20 @@ pub type Baseline { accepted: Set<Entry> }
 
 Baseline is Equal
 
+// The text has a line for each entry, in order, and `Baseline.parse` reads it back.
+Baseline is Shown {
+  fn text(self) -> Text { write_entries(@entries()) }
+}
+
 // The order of the entries doesn't matter, and nor do repeats.
 pub fn Baseline.new(entries: [Entry] = []) -> Baseline {
   claim every entry: Entry { result.has(entry) == entries.has(entry) }
 
   Baseline { accepted: Set.of(entries) }
 }
+
+// Reads a baseline's text, or refuses all of it at the first line that's wrong.
+pub fn Baseline.parse(text: Str) -> Baseline fails InvalidLine { Baseline(read_entries(text)) }
 
 pub fn Baseline.has(self, entry: Entry) -> Bool { @accepted.has(entry) }
 

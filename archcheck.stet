@@ -38,6 +38,7 @@ pub type Evidence = links.Evidence
 
 pub type Baseline = baseline.Baseline
 pub type Entry = baseline.Entry
+pub type Comparison = faults.Comparison
 pub type InvalidLine = baseline_text.InvalidLine
 
 // Declares a component, such as "shop" or its part "shop/orders". If it has entry points, calls
@@ -70,8 +71,10 @@ pub fn call(function: Str, take calls: List<CallTree> = [], times: Times = 1) ->
   CallTree { function, calls, times }
 }
 
-// Compares call trees with a design. For more trees than you'd hold at once, use a Checker.
-pub fn check(intended: Design, recorded: [CallTree]) -> Report fails DesignError | TooManyCalls {
+// Compares call trees with a design, and their violations with a baseline if there's one. For more
+// trees than you'd hold at once, use a Checker.
+pub fn check(intended: Design, recorded: [CallTree], against: read Baseline? = none) -> Report
+    fails DesignError | TooManyCalls {
   // Every recorded call is counted once.
   claim if succeeds {
     result.totals.sum() == recorded.sum(tree => trees.call_count(tree))
@@ -79,7 +82,7 @@ pub fn check(intended: Design, recorded: [CallTree]) -> Report fails DesignError
 
   claim if succeeds { is_true_of(result, intended, trees.all_calls(recorded)) }
 
-  checker_of(intended, recorded).report()
+  checker_of(intended, recorded).report(against)
 }
 
 // Returns the baseline that accepts just the violations in these trees.
@@ -143,11 +146,11 @@ pub fn Checker.record(edit self, tree: CallTree) fails TooManyCalls {
 pub fn Checker.call_count(self) -> Int { @recorded.total }
 
 // Reports on the calls recorded so far. More may be recorded afterward.
-pub fn Checker.report(self) -> Report {
+pub fn Checker.report(self, against: read Baseline? = none) -> Report {
   claim result.totals.sum() == @call_count()
   claim is_true_of(result, @design(), @calls())
 
-  report_on(@diagram, @recorded)
+  report_on(@diagram, @recorded, against)
 }
 
 // Returns the baseline that accepts just the violations recorded so far.

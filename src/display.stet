@@ -1,6 +1,7 @@
 // Writes a report as text for people to read.
 
 import ./design { Permission }
+import ./faults { Comparison }
 import ./links { Bypass, Evidence, Link, Reason }
 import ./report { Move, Report }
 import ./totals { Totals }
@@ -8,6 +9,11 @@ import ./totals { Totals }
 // A section with nothing in it is left out.
 pub fn report_text(found: Report) -> Text {
   var text = totals_line(found.totals)
+  if found.comparison is some(compared) {
+    text.add("\n{baseline_line(compared)}")
+    add_section(edit text, "New violations", compared.new_links.flat_map(link_lines))
+  }
+
   add_section(edit text, "Forbidden links", found.forbidden.flat_map(link_lines))
   add_section(edit text, "Bypassed entry points", found.bypasses.flat_map(bypass_lines))
   add_section(edit text, "Unseen links", found.unseen.map(arrow))
@@ -22,6 +28,10 @@ fn totals_line(counts: Totals) -> Text {
   "{call_count(internal + permitted + forbidden + unassigned)}: "
     + "{internal.with_commas()} internal, {permitted.with_commas()} permitted, "
     + "{forbidden.with_commas()} forbidden, {unassigned.with_commas()} unassigned"
+}
+
+fn baseline_line(compared: Comparison) -> Text {
+  "Against the baseline: {compared.new.with_commas()} new, {compared.known.with_commas()} known"
 }
 
 fn add_section(edit text: Text, title: Str, lines: [Text]) {

@@ -2,6 +2,7 @@
 
 part proofs/lines
 
+import ./baseline { Baseline, Entry }
 import ./design { Design }
 import ./diagram { Diagram, Verdict }
 import ./functions { Function, FunctionId, are_sources }
@@ -12,8 +13,9 @@ import ./recording { Traffic, accounts_for, merging_keeps_counts }
 import ./totals { charge, charges_by_name, worst_verdict }
 import ./trees { Call, Times }
 
-// A part of the report that lists calls: the links with one verdict, or the bypasses.
-pub type Section = links(Verdict) | bypasses
+// A part of the report that lists calls: the links with one verdict, the bypasses, or the forbidden
+// calls that a baseline doesn't accept.
+pub type Section = links(Verdict) | bypasses | new(Baseline)
 
 // All that's shown of some calls but their number. They're listed under `source`.
 pub data Line { source: FunctionId, caller: FunctionId, helper: FunctionId?, target: FunctionId }
@@ -60,6 +62,12 @@ fn listed_under(
     :bypasses => calls.sources.first_where(source => {
       diagram.bypassed(functions[source], functions[calls.route.target]) is not none
     })
+    :new(accepted) => calls.sources.first_where(id => {
+      source = functions[id]
+      target = functions[calls.route.target]
+      diagram.judge(source, target) is :forbidden
+        and not accepted.has(Entry { function: source.name, target: target.name })
+    })
   }
 }
 
@@ -78,6 +86,8 @@ pub spec fn could_name(
     :links(verdict) => worst_verdict(diagram, functions, calls) == verdict
       and diagram.verdict(source, target) == verdict
     :bypasses => any gate in 0..diagram.components.size { diagram.goes_round(source, target, gate) }
+    :new(accepted) => diagram.forbids(source, target)
+      and not accepted.has(Entry { function: source.name, target: target.name })
   }
 }
 

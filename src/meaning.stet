@@ -2,6 +2,7 @@
 // tables and reports with these definitions, which are never built, and so can be slow and plain.
 
 import glob
+import ./baseline { Baseline, Entry }
 import ./design { Callback, Component, Design, Permission, Role }
 import ./diagram { Verdict }
 import ./lines { Section }
@@ -95,12 +96,17 @@ pub spec fn gets(design: Design, route: NamedRoute, verdict: Verdict) -> Bool {
   any source in sources(design, route) { judgment(design, source, route.target) == verdict }
 }
 
+// Whether a function answers for a call and may not make it, by its link or by a bypass.
+pub spec fn is_at_fault(design: Design, route: NamedRoute, function: Text) -> Bool {
+  sources(design, route).has(function) and judgment(design, function, route.target) is :forbidden
+}
+
 // Whether a function that answers for a call is a reason for listing it in a section.
 pub spec fn could_be_named(
   design: Design,
   route: NamedRoute,
   section: Section,
-  source: Str,
+  source: Text,
 ) -> Bool {
   match section {
     :links(verdict) =>
@@ -108,6 +114,8 @@ pub spec fn could_be_named(
     :bypasses => any entered in design.components {
       goes_round(design, entered, source, route.target)
     }
+    :new(accepted) => is_at_fault(design, route, source)
+      and not accepted.has(Entry { function: source, target: route.target })
   }
 }
 

@@ -2,9 +2,11 @@
 
 part proofs/report
 
+import ./baseline { Baseline }
 import ./design { Design, Permission }
 import ./diagram { Diagram, Verdict, decides_between }
 import ./display { report_text }
+import ./faults { Comparison, compare }
 import ./functions { ComponentId, Function, FunctionId, are_sources }
 import ./lines {
   Line, Section, are_lines, count_listed, line_by_name, line_of, lines_in, names_by_name,
@@ -48,13 +50,15 @@ pub data Report {
   unassigned: List<Text>,
   // Each function's best move, if it helps, best first. They're alternatives, and don't add up.
   moves: List<Move>,
+  // This is there if a baseline was given, and is all that a baseline changes.
+  comparison: Comparison? = none,
 }
 
 Report is Shown {
   fn text(self) -> Text { report_text(self) }
 }
 
-pub fn report_on(diagram: Diagram, recorded: Recording) -> Report {
+pub fn report_on(diagram: Diagram, recorded: Recording, against: read Baseline?) -> Report {
   spec design = recorded.table.design
   spec calls = recorded.calls
 
@@ -103,6 +107,7 @@ pub fn report_on(diagram: Diagram, recorded: Recording) -> Report {
     unseen,
     unassigned,
     moves,
+    comparison: against.map(accepted => compare(accepted, diagram, functions, traffic)),
   }
 }
 

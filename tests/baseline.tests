@@ -1,6 +1,6 @@
 import archcheck {
-  Baseline, CallTree, Checker, Design, Entry, allow, assign, call, callback, component, helper,
-  take_baseline,
+  Baseline, CallTree, Checker, Comparison, Design, Evidence, Link, check, Entry, allow, assign,
+  call, callback, component, helper, take_baseline,
 }
 
 const layered = Design {
@@ -63,4 +63,51 @@ test "a baseline may be taken at any point in a long recording" {
   expect checker.take_baseline() == querying(["ui.export"])
   checker.record(emitted())
   expect checker.take_baseline() == querying(["ui.export", "ui.reload", "ui.start"])
+}
+
+fn compared(design: Design, trees: [CallTree], baseline: Baseline) -> Comparison {
+  check(design, trees, against: baseline).comparison else panic("a baseline was given")
+}
+
+fn new_and_known(found: Comparison) -> (Int, Int) { (found.new, found.known) }
+
+test "an entry accepts any number of calls, through any helper" {
+  baseline = take_baseline(layered, old_trees())
+  expect "{baseline}" == "ui.export -> db.query\n"
+  expect new_and_known(compared(layered, old_trees(), baseline)) == (0, 3)
+  expect new_and_known(
+    compared(layered, [call("ui.export", [call("db.query", times: 50)])], baseline)
+  ) == (0, 50)
+  expect new_and_known(compared(layered, old_trees(), Baseline.parse(""))) == (3, 0)
+}
+
+test "a callback is new unless every registrant at fault has an entry" {
+  (accepted, named) = each(("ui.start", "ui.reload"), ("ui.reload", "ui.start"))
+  report = check(registered, [emitted()], against: querying([accepted]))
+  found = report.comparison else panic("a baseline was given")
+  expect new_and_known(found) == (4, 0)
+  expect report.forbidden[0].calls.map(seen => seen.caller) == ["ui.start"]
+  expect "{report}".contains(
+    "New violations\n  ui -> db: 4 calls, not declared\n"
+      + "    {named} -> db.query: 4 calls, called back by orders.place, through util.emit\n\n"
+  )
+  expect new_and_known(compared(registered, [emitted()], querying([accepted, named]))) == (0, 4)
+}
+
+test "a known bypass is still listed as a bypass" {
+  tree = call("orders.place", [call("db.lock", times: 2), call("db.unlock")])
+  report = check(gated, [tree], against: Baseline.parse("orders.place -> db.lock"))
+  expect report.comparison.map(new_and_known) == (1, 2)
+  expect "{report}".contains("New violations\n  orders -> db: 1 call, bypassing an entry point\n")
+  expect report.bypasses.map(bypass => (bypass.component, bypass.count)) == [("db", 3)]
+}
+
+test "a long recording may be compared with any baseline, or with none" {
+  var checker = Checker(layered)
+  for tree in old_trees() { checker.record(tree) }
+  baseline = checker.take_baseline()
+  checker.record(call("ui.list", [call("db.query", times: 2)]))
+  expect checker.report(against: baseline).comparison.map(new_and_known) == (2, 3)
+  expect checker.report(against: Baseline()).comparison.map(new_and_known) == (5, 0)
+  expect checker.report().comparison is none
 }

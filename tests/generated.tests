@@ -1,11 +1,11 @@
 // Tries the rules on small random designs, which use few names so that everything overlaps.
 
 import archcheck {
-  CallTree, Design, DesignError, Effect, Evidence, Permission, Rule, allow, assign, call, callback,
-  check, component, deny, helper, take_baseline,
+  Baseline, CallTree, Design, DesignError, Effect, Entry, Report, Evidence, Permission, Rule, allow,
+  assign, call, callback, check, component, deny, helper, take_baseline,
 }
 import random { Rng }
-import ./model { exactly, faults_of, home, report_of }
+import ./model { comparison_of, exactly, faults_of, home, report_of }
 
 const paths: List<Text> = ["a/b/c", "a", "ab", "a/b", "a/d", "ab/e"]
 const names: List<Text> = ["f1", "f2", "fé", "f*", "g1", "g?", `g\1`, ""]
@@ -143,6 +143,36 @@ test "the order of the trees doesn't matter" (seed: u64) {
 test "the baseline that's taken agrees with the model" (seed: u64) {
   (design, trees) = random_case(seed)
   expect take_baseline(design, trees).entries() == faults_of(design, trees)
+}
+
+// Has most of the entries that a case needs, and others, which may name what was never recorded.
+fn random_entries(seed: u64) -> List<Entry> {
+  (design, trees) = random_case(seed)
+  var rng = random.new(seed +% 1)
+  var entries = faults_of(design, trees).filter(_ => rng.below(3) > 0)
+  known_or_not = names + [wrapper, "f3", "h"]
+  for _ in 0..rng.below(30) {
+    entries.push(Entry {
+      function: pick(edit rng, known_or_not),
+      target: pick(edit rng, known_or_not),
+    })
+  }
+
+  rng.shuffle(edit entries)
+  entries
+}
+
+test "a report against a baseline agrees with the model, and is otherwise the same" (seed: u64) {
+  (design, trees) = random_case(seed)
+  entries = random_entries(seed)
+  expect check(design, trees, against: Baseline(entries))
+    == Report { ..check(design, trees), comparison: comparison_of(design, trees, entries) }
+}
+
+test "against an empty baseline, the new links are the forbidden ones" (seed: u64) {
+  (design, trees) = random_case(seed)
+  report = check(design, trees, against: Baseline())
+  expect report.comparison?.new_links == report.forbidden and report.comparison?.known == 0
 }
 
 fn insert_anywhere<T: Owned>(edit rng: Rng, edit list: List<T>, take item: T) {

@@ -2,8 +2,8 @@
 // shares only the package's data types.
 
 import archcheck {
-  Bypass, CallTree, Design, Entry, Evidence, Link, Move, Permission, Reason, Report, Role, Rule,
-  Totals,
+  Bypass, CallTree, Comparison, Design, Entry, Evidence, Link, Move, Permission, Reason, Report,
+  Role, Rule, Totals,
 }
 
 type Verdict = internal | permitted | forbidden | unassigned
@@ -30,6 +30,33 @@ pub fn report_of(design: Design, trees: [CallTree]) -> Report {
       .sorted(),
     moves: moves(design, calls, names + design.callbacks.map(callback => callback.registered_by)),
   }
+}
+
+pub fn comparison_of(design: Design, trees: [CallTree], entries: [Entry]) -> Comparison {
+  calls = calls_in(design, trees)
+  new = new_calls(design, calls, entries)
+  known = calls.filter(call => {
+    verdict_on(design, call) == :forbidden and unaccepted(design, call, entries).is_empty()
+  })
+
+  Comparison {
+    new: new.sum(call => call.times),
+    known: known.sum(call => call.times),
+    new_links: links(design, new, :forbidden),
+  }
+}
+
+// Each new call is left with only the function that it's listed under.
+fn new_calls(design: Design, calls: [Call], entries: [Entry]) -> List<Call> {
+  calls.filter_map(call => Call {
+    ..call,
+    sources: [try unaccepted(design, call, entries).first()],
+  })
+}
+
+fn unaccepted(design: Design, call: Call, entries: [Entry]) -> List<Text> {
+  at_fault(design, call)
+    .filter(function => not entries.has(Entry { function, target: call.target }))
 }
 
 // The entries of the baseline that's taken from some trees, in order.

@@ -39,6 +39,8 @@ pub type Evidence = links.Evidence
 pub type Baseline = baseline.Baseline
 pub type Entry = baseline.Entry
 pub type Comparison = faults.Comparison
+pub type Stale = faults.Stale
+pub type Staleness = faults.Staleness
 pub type InvalidLine = baseline_text.InvalidLine
 
 // Declares a component, such as "shop" or its part "shop/orders". If it has entry points, calls

@@ -1,6 +1,7 @@
 // The violations that the user has accepted for now.
 
 import ./baseline_text { InvalidLine, read_entries, write_entries }
+import ./faults { Comparison }
 
 // Accepts one function being at fault for calls to one target. These are exact names, not patterns.
 pub data Entry { function: Text, target: Text }
@@ -33,4 +34,15 @@ pub fn Baseline.entries(self) -> List<Entry> {
   claim every entry: Entry { result.has(entry) == @has(entry) }
 
   @accepted.keys().sorted()
+}
+
+// Returns this baseline without the entries that a comparison found stale. One run rarely covers
+// everything, so those that are still forbidden, and just weren't seen, may be kept.
+pub fn Baseline.tightened(self, found: Comparison, keep_not_seen: Bool = false) -> Baseline {
+  var accepted = copy @accepted
+  for stale in found.stale {
+    if not (keep_not_seen and stale.reason is :not_seen) { accepted.swap_remove(stale.entry) }
+  }
+
+  Baseline { accepted }
 }

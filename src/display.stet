@@ -1,7 +1,7 @@
 // Writes a report as text for people to read.
 
 import ./design { Permission }
-import ./faults { Comparison }
+import ./faults { Comparison, Stale }
 import ./links { Bypass, Evidence, Link, Reason }
 import ./report { Move, Report }
 import ./totals { Totals }
@@ -17,6 +17,10 @@ pub fn report_text(found: Report) -> Text {
   add_section(edit text, "Forbidden links", found.forbidden.flat_map(link_lines))
   add_section(edit text, "Bypassed entry points", found.bypasses.flat_map(bypass_lines))
   add_section(edit text, "Unseen links", found.unseen.map(arrow))
+  if found.comparison is some(compared) {
+    add_section(edit text, "Stale baseline entries", compared.stale.map(stale_line))
+  }
+
   add_section(edit text, "Confirmed links", found.confirmed.map(link_heading))
   add_section(edit text, "Unassigned functions", found.unassigned)
   add_section(edit text, "Suggested moves (each on its own)", found.moves.map(move_line))
@@ -65,6 +69,17 @@ fn evidence_line(calls: Evidence) -> Text {
   if calls.dispatcher is some(dispatcher) { line.add(", called back by {dispatcher}") }
   if calls.helper is some(helper) { line.add(", through {helper}") }
   line
+}
+
+fn stale_line(stale: Stale) -> Text {
+  reason = match stale.reason {
+    :not_seen => "not seen"
+    :now_internal => "now internal"
+    :now_permitted => "now permitted"
+    :now_unassigned => "now unassigned"
+  }
+
+  "{stale.entry.function} -> {stale.entry.target}: {reason}"
 }
 
 fn move_line(move: Move) -> Text {

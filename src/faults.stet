@@ -1,12 +1,20 @@
 // Finds who's at fault for the recorded calls, and compares that with a baseline.
 
 import ./baseline { Baseline, Entry }
-import ./diagram { Diagram }
-import ./functions { Function }
+import ./design { Design }
+import ./diagram { Diagram, Verdict }
+import ./functions { Function, FunctionTable }
 import ./lines { lines_in }
 import ./links { Link, links_with }
 import ./recording { Traffic }
 import ./totals { count_verdicts }
+
+// What the design makes of a stale entry's function answering for a call to its target. If it's
+// `not_seen`, that's still forbidden.
+pub type Staleness = not_seen | now_internal | now_permitted | now_unassigned
+
+// An entry that taking a baseline now wouldn't give.
+pub data Stale { entry: Entry, reason: Staleness }
 
 // What a report finds against a baseline.
 pub data Comparison {
@@ -15,6 +23,8 @@ pub data Comparison {
   known: Int,
   // The new calls, like the report's `forbidden`. Each is under the first at fault with no entry.
   new_links: List<Link>,
+  // In order of function and then target.
+  stale: List<Stale>,
 }
 
 // Returns the baseline that has an entry for everyone at fault for any call, and no others.
@@ -34,6 +44,7 @@ pub fn faults_in(diagram: Diagram, functions: [Function], traffic: [Traffic]) ->
 
 pub fn compare(
   accepted: Baseline,
+  design: Design,
   diagram: Diagram,
   functions: [Function],
   traffic: [Traffic],
@@ -44,5 +55,33 @@ pub fn compare(
     new,
     known: count_verdicts(diagram, functions, traffic).forbidden - new,
     new_links: links_with(:forbidden, diagram, functions, lines),
+    stale: stale_entries(accepted, faults_in(diagram, functions, traffic), design, diagram),
   }
+}
+
+fn stale_entries(
+  accepted: Baseline,
+  current: Baseline,
+  design: Design,
+  diagram: Diagram,
+) -> List<Stale> {
+  // A stale entry may name functions that were never recorded, so they get a table of their own.
+  var table = FunctionTable(design), stale = List<Stale>()
+  for entry in accepted.entries() {
+    if current.has(entry) { continue }
+
+    function = table.id_of(entry.function)
+    target = table.id_of(entry.target)
+    verdict = diagram.judge(table.functions[function], table.functions[target])
+    stale.push(Stale { entry, reason: staleness(verdict) })
+  }
+
+  stale
+}
+
+table staleness(verdict: Verdict) -> Staleness {
+  :forbidden  => :not_seen
+  :internal   => :now_internal
+  :permitted  => :now_permitted
+  :unassigned => :now_unassigned
 }

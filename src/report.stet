@@ -107,7 +107,9 @@ pub fn report_on(diagram: Diagram, recorded: Recording, against: read Baseline?)
     unseen,
     unassigned,
     moves,
-    comparison: against.map(accepted => compare(accepted, diagram, functions, traffic)),
+    comparison: against.map(
+      accepted => compare(accepted, recorded.table.design, diagram, functions, traffic)
+    ),
   }
 }
 

@@ -34,6 +34,10 @@ fn old_trees() -> List<CallTree> {
   ]
 }
 
+fn newer_trees() -> List<CallTree> {
+  old_trees() + [call("ui.list", [call("db.query", times: 2)])]
+}
+
 fn emitted() -> CallTree {
   call("orders.place", [call("util.emit", [call("db.query", times: 4)])])
 }
@@ -75,6 +79,7 @@ test "an entry accepts any number of calls, through any helper" {
   baseline = take_baseline(layered, old_trees())
   expect "{baseline}" == "ui.export -> db.query\n"
   expect new_and_known(compared(layered, old_trees(), baseline)) == (0, 3)
+  expect compared(layered, old_trees(), baseline).stale == []
   expect new_and_known(
     compared(layered, [call("ui.export", [call("db.query", times: 50)])], baseline)
   ) == (0, 50)
@@ -85,7 +90,7 @@ test "a callback is new unless every registrant at fault has an entry" {
   (accepted, named) = each(("ui.start", "ui.reload"), ("ui.reload", "ui.start"))
   report = check(registered, [emitted()], against: querying([accepted]))
   found = report.comparison else panic("a baseline was given")
-  expect new_and_known(found) == (4, 0)
+  expect new_and_known(found) == (4, 0) and found.stale == []
   expect report.forbidden[0].calls.map(seen => seen.caller) == ["ui.start"]
   expect "{report}".contains(
     "New violations\n  ui -> db: 4 calls, not declared\n"
@@ -110,4 +115,40 @@ test "a long recording may be compared with any baseline, or with none" {
   expect checker.report(against: baseline).comparison.map(new_and_known) == (2, 3)
   expect checker.report(against: Baseline()).comparison.map(new_and_known) == (5, 0)
   expect checker.report().comparison is none
+}
+
+test "each stale entry says what the design makes of it, and tightening drops it" {
+  baseline = Baseline(
+    querying(["ui.export", "ui.old", "orders.place", "zip.write", "ui.*"]).entries()
+      + [Entry { function: "db.query", target: "db.lock" }]
+  )
+
+  expect "{check(layered, newer_trees(), against: baseline)}".contains("""
+    Stale baseline entries
+      db.query -> db.lock: now internal
+      orders.place -> db.query: now permitted
+      ui.* -> db.query: not seen
+      ui.old -> db.query: not seen
+      zip.write -> db.query: now unassigned
+
+    Confirmed links
+    """)
+
+  found = compared(layered, newer_trees(), baseline)
+  expect new_and_known(found) == (2, 3)
+  expect baseline.tightened(found) == querying(["ui.export"])
+  expect baseline.tightened(found, keep_not_seen: true) == querying(["ui.*", "ui.export", "ui.old"])
+}
+
+test "an entry that names a helper is stale" {
+  baseline = Baseline.parse("ui.export -> util.retry\nutil.retry -> db.query")
+  found = compared(layered, old_trees(), baseline)
+  expect found.new == 3
+    and found.stale.map(stale => stale.reason) == [:now_internal, :now_unassigned]
+}
+
+test "a dispatcher's entry accepts no registrant's fault" {
+  design = Design { ..layered, callbacks: [callback("db.query", "ui.start", "ui.emit")] }
+  found = compared(design, [call("ui.emit", [call("db.query")])], querying(["ui.emit"]))
+  expect found.new == 1 and found.stale.map(stale => stale.reason) == [:not_seen]
 }

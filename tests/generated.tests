@@ -1,8 +1,8 @@
 // Tries the rules on small random designs, which use few names so that everything overlaps.
 
 import archcheck {
-  Baseline, CallTree, Design, DesignError, Effect, Entry, Report, Evidence, Permission, Rule, allow,
-  assign, call, callback, check, component, deny, helper, take_baseline,
+  Baseline, CallTree, Comparison, Design, DesignError, Effect, Entry, Report, Evidence, Permission,
+  Rule, allow, assign, call, callback, check, component, deny, helper, take_baseline,
 }
 import random { Rng }
 import ./model { comparison_of, exactly, faults_of, home, report_of }
@@ -175,6 +175,32 @@ test "against an empty baseline, the new links are the forbidden ones" (seed: u6
   expect report.comparison?.new_links == report.forbidden and report.comparison?.known == 0
 }
 
+fn compared(design: Design, trees: [CallTree], baseline: Baseline) -> Comparison {
+  check(design, trees, against: baseline).comparison else panic("a baseline was given")
+}
+
+test "a baseline that's taken, written and read back leaves nothing new or stale" (seed: u64) {
+  (design, trees) = random_case(seed)
+  found = compared(design, trees, Baseline.parse("{take_baseline(design, trees)}"))
+  expect found.new == 0 and found.new_links == [] and found.stale == []
+}
+
+test "tightening drops just the stale entries, and makes no call new" (
+  seed: u64,
+  keep_not_seen: Bool,
+) {
+  (design, trees) = random_case(seed)
+  baseline = Baseline(random_entries(seed))
+  before = compared(design, trees, baseline)
+  kept = before.stale.filter(stale => keep_not_seen and stale.reason == :not_seen)
+  needed = faults_of(design, trees).filter(entry => baseline.has(entry))
+  tightened = baseline.tightened(before, keep_not_seen)
+  expect tightened == Baseline(needed + kept.map(stale => stale.entry))
+
+  after = compared(design, trees, tightened)
+  expect after.new == before.new and after.new_links == before.new_links and after.stale == kept
+}
+
 fn insert_anywhere<T: Owned>(edit rng: Rng, edit list: List<T>, take item: T) {
   list.insert(rng.below(list.size + 1), item)
 }
@@ -245,4 +271,14 @@ test "the random cases reach every kind of finding" {
   expect reports.any(report => report.moves.size > 1 and report.totals.unassigned > 0)
   expect reports.any(report => report.bypasses.size > 1 and report.unassigned.size > 1)
   expect reports.any(report => report.moves.any(move => move.function == `g\1`))
+}
+
+test "the random baselines reach every kind of finding" {
+  found = List.filled_by(50, seed => {
+    (design, trees) = random_case(u64(seed))
+    compared(design, trees, Baseline(random_entries(u64(seed))))
+  })
+
+  expect found.any(one => one.known > 0 and one.new_links.size > 1)
+  expect Set.of(found.flat_map(one => one.stale.map(stale => stale.reason))).size == 4
 }

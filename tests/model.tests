@@ -3,7 +3,7 @@
 
 import archcheck {
   Bypass, CallTree, Comparison, Design, Entry, Evidence, Link, Move, Permission, Reason, Report,
-  Role, Rule, Totals,
+  Role, Rule, Stale, Staleness, Totals,
 }
 
 type Verdict = internal | permitted | forbidden | unassigned
@@ -34,6 +34,7 @@ pub fn report_of(design: Design, trees: [CallTree]) -> Report {
 
 pub fn comparison_of(design: Design, trees: [CallTree], entries: [Entry]) -> Comparison {
   calls = calls_in(design, trees)
+  taken = faults_of(design, trees)
   new = new_calls(design, calls, entries)
   known = calls.filter(call => {
     verdict_on(design, call) == :forbidden and unaccepted(design, call, entries).is_empty()
@@ -43,6 +44,18 @@ pub fn comparison_of(design: Design, trees: [CallTree], entries: [Entry]) -> Com
     new: new.sum(call => call.times),
     known: known.sum(call => call.times),
     new_links: links(design, new, :forbidden),
+    stale: in_order(Set.of(entries).keys())
+      .filter(entry => not taken.has(entry))
+      .map(entry => Stale { entry, reason: why_stale(design, entry) }),
+  }
+}
+
+fn why_stale(design: Design, entry: Entry) -> Staleness {
+  match judge(design, entry.function, entry.target) {
+    :internal => :now_internal
+    :permitted => :now_permitted
+    :unassigned => :now_unassigned
+    :forbidden => :not_seen
   }
 }
 

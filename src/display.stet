@@ -23,7 +23,11 @@ pub fn report_text(found: Report) -> Text {
 
   add_section(edit text, "Confirmed links", found.confirmed.map(link_heading))
   add_section(edit text, "Unassigned functions", found.unassigned)
-  add_section(edit text, "Suggested moves (each on its own)", found.moves.map(move_line))
+  add_section(
+    edit text,
+    "Suggested moves (each on its own)",
+    found.moves.map(move => move_line(move, found)),
+  )
   text
 }
 
@@ -82,9 +86,14 @@ fn stale_line(stale: Stale) -> Text {
   "{stale.entry.function} -> {stale.entry.target}: {reason}"
 }
 
-fn move_line(move: Move) -> Text {
+fn move_line(move: Move, found: Report) -> Text {
   removed = move.removes.with_noun("violation", "violations")
-  "{move.function} from {move.from} to {move.to} removes {removed}"
+  var line = "{move.function} from {move.from} to {move.to} removes {removed}"
+  if found.comparison is some(compared) {
+    line.add(", leaves {compared.new_after_move[move.function].with_commas()} new")
+  }
+
+  line
 }
 
 fn arrow(permission: Permission) -> Text { "{permission.from} -> {permission.to}" }

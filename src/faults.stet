@@ -6,6 +6,7 @@ import ./diagram { Diagram, Verdict }
 import ./functions { Function, FunctionTable }
 import ./lines { lines_in }
 import ./links { Link, links_with }
+import ./moves { Relocation, violations_after }
 import ./recording { Traffic }
 import ./totals { count_verdicts }
 
@@ -25,6 +26,8 @@ pub data Comparison {
   new_links: List<Link>,
   // In order of function and then target.
   stale: List<Stale>,
+  // For the function of each of the report's moves, how many calls would be new after that move.
+  new_after_move: Map<Text, Int>,
 }
 
 // Returns the baseline that has an entry for everyone at fault for any call, and no others.
@@ -44,6 +47,7 @@ pub fn faults_in(diagram: Diagram, functions: [Function], traffic: [Traffic]) ->
 
 pub fn compare(
   accepted: Baseline,
+  moves: [Relocation],
   design: Design,
   diagram: Diagram,
   functions: [Function],
@@ -56,6 +60,34 @@ pub fn compare(
     known: count_verdicts(diagram, functions, traffic).forbidden - new,
     new_links: links_with(:forbidden, diagram, functions, lines),
     stale: stale_entries(accepted, faults_in(diagram, functions, traffic), design, diagram),
+    new_after_move: new_after(moves, accepted, diagram, functions, traffic),
+  }
+}
+
+fn new_after(
+  moves: [Relocation],
+  accepted: Baseline,
+  diagram: Diagram,
+  functions: [Function],
+  traffic: [Traffic],
+) -> Map<Text, Int> {
+  unaccepted = traffic.filter_map(calls => without_accepted(calls, accepted, functions))
+  left = violations_after(moves, diagram, functions, unaccepted)
+  var counts = Map<Text, Int>()
+  for at, move in moves { counts[functions[move.function].name] = left[at] }
+  counts
+}
+
+// Leaves out the sources that have an entry, whether or not they're at fault today. Wherever a
+// function is moved, the calls are then new just if what's left of them is forbidden.
+fn without_accepted(calls: Traffic, accepted: Baseline, functions: [Function]) -> Traffic? {
+  target = functions[calls.route.target].name
+  sources =
+    calls.sources.filter(id => not accepted.has(Entry { function: functions[id].name, target }))
+  if sources.is_empty() {
+    none
+  } else {
+    Traffic { route: calls.route, count: calls.count, sources }
   }
 }
 

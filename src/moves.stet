@@ -31,27 +31,32 @@ spec fn moved(functions: [Function], id: FunctionId, to: ComponentId) -> [Functi
   functions.with_item_at(id, Function { ..function, home: to })
 }
 
-// Returns the best move of each function that has one that helps.
-pub fn best_moves(diagram: Diagram, functions: [Function], traffic: [Traffic]) -> List<Relocation> {
+pub spec fn are_best_moves(
+  moves: [Relocation],
+  diagram: Diagram,
+  functions: [Function],
+  traffic: [Traffic],
+) -> Bool {
   // A move reduces the violation count by exactly the amount stated.
-  claim every move in result {
+  (every move in moves {
     0 < move.removes == gain(diagram, functions, traffic, move.function, move.to)
-  }
-
-  claim every move in result {
-    move.function < functions.size
+      and move.function < functions.size
       and functions[move.function].home == move.from
       and move.to < diagram.components.size
-  }
-
-  // Whatever move would help, one that's at least as good is suggested for that function.
-  claim every id in 0..functions.size {
-    every to in 0..diagram.components.size {
-      gain(diagram, functions, traffic, id, to) <= 0 or any move in result {
-        move.function == id and move.removes >= gain(diagram, functions, traffic, id, to)
+  })
+    // Whatever move would help, one that's at least as good is suggested for that function.
+    and every id in 0..functions.size {
+      every to in 0..diagram.components.size {
+        gain(diagram, functions, traffic, id, to) <= 0 or any move in moves {
+          move.function == id and move.removes >= gain(diagram, functions, traffic, id, to)
+        }
       }
     }
-  }
+}
+
+// Returns the best move of each function that has one that helps.
+pub fn best_moves(diagram: Diagram, functions: [Function], traffic: [Traffic]) -> List<Relocation> {
+  claim are_best_moves(result, diagram, functions, traffic)
 
   touching = index_by_function(functions.size, traffic)
   culprits = traffic.map(calls => two_culprits(diagram, functions, calls))
@@ -80,6 +85,30 @@ pub fn best_moves(diagram: Diagram, functions: [Function], traffic: [Traffic]) -
   }
 
   moves
+}
+
+// Returns how many of some traffic's calls each move would leave forbidden. The moves may have been
+// chosen for other traffic.
+pub fn violations_after(
+  moves: [Relocation],
+  diagram: Diagram,
+  functions: [Function],
+  traffic: [Traffic],
+) -> List<Int> {
+  total = count_violations(diagram, functions, traffic)
+  touching = index_by_function(functions.size, traffic)
+  culprits = traffic.map(calls => two_culprits(diagram, functions, calls))
+  var trial = copy functions, left = List<Int>()
+  for move in moves {
+    id = move.function
+    affected = touching[id].map(at => narrowed(traffic[at], id, culprits[at]))
+    unaffected = total - count_violations(diagram, functions, affected)
+    trial[id].home = move.to
+    left.push(unaffected + count_violations(diagram, trial, affected))
+    trial[id].home = move.from
+  }
+
+  left
 }
 
 // Returns the first two sources that some calls are forbidden to, or as many as there are. If one

@@ -19,7 +19,9 @@ import ./meaning {
   NamedRoute, count_with, home, is_moved, is_unjudged_for, judgment, named_in, relies_on, route_of,
   sources, verdict_on,
 }
-import ./moves { best_moves, gain, moved_by_name, moving_follows, recounts_by_name }
+import ./moves {
+  Relocation, are_best_moves, best_moves, gain, moved_by_name, moving_follows, recounts_by_name,
+}
 import ./permissions { decides, only_deciders_matter }
 import ./promises {
   are_best, are_bypasses, are_exact, are_unassigned, are_unseen, belongs_in, belongs_under,
@@ -77,7 +79,8 @@ pub fn report_on(diagram: Diagram, recorded: Recording, against: read Baseline?)
   bypassed = bypasses(diagram, functions, bypass_lines)
   unseen = unseen_links(diagram, functions, traffic)
   unassigned = unassigned_names(diagram, functions, traffic)
-  moves = suggest_moves(diagram, functions, traffic)
+  relocations = best_moves(diagram, functions, traffic)
+  moves = suggest_moves(relocations, diagram, functions)
 
   // Each finding was claimed of the package's tables, and these carry it over to names.
   proof if diagram.follows(design) {
@@ -108,7 +111,7 @@ pub fn report_on(diagram: Diagram, recorded: Recording, against: read Baseline?)
     unassigned,
     moves,
     comparison: against.map(
-      accepted => compare(accepted, recorded.table.design, diagram, functions, traffic)
+      accepted => compare(accepted, relocations, recorded.table.design, diagram, functions, traffic)
     ),
   }
 }
@@ -152,11 +155,15 @@ fn unjudged_sources(
   found
 }
 
-fn suggest_moves(diagram: Diagram, functions: [Function], traffic: [Traffic]) -> List<Move> {
-  claim every move in result { is_exact(move, diagram, functions, traffic) }
-  claim misses_none(result, diagram, functions, traffic)
+fn suggest_moves(relocations: [Relocation], diagram: Diagram, functions: [Function]) -> List<Move> {
+  claim every traffic: List<Traffic> {
+    if are_best_moves(relocations, diagram, functions, traffic) {
+      misses_none(result, diagram, functions, traffic)
+        and every move in result { is_exact(move, diagram, functions, traffic) }
+    }
+  }
 
-  var suggested = best_moves(diagram, functions, traffic).map(move => Move {
+  var suggested = relocations.map(move => Move {
     function: functions[move.function].name,
     from: diagram.components[move.from].path,
     to: diagram.components[move.to].path,

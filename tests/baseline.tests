@@ -152,3 +152,67 @@ test "a dispatcher's entry accepts no registrant's fault" {
   found = compared(design, [call("ui.emit", [call("db.query")])], querying(["ui.emit"]))
   expect found.new == 1 and found.stale.map(stale => stale.reason) == [:not_seen]
 }
+
+test "the report's text shows what's new, what's stale and what each move leaves" {
+  expect "{check(layered, newer_trees(), against: querying(["ui.export", "ui.old"]))}" == """
+    8 calls: 1 internal, 2 permitted, 5 forbidden, 0 unassigned
+    Against the baseline: 2 new, 3 known
+
+    New violations
+      ui -> db: 2 calls, not declared
+        ui.list -> db.query: 2 calls
+
+    Forbidden links
+      ui -> db: 5 calls, not declared
+        ui.export -> db.query: 3 calls, through util.retry
+        ui.list -> db.query: 2 calls
+
+    Unseen links
+      ui -> orders
+
+    Stale baseline entries
+      ui.old -> db.query: not seen
+
+    Confirmed links
+      orders -> db: 2 calls, allowed by orders -> db
+
+    Suggested moves (each on its own)
+      db.query from db to orders removes 5 violations, leaves 0 new
+      ui.export from ui to orders removes 3 violations, leaves 2 new
+      ui.list from ui to orders removes 2 violations, leaves 0 new
+    """
+}
+
+test "the text leaves out the baseline's empty sections" {
+  expect "{check(Design { components: [], rules: [] }, [], against: Baseline())}"
+    == "0 calls: 0 internal, 0 permitted, 0 forbidden, 0 unassigned\nAgainst the baseline: 0 new, 0 known"
+}
+
+test "a move may leave more new calls than there are now" {
+  tree = call("ui.export", [call("db.query", times: 5), call("ui.draw")])
+  report = check(layered, [tree], against: querying(["ui.export"]))
+  expect report.comparison.map(new_and_known) == (0, 5)
+  expect "{report}".ends_with("""
+    Suggested moves (each on its own)
+      db.query from db to ui removes 5 violations, leaves 0 new
+      ui.export from ui to orders removes 4 violations, leaves 1 new
+    """)
+}
+
+test "a stale entry accepts a call that a move makes forbidden" {
+  tree = call("ui.export", [call("db.query", times: 5), call("ui.draw")])
+  found = compared(layered, [tree], Baseline.parse("ui.export -> ui.draw"))
+  expect found.new == 5 and found.new_after_move["ui.export"] == 0
+}
+
+test "moving a registrant leaves a callback new while any other at fault has no entry" {
+  registrants: List<Text> = ["ui.a", "ui.b", "ui.c", "ui.d"]
+  design = Design {
+    ..layered,
+    callbacks: registrants.map(name => callback("db.query", name, "util.emit")),
+  }
+
+  trees = [emitted(), call("ui.c", [call("db.lock")])]
+  expect compared(design, trees, querying(["ui.a", "ui.b"])).new_after_move["ui.c"] == 4
+  expect compared(design, trees, querying(["ui.a", "ui.b", "ui.d"])).new_after_move["ui.c"] == 0
+}

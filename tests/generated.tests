@@ -201,6 +201,16 @@ test "tightening drops just the stale entries, and makes no call new" (
   expect after.new == before.new and after.new_links == before.new_links and after.stale == kept
 }
 
+test "taking a suggested move leaves as many new calls as it states" (seed: u64) {
+  (design, trees) = random_case(seed)
+  baseline = Baseline(random_entries(seed))
+  stated = compared(design, trees, baseline).new_after_move
+  for move in check(design, trees).moves {
+    after = compared(design.with_function_in(move.function, move.to), trees, baseline)
+    expect after.new == stated[move.function]
+  }
+}
+
 fn insert_anywhere<T: Owned>(edit rng: Rng, edit list: List<T>, take item: T) {
   list.insert(rng.below(list.size + 1), item)
 }
@@ -280,5 +290,6 @@ test "the random baselines reach every kind of finding" {
   })
 
   expect found.any(one => one.known > 0 and one.new_links.size > 1)
+  expect found.any(one => one.new_after_move.any((_, left) => left > one.new))
   expect Set.of(found.flat_map(one => one.stale.map(stale => stale.reason))).size == 4
 }

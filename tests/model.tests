@@ -47,6 +47,11 @@ pub fn comparison_of(design: Design, trees: [CallTree], entries: [Entry]) -> Com
     stale: in_order(Set.of(entries).keys())
       .filter(entry => not taken.has(entry))
       .map(entry => Stale { entry, reason: why_stale(design, entry) }),
+    new_after_move: Map.of(report_of(design, trees).moves, move => {
+      rule = Rule { pattern: exactly(move.function), role: :member(move.to) }
+      after = Design { ..design, rules: [rule] + design.rules }
+      (move.function, new_calls(after, calls, entries).sum(call => call.times))
+    }),
   }
 }
 

@@ -31,15 +31,19 @@ fn tree_of(layer: Int, function: Int) -> CallTree {
   ])
 }
 
-fn main() -> u8 {
+pub fn recorded(repeats: Int) -> Checker {
   var checker = Checker(layered_design())
-  for _ in 0..rounds {
+  for _ in 0..repeats {
     for layer in 0..layer_count {
       for function in 0..functions_per_layer { checker.record(tree_of(layer, function)) }
     }
   }
 
-  report = checker.report()
+  checker
+}
+
+fn main() -> u8 {
+  report = recorded(rounds).report()
   Console.print("{report.totals}, in {report.forbidden.size} forbidden links")
 
   trees = rounds * layer_count * functions_per_layer

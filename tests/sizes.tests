@@ -1,7 +1,8 @@
 // Designs and recordings that are large in one way or another. test/growth.sh measures each.
 
 import archcheck {
-  CallTree, Design, Totals, allow, assign, call, callback, check, component, helper,
+  Baseline, CallTree, Design, Entry, take_baseline, Totals, allow, assign, call, callback, check,
+  component, helper,
 }
 
 fn layers(count: Int) -> Design {
@@ -95,6 +96,29 @@ fn shared_entry_points(count: Int) -> Totals {
   }
 
   check(design, trees).totals
+}
+
+// Goes through the whole routine with every other entry taken, and as many that are stale.
+fn half_accepted(design: Design, trees: [CallTree]) -> Int {
+  taken = take_baseline(design, trees).entries()
+  entries = taken.chunks(2)
+    .list()
+    .flat_map(pair => [pair[0], Entry { ..pair[0], target: "{pair[0].target}.old" }])
+  baseline = Baseline.parse("{Baseline(entries)}")
+  found = check(design, trees, against: baseline).comparison else panic("a baseline was given")
+  baseline.tightened(found).entries().size
+}
+
+fn many_entries(count: Int) -> Int {
+  half_accepted(layers(4), List.filled_by(count, at => call("layer0.f{at}", [call("layer1.f")])))
+}
+
+// Every registrant is at fault for every handler, and has a move, since it makes a call of its own.
+fn registrants_at_fault(count: Int) -> Int {
+  var design = layers(4)
+  design.callbacks = List.filled_by(count, at => callback("*.on_*", "layer0.f{at}", "bus"))
+  own = List.filled_by(count, at => call("layer0.f{at}", [call("layer2.f")]))
+  half_accepted(design, own + [call("bus", List.filled_by(count, at => call("layer1.on_{at}")))])
 }
 
 test "each of 20,000 helpers in a chain may dispatch a callback" {

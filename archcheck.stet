@@ -6,9 +6,9 @@ import ./src/baseline
 import ./src/baseline_text
 import ./src/design
 import ./src/diagram { Diagram }
-import ./src/faults { faults_in }
+import ./src/faults { faults_by_name, faults_in }
 import ./src/links
-import ./src/promises { is_true_of }
+import ./src/promises { is_baseline_of, is_true_against, is_true_of }
 import ./src/recording { Recording }
 import ./src/report { report_on }
 import ./src/totals
@@ -83,6 +83,9 @@ pub fn check(intended: Design, recorded: [CallTree], against: read Baseline? = n
   }
 
   claim if succeeds { is_true_of(result, intended, trees.all_calls(recorded)) }
+  claim if succeeds {
+    is_true_against(result, against, intended, trees.all_calls(recorded))
+  }
 
   checker_of(intended, recorded).report(against)
 }
@@ -90,6 +93,8 @@ pub fn check(intended: Design, recorded: [CallTree], against: read Baseline? = n
 // Returns the baseline that accepts just the violations in these trees.
 pub fn take_baseline(intended: Design, recorded: [CallTree]) -> Baseline
     fails DesignError | TooManyCalls {
+  claim if succeeds { is_baseline_of(result, intended, trees.all_calls(recorded)) }
+
   checker_of(intended, recorded).take_baseline()
 }
 
@@ -151,11 +156,16 @@ pub fn Checker.call_count(self) -> Int { @recorded.total }
 pub fn Checker.report(self, against: read Baseline? = none) -> Report {
   claim result.totals.sum() == @call_count()
   claim is_true_of(result, @design(), @calls())
+  claim is_true_against(result, against, @design(), @calls())
 
   report_on(@diagram, @recorded, against)
 }
 
 // Returns the baseline that accepts just the violations recorded so far.
 pub fn Checker.take_baseline(self) -> Baseline {
-  faults_in(@diagram, @recorded.functions(), @recorded.traffic())
+  claim is_baseline_of(result, @design(), @calls())
+
+  traffic = @recorded.traffic()
+  proof faults_by_name(@design(), @diagram, @recorded.functions(), traffic, @calls())
+  faults_in(@diagram, @recorded.functions(), traffic)
 }

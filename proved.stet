@@ -1,9 +1,11 @@
 // The harms that must never happen, each put to the real `check` as a user would see it.
 
-import ./archcheck { CallTree, Callback, Design, Evidence, check }
+import ./archcheck {
+  Baseline, CallTree, Callback, Design, Entry, Evidence, Report, check, take_baseline,
+}
 import ./src/meaning {
-  callbacks_to, caller_at, count_with, home, is_helper, is_unjudged_for, judgment, matches,
-  named_in, route_of, sources, verdict_on,
+  callbacks_to, caller_at, count_new, count_with, is_at_fault, is_fault_in, is_new, home, is_helper,
+  is_unjudged_for, judgment, matches, named_in, route_of, sources, verdict_on,
 }
 import ./src/permissions { is_within }
 import ./src/promises { is_line_for, is_recorded }
@@ -181,4 +183,152 @@ pub fn unseen_links_can_go(design: Design, trees: [CallTree]) -> Bool {
   after = check(trimmed, trees)
   proof no_verdict_changes(design, trimmed, before.unseen, all_calls(trees))
   after.totals == before.totals
+}
+
+// Take any call with only helpers between it and some function above it. If that function may not
+// call the target, it isn't a callback, and the baseline doesn't have the two of them, the call is
+// among the new ones, whatever else the baseline has.
+pub proof fn no_baseline_hides_a_link(
+  design: Design,
+  trees: [CallTree],
+  accepted: Baseline,
+  index: Size,
+  at: Size,
+) {
+  spec calls = all_calls(trees)
+
+  require index < calls.size, at < calls[index].stack.size
+
+  spec stack = calls[index].stack
+  spec caller = stack[at].function
+  spec target = calls[index].node.function
+
+  require every node in stack[at + 1..] { is_helper(design, node.function) }
+  require judgment(design, caller, target) is :forbidden
+  require every callback in design.callbacks {
+    not (matches(callback.pattern, target) and matches(callback.called_by, caller))
+  }
+
+  require not accepted.has(Entry { function: caller, target })
+
+  claim if check(design, trees, accepted) returns report {
+    report.comparison is some(compared) and compared.new >= calls[index].node.times
+  }
+
+  route = route_of(design, calls[index])
+  prove not is_helper(design, caller)
+  prove caller_at(design, calls[index]) == at
+  prove route.caller == caller and route.target == target
+  prove sources(design, route).first() == caller
+  prove is_new(design, accepted, route)
+  prove count_new(design, accepted, calls) >= calls[index].node.times
+}
+
+// Nor does an entry for the caller, or for another registrant, cover for a registrant without one.
+pub proof fn no_baseline_hides_a_registrant(
+  design: Design,
+  trees: [CallTree],
+  accepted: Baseline,
+  index: Size,
+  at: Size,
+  callback: Callback,
+) {
+  spec calls = all_calls(trees)
+
+  require index < calls.size, at < calls[index].stack.size
+
+  spec stack = calls[index].stack
+  spec target = calls[index].node.function
+
+  require every node in stack[at + 1..] { is_helper(design, node.function) }
+  require design.callbacks.has(callback)
+  require matches(callback.pattern, target), matches(callback.called_by, stack[at].function)
+  require judgment(design, callback.registered_by, target) is :forbidden
+  require not accepted.has(Entry { function: callback.registered_by, target })
+
+  claim if check(design, trees, accepted) returns report {
+    report.comparison is some(compared) and compared.new >= calls[index].node.times
+  }
+
+  registrant_answers(design, calls[index], at, callback)
+  prove route_of(design, calls[index]).target == target
+  prove is_new(design, accepted, route_of(design, calls[index]))
+  prove count_new(design, accepted, calls) >= calls[index].node.times
+}
+
+// A baseline that's taken leaves nothing new or stale in that recording.
+pub fn a_fresh_baseline_fits(design: Design, trees: [CallTree]) -> Bool {
+  claim if succeeds { result }
+
+  taken = take_baseline(design, trees)
+  compared = check(design, trees, taken).comparison else return false
+  prove every call in all_calls(trees) { not is_new(design, taken, route_of(design, call)) }
+  prove count_new(design, taken, all_calls(trees)) == 0
+  prove if compared.stale.first() is some(stale) {
+    taken.has(stale.entry) and not is_fault_in(design, all_calls(trees), stale.entry)
+  }
+
+  prove every link in compared.new_links { link.count > 0 } by {
+    prove every seen in link.calls {
+      is_recorded(seen, :new(taken), design, all_calls(trees)) and seen.count > 0
+    }
+  }
+
+  compared.new == 0 and compared.new_links.is_empty() and compared.stale.is_empty()
+}
+
+// Tightening adds no entry and makes no recorded call new. It leaves nothing stale unless asked to.
+pub fn tightening_is_safe(
+  design: Design,
+  trees: [CallTree],
+  accepted: Baseline,
+  keep_not_seen: Bool,
+) -> Bool {
+  claim if succeeds { result }
+
+  before = check(design, trees, accepted).comparison else return false
+  tightened = accepted.tightened(before, keep_not_seen)
+  after = check(design, trees, tightened).comparison else return false
+  prove every entry: Entry {
+    if is_fault_in(design, all_calls(trees), entry) { tightened.has(entry) == accepted.has(entry) }
+  }
+
+  prove every call in all_calls(trees) {
+    is_new(design, tightened, route_of(design, call))
+      == is_new(design, accepted, route_of(design, call))
+  }
+
+  prove count_new(design, tightened, all_calls(trees))
+    == count_new(design, accepted, all_calls(trees))
+
+  after.new == before.new
+    and tightened.entries().all(entry => accepted.has(entry))
+    and after.stale.all(stale => keep_not_seen and stale.reason is :not_seen)
+}
+
+// Taking a suggested move, and checking the same trees against the same baseline, leaves exactly as
+// many new calls as it states.
+pub fn a_move_leaves_what_it_states(
+  design: Design,
+  trees: [CallTree],
+  accepted: Baseline,
+  at: Size,
+) -> Bool {
+  claim if succeeds { result }
+
+  before = check(design, trees, accepted)
+  compared = before.comparison else return false
+  move = before.moves.get(at) else return true
+  after = check(design.with_function_in(move.function, move.to), trees, accepted).comparison
+    else return false
+
+  // `with_function_in` is only tested on a name with a `?` in it.
+  move.function.has('?') or compared.new_after_move.get(move.function) == after.new
+}
+
+// A baseline changes no total, list or move.
+pub fn a_baseline_only_adds(design: Design, trees: [CallTree], accepted: Baseline) -> Bool {
+  claim if succeeds { result }
+
+  Report { ..check(design, trees, accepted), comparison: none } == check(design, trees)
 }

@@ -39,6 +39,13 @@ pub fn Baseline.entries(self) -> List<Entry> {
 // Returns this baseline without the entries that a comparison found stale. One run rarely covers
 // everything, so those that are still forbidden, and just weren't seen, may be kept.
 pub fn Baseline.tightened(self, found: Comparison, keep_not_seen: Bool = false) -> Baseline {
+  claim every entry: Entry {
+    result.has(entry)
+      == (@has(entry) and not any stale in found.stale {
+        stale.entry == entry and not (keep_not_seen and stale.reason is :not_seen)
+      })
+  }
+
   var accepted = copy @accepted
   for stale in found.stale {
     if not (keep_not_seen and stale.reason is :not_seen) { accepted.swap_remove(stale.entry) }

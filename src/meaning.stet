@@ -190,6 +190,36 @@ pub spec fn count_with(design: Design, calls: [Call], verdict: Verdict) -> Int {
   })
 }
 
+// Whether a baseline that's taken from some calls has an entry.
+pub spec fn is_fault_in(design: Design, calls: [Call], entry: Entry) -> Bool {
+  opaque
+
+  any call in calls {
+    route = route_of(design, call)
+    route.target == entry.target and is_at_fault(design, route, entry.function)
+  }
+}
+
+// A call is new if anyone at fault for it has no entry for its target.
+pub spec fn is_new(design: Design, accepted: Baseline, route: NamedRoute) -> Bool {
+  opaque
+
+  any function in sources(design, route) {
+    is_at_fault(design, route, function)
+      and not accepted.has(Entry { function, target: route.target })
+  }
+}
+
+pub spec fn count_new(design: Design, accepted: Baseline, calls: [Call]) -> Int {
+  opaque
+
+  calls.sum(call => if is_new(design, accepted, route_of(design, call)) {
+    call.node.times
+  } else {
+    0
+  })
+}
+
 // Whether two designs differ only in that the second has one function in this component.
 pub spec fn is_moved(after: Design, before: Design, function: Str, path: Str) -> Bool {
   opaque

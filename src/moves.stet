@@ -25,7 +25,7 @@ pub spec fn gain(
   violations(diagram, functions, traffic) - violations(diagram, moved(functions, id, to), traffic)
 }
 
-spec fn moved(functions: [Function], id: FunctionId, to: ComponentId) -> [Function] {
+pub spec fn moved(functions: [Function], id: FunctionId, to: ComponentId) -> [Function] {
   function = functions.get(id) else return functions
   if function.home is none { return functions }
   functions.with_item_at(id, Function { ..function, home: to })
@@ -44,6 +44,7 @@ pub spec fn are_best_moves(
       and functions[move.function].home == move.from
       and move.to < diagram.components.size
   })
+    and moves.all_distinct(move => move.function)
     // Whatever move would help, one that's at least as good is suggested for that function.
     and every id in 0..functions.size {
       every to in 0..diagram.components.size {
@@ -64,23 +65,11 @@ pub fn best_moves(diagram: Diagram, functions: [Function], traffic: [Traffic]) -
   for id, positions in touching {
     // Each function is back in its own component before the next is tried.
     invariant identical(trial, functions)
+    invariant moves.all_distinct(move => move.function)
+      and every move in moves { move.function < id }
 
     affected = positions.map(at => narrowed(traffic[at], id, culprits[at]))
-    spec whole = positions.map(at => traffic[at])
-    prove whole == traffic.filter(calls => touches(calls, id))
-    prove every to in 0..diagram.components.size {
-      gain(diagram, functions, affected, id, to) == gain(diagram, functions, traffic, id, to)
-    } by {
-      prove every nth, at in positions {
-        stands_for(affected[nth], whole[nth], diagram, functions, id, to)
-      } by {
-        two_culprits_are_enough(diagram, functions, traffic[at], culprits[at], id, to)
-      }
-
-      stand_ins_gain_alike(diagram, functions, affected, whole, id, to)
-      only_touching_traffic_matters(diagram, functions, traffic, id, to)
-    }
-
+    proof narrowed_gain_alike(diagram, functions, traffic, culprits, positions, affected, id)
     if best_move(diagram, edit trial, affected, id) is some(move) { moves.push(move) }
   }
 
@@ -95,17 +84,30 @@ pub fn violations_after(
   functions: [Function],
   traffic: [Traffic],
 ) -> List<Int> {
+  claim result.size == moves.size and every at, move in moves {
+    result[at]
+      == violations(diagram, functions, traffic)
+        - gain(diagram, functions, traffic, move.function, move.to)
+  }
+
   total = count_violations(diagram, functions, traffic)
   touching = index_by_function(functions.size, traffic)
   culprits = traffic.map(calls => two_culprits(diagram, functions, calls))
   var trial = copy functions, left = List<Int>()
-  for move in moves {
+  for nth, move in moves {
+    invariant identical(trial, functions)
+    invariant left.size == nth and every at, done in moves[..nth] {
+      left[at] == total - gain(diagram, functions, traffic, done.function, done.to)
+    }
+
     id = move.function
     affected = touching[id].map(at => narrowed(traffic[at], id, culprits[at]))
+    proof narrowed_gain_alike(diagram, functions, traffic, culprits, touching[id], affected, id)
     unaffected = total - count_violations(diagram, functions, affected)
+    from = trial[id].home else panic("only a function that has a component is moved")
     trial[id].home = move.to
     left.push(unaffected + count_violations(diagram, trial, affected))
-    trial[id].home = move.from
+    trial[id].home = from
   }
 
   left
@@ -130,6 +132,8 @@ fn two_culprits(diagram: Diagram, functions: [Function], calls: Traffic) -> List
 // Leaves out the sources that don't matter to one function's move, since a callback may have
 // hundreds, and each of them is tried in every component.
 fn narrowed(calls: Traffic, id: FunctionId, culprits: [FunctionId]) -> Traffic {
+  claim is_narrowed(result, calls, id, culprits)
+
   if id == calls.route.target { return calls }
   Traffic { route: calls.route, count: calls.count, sources: [id] + culprits }
 }

@@ -1,13 +1,15 @@
 // What's proved of a report, in terms of the user's own design and calls. README.md has it in
 // words.
 
+import ./baseline { Baseline, Entry }
 import ./design { Design, Permission }
 import ./diagram { Verdict }
+import ./faults { Stale }
 import ./lines { Section }
 import ./links { Bypass, Evidence, Link }
 import ./meaning {
-  NamedRoute, count_with, goes_round, home, is_moved, is_unjudged_for, judgment, named_in,
-  relies_on, role, route_of, verdict_on,
+  NamedRoute, count_new, count_with, is_fault_in, is_new, goes_round, home, is_moved,
+  is_unjudged_for, judgment, named_in, relies_on, role, route_of, verdict_on,
 }
 import ./report { Move, Report }
 import ./totals { Totals, total_of }
@@ -177,4 +179,101 @@ pub spec fn are_best(moves: [Move], design: Design, calls: [Call]) -> Bool {
 
 pub spec fn removed(before: Design, after: Design, calls: [Call]) -> Int {
   count_with(before, calls, :forbidden) - count_with(after, calls, :forbidden)
+}
+
+// A baseline that's taken has an entry for everyone at fault for any call, and no others.
+pub spec fn is_baseline_of(taken: Baseline, design: Design, calls: [Call]) -> Bool {
+  every entry: Entry { taken.has(entry) == is_fault_in(design, calls, entry) }
+}
+
+// A report has a comparison just if it's against a baseline.
+pub spec fn is_true_against(
+  found: Report,
+  against: read Baseline?,
+  design: Design,
+  calls: [Call],
+) -> Bool {
+  accepted = against else return found.comparison is none
+  found.comparison is some(compared)
+    and compared.new == count_new(design, accepted, calls)
+    and compared.new + compared.known == count_with(design, calls, :forbidden)
+    and lists_new_calls(compared.new_links, accepted, design, calls)
+    and are_stale(compared.stale, accepted, design, calls)
+    and leave_as_stated(found.moves, compared.new_after_move, accepted, design, calls)
+}
+
+// Each new call is listed under the first at fault who has no entry. Nothing else is listed, and
+// the counts add up.
+pub spec fn lists_new_calls(
+  links: [Link],
+  accepted: Baseline,
+  design: Design,
+  calls: [Call],
+) -> Bool {
+  opaque
+
+  links.sum(link => link.count) == count_new(design, accepted, calls)
+    and every call in calls {
+      not is_new(design, accepted, route_of(design, call)) or any link in links {
+        any seen in link.calls {
+          is_line_for(seen, :new(accepted), design, route_of(design, call))
+        }
+      }
+    }
+    and every link in links {
+      link.calls.size > 0
+        and link.count == link.calls.sum(seen => seen.count)
+        and every seen in link.calls { is_new_in(link, seen, accepted, design, calls) }
+    }
+}
+
+pub spec fn is_new_in(
+  link: Link,
+  seen: Evidence,
+  accepted: Baseline,
+  design: Design,
+  calls: [Call],
+) -> Bool {
+  is_recorded(seen, :new(accepted), design, calls)
+    and home(design, seen.caller) == link.from
+    and home(design, seen.target) == link.to
+}
+
+// These are just the entries that taking a baseline wouldn't give, each with the design's verdict.
+pub spec fn are_stale(found: [Stale], accepted: Baseline, design: Design, calls: [Call]) -> Bool {
+  opaque
+
+  (every entry: Entry {
+    (any stale in found { stale.entry == entry })
+      == (accepted.has(entry) and not is_fault_in(design, calls, entry))
+  }) and every stale in found { has_right_reason(stale, design) }
+}
+
+pub spec fn has_right_reason(stale: Stale, design: Design) -> Bool {
+  verdict = judgment(design, stale.entry.function, stale.entry.target)
+  match stale.reason {
+    :not_seen => verdict is :forbidden
+    :now_internal => verdict is :internal
+    :now_permitted => verdict is :permitted
+    :now_unassigned => verdict is :unassigned
+  }
+}
+
+// In any design that differs by just one of the moves, exactly as many calls are new as it says.
+pub spec fn leave_as_stated(
+  moves: [Move],
+  stated: Map<Text, Int>,
+  accepted: Baseline,
+  design: Design,
+  calls: [Call],
+) -> Bool {
+  opaque
+
+  every move in moves {
+    stated.get(move.function) is some(left) and every after: Design {
+      if is_moved(after, design, move.function, move.to) {
+        count_new(after, accepted, calls) == left
+      }
+    }
+  }
 }

@@ -6,7 +6,7 @@ import ./baseline { Baseline }
 import ./design { Design, Permission }
 import ./diagram { Diagram, Verdict, decides_between }
 import ./display { report_text }
-import ./faults { Comparison, compare }
+import ./faults { Comparison, compare, counts_new_by_name, new_in, states_each }
 import ./functions { ComponentId, Function, FunctionId, are_sources }
 import ./lines {
   Line, Section, are_lines, count_listed, line_by_name, line_of, lines_in, names_by_name,
@@ -16,16 +16,17 @@ import ./links {
   lists_lines, unseen_links,
 }
 import ./meaning {
-  NamedRoute, count_with, home, is_moved, is_unjudged_for, judgment, named_in, relies_on, route_of,
-  sources, verdict_on,
+  NamedRoute, count_new, count_with, home, is_moved, is_unjudged_for, judgment, named_in, relies_on,
+  route_of, sources, verdict_on,
 }
 import ./moves {
-  Relocation, are_best_moves, best_moves, gain, moved_by_name, moving_follows, recounts_by_name,
+  Relocation, are_best_moves, best_moves, gain, moved, moved_by_name, moving_follows,
+  recounts_by_name,
 }
 import ./permissions { decides, only_deciders_matter }
 import ./promises {
   are_best, are_bypasses, are_exact, are_unassigned, are_unseen, belongs_in, belongs_under,
-  is_line_for, is_true_of, lists_calls, removed,
+  is_line_for, is_true_against, is_true_of, leave_as_stated, lists_calls, removed,
 }
 import ./recording { Recording, Traffic, accounts_for, each_call_is_merged }
 import ./totals {
@@ -68,6 +69,7 @@ pub fn report_on(diagram: Diagram, recorded: Recording, against: read Baseline?)
 
   // As a `proved require`, this condition would be proved again by each program that imports us.
   claim if diagram.follows(design) { is_true_of(result, design, calls) }
+  claim if diagram.follows(design) { is_true_against(result, against, design, calls) }
 
   functions = recorded.functions()
   traffic = recorded.traffic()
@@ -81,6 +83,7 @@ pub fn report_on(diagram: Diagram, recorded: Recording, against: read Baseline?)
   unassigned = unassigned_names(diagram, functions, traffic)
   relocations = best_moves(diagram, functions, traffic)
   moves = suggest_moves(relocations, diagram, functions)
+  comparison = against.map(accepted => compare(accepted, relocations, diagram, recorded, traffic))
 
   // Each finding was claimed of the package's tables, and these carry it over to names.
   proof if diagram.follows(design) {
@@ -100,6 +103,12 @@ pub fn report_on(diagram: Diagram, recorded: Recording, against: read Baseline?)
     unseen_by_name(unseen, design, diagram, functions, traffic, calls)
     unassigned_by_name(unassigned, design, diagram, functions, traffic, calls)
     moves_by_name(moves, design, diagram, functions, traffic, calls)
+    if against is some(accepted) and comparison is some(compared) {
+      leaves_by_name(
+        moves, relocations, compared.new_after_move, accepted, design, diagram, functions, traffic,
+        calls,
+      )
+    }
   }
 
   Report {
@@ -110,9 +119,7 @@ pub fn report_on(diagram: Diagram, recorded: Recording, against: read Baseline?)
     unseen,
     unassigned,
     moves,
-    comparison: against.map(
-      accepted => compare(accepted, relocations, recorded.table.design, diagram, functions, traffic)
-    ),
+    comparison,
   }
 }
 
@@ -163,6 +170,10 @@ fn suggest_moves(relocations: [Relocation], diagram: Diagram, functions: [Functi
     }
   }
 
+  claim every move in result {
+    any relocation in relocations { is_named(move, relocation, diagram, functions) }
+  }
+
   var suggested = relocations.map(move => Move {
     function: functions[move.function].name,
     from: diagram.components[move.from].path,
@@ -207,6 +218,16 @@ spec fn lists_unassigned(
       function.name == name and is_listed(id, diagram, functions, traffic)
     }
   }
+}
+
+spec fn is_named(
+  move: Move,
+  relocation: Relocation,
+  diagram: Diagram,
+  functions: [Function],
+) -> Bool {
+  functions.get(relocation.function)?.name == move.function
+    and diagram.components.get(relocation.to)?.path == move.to
 }
 
 // Moving the function that's named to the component that's named removes what the move says.

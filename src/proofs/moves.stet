@@ -55,6 +55,7 @@ pub proof fn recounts_by_name(
   require is_rearranged(placed, after, functions, design)
 
   claim violations(diagram, placed, traffic) == count_with(after, calls, :forbidden)
+  claim accounts_for(after, placed, traffic, calls)
 
   prove every call in calls { route_of(after, call) == route_of(design, call) } by {
     same_route(design, after, call)
@@ -132,17 +133,25 @@ spec fn stands_for(
     and is_violation(diagram, after, part) == is_violation(diagram, after, whole)
 }
 
+spec fn is_narrowed(part: Traffic, calls: Traffic, id: FunctionId, culprits: [FunctionId]) -> Bool {
+  part.route == calls.route
+    and part.count == calls.count
+    and part.sources == if id == calls.route.target { calls.sources } else { [id] + culprits }
+}
+
 proof fn two_culprits_are_enough(
   diagram: Diagram,
   functions: [Function],
+  part: Traffic,
   calls: Traffic,
   culprits: [FunctionId],
   id: FunctionId,
   to: ComponentId,
 ) {
   require touches(calls, id), are_culprits(culprits, diagram, functions, calls)
+  require is_narrowed(part, calls, id, culprits)
 
-  claim stands_for(narrowed(calls, id, culprits), calls, diagram, functions, id, to)
+  claim stands_for(part, calls, diagram, functions, id, to)
 }
 
 proof fn stand_ins_gain_alike(
@@ -161,5 +170,41 @@ proof fn stand_ins_gain_alike(
   if parts.size > 0 {
     last = parts.size - 1
     stand_ins_gain_alike(diagram, functions, parts[..last], wholes[..last], id, to)
+  }
+}
+
+// A function's moves gain as much on the narrowed traffic that touches it as on the whole.
+proof fn narrowed_gain_alike(
+  diagram: Diagram,
+  functions: [Function],
+  traffic: [Traffic],
+  culprits: [List<FunctionId>],
+  positions: [Size],
+  affected: [Traffic],
+  id: FunctionId,
+) {
+  require culprits.size == traffic.size
+    and every at, found in culprits { are_culprits(found, diagram, functions, traffic[at]) }
+  require positions == positions_touching(traffic, traffic.size, id)
+  require affected.size == positions.size
+    and every nth, at in positions { is_narrowed(affected[nth], traffic[at], id, culprits[at]) }
+
+  claim every to: ComponentId {
+    gain(diagram, functions, affected, id, to) == gain(diagram, functions, traffic, id, to)
+  }
+
+  whole = positions.map(at => traffic[at])
+  prove whole == traffic.filter(calls => touches(calls, id))
+  prove every to: ComponentId {
+    gain(diagram, functions, affected, id, to) == gain(diagram, functions, traffic, id, to)
+  } by {
+    prove every nth, at in positions {
+      stands_for(affected[nth], whole[nth], diagram, functions, id, to)
+    } by {
+      two_culprits_are_enough(diagram, functions, affected[nth], traffic[at], culprits[at], id, to)
+    }
+
+    stand_ins_gain_alike(diagram, functions, affected, whole, id, to)
+    only_touching_traffic_matters(diagram, functions, traffic, id, to)
   }
 }

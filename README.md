@@ -2,7 +2,8 @@
 
 A Stet package that compares recorded calls with an intended diagram of components. It shows the
 forbidden links, the bypassed entry points and the declared links that were never used, and suggests
-the single function moves that would remove the most violations.
+the single function moves that would remove the most violations. With a baseline of today's
+violations, it shows which are new.
 
 Add it to your program with `stet add PATH/TO/archcheck local/archcheck`, and then:
 
@@ -100,6 +101,7 @@ distinct call. Both fail with `TooManyCalls` if the total wouldn't fit in an Int
 | `unseen` | Each `allow` that no call relied on. |
 | `unassigned` | The functions that no rule matches, and each helper that leaves calls unassigned by being a tree's root. |
 | `moves` | Each function's best move, if it helps, and the net number of violations that it `removes`. The best comes first. |
+| `comparison` | What's found against a baseline, if you gave one. |
 
 Unassigned calls aren't judged, so look at `totals.unassigned` as well as at the violation count. If
 it's above 0, the `unassigned` list says what to assign.
@@ -119,6 +121,75 @@ checks 4 million calls among 100,000 functions and 500 components, in about 7 se
   time can grow with the distinct calls times the square of the components. 500 components with
   50,000 such entry points take about 4 seconds and 500 MB, where patterns of their own take 2 or 3
   seconds and 150 MB or less.
+
+## Baselines
+
+To fail a build only on new violations, save today's as a baseline:
+
+```stet
+import io
+import local/archcheck { Baseline, CallTree, Design }
+
+const saved_at: Path = "archcheck.baseline"
+
+// Take it and save it once, and commit the file.
+fn accept_violations(design: Design, trees: [CallTree]) {
+  io.save(saved_at, "{archcheck.take_baseline(design, trees)}")
+}
+
+// In each build, read it, and fail if this returns false.
+fn has_nothing_new(design: Design, trees: [CallTree]) -> Bool {
+  baseline = Baseline.parse(io.read_text(saved_at))
+  report = archcheck.check(design, trees, against: baseline)
+  Console.print("{report}")
+  report.comparison?.new == 0
+}
+
+// Tighten it now and then, so that what's been mended can't come back.
+fn tighten(design: Design, trees: [CallTree]) {
+  baseline = Baseline.parse(io.read_text(saved_at))
+  if archcheck.check(design, trees, against: baseline).comparison is some(found) {
+    io.save(saved_at, "{baseline.tightened(found, keep_not_seen: true)}")
+  }
+}
+```
+
+`stet needs --fix` lets your program use that file. For a long recording, a `Checker` has
+`take_baseline()` and `report(against: baseline)`.
+
+A baseline is a set of entries, each the exact names of a `function` and a `target`. A function is
+*at fault* for a call if it answers for it and may not make it, by its link or by a bypass. An entry
+accepts that function being at fault for any number of calls to that target, through any helper or
+dispatcher. `Baseline(entries)` builds one, and `entries()` lists them.
+
+A baseline changes nothing else in a report, and adds its `comparison`:
+
+| Field | What it holds |
+|-|-|
+| `new`, `known` | The forbidden calls, split in two. A call is known only if everyone at fault for it has an entry for its target. |
+| `new_links` | The new calls, like `forbidden`. Each is listed under the first at fault who has no entry. |
+| `stale` | Each `entry` that taking a baseline now wouldn't give, by function and then target. Its `reason` is `not_seen` if the design still forbids it, or else `now_internal`, `now_permitted` or `now_unassigned`. |
+| `new_after_move` | For each move's `function`, how many calls would be new after that move. That may be more than now. |
+
+`tightened` drops the stale entries, and never adds one. With `keep_not_seen: true` it keeps those
+that are `not_seen`, since one run rarely covers everything.
+
+A baseline's text has a line for each entry, in order of function and then target. A name is a JSON
+string if it's empty, begins with `#`, or has a space, a `"` or an ASCII control character:
+
+```text
+"ui.(anonymous function)" -> db.lock
+ui.export -> db.query
+```
+
+`Baseline.parse` skips blank lines and those that begin with `#`. It accepts any order, repeats,
+CRLF, no final line feed, extra spaces and needless quotes. Any other line refuses the whole text,
+with an `InvalidLine` that has its `line_number`.
+
+Taking, writing, reading and checking against 100,000 entries adds under a second in
+test/large_baseline.stet. Stale entries cost more, since each name in them is matched against the
+design's patterns. If all 100,000 are stale, with 200,000 names and 1,000 patterns, they add about 4
+seconds and 100 MB.
 
 ## What's proved
 
@@ -147,6 +218,17 @@ src/promises.stet and proved.stet state them, in the terms that src/meaning.stet
   one, and its gain is exact in any design that differs by just that move. No function that has a
   component has a better move than the one suggested, or a helpful one if none is. Checking again
   with `with_function_in` shows that gain, if the function's name has no `?` in it.
+- **A baseline never hides a new violation.** `new` is the number of calls for which someone at
+  fault has no entry, and `known` is the rest of the forbidden ones. Each new call is in `new_links`
+  under the first such function, and nothing else is. The rest of the report is the same as without
+  a baseline.
+- **A baseline that's taken has an entry for everyone at fault, and no others.** Against it, that
+  recording has nothing new or stale. Writing it and reading it back is only tested.
+- **The stale entries are just those that taking a baseline wouldn't give,** each with the design's
+  verdict on its two names. Tightening drops just those, or just those that aren't `not_seen`, and
+  makes no recorded call new.
+- **A move leaves exactly as many new calls as it states,** in any design that differs by just that
+  move. Checking again with `with_function_in` shows that, if the function's name has no `?` in it.
 
 Where the proofs stop:
 
@@ -163,7 +245,7 @@ The whole report is compared with a plain model on random designs, which have ov
 every kind of pattern. With the examples, that's all that checks:
 
 - the order of every list, and that no link, bypass, line of a bypass, unseen link, unassigned
-  function or move is repeated;
+  function, move or stale entry is repeated;
 - a link's `reason`;
 - that a function which no rule matches is in the `unassigned` list just when it was recorded, if
   it's behind no unassigned call;
@@ -172,3 +254,7 @@ every kind of pattern. With the examples, that's all that checks:
 Which designs are refused is tested on random ones, with and without a slip, and test/growth.sh checks
 how the work grows. The report's text, the errors' messages and the builders, such as `allow`, are
 tested by examples.
+
+A baseline's text is only tested. That it reads back unchanged is tried on random names, and on every
+short name made of awkward pieces, such as quotes, arrows and line breaks. Its exact form, and which
+lines are refused, are tested by examples.

@@ -251,8 +251,6 @@ pub proof fn no_baseline_hides_a_registrant(
   }
 
   registrant_answers(design, calls[index], at, callback)
-  prove route_of(design, calls[index]).target == target
-  prove is_new(design, accepted, route_of(design, calls[index]))
   prove count_new(design, accepted, calls) >= calls[index].node.times
 }
 

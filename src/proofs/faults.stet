@@ -22,6 +22,7 @@ proof fn sources_at_fault(
     diagram.verdict(functions[id], functions[merged.route.target])
       == judgment(design, functions[id].name, route.target)
   } by {
+    // Each source is judged as its name is, so the same ones are at fault.
     diagram.judges_by_name(design, functions[id], functions[merged.route.target])
   }
 }

@@ -76,7 +76,6 @@ pub proof fn line_by_name(
     calls,
     route => is_line_for(seen, section, design, route),
   )
-  prove any merged in traffic { line_of(section, diagram, functions, merged) == entry.0 }
   if traffic.first_where(merged => line_of(section, diagram, functions, merged) == entry.0)
       is some(merged) {
     names_by_name(section, design, diagram, functions, merged)

@@ -194,7 +194,6 @@ proof fn narrowed_gain_alike(
   }
 
   whole = positions.map(at => traffic[at])
-  prove whole == traffic.filter(calls => touches(calls, id))
   prove every to: ComponentId {
     gain(diagram, functions, affected, id, to) == gain(diagram, functions, traffic, id, to)
   } by {

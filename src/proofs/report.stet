@@ -79,7 +79,6 @@ proof fn leaves_by_name(
   } by {
     // The same traffic stands for the same calls in the moved design, so its new calls are those.
     placed = moved_by_name(functions, functions[move.function].name, move.to)
-    prove identical(placed, moved(functions, move.function, move.to))
     moving_follows(design, after, functions, functions[move.function].name, move.to)
     recounts_by_name(design, after, diagram, functions, placed, traffic, calls)
     counts_new_by_name(accepted, after, diagram, placed, traffic, calls)

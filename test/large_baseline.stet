@@ -2,12 +2,30 @@
 // Then it checks against as many stale entries, whose names were never recorded, which is the worst
 // case: each name is matched against the design, and every violation is new.
 
-import archcheck { Baseline, Entry }
+import archcheck { Baseline, Checker, Design, Entry, assign, call, component }
 import ./large { recorded }
 
 const entry_count = 100_000
 
+// No move helps in large.stet. Here each caller has one, and every other caller has an entry.
+fn counts_what_moves_leave() -> Bool {
+  var checker = Checker(Design {
+    components: [component("ui"), component("db")],
+    rules: [assign("ui.*", "ui"), assign("db.*", "db")],
+  })
+
+  for at in 0..2 * entry_count { checker.record(call("ui.f{at}", [call("db.query")])) }
+  entries =
+    List.filled_by(entry_count, at => Entry { function: "ui.f{2 * at}", target: "db.query" })
+  found = checker.report(against: Baseline(entries)).comparison else return false
+  left = found.new_after_move
+  left.size == 2 * entry_count + 1
+    and (left["db.query"], left["ui.f0"], left["ui.f1"]) == (0, entry_count, entry_count - 1)
+}
+
 fn main() -> u8 {
+  if not counts_what_moves_leave() { return 1 }
+
   checker = recorded(1)
   taken = checker.take_baseline()
   saved = Baseline.parse("{taken}")

@@ -181,7 +181,8 @@ fn best_move(
   Relocation { function: id, from, to: best, removes: before - fewest }
 }
 
-fn count_violations(diagram: Diagram, functions: [Function], traffic: [Traffic]) -> Int {
+// This is inline because the search calls it for every function in every component.
+inline fn count_violations(diagram: Diagram, functions: [Function], traffic: [Traffic]) -> Int {
   claim result == violations(diagram, functions, traffic)
 
   var total = 0

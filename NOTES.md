@@ -1,10 +1,16 @@
 # Notes
 
 ## Open questions about the spec
-- **Should a byte order mark at the start of a baseline's text be dropped?** No. A name may begin
-  with U+FEFF, and is then written as it is, so dropping it would break rule 9. If an editor adds
-  one, the first line is refused or its entry goes stale, and no call is hidden. The alternative is
-  to write such a name as a JSON string, and drop the mark.
+- **Should a spare `allow` be listed if it can't be deleted along with the other unseen links?** No,
+  since that would break rule 6. If only `app/orders` calls `data`, then `app -> data` is unused,
+  and `app/orders -> data` is spare only thanks to it. Two spare ones can also stand in for each
+  other. So the spare ones are taken in the order first declared, and one is left out just if
+  deleting it, with the unused ones and the spare ones listed so far, would make a recorded call
+  forbidden. The alternative is to list them all, and have rule 6 cover only the unmarked lines.
+- **Should a call that's already forbidden keep a spare `allow` off the list too?** No, since rule 6
+  doesn't ask for it. So deleting all the unseen links may leave a bypass's link undeclared, or put
+  one more of those who answer for a forbidden callback at fault, which a baseline shows as new. The
+  alternative is to keep every recorded link allowed, and list fewer spare ones.
 
 ## Rules that must always hold
 1. Every call that I recorded is counted once, as internal, permitted, forbidden or unassigned.
@@ -21,6 +27,9 @@
 9. A baseline that I take, write and read back is unchanged, whatever the names, and leaves nothing
    new or stale in that recording. Tightening makes no recorded call new.
 10. Each move leaves exactly as many new calls as it states.
+11. Every `allow` that no recorded call relies on is listed as unseen, and isn't marked as spare.
+12. An `allow` is marked as spare only if recorded calls rely on it, and each would still have its
+    link allowed without it. Listing it changes nothing else in a report.
 
 ## Other rules that a user would notice
 - A registration holds for the whole recording, since call trees don't show arguments.
@@ -45,7 +54,7 @@
   call, even one whose target has no component either.
 - The violation count is of forbidden calls, and not of links. It includes the bypasses.
 - The report's text prints names as they are, even one with a line break.
-- A link that only bypassing calls used is neither confirmed nor unseen.
+- A link that only bypassing calls used isn't confirmed, and is unseen only if it's spare.
 - A rule that earlier rules hide completely is accepted, and does nothing.
 - An internal call uses no permission, and no denial forbids it.
 - If two components are equally good for a move, the one that was declared first is suggested.
@@ -53,7 +62,9 @@
   function never is.
 - A move leaves every component's entry point patterns as they are.
 - Findings with the same count are in order of name, so the order of the trees doesn't matter.
-- A permission that's repeated counts as one. Unseen links are in the order first declared.
+- A permission that's repeated counts as one, so a repeat doesn't make it spare. Unseen links, spare
+  or not, are in the order first declared.
+- A confirmed link names the permissions that decide it, even those that are spare.
 - A new call is listed under the first at fault who has no entry, in the same order as for a link.
 - A stale entry whose function is a helper is `now unassigned`. One whose target is a helper is
   `now internal`, if its function has a component.
@@ -63,3 +74,4 @@
 - An entry's line is refused if its arrow lacks a space on either side, even beside a quote, or if a
   name lacks the quotes that it would be written with. So no comment can follow an entry.
 - A quoted name with half a surrogate pair, such as `"\ud83d"`, is refused, since no name has one.
+- A byte order mark at the start of a baseline's text isn't dropped, since a name may begin with it.

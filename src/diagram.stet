@@ -4,7 +4,7 @@ import ./design { Component, Design, Permission }
 import ./functions { ComponentId, Function }
 import ./meaning { goes_round, judgment }
 import ./permissions {
-  are_outgoing, decides, deciding, is_allowed, is_within, only_outgoing_matter,
+  are_outgoing, covering_link, decides, deciding, is_allowed, is_within, only_outgoing_matter,
 }
 
 pub table Verdict | severity: Int {
@@ -76,6 +76,11 @@ fn gates_of(path: Str, components: [Component]) -> List<ComponentId> {
 }
 
 pub fn Diagram.allows(self, from: ComponentId, to: ComponentId) -> Bool { @allowed[from][to] }
+
+// Returns the permissions that cover a link, each once.
+pub fn Diagram.covering(self, from: ComponentId, to: ComponentId) -> List<Permission> {
+  covering_link(@outgoing[from], @components[from].path, @components[to].path)
+}
 
 // Returns the most specific permissions that allow a link, or that deny it.
 pub fn Diagram.deciders(self, from: ComponentId, to: ComponentId) -> List<Permission> {

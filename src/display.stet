@@ -16,7 +16,7 @@ pub fn report_text(found: Report) -> Text {
 
   add_section(edit text, "Forbidden links", found.forbidden.flat_map(link_lines))
   add_section(edit text, "Bypassed entry points", found.bypasses.flat_map(bypass_lines))
-  add_section(edit text, "Unseen links", found.unseen.map(arrow))
+  add_section(edit text, "Unseen links", unseen_lines(found))
   if found.comparison is some(compared) {
     add_section(edit text, "Stale baseline entries", compared.stale.map(stale_line))
   }
@@ -73,6 +73,11 @@ fn evidence_line(calls: Evidence) -> Text {
   if calls.dispatcher is some(dispatcher) { line.add(", called back by {dispatcher}") }
   if calls.helper is some(helper) { line.add(", through {helper}") }
   line
+}
+
+fn unseen_lines(found: Report) -> List<Text> {
+  spare = Set.of(found.spare)
+  found.unseen.map(link => if spare.has(link) { "{arrow(link)}: spare" } else { arrow(link) })
 }
 
 fn stale_line(stale: Stale) -> Text {

@@ -1,4 +1,4 @@
-// Groups calls into links between components, and compares those with the declared ones.
+// Groups calls into links between components.
 
 import ./design { Permission }
 import ./diagram { Diagram, Verdict, decides_between }
@@ -171,53 +171,8 @@ fn group_by_gate(
   groups
 }
 
-// Returns the allowing permissions that no call relied on, in the order that they were declared. A
-// callback relies on the permission of each of its registrants, and a bypass still uses its link.
-pub fn unseen_links(
-  diagram: Diagram,
-  functions: [Function],
-  traffic: [Traffic],
-) -> List<Permission> {
-  claim every p: Permission {
-    result.has(p)
-      == (diagram.permissions.has(p)
-        and p.effect is :allow
-        and not is_used(p, diagram, functions, traffic))
-  }
-
-  seen = ends_seen(functions, traffic)
-  var used = Set<Permission>()
-  for (from, to) in seen {
-    invariant every p: Permission {
-      used.has(p) == any ends in seen { not _rest.has(ends) and decides_between(p, diagram, ends) }
-    }
-
-    used.extend(diagram.deciders(from, to))
-  }
-
-  prove every p: Permission { used.has(p) == is_used(p, diagram, functions, traffic) }
-  Set.of(diagram.permissions.filter(p => p.effect is :allow and not used.has(p))).keys()
-}
-
-fn ends_seen(functions: [Function], traffic: [Traffic]) -> Set<(ComponentId, ComponentId)> {
-  claim every ends: (ComponentId, ComponentId) {
-    result.has(ends) == any calls in traffic {
-      any source in calls.sources { joins(ends, functions, source, calls) }
-    }
-  }
-
-  var seen = Set<(ComponentId, ComponentId)>()
-  for calls in traffic {
-    for source in calls.sources {
-      if ends_of(functions[source], functions[calls.route.target]) is some(ends) { seen.add(ends) }
-    }
-  }
-
-  seen
-}
-
 // Returns the components at the ends of a call, if it goes from one to another.
-fn ends_of(caller: Function, target: Function) -> (ComponentId, ComponentId)? {
+pub fn ends_of(caller: Function, target: Function) -> (ComponentId, ComponentId)? {
   if caller.home == target.home { none } else { (try caller.home, try target.home) }
 }
 

@@ -15,6 +15,11 @@ fn covers(permission: Permission, from: Str, to: Str) -> Bool {
   is_within(from, permission.from) and is_within(to, permission.to)
 }
 
+// Returns the permissions that cover a link, each once.
+pub fn covering_link(permissions: [Permission], from: Str, to: Str) -> List<Permission> {
+  Set.of(permissions.filter(p => covers(p, from, to))).keys()
+}
+
 // A permission overrides another if it's narrower at one end, and no wider at the other.
 fn overrides(narrow: Permission, wide: Permission) -> Bool {
   covers(wide, narrow.from, narrow.to) and (narrow.from != wide.from or narrow.to != wide.to)
@@ -90,7 +95,7 @@ pub spec fn decides(p: Permission, all: [Permission], from: Str, to: Str) -> Boo
 pub fn deciding(permissions: [Permission], from: Str, to: Str) -> List<Permission> {
   claim every p: Permission { result.has(p) == decides(p, permissions, from, to) }
 
-  covering = Set.of(permissions.filter(p => covers(p, from, to))).keys()
+  covering = covering_link(permissions, from, to)
   allowed = is_allowed(covering, from, to)
   prove every p: Permission {
     covering.has(p) == (permissions.has(p) and applies(p, from, to))

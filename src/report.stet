@@ -13,7 +13,7 @@ import ./lines {
 }
 import ./links {
   Bypass, Link, bypasses, is_behind, is_under, is_used, joins, links_with, lists_bypasses,
-  lists_lines, unseen_links,
+  lists_lines,
 }
 import ./meaning {
   NamedRoute, count_new, count_with, home, is_moved, is_unjudged_for, judgment, named_in, relies_on,
@@ -33,6 +33,7 @@ import ./totals {
   Totals, charge, charged_with, charges_by_name, count_verdicts, counts_by_name, worst_verdict,
 }
 import ./trees { Call, Times }
+import ./unseen { unseen_links }
 
 // Moving this one function would lower the violation count by `removes`, after allowing for any
 // violations that the move would add.
@@ -46,8 +47,10 @@ pub data Report {
   forbidden: List<Link>,
   // Those of the forbidden calls that went round an entry point, by component.
   bypasses: List<Bypass>,
-  // The links that were allowed and never used.
+  // The allows that no call relied on, and the spare ones. They can all be deleted together.
   unseen: List<Permission>,
+  // Those of the unseen links that calls relied on, but that other permissions would stand in for.
+  spare: List<Permission> = [],
   // The recorded functions that no rule matches, and the helpers that leave calls unassigned by
   // being a tree's root, in order of name.
   unassigned: List<Text>,
@@ -100,7 +103,7 @@ pub fn report_on(diagram: Diagram, recorded: Recording, against: read Baseline?)
       forbidden, forbidden_lines, :forbidden, design, diagram, functions, traffic, calls,
     )
     bypasses_by_name(bypassed, bypass_lines, design, diagram, functions, traffic, calls)
-    unseen_by_name(unseen, design, diagram, functions, traffic, calls)
+    unseen_by_name(unseen.links, design, diagram, functions, traffic, calls)
     unassigned_by_name(unassigned, design, diagram, functions, traffic, calls)
     moves_by_name(moves, design, diagram, functions, traffic, calls)
     if against is some(accepted) and comparison is some(compared) {
@@ -116,7 +119,8 @@ pub fn report_on(diagram: Diagram, recorded: Recording, against: read Baseline?)
     confirmed,
     forbidden,
     bypasses: bypassed,
-    unseen,
+    unseen: unseen.links,
+    spare: unseen.spare,
     unassigned,
     moves,
     comparison,

@@ -5,7 +5,9 @@ import archcheck {
   Rule, allow, assign, call, callback, check, component, deny, helper, take_baseline,
 }
 import random { Rng }
-import ./model { comparison_of, exactly, faults_of, home, report_of }
+import ./model {
+  allowed_links, comparison_of, exactly, faults_of, home, report_of, spare_of, without,
+}
 
 const paths: List<Text> = ["a/b/c", "a", "ab", "a/b", "a/d", "ab/e"]
 const names: List<Text> = ["f1", "f2", "fé", "f*", "g1", "g?", `g\1`, ""]
@@ -126,13 +128,35 @@ test "putting a dispatching helper into every call excuses no forbidden call" (s
   expect check(design, wrapped) == report_of(design, wrapped)
 }
 
-test "deleting the unseen links changes no verdict, and leaves none unseen" (seed: u64) {
+test "deleting the unused links changes no verdict, and leaves only spare ones unseen" (seed: u64) {
   (design, trees) = random_case(seed)
   before = check(design, trees)
-  permissions = design.permissions.filter(permission => not before.unseen.has(permission))
-  after = check(Design { ..design, permissions }, trees)
+  after = check(without(design, before.unseen.filter(link => not before.spare.has(link))), trees)
   expect after.totals == before.totals and after.confirmed == before.confirmed
-  expect after.unseen == []
+  expect after.unseen == after.spare
+}
+
+fn confirmed_calls(report: Report) -> List<Evidence> {
+  report.confirmed.flat_map(link => link.calls)
+}
+
+test "deleting all the unseen links changes no verdict, and leaves none unseen" (seed: u64) {
+  (design, trees) = random_case(seed)
+  before = check(design, trees)
+  pruned = without(design, before.unseen)
+  after = check(pruned, trees)
+  expect after.totals == before.totals and confirmed_calls(after) == confirmed_calls(before)
+
+  // A link that only forbidden calls took may be lost, and leave another of its allows unused.
+  expect after.unseen == [] or allowed_links(pruned, trees) != allowed_links(design, trees)
+}
+
+test "every spare allow is listed, unless deleting them all would forbid a call" (seed: u64) {
+  (design, trees) = random_case(seed)
+  report = check(design, trees)
+  spare = spare_of(design, trees)
+  after = check(without(design, report.unseen + spare), trees)
+  expect (report.spare == spare) == (after.totals.forbidden == report.totals.forbidden)
 }
 
 test "the order of the trees doesn't matter" (seed: u64) {
@@ -281,6 +305,16 @@ test "the random cases reach every kind of finding" {
   expect reports.any(report => report.moves.size > 1 and report.totals.unassigned > 0)
   expect reports.any(report => report.bypasses.size > 1 and report.unassigned.size > 1)
   expect reports.any(report => report.moves.any(move => move.function == `g\1`))
+}
+
+test "the random cases reach spare allows that are listed, and some that are left out" {
+  counts = List.filled_by(50, seed => {
+    (design, trees) = random_case(u64(seed))
+    (check(design, trees).spare.size, spare_of(design, trees).size)
+  })
+
+  expect counts.any(((listed, spare)) => 0 < listed == spare)
+  expect counts.any(((listed, spare)) => 0 < listed < spare)
 }
 
 test "the random baselines reach every kind of finding" {

@@ -14,6 +14,8 @@ type Call { caller: Text, helper: Text?, target: Text, times: Int, sources: List
 pub fn report_of(design: Design, trees: [CallTree]) -> Report {
   calls = calls_in(design, trees)
   names = Set.of(trees.map(tree => tree.function) + calls.map(call => call.target)).keys()
+  spare = listed_spare(design, trees)
+  unseen = unused(design, calls) + spare
   Report {
     totals: Totals {
       internal: total(design, calls, :internal),
@@ -24,7 +26,8 @@ pub fn report_of(design: Design, trees: [CallTree]) -> Report {
     confirmed: links(design, calls, :permitted),
     forbidden: links(design, calls, :forbidden),
     bypasses: bypasses(design, calls),
-    unseen: unseen(design, calls),
+    unseen: once_each(design.permissions.filter(p => unseen.has(p))),
+    spare,
     unassigned: names
       .filter(name => role(design, name) is none or is_blamed_root(design, calls, name))
       .sorted(),
@@ -284,16 +287,58 @@ fn marked(name: Text?) -> Text {
   if name is some(text) { "+{text}" } else { "" }
 }
 
-fn unseen(design: Design, calls: [Call]) -> List<Permission> {
-  var used = List<Permission>()
+// The components at the ends of each call, for each of those who answer for it.
+fn ends_in(design: Design, calls: [Call]) -> List<(Text, Text)> {
+  var ends = List<(Text, Text)>()
   for call in calls {
     for source in call.sources {
       (some(from), some(to)) = (home(design, source), home(design, call.target)) else continue
-      if from != to and reason(design, from, to) is :allowed(permissions) { used += permissions }
+      if from != to { ends.push_unique((from, to)) }
     }
   }
 
-  once_each(design.permissions.filter(p => p.effect == :allow and not used.has(p)))
+  ends
+}
+
+pub fn allowed_links(design: Design, trees: [CallTree]) -> List<(Text, Text)> {
+  ends_in(design, calls_in(design, trees))
+    .filter(((from, to)) => reason(design, from, to) is :allowed(_))
+}
+
+fn relying_on(design: Design, ends: [(Text, Text)], permission: Permission) -> List<(Text, Text)> {
+  ends.filter(((from, to)) => reason(design, from, to) is :allowed(by) and by.has(permission))
+}
+
+fn unused(design: Design, calls: [Call]) -> List<Permission> {
+  ends = ends_in(design, calls)
+  design.permissions.filter(p => p.effect == :allow and relying_on(design, ends, p).is_empty())
+}
+
+pub fn without(design: Design, deleted: [Permission]) -> Design {
+  Design { ..design, permissions: design.permissions.filter(p => not deleted.has(p)) }
+}
+
+// The allows that are each spare by themselves, whether or not they're listed.
+pub fn spare_of(design: Design, trees: [CallTree]) -> List<Permission> {
+  ends = ends_in(design, calls_in(design, trees))
+  once_each(design.permissions).filter(p => {
+    relying = relying_on(design, ends, p)
+    relying.size > 0
+      and relying.all(((from, to)) => reason(without(design, [p]), from, to) is :allowed(_))
+  })
+}
+
+// Tries deleting each along with all that's listed so far, and counts all the calls again.
+fn listed_spare(design: Design, trees: [CallTree]) -> List<Permission> {
+  calls = calls_in(design, trees)
+  before = total(design, calls, :forbidden)
+  pruned = without(design, unused(design, calls))
+  var listed = List<Permission>()
+  for p in spare_of(design, trees) {
+    if total(without(pruned, listed + [p]), calls, :forbidden) == before { listed.push(p) }
+  }
+
+  listed
 }
 
 // Tries every function in every component, and counts all the calls again.

@@ -32,41 +32,27 @@ pub fn unseen_links(diagram: Diagram, functions: [Function], traffic: [Traffic])
 
   needless =
     Set.of(diagram.permissions.filter(p => p.effect is :allow and not needed.has(p))).keys()
-  unused = Set.of(needless.filter(p => not relied_on.has(p)))
-  listed = with_spare(unused, needless.filter(p => relied_on.has(p)), used)
+  var listed = Set.of(needless.filter(p => not relied_on.has(p)))
+  at_risk = used.filter(link => link.must_stay)
+  add_spare(edit listed, needless.filter(p => relied_on.has(p)), at_risk)
   links = needless.filter(p => listed.has(p))
   Unseen { links, spare: links.filter(p => relied_on.has(p)) }
 }
 
 // An allow may be spare only thanks to an unused one, or to another spare one, and the user deletes
-// them all together. So each is added in turn, unless that would make a recorded call forbidden.
-fn with_spare(
-  take listed: Set<Permission>,
-  spare: [Permission],
-  used: [UsedLink],
-) -> Set<Permission> {
-  var all = copy listed
-  all.extend(spare)
-  at_risk = used.filter(link => link.must_stay and not link.is_allowed_without(all))
-  covered = by_permission(at_risk)
-  for p in spare {
-    listed.add(p)
-    if covered.get(p) is some(ids) and ids.any(id => not at_risk[id].is_allowed_without(listed)) {
-      _ = listed.swap_remove(p)
-    }
+// them all together. So each is added in turn, unless one of the links at risk would then be lost.
+// They're tried all at once, and then by halves, since thousands may cover the same link.
+fn add_spare(edit listed: Set<Permission>, spare: [Permission], at_risk: [Frozen<UsedLink>]) {
+  listed.extend(spare)
+  lost = at_risk.filter(link => not link.is_allowed_without(listed))
+  if lost.is_empty() { return }
+
+  for p in spare { _ = listed.swap_remove(p) }
+  if spare.size > 1 {
+    half = spare.size / 2
+    add_spare(edit listed, spare[..half], lost)
+    add_spare(edit listed, spare[half..], lost)
   }
-
-  listed
-}
-
-// Returns the positions of the links that each permission covers.
-fn by_permission(links: [UsedLink]) -> Map<Permission, List<Size>> {
-  var covered = Map<Permission, List<Size>>()
-  for id, link in links {
-    for p in link.covering { covered.get_or_insert(p, []).push(id) }
-  }
-
-  covered
 }
 
 fn UsedLink.is_allowed_without(self, deleted: Set<Permission>) -> Bool {
@@ -74,16 +60,20 @@ fn UsedLink.is_allowed_without(self, deleted: Set<Permission>) -> Bool {
 }
 
 // Returns the links that calls take and that are allowed, since no other relies on an allow.
-fn used_links(diagram: Diagram, functions: [Function], traffic: [Traffic]) -> List<UsedLink> {
-  var used = List<UsedLink>()
+fn used_links(
+  diagram: Diagram,
+  functions: [Function],
+  traffic: [Traffic],
+) -> List<Frozen<UsedLink>> {
+  var used = List<Frozen<UsedLink>>()
   for (from, to), must_stay in ends_seen(diagram, functions, traffic) {
     if diagram.allows(from, to) {
-      used.push(UsedLink {
+      used.push(Frozen.of(UsedLink {
         from: diagram.components[from].path,
         to: diagram.components[to].path,
         covering: diagram.covering(from, to),
         must_stay,
-      })
+      }))
     }
   }
 

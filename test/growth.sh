@@ -30,6 +30,8 @@ grows own_handlers 200 4
 grows shared_handlers 60 4    # distinct calls times their registrants
 grows dense_links 40 8        # distinct calls, and permissions, times components
 grows shared_entry_points 40 8  # and times the components that share a pattern
+grows spare_links 20 8
+grows nested_spare_links 16 16  # links times the permissions that cover each
 grows many_entries 2000 2     # a baseline's entries
 grows registrants_at_fault 60 4
 exit $status

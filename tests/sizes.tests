@@ -98,6 +98,32 @@ fn shared_entry_points(count: Int) -> Totals {
   check(design, trees).totals
 }
 
+// Every part of `a` may call every part of `b`, and does, and the allows from `a` itself are
+// unused. So each caller's allow for all of `b` has to stay, and the rest are listed as spare.
+fn spare_links(count: Int) -> Int {
+  callers = List.filled_by(count, at => "a/{at}")
+  targets = List.filled_by(count, at => "b/{at}") + ["b"]
+  spare_between(["a"] + callers, targets, callers)
+}
+
+// The same, with each part inside the last, so that many allows cover each link.
+fn nested_spare_links(count: Int) -> Int {
+  callers = List.filled_by(count, at => "a" + "/x".repeat(count - at))
+  targets = List.filled_by(count, at => "b" + "/x".repeat(count - at)) + ["b"]
+  spare_between(callers + ["a"], targets, callers)
+}
+
+fn spare_between(sources: [Text], targets: [Text], callers: [Text]) -> Int {
+  design = Design {
+    components: (sources + targets).map(path => component(path)),
+    rules: (sources + targets).map(path => assign("{path}.f", path)),
+    permissions: sources.flat_map(from => targets.map(to => allow(from, to))),
+  }
+
+  trees = callers.map(from => call("{from}.f", targets.map(to => call("{to}.f"))))
+  check(design, trees).spare.size
+}
+
 // Goes through the whole routine with every other entry taken, and as many that are stale.
 fn half_accepted(design: Design, trees: [CallTree]) -> Int {
   taken = take_baseline(design, trees).entries()
@@ -127,6 +153,11 @@ test "each of 20,000 helpers in a chain may dispatch a callback" {
 
 test "300 layers may each call every layer below" {
   expect dense_links(300) == Totals { permitted: 44_850 }
+}
+
+test "thousands of allows may be spare, side by side or nested" {
+  expect spare_links(100) == 10_000
+  expect nested_spare_links(40) == 40 * 41 - 1
 }
 
 test "700 functions may register the same handlers" {

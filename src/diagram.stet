@@ -4,7 +4,8 @@ import ./design { Component, Design, Permission }
 import ./functions { ComponentId, Function }
 import ./meaning { goes_round, judgment }
 import ./permissions {
-  are_outgoing, covering_link, decides, deciding, is_allowed, is_within, only_outgoing_matter,
+  are_covering, are_outgoing, covering_link, decides, deciding, is_allowed, is_within,
+  only_outgoing_matter,
 }
 
 pub table Verdict | severity: Int {
@@ -79,6 +80,10 @@ pub fn Diagram.allows(self, from: ComponentId, to: ComponentId) -> Bool { @allow
 
 // Returns the permissions that cover a link, each once.
 pub fn Diagram.covering(self, from: ComponentId, to: ComponentId) -> List<Permission> {
+  claim from < @components.size
+    and to < @components.size
+    and are_covering(result, @permissions, @components[from].path, @components[to].path)
+
   covering_link(@outgoing[from], @components[from].path, @components[to].path)
 }
 

@@ -1,10 +1,9 @@
 // Groups calls into links between components.
 
 import ./design { Permission }
-import ./diagram { Diagram, Verdict, decides_between }
-import ./functions { ComponentId, Function, FunctionId }
+import ./diagram { Diagram, Verdict }
+import ./functions { ComponentId, Function }
 import ./lines { Line }
-import ./recording { Traffic }
 import ./trees { Times }
 
 // The recorded calls from one function to another that are shown alike.
@@ -281,31 +280,6 @@ pub spec fn lists_lines(
         any seen in link.calls { is_under(link, seen, diagram, functions, entry) }
       }
     }
-}
-
-// Whether some calls, as one of their sources answers for them, go from one component to another.
-pub spec fn joins(
-  ends: (ComponentId, ComponentId),
-  functions: [Function],
-  source: FunctionId,
-  calls: Traffic,
-) -> Bool {
-  (some(caller), some(target)) =
-    (functions.get(source), functions.get(calls.route.target)) else return false
-  ends.0 != ends.1 and caller.home == ends.0 and target.home == ends.1
-}
-
-pub spec fn is_used(
-  p: Permission,
-  diagram: Diagram,
-  functions: [Function],
-  traffic: [Traffic],
-) -> Bool {
-  any ends: (ComponentId, ComponentId) {
-    decides_between(p, diagram, ends) and any calls in traffic {
-      any source in calls.sources { joins(ends, functions, source, calls) }
-    }
-  }
 }
 
 pub spec fn shows_bypass(

@@ -6,7 +6,7 @@ import ./baseline { Baseline, Entry }
 import ./design { Callback, Component, Design, Permission, Role }
 import ./diagram { Verdict }
 import ./lines { Section }
-import ./permissions { decides, is_allowed, is_within }
+import ./permissions { decides, is_allowed, is_within, survives }
 import ./trees { Call }
 
 // glob gives a definition of matching, except for a pattern with a `?` and a name that isn't ASCII.
@@ -242,5 +242,40 @@ pub spec fn relies_on(design: Design, route: NamedRoute, permission: Permission)
       and home(design, route.target) is some(to)
       and from != to
       and decides(permission, design.permissions, from, to)
+  }
+}
+
+// Whether deleting some permissions would take away a call's link, for any of those who answer for
+// the call.
+pub spec fn loses_link(design: Design, route: NamedRoute, deleted: [Permission]) -> Bool {
+  opaque
+
+  any source in sources(design, route) {
+    home(design, source) is some(from)
+      and home(design, route.target) is some(to)
+      and from != to
+      and is_allowed(design.permissions, from, to)
+      and not survives(design.permissions, deleted, from, to)
+  }
+}
+
+pub spec fn is_unused(design: Design, calls: [Call], p: Permission) -> Bool {
+  design.permissions.has(p)
+    and p.effect is :allow
+    and every call in calls { not relies_on(design, route_of(design, call), p) }
+}
+
+// An allow is spare if calls rely on it, and none would lose its link without it.
+pub spec fn is_spare(design: Design, calls: [Call], p: Permission) -> Bool {
+  p.effect is :allow
+    and (any call in calls { relies_on(design, route_of(design, call), p) })
+    and every call in calls { not loses_link(design, route_of(design, call), [p]) }
+}
+
+// Whether deleting some permissions would take away the link of a call that isn't forbidden.
+pub spec fn forbids_more(design: Design, calls: [Call], deleted: [Permission]) -> Bool {
+  any call in calls {
+    route = route_of(design, call)
+    verdict_on(design, route) is not :forbidden and loses_link(design, route, deleted)
   }
 }

@@ -17,6 +17,8 @@ fn covers(permission: Permission, from: Str, to: Str) -> Bool {
 
 // Returns the permissions that cover a link, each once.
 pub fn covering_link(permissions: [Permission], from: Str, to: Str) -> List<Permission> {
+  claim are_covering(result, permissions, from, to)
+
   Set.of(permissions.filter(p => covers(p, from, to))).keys()
 }
 
@@ -78,6 +80,17 @@ spec fn is_deeper_than_opponents(p: Permission, all: [Permission], from: Str, to
   every other in all {
     if other.effect != p.effect and applies(other, from, to) { is_deeper(p, other) }
   }
+}
+
+pub spec fn are_covering(covering: [Permission], all: [Permission], from: Str, to: Str) -> Bool {
+  every p: Permission { covering.has(p) == (all.has(p) and applies(p, from, to)) }
+}
+
+// Whether a link would be allowed if some permissions were deleted, with any repeats of them.
+pub spec fn survives(all: [Permission], deleted: [Permission], from: Str, to: Str) -> Bool {
+  opaque
+
+  is_allowed(all.filter(p => not deleted.has(p)), from, to)
 }
 
 // Whether a permission is among the most specific for a link, and is on the side that won.

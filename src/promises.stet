@@ -9,7 +9,8 @@ import ./lines { Section }
 import ./links { Bypass, Evidence, Link }
 import ./meaning {
   NamedRoute, count_new, count_with, is_fault_in, is_new, goes_round, home, is_moved,
-  is_unjudged_for, judgment, named_in, relies_on, role, route_of, verdict_on,
+  is_unjudged_for, judgment, named_in, forbids_more, is_spare, is_unused, role, route_of,
+  verdict_on,
 }
 import ./report { Move, Report }
 import ./totals { Totals, total_of }
@@ -20,7 +21,7 @@ pub spec fn is_true_of(found: Report, design: Design, calls: [Call]) -> Bool {
     and lists_calls(found.forbidden, :forbidden, design, calls)
     and lists_calls(found.confirmed, :permitted, design, calls)
     and are_bypasses(found.bypasses, design, calls)
-    and are_unseen(found.unseen, design, calls)
+    and are_unseen(found.unseen, found.spare, design, calls)
     and are_unassigned(found.unassigned, design, calls)
     and are_exact(found.moves, design, calls)
     and are_best(found.moves, design, calls)
@@ -115,16 +116,24 @@ pub spec fn belongs_under(bypass: Bypass, seen: Evidence, design: Design, calls:
   }
 }
 
-// These are just the allowing permissions that no call relies on.
-pub spec fn are_unseen(unseen: [Permission], design: Design, calls: [Call]) -> Bool {
+// The unseen links are the unused allows, and spare ones. They can all be deleted together, and a
+// spare one is only left out if it couldn't be deleted along with them.
+pub spec fn are_unseen(
+  unseen: [Permission],
+  spare: [Permission],
+  design: Design,
+  calls: [Call],
+) -> Bool {
   opaque
 
-  every p: Permission {
-    unseen.has(p)
-      == (design.permissions.has(p)
-        and p.effect is :allow
-        and every call in calls { not relies_on(design, route_of(design, call), p) })
-  }
+  (every p: Permission {
+    unseen.has(p) == (is_unused(design, calls, p) or spare.has(p))
+  })
+    and (every p in spare { is_spare(design, calls, p) })
+    and not forbids_more(design, calls, unseen)
+    and every p in design.permissions {
+      if is_spare(design, calls, p) { spare.has(p) or forbids_more(design, calls, unseen + [p]) }
+    }
 }
 
 // Each function that's the reason for an unassigned call is listed. Any other that's listed is one

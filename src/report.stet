@@ -12,18 +12,17 @@ import ./lines {
   Line, Section, are_lines, count_listed, line_by_name, line_of, lines_in, names_by_name,
 }
 import ./links {
-  Bypass, Link, bypasses, is_behind, is_under, is_used, joins, links_with, lists_bypasses,
-  lists_lines,
+  Bypass, Link, bypasses, is_behind, is_under, links_with, lists_bypasses, lists_lines,
 }
 import ./meaning {
-  NamedRoute, count_new, count_with, home, is_moved, is_unjudged_for, judgment, named_in, relies_on,
-  route_of, sources, verdict_on,
+  NamedRoute, count_new, count_with, home, is_moved, is_unjudged_for, judgment, named_in,
+  loses_link, forbids_more, route_of, sources, verdict_on,
 }
 import ./moves {
   Relocation, are_best_moves, best_moves, gain, moved, moved_by_name, moving_follows,
   recounts_by_name,
 }
-import ./permissions { decides, only_deciders_matter }
+import ./permissions { more_allow_more }
 import ./promises {
   are_best, are_bypasses, are_exact, are_unassigned, are_unseen, belongs_in, belongs_under,
   is_line_for, is_true_against, is_true_of, leave_as_stated, lists_calls, removed,
@@ -33,7 +32,7 @@ import ./totals {
   Totals, charge, charged_with, charges_by_name, count_verdicts, counts_by_name, worst_verdict,
 }
 import ./trees { Call, Times }
-import ./unseen { unseen_links }
+import ./unseen { unseen_by_name, unseen_links, used_by_name, used_links }
 
 // Moving this one function would lower the violation count by `removes`, after allowing for any
 // violations that the move would add.
@@ -82,7 +81,8 @@ pub fn report_on(diagram: Diagram, recorded: Recording, against: read Baseline?)
   confirmed = links_with(:permitted, diagram, functions, permitted_lines)
   forbidden = links_with(:forbidden, diagram, functions, forbidden_lines)
   bypassed = bypasses(diagram, functions, bypass_lines)
-  unseen = unseen_links(diagram, functions, traffic)
+  used = used_links(diagram, functions, traffic)
+  unseen = unseen_links(diagram.permissions, used)
   unassigned = unassigned_names(diagram, functions, traffic)
   relocations = best_moves(diagram, functions, traffic)
   moves = suggest_moves(relocations, diagram, functions)
@@ -103,7 +103,8 @@ pub fn report_on(diagram: Diagram, recorded: Recording, against: read Baseline?)
       forbidden, forbidden_lines, :forbidden, design, diagram, functions, traffic, calls,
     )
     bypasses_by_name(bypassed, bypass_lines, design, diagram, functions, traffic, calls)
-    unseen_by_name(unseen.links, design, diagram, functions, traffic, calls)
+    used_by_name(used, design, diagram, functions, traffic, calls)
+    unseen_by_name(unseen, used, design, calls)
     unassigned_by_name(unassigned, design, diagram, functions, traffic, calls)
     moves_by_name(moves, design, diagram, functions, traffic, calls)
     if against is some(accepted) and comparison is some(compared) {

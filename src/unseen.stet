@@ -1,17 +1,28 @@
 // Finds the allows that a design could do without: the unused ones and the spare ones.
 
-import ./design { Permission }
+part proofs/unseen
+
+import ./design { Design, Permission }
 import ./diagram { Diagram }
-import ./functions { ComponentId, Function }
+import ./functions { ComponentId, Function, are_sources }
 import ./links { ends_of }
-import ./permissions { deciding, is_allowed }
-import ./recording { Traffic }
-import ./totals { charge }
+import ./meaning {
+  NamedRoute, forbids_more, home, is_spare, is_unused, loses_link, relies_on, route_of, sources,
+  verdict_on,
+}
+import ./permissions {
+  are_covering, decides, deciding, is_allowed, only_covering_matter, survives, survives_by_deciders,
+  survives_less, survives_as, survives_by_covering,
+}
+import ./promises { are_unseen }
+import ./recording { Traffic, accounts_for, each_call_is_merged }
+import ./totals { charge, charges_by_name, is_violation }
+import ./trees { Call }
 
 pub data Unseen { links: List<Permission>, spare: List<Permission> }
 
 // A link that recorded calls take, for any of those who answer for them.
-type UsedLink {
+pub type UsedLink {
   from: Text,
   to: Text,
   covering: List<Permission>,
@@ -19,52 +30,118 @@ type UsedLink {
   must_stay: Bool,
 }
 
-// Both lists are in the order first declared. A callback relies on the permission of each of its
-// registrants, and a bypass still uses its link.
-pub fn unseen_links(diagram: Diagram, functions: [Function], traffic: [Traffic]) -> Unseen {
-  used = used_links(diagram, functions, traffic)
+// Both lists are in the order first declared.
+pub fn unseen_links(permissions: [Permission], used: [Frozen<UsedLink>]) -> Unseen {
+  claim if are_allowed(used) { are_unseen_among(result, permissions, used) }
+
   var relied_on = Set<Permission>(), needed = Set<Permission>()
-  for link in used {
+  for at, link in used {
+    invariant every p: Permission { relied_on.has(p) == is_relied_on(p, used[..at]) }
+    invariant every p: Permission { needed.has(p) == is_needed(p, used[..at]) }
+
     deciders = deciding(link.covering, link.from, link.to)
     relied_on.extend(deciders)
     needed.extend(deciders.filter(p => not link.is_allowed_without(Set.of([p]))))
   }
 
-  needless =
-    Set.of(diagram.permissions.filter(p => p.effect is :allow and not needed.has(p))).keys()
-  var listed = Set.of(needless.filter(p => not relied_on.has(p)))
-  at_risk = used.filter(link => link.must_stay)
-  add_spare(edit listed, needless.filter(p => relied_on.has(p)), at_risk)
-  links = needless.filter(p => listed.has(p))
-  Unseen { links, spare: links.filter(p => relied_on.has(p)) }
+  prove every p: Permission {
+    relied_on.has(p) == is_relied_on(p, used) and needed.has(p) == is_needed(p, used)
+  }
+
+  prove every p in needed { relied_on.has(p) }
+  needless = Set.of(permissions.filter(p => p.effect is :allow and not needed.has(p))).keys()
+  prove every p: Permission {
+    needless.has(p) == (permissions.has(p) and p.effect is :allow and not needed.has(p))
+  }
+
+  unused = needless.filter(p => not relied_on.has(p))
+  spare = needless.filter(p => relied_on.has(p))
+  var listed = Set.of(unused)
+  spec before = listed.keys()
+  prove needless.all_distinct(p => p)
+  prove spare.all_distinct(p => p)
+  prove can_be_added(spare, before)
+  add_spare(edit listed, spare, used.filter(link => link.must_stay))
+  prove every p: Permission { spare.has(p) or listed.keys().has(p) == before.has(p) }
+  prove every p in listed.keys() { needless.has(p) }
+
+  found = Unseen {
+    links: needless.filter(p => listed.has(p)),
+    spare: spare.filter(p => listed.has(p)),
+  }
+
+  prove every p in listed.keys() { found.links.has(p) }
+  prove every p in found.links { listed.keys().has(p) }
+  prove every p in found.spare { listed.keys().has(p) }
+  prove every p in spare { found.spare.has(p) or not listed.keys().has(p) }
+  proof if are_allowed(used) {
+    lists_enough(found, listed.keys(), before, spare, permissions, used)
+  }
+
+  found
 }
 
 // An allow may be spare only thanks to an unused one, or to another spare one, and the user deletes
 // them all together. So each is added in turn, unless one of the links at risk would then be lost.
 // They're tried all at once, and then by halves, since thousands may cover the same link.
 fn add_spare(edit listed: Set<Permission>, spare: [Permission], at_risk: [Frozen<UsedLink>]) {
+  spec are_new = can_be_added(spare, (old listed).keys())
+
+  claim if are_new {
+    has_all_that_can_go(listed.keys(), (old listed).keys(), spare, at_risk)
+  }
+
+  claim terminates
+  decreases spare.size
+
   listed.extend(spare)
+  spec everything = listed.keys()
   lost = at_risk.filter(link => not link.is_allowed_without(listed))
   if lost.is_empty() { return }
 
-  for p in spare { _ = listed.swap_remove(p) }
+  for at, p in spare {
+    invariant every other: Permission {
+      listed.has(other) == (everything.has(other) and not spare[..at].has(other))
+    }
+
+    _ = listed.swap_remove(p)
+  }
+
+  spec before = listed.keys()
   if spare.size > 1 {
     half = spare.size / 2
     add_spare(edit listed, spare[..half], lost)
+    spec between = listed.keys()
     add_spare(edit listed, spare[half..], lost)
+    proof if are_new {
+      halves_suffice(listed.keys(), between, before, spare, half, lost)
+    }
+  } else {
+    proof if are_new and spare.size == 1 { deleting_less(lost, everything, before + [spare[0]]) }
+  }
+
+  proof if are_new {
+    only_lost_matter(listed.keys(), before, (old listed).keys(), everything, spare, lost, at_risk)
   }
 }
 
 fn UsedLink.is_allowed_without(self, deleted: Set<Permission>) -> Bool {
-  is_allowed(@covering.filter(p => not deleted.has(p)), @from, @to)
+  claim result == survives(@covering, deleted.keys(), @from, @to)
+
+  kept = @covering.filter(p => not deleted.has(p))
+  proof survives_as(kept, @covering, deleted.keys(), @from, @to)
+  is_allowed(kept, @from, @to)
 }
 
-// Returns the links that calls take and that are allowed, since no other relies on an allow.
-fn used_links(
+// Returns the links that calls take and that are allowed, since no other relies on an allow. A
+// callback takes the link of each of its registrants, and a bypass still takes its link.
+pub fn used_links(
   diagram: Diagram,
   functions: [Function],
   traffic: [Traffic],
 ) -> List<Frozen<UsedLink>> {
+  claim are_used_in(result, diagram, functions, traffic)
+
   var used = List<Frozen<UsedLink>>()
   for (from, to), must_stay in ends_seen(diagram, functions, traffic) {
     if diagram.allows(from, to) {
@@ -86,6 +163,16 @@ fn ends_seen(
   functions: [Function],
   traffic: [Traffic],
 ) -> Map<(ComponentId, ComponentId), Bool> {
+  claim every ends: (ComponentId, ComponentId) {
+    result.has(ends) == any calls in traffic { joins(ends, functions, calls) }
+  }
+
+  claim every ends: (ComponentId, ComponentId) {
+    (result.get(ends) == true) == any calls in traffic {
+      joins(ends, functions, calls) and not is_violation(diagram, functions, calls)
+    }
+  }
+
   var seen = Map<(ComponentId, ComponentId), Bool>()
   for calls in traffic {
     must_stay = charge(diagram, functions, calls).verdict is not :forbidden

@@ -49,3 +49,77 @@ pub proof fn only_outgoing_matter(outgoing: [Permission], all: [Permission], fro
 
   prove is_allowed(outgoing, from, to) == is_allowed(all, from, to)
 }
+
+// Nor do those that don't cover the target.
+pub proof fn only_covering_matter(covering: [Permission], all: [Permission], from: Text, to: Text) {
+  require are_covering(covering, all, from, to)
+
+  claim is_allowed(covering, from, to) == is_allowed(all, from, to)
+  claim every p: Permission { decides(p, covering, from, to) == decides(p, all, from, to) }
+
+  prove is_allowed(covering, from, to) == is_allowed(all, from, to)
+}
+
+// Deleting allows never allows a link.
+pub proof fn more_allow_more(fewer: [Permission], more: [Permission], from: Text, to: Text) {
+  require every p in fewer { more.has(p) }
+  require every p in more { fewer.has(p) or p.effect is :allow }
+
+  claim if is_allowed(fewer, from, to) { is_allowed(more, from, to) }
+}
+
+pub proof fn survives_less(
+  all: [Permission],
+  fewer: [Permission],
+  more: [Permission],
+  from: Text,
+  to: Text,
+) {
+  require every p in fewer { more.has(p) }
+  require every p in more { p.effect is :allow }
+
+  claim if survives(all, more, from, to) { survives(all, fewer, from, to) }
+
+  more_allow_more(all.filter(p => not more.has(p)), all.filter(p => not fewer.has(p)), from, to)
+}
+
+pub proof fn survives_by_deciders(all: [Permission], deleted: [Permission], from: Text, to: Text) {
+  require every p in deleted { p.effect is :allow and not decides(p, all, from, to) }
+
+  claim survives(all, deleted, from, to) == is_allowed(all, from, to)
+
+  only_deciders_matter(all, all.filter(p => not deleted.has(p)), from, to)
+}
+
+pub proof fn survives_as(
+  kept: [Permission],
+  all: [Permission],
+  deleted: [Permission],
+  from: Text,
+  to: Text,
+) {
+  require every p: Permission {
+    if applies(p, from, to) { kept.has(p) == (all.has(p) and not deleted.has(p)) }
+  }
+
+  claim survives(all, deleted, from, to) == is_allowed(kept, from, to)
+
+  left = all.filter(p => not deleted.has(p))
+  covering = kept.filter(p => applies(p, from, to))
+  only_covering_matter(covering, kept, from, to)
+  only_covering_matter(covering, left, from, to)
+}
+
+pub proof fn survives_by_covering(
+  covering: [Permission],
+  all: [Permission],
+  deleted: [Permission],
+  from: Text,
+  to: Text,
+) {
+  require are_covering(covering, all, from, to)
+
+  claim survives(covering, deleted, from, to) == survives(all, deleted, from, to)
+
+  survives_as(covering.filter(p => not deleted.has(p)), all, deleted, from, to)
+}

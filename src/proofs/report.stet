@@ -209,69 +209,6 @@ proof fn unassigned_by_name(
   }
 }
 
-proof fn unseen_by_name(
-  unseen: [Permission],
-  design: Design,
-  diagram: Diagram,
-  functions: [Function],
-  traffic: [Traffic],
-  calls: [Call],
-) {
-  require diagram.follows(design), accounts_for(design, functions, traffic, calls)
-  require every p: Permission {
-    unseen.has(p)
-      == (diagram.permissions.has(p)
-        and p.effect is :allow
-        and not is_used(p, diagram, functions, traffic))
-  }
-
-  claim are_unseen(unseen, design, calls)
-
-  each_call_is_merged(design, functions, traffic, calls)
-
-  prove every p: Permission {
-    every merged in traffic {
-      relies_on(design, merged.route.named(functions), p) == uses(p, diagram, functions, merged)
-    }
-  } by {
-    uses_by_name(p, design, diagram, functions, merged)
-  }
-}
-
-spec fn uses(p: Permission, diagram: Diagram, functions: [Function], merged: Traffic) -> Bool {
-  any ends: (ComponentId, ComponentId) {
-    decides_between(p, diagram, ends)
-      and any source in merged.sources { joins(ends, functions, source, merged) }
-  }
-}
-
-proof fn uses_by_name(
-  p: Permission,
-  design: Design,
-  diagram: Diagram,
-  functions: [Function],
-  merged: Traffic,
-) {
-  require diagram.follows(design), every function in functions { function.follows(design) }
-  require are_sources(merged.sources, design, functions, merged.route)
-
-  claim relies_on(design, merged.route.named(functions), p) == uses(p, diagram, functions, merged)
-
-  target = functions[merged.route.target]
-  prove every id in merged.sources {
-    if functions[id].home is some(from) and target.home is some(to) {
-      joins((from, to), functions, id, merged)
-          == (design.components[from].path != design.components[to].path)
-        and decides_between(p, diagram, (from, to)) == decides(
-          p,
-          design.permissions,
-          design.components[from].path,
-          design.components[to].path,
-        )
-    }
-  }
-}
-
 // Each call keeps its verdict if the unseen links are deleted.
 pub proof fn no_verdict_changes(
   design: Design,
@@ -279,7 +216,7 @@ pub proof fn no_verdict_changes(
   unseen: [Permission],
   calls: [Call],
 ) {
-  require are_unseen(unseen, design, calls)
+  require not forbids_more(design, calls, unseen), every p in unseen { p.effect is :allow }
   require identical(after, Design { ..design, permissions: after.permissions })
   require every p: Permission {
     after.permissions.has(p) == (design.permissions.has(p) and not unseen.has(p))
@@ -296,26 +233,41 @@ pub proof fn no_verdict_changes(
   prove every call in calls {
     verdict_on(after, route_of(after, call)) == verdict_on(design, route_of(design, call))
   } by {
-    route_keeps_verdict(design, after, route_of(design, call))
+    route_keeps_verdict(design, after, unseen, route_of(design, call))
   }
 }
 
-proof fn route_keeps_verdict(design: Design, after: Design, route: NamedRoute) {
+proof fn route_keeps_verdict(
+  design: Design,
+  after: Design,
+  unseen: [Permission],
+  route: NamedRoute,
+) {
   require identical(after, Design { ..design, permissions: after.permissions })
-  require every p in after.permissions { design.permissions.has(p) }
-  require every p in design.permissions {
-    after.permissions.has(p) or (p.effect is :allow and not relies_on(design, route, p))
+  require every p in unseen { p.effect is :allow }
+  require every p: Permission {
+    after.permissions.has(p) == (design.permissions.has(p) and not unseen.has(p))
   }
+
+  require verdict_on(design, route) is :forbidden or not loses_link(design, route, unseen)
 
   claim verdict_on(after, route) == verdict_on(design, route)
 
+  // Whoever was at fault still is, and anyone else keeps their verdict unless they lose their link.
   prove every source in sources(design, route) {
-    judgment(after, source, route.target) == judgment(design, source, route.target)
+    if judgment(design, source, route.target) is :forbidden
+        or not loses_link(design, route, unseen) {
+      judgment(after, source, route.target) == judgment(design, source, route.target)
+    }
   } by {
-    if home(design, source) is some(from)
-        and home(design, route.target) is some(to)
-        and from != to {
-      only_deciders_matter(design.permissions, after.permissions, from, to)
+    if home(design, source) is some(from) and home(design, route.target) is some(to) {
+      more_allow_more(after.permissions, design.permissions, from, to)
+      more_allow_more(
+        design.permissions.filter(p => not unseen.has(p)),
+        after.permissions,
+        from,
+        to,
+      )
     }
   }
 }

@@ -1,0 +1,421 @@
+// Why the unseen links are the unused allows and the spare ones, and can all be deleted.
+
+part of unseen
+
+// Whether some calls, as one of their sources answers for them, go from one component to another.
+spec fn joins(ends: (ComponentId, ComponentId), functions: [Function], calls: Traffic) -> Bool {
+  ends.0 != ends.1
+    and functions.get(calls.route.target)?.home == ends.1
+    and any source in calls.sources { functions.get(source)?.home == ends.0 }
+}
+
+spec fn is_between(link: UsedLink, ends: (ComponentId, ComponentId), diagram: Diagram) -> Bool {
+  diagram.components.get(ends.0)?.path == link.from
+    and diagram.components.get(ends.1)?.path == link.to
+}
+
+spec fn is_sound(link: UsedLink, permissions: [Permission]) -> Bool {
+  opaque
+
+  are_covering(link.covering, permissions, link.from, link.to)
+    and is_allowed(permissions, link.from, link.to)
+}
+
+spec fn is_link_of(
+  link: UsedLink,
+  ends: (ComponentId, ComponentId),
+  diagram: Diagram,
+  functions: [Function],
+  traffic: [Traffic],
+) -> Bool {
+  is_between(link, ends, diagram)
+    and (any calls in traffic { joins(ends, functions, calls) })
+    and link.must_stay == any calls in traffic {
+      joins(ends, functions, calls) and not is_violation(diagram, functions, calls)
+    }
+}
+
+spec fn is_open(ends: (ComponentId, ComponentId), diagram: Diagram) -> Bool {
+  (some(from), some(to)) =
+    (diagram.components.get(ends.0), diagram.components.get(ends.1)) else return false
+  is_allowed(diagram.permissions, from.path, to.path)
+}
+
+spec fn are_used_in(
+  used: [Frozen<UsedLink>],
+  diagram: Diagram,
+  functions: [Function],
+  traffic: [Traffic],
+) -> Bool {
+  (every link in used {
+    is_sound(link.value, diagram.permissions) and any ends: (ComponentId, ComponentId) {
+      is_link_of(link.value, ends, diagram, functions, traffic)
+    }
+  })
+    and every ends: (ComponentId, ComponentId) {
+      if is_open(ends, diagram) and (any calls in traffic { joins(ends, functions, calls) }) {
+        any link in used { is_link_of(link.value, ends, diagram, functions, traffic) }
+      }
+    }
+}
+
+spec fn takes(design: Design, route: NamedRoute, from: Text, to: Text) -> Bool {
+  opaque
+
+  from != to
+    and home(design, route.target) == to
+    and any source in sources(design, route) { home(design, source) == from }
+}
+
+spec fn are_used(used: [Frozen<UsedLink>], design: Design, calls: [Call]) -> Bool {
+  (every link in used {
+    is_sound(link.value, design.permissions) and any call in calls {
+      takes(design, route_of(design, call), link.from, link.to)
+        and (not link.must_stay or verdict_on(design, route_of(design, call)) is not :forbidden)
+    }
+  })
+    and every call in calls {
+      every from: Text {
+        every to: Text {
+          if takes(design, route_of(design, call), from, to)
+              and is_allowed(design.permissions, from, to) {
+            any link in used {
+              link.from == from
+                and link.to == to
+                and (link.must_stay or verdict_on(design, route_of(design, call)) is :forbidden)
+            }
+          }
+        }
+      }
+    }
+}
+
+pub proof fn used_by_name(
+  used: [Frozen<UsedLink>],
+  design: Design,
+  diagram: Diagram,
+  functions: [Function],
+  traffic: [Traffic],
+  calls: [Call],
+) {
+  require diagram.follows(design), accounts_for(design, functions, traffic, calls)
+  require are_used_in(used, diagram, functions, traffic)
+
+  claim are_used(used, design, calls)
+
+  each_call_is_merged(design, functions, traffic, calls)
+  prove every merged in traffic {
+    is_violation(diagram, functions, merged)
+      == (verdict_on(design, merged.route.named(functions)) is :forbidden)
+  } by {
+    charges_by_name(design, diagram, functions, merged)
+  }
+
+  prove every merged in traffic {
+    every from: Text {
+      every to: Text {
+        takes(design, merged.route.named(functions), from, to)
+          == any ends: (ComponentId, ComponentId) {
+            joins(ends, functions, merged)
+              and design.components.get(ends.0)?.path == from
+              and design.components.get(ends.1)?.path == to
+          }
+      }
+    }
+  } by {
+    takes_by_name(from, to, design, diagram, functions, merged)
+  }
+}
+
+proof fn takes_by_name(
+  from: Text,
+  to: Text,
+  design: Design,
+  diagram: Diagram,
+  functions: [Function],
+  merged: Traffic,
+) {
+  require diagram.follows(design), every function in functions { function.follows(design) }
+  require are_sources(merged.sources, design, functions, merged.route)
+
+  claim takes(design, merged.route.named(functions), from, to)
+    == any ends: (ComponentId, ComponentId) {
+      joins(ends, functions, merged)
+        and design.components.get(ends.0)?.path == from
+        and design.components.get(ends.1)?.path == to
+    }
+
+  prove every id in merged.sources {
+    if functions[id].home is some(caller) and functions[merged.route.target].home is some(target) {
+      joins((caller, target), functions, merged)
+        == (design.components[caller].path != design.components[target].path)
+    }
+  }
+}
+
+spec fn are_allowed(used: [Frozen<UsedLink>]) -> Bool {
+  every link in used { is_allowed(link.covering, link.from, link.to) }
+}
+
+spec fn is_relied_on(p: Permission, used: [Frozen<UsedLink>]) -> Bool {
+  any link in used { decides(p, link.covering, link.from, link.to) }
+}
+
+spec fn is_needed(p: Permission, used: [Frozen<UsedLink>]) -> Bool {
+  any link in used {
+    decides(p, link.covering, link.from, link.to)
+      and not survives(link.covering, [p], link.from, link.to)
+  }
+}
+
+spec fn all_survive(links: [Frozen<UsedLink>], deleted: [Permission]) -> Bool {
+  every link in links { survives(link.covering, deleted, link.from, link.to) }
+}
+
+proof fn unused_can_go(links: [Frozen<UsedLink>], deleted: [Permission]) {
+  require are_allowed(links),
+    every p in deleted { p.effect is :allow and not is_relied_on(p, links) }
+
+  claim all_survive(links, deleted)
+
+  prove every link in links { survives(link.covering, deleted, link.from, link.to) } by {
+    survives_by_deciders(link.covering, deleted, link.from, link.to)
+  }
+}
+
+proof fn deleting_less(links: [Frozen<UsedLink>], fewer: [Permission], more: [Permission]) {
+  require every p in fewer { more.has(p) }
+  require every p in more { p.effect is :allow }
+
+  claim every link in links {
+    if survives(link.covering, more, link.from, link.to) {
+      survives(link.covering, fewer, link.from, link.to)
+    }
+  } by {
+    survives_less(link.covering, fewer, more, link.from, link.to)
+  }
+}
+
+spec fn can_be_added(spare: [Permission], listed: [Permission]) -> Bool {
+  spare.all_distinct(p => p)
+    and (every p in spare { p.effect is :allow and not listed.has(p) })
+    and every p in listed { p.effect is :allow }
+}
+
+// What couldn't go before the second half was added still can't.
+proof fn halves_suffice(
+  after: [Permission],
+  between: [Permission],
+  before: [Permission],
+  spare: [Permission],
+  half: Size,
+  links: [Frozen<UsedLink>],
+) {
+  require half <= spare.size, can_be_added(spare, before)
+  require has_all_that_can_go(between, before, spare[..half], links)
+  require not can_be_added(spare[half..], between)
+    or has_all_that_can_go(after, between, spare[half..], links)
+
+  claim has_all_that_can_go(after, before, spare, links)
+
+  prove can_be_added(spare[half..], between)
+  prove every p in spare[..half] { after.has(p) or not all_survive(links, after + [p]) } by {
+    deleting_less(links, between + [p], after + [p])
+  }
+}
+
+// A link that survives deleting them all survives deleting any of them.
+proof fn only_lost_matter(
+  after: [Permission],
+  restored: [Permission],
+  before: [Permission],
+  everything: [Permission],
+  spare: [Permission],
+  lost: [Frozen<UsedLink>],
+  links: [Frozen<UsedLink>],
+) {
+  require can_be_added(spare, before), has_all_that_can_go(after, restored, spare, lost)
+  require every p: Permission {
+    restored.has(p) == before.has(p) and everything.has(p) == (before.has(p) or spare.has(p))
+  }
+
+  require identical(
+    lost,
+    links.filter(link => not survives(link.covering, everything, link.from, link.to)),
+  )
+
+  claim has_all_that_can_go(after, before, spare, links)
+
+  deleting_less(lost, restored, before)
+  deleting_less(links, after, everything)
+}
+
+spec fn has_all_that_can_go(
+  after: [Permission],
+  before: [Permission],
+  spare: [Permission],
+  at_risk: [Frozen<UsedLink>],
+) -> Bool {
+  (every p: Permission { spare.has(p) or after.has(p) == before.has(p) })
+    and (not all_survive(at_risk, before) or all_survive(at_risk, after))
+    and every p in spare { after.has(p) or not all_survive(at_risk, after + [p]) }
+}
+
+spec fn are_unseen_among(
+  found: Unseen,
+  permissions: [Permission],
+  used: [Frozen<UsedLink>],
+) -> Bool {
+  at_risk = used.filter(link => link.must_stay)
+  (every p: Permission {
+    found.links.has(p)
+      == (found.spare.has(p)
+        or (permissions.has(p) and p.effect is :allow and not is_relied_on(p, used)))
+  })
+    and (every p in found.spare {
+      p.effect is :allow and is_relied_on(p, used) and not is_needed(p, used)
+    })
+    and all_survive(at_risk, found.links)
+    and every p in permissions {
+      if p.effect is :allow and not is_needed(p, used) {
+        found.links.has(p) or not all_survive(at_risk, found.links + [p])
+      }
+    }
+}
+
+proof fn lists_enough(
+  found: Unseen,
+  listed: [Permission],
+  unused: [Permission],
+  spare: [Permission],
+  permissions: [Permission],
+  used: [Frozen<UsedLink>],
+) {
+  spec at_risk = used.filter(link => link.must_stay)
+
+  require are_allowed(used), has_all_that_can_go(listed, unused, spare, at_risk)
+  require every p: Permission {
+    is_allow = permissions.has(p) and p.effect is :allow
+    unused.has(p) == (is_allow and not is_relied_on(p, used))
+      and spare.has(p) == (is_allow and is_relied_on(p, used) and not is_needed(p, used))
+  }
+
+  require every p: Permission {
+    found.links.has(p) == listed.has(p) and found.spare.has(p) == (spare.has(p) and listed.has(p))
+  }
+
+  claim are_unseen_among(found, permissions, used)
+
+  unused_can_go(at_risk, unused)
+  deleting_less(at_risk, found.links, listed)
+  prove every p in spare { listed.has(p) or not all_survive(at_risk, found.links + [p]) } by {
+    deleting_less(at_risk, listed + [p], found.links + [p])
+  }
+}
+
+pub proof fn unseen_by_name(
+  found: Unseen,
+  used: [Frozen<UsedLink>],
+  design: Design,
+  calls: [Call],
+) {
+  require are_used(used, design, calls)
+  require not are_allowed(used) or are_unseen_among(found, design.permissions, used)
+
+  claim are_unseen(found.links, found.spare, design, calls)
+
+  prove every link in used { is_allowed(link.covering, link.from, link.to) } by {
+    only_covering_matter(link.covering, design.permissions, link.from, link.to)
+  }
+
+  prove every p: Permission {
+    if p.effect is :allow {
+      is_unused(design, calls, p) == (design.permissions.has(p) and not is_relied_on(p, used))
+        and is_spare(design, calls, p) == (is_relied_on(p, used) and not is_needed(p, used))
+    }
+  } by {
+    relies_by_name(p, used, design, calls)
+    needs_by_name(p, used, design, calls)
+  }
+
+  losses_by_name(found.links, used, design, calls)
+  prove every p in design.permissions {
+    forbids_more(design, calls, found.links + [p])
+      != all_survive(used.filter(link => link.must_stay), found.links + [p])
+  } by {
+    losses_by_name(found.links + [p], used, design, calls)
+  }
+}
+
+proof fn relies_by_name(p: Permission, used: [Frozen<UsedLink>], design: Design, calls: [Call]) {
+  require are_used(used, design, calls), p.effect is :allow
+
+  claim is_relied_on(p, used) == any call in calls { relies_on(design, route_of(design, call), p) }
+
+  prove every link in used {
+    decides(p, link.covering, link.from, link.to)
+      == decides(p, design.permissions, link.from, link.to)
+  } by {
+    only_covering_matter(link.covering, design.permissions, link.from, link.to)
+  }
+
+  prove every call in calls {
+    route = route_of(design, call)
+    every source in sources(design, route) {
+      if home(design, source) is some(from)
+          and home(design, route.target) is some(to)
+          and from != to {
+        takes(design, route, from, to)
+      }
+    }
+  }
+}
+
+proof fn needs_by_name(p: Permission, used: [Frozen<UsedLink>], design: Design, calls: [Call]) {
+  require are_used(used, design, calls), p.effect is :allow
+
+  claim is_needed(p, used) == any call in calls { loses_link(design, route_of(design, call), [p]) }
+
+  losses_by_name([p], used, design, calls)
+  prove every link in used {
+    decides(p, link.covering, link.from, link.to)
+      or survives(link.covering, [p], link.from, link.to)
+  } by {
+    only_covering_matter(link.covering, design.permissions, link.from, link.to)
+    if not decides(p, link.covering, link.from, link.to) {
+      survives_by_deciders(link.covering, [p], link.from, link.to)
+    }
+  }
+}
+
+proof fn losses_by_name(
+  deleted: [Permission],
+  used: [Frozen<UsedLink>],
+  design: Design,
+  calls: [Call],
+) {
+  require are_used(used, design, calls)
+
+  claim all_survive(used, deleted)
+    != any call in calls { loses_link(design, route_of(design, call), deleted) }
+  claim all_survive(used.filter(link => link.must_stay), deleted)
+    != forbids_more(design, calls, deleted)
+
+  prove every link in used {
+    survives(link.covering, deleted, link.from, link.to)
+      == survives(design.permissions, deleted, link.from, link.to)
+  } by {
+    survives_by_covering(link.covering, design.permissions, deleted, link.from, link.to)
+  }
+
+  prove every call in calls {
+    route = route_of(design, call)
+    every source in sources(design, route) {
+      if home(design, source) is some(from)
+          and home(design, route.target) is some(to)
+          and from != to {
+        takes(design, route, from, to)
+      }
+    }
+  }
+}

@@ -132,6 +132,19 @@ pub proof fn no_call_is_unjudged_silently(design: Design, trees: [CallTree]) {
   }
 }
 
+// Each call of a confirmed link is permitted, and is between that link's components.
+proof fn confirmed_calls_are_permitted(design: Design, trees: [CallTree]) {
+  claim if check(design, trees) returns report {
+    every link in report.confirmed {
+      link.calls.size > 0 and every seen in link.calls {
+        judgment(design, seen.caller, seen.target) is :permitted
+          and home(design, seen.caller) == link.from
+          and home(design, seen.target) == link.to
+      }
+    }
+  }
+}
+
 // No link is confirmed unless an `allow` covers it, or if that very link is denied.
 pub proof fn no_link_is_confirmed_unasked(design: Design, trees: [CallTree]) {
   claim if check(design, trees) returns report {
@@ -144,6 +157,8 @@ pub proof fn no_link_is_confirmed_unasked(design: Design, trees: [CallTree]) {
         }
     }
   }
+
+  confirmed_calls_are_permitted(design, trees)  // This keeps the search short.
 }
 
 // A confirmed call that enters a component with entry points is to a function that one matches.
@@ -159,6 +174,8 @@ pub proof fn no_confirmed_call_goes_round(design: Design, trees: [CallTree]) {
       }
     }
   }
+
+  confirmed_calls_are_permitted(design, trees)  // This keeps the search short.
 }
 
 // Taking a suggested move, and checking the same trees again, removes exactly what it states.

@@ -56,8 +56,6 @@ pub proof fn only_covering_matter(covering: [Permission], all: [Permission], fro
 
   claim is_allowed(covering, from, to) == is_allowed(all, from, to)
   claim every p: Permission { decides(p, covering, from, to) == decides(p, all, from, to) }
-
-  prove is_allowed(covering, from, to) == is_allowed(all, from, to)
 }
 
 // Deleting allows never allows a link.

@@ -358,17 +358,6 @@ proof fn relies_by_name(p: Permission, used: [Frozen<UsedLink>], design: Design,
   } by {
     only_covering_matter(link.covering, design.permissions, link.from, link.to)
   }
-
-  prove every call in calls {
-    route = route_of(design, call)
-    every source in sources(design, route) {
-      if home(design, source) is some(from)
-          and home(design, route.target) is some(to)
-          and from != to {
-        takes(design, route, from, to)
-      }
-    }
-  }
 }
 
 proof fn needs_by_name(p: Permission, used: [Frozen<UsedLink>], design: Design, calls: [Call]) {

@@ -1,8 +1,8 @@
 # archcheck
 
 A Stet package that compares recorded calls with an intended diagram of components. It shows the
-forbidden links, the bypassed entry points and the declared links that were never used, and suggests
-the single function moves that would remove the most violations. With a baseline of today's
+forbidden links, the bypassed entry points and the declared links that are unused or spare, and
+suggests the single function moves that would remove the most violations. With a baseline of today's
 violations, it shows which are new.
 
 Add it to your program with `stet add PATH/TO/archcheck local/archcheck`, and then:
@@ -98,13 +98,25 @@ distinct call. Both fail with `TooManyCalls` if the total wouldn't fit in an Int
 | `totals` | The number of `internal`, `permitted`, `forbidden` and `unassigned` calls. `forbidden` is the violation count. |
 | `confirmed`, `forbidden` | Links between components, busiest first, each with its `reason` and the `calls` behind it. |
 | `bypasses` | Those of the forbidden calls that went round an entry point, by component. |
-| `unseen` | Each `allow` that no call relied on. |
+| `unseen` | Each `allow` that no call relied on, and the spare ones, in the order first declared. |
+| `spare` | Those of the unseen links that are spare. In the text, their lines end in `: spare`. |
 | `unassigned` | The functions that no rule matches, and each helper that leaves calls unassigned by being a tree's root. |
 | `moves` | Each function's best move, if it helps, and the net number of violations that it `removes`. The best comes first. |
 | `comparison` | What's found against a baseline, if you gave one. |
 
 Unassigned calls aren't judged, so look at `totals.unassigned` as well as at the violation count. If
 it's above 0, the `unassigned` list says what to assign.
+
+An `allow` is **spare** if recorded calls rely on it, but each would still have its link allowed
+without it. If `app -> data` is in use, `app/orders -> data` may only say the same again. A call
+relies on the permissions that decide its link, for everyone who answers for it, and even if it goes
+round an entry point. A repeat doesn't make an `allow` spare.
+
+**You can delete all the unseen links together,** and no recorded call becomes forbidden. So a spare
+`allow` is left off the list if it couldn't go with the others. If only `app/orders` calls `data`,
+then `app -> data` is listed as unused, and `app/orders -> data` isn't listed. Of two that stand in
+only for each other, the one declared first is listed. A call that's already forbidden, such as a
+bypass, keeps nothing off the list, and so may lose its link.
 
 Moves are alternatives, and don't add up. Take one with
 `design.with_function_in(move.function, move.to)`, and check again.
@@ -116,6 +128,9 @@ checks 4 million calls among 100,000 functions and 500 components, in about 7 se
 - **A callback's call** counts once for each registrant. A node counts once for each different
   `called_by` pattern that the helpers between it and its caller match, in time and in the memory
   that recording its tree takes.
+- **Finding the spare allows** takes time for each permission that covers a link in use. A check of
+  45,000 permissions takes under 0.2 seconds. If some have to be left off the list, the links that
+  need them are judged about twice more for each doubling of the number of spare allows.
 - **If many components share an entry point pattern,** such as `*.open`, a call to a function that
   matches it counts once for each of them, and so does that function's memory. If they all share it,
   time can grow with the distinct calls times the square of the components. 500 components with
@@ -213,7 +228,9 @@ src/promises.stet and proved.stet state them, in the terms that src/meaning.stet
   and each that's there does go round those of the component that it's under. A bypass has that
   component's `entry_points` and at least one call, and its `count` is the sum of its calls'.
 - **The unseen links can be deleted.** They're exactly the `allow`s that decide no call's link, and
-  without them every call keeps its verdict.
+  those in `spare`. Without them all, every call keeps its verdict.
+- **Each link in `spare` is spare.** A spare `allow` is only left out if deleting it along with the
+  unseen links would take away the link of a call that isn't forbidden.
 - **A move removes exactly what it states.** It's from the function's own component to a declared
   one, and its gain is exact in any design that differs by just that move. No function that has a
   component has a better move than the one suggested, or a helpful one if none is. Checking again
@@ -244,12 +261,12 @@ Where the proofs stop:
 The whole report is compared with a plain model on random designs, which have overlapping rules and
 every kind of pattern. With the examples, that's all that checks:
 
-- the order of every list, and that no link, bypass, line of a bypass, unseen link, unassigned
-  function, move or stale entry is repeated;
+- the order of every list, and that no link, bypass, line of a bypass, unseen or spare link,
+  unassigned function, move or stale entry is repeated;
 - a link's `reason`;
 - that a function which no rule matches is in the `unassigned` list just when it was recorded, if
   it's behind no unassigned call;
-- which bypassed component or move is named when several could be.
+- which bypassed component, spare `allow` or move is named when several could be.
 
 Which designs are refused is tested on random ones, with and without a slip, and test/growth.sh checks
 how the work grows. The report's text, the errors' messages and the builders, such as `allow`, are

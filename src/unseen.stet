@@ -34,6 +34,7 @@ pub type UsedLink {
 pub fn unseen_links(permissions: [Permission], used: [Frozen<UsedLink>]) -> Unseen {
   claim if are_allowed(used) { are_unseen_among(result, permissions, used) }
 
+  // An allow is needed if a link that relies on it wouldn't be allowed without it.
   var relied_on = Set<Permission>(), needed = Set<Permission>()
   for at, link in used {
     invariant every p: Permission { relied_on.has(p) == is_relied_on(p, used[..at]) }

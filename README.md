@@ -128,9 +128,10 @@ checks 4 million calls among 100,000 functions and 500 components, in about 7 se
 - **A callback's call** counts once for each registrant. A node counts once for each different
   `called_by` pattern that the helpers between it and its caller match, in time and in the memory
   that recording its tree takes.
-- **Finding the spare allows** takes time for each permission that covers a link in use. A check of
-  45,000 permissions takes under 0.2 seconds. If some have to be left off the list, the links that
-  need them are judged about twice more for each doubling of the number of spare allows.
+- **Finding the spare allows** takes time for each permission that covers a link in use. A whole
+  check of 45,000 permissions among 300 components takes about 0.2 seconds. If a spare `allow` has
+  to be left off the list, the links that need it are judged about twice more for each doubling of
+  the number of spare ones.
 - **If many components share an entry point pattern,** such as `*.open`, a call to a function that
   matches it counts once for each of them, and so does that function's memory. If they all share it,
   time can grow with the distinct calls times the square of the components. 500 components with

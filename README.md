@@ -228,33 +228,36 @@ src/promises.stet and proved.stet state them, in the terms that src/meaning.stet
 - **No permitted call goes round an entry point.** Each call that goes round one is in `bypasses`,
   and each that's there does go round those of the component that it's under. A bypass has that
   component's `entry_points` and at least one call, and its `count` is the sum of its calls'.
-- **The unseen links can be deleted.** They're exactly the `allow`s that decide no call's link, and
-  those in `spare`. Without them all, every call keeps its verdict.
-- **Each link in `spare` is spare.** A spare `allow` is only left out if deleting it along with the
-  unseen links would take away the link of a call that isn't forbidden.
-- **A move removes exactly what it states.** It's from the function's own component to a declared
-  one, and its gain is exact in any design that differs by just that move. No function that has a
-  component has a better move than the one suggested, or a helpful one if none is. Checking again
-  with `with_function_in` shows that gain, if the function's name has no `?` in it.
+- **Deleting all the unseen links changes no call's verdict.** They're exactly the `allow`s that no
+  call relies on, and those in `spare`. It may still put someone else at fault for a call that's
+  already forbidden, and a baseline then shows that call as new.
+- **Each link in `spare` is spare.** A spare `allow` is left off the list only if deleting it, along
+  with the unseen links, would forbid a recorded call that isn't forbidden now.
+- **A move removes exactly as many violations as it states,** if nothing else in the design changes.
+  It's from the function's own component to a declared one. If moving a function out of its
+  component would help, its best move is suggested.
 - **A baseline never hides a new violation.** `new` is the number of calls for which someone at
   fault has no entry, and `known` is the rest of the forbidden ones. Each new call is in `new_links`
   under the first such function, and nothing else is. The rest of the report is the same as without
   a baseline.
 - **A baseline that's taken has an entry for everyone at fault, and no others.** Against it, that
   recording has nothing new or stale. Writing it and reading it back is only tested.
-- **The stale entries are just those that taking a baseline wouldn't give,** each with the design's
-  verdict on its two names. Tightening drops just those, or just those that aren't `not_seen`, and
+- **The stale entries are just those that taking a baseline wouldn't give,** each with the right
+  `reason`. Tightening drops them and no others, but keeps the `not_seen` ones if you ask it to. It
   makes no recorded call new.
-- **A move leaves exactly as many new calls as it states,** in any design that differs by just that
-  move. Checking again with `with_function_in` shows that, if the function's name has no `?` in it.
+- **A move leaves exactly as many new calls as it states,** if nothing else in the design changes.
 
 Where the proofs stop:
 
-- They're about calls that return a report. That a good design is accepted, including one that a
-  move or a deletion has changed, and that a bad one is refused, is only tested.
-- They rely on the `glob` package's proof of what a pattern matches. That leaves out a pattern with
-  a `?` on a name that isn't ASCII, where they take its answer as it is. This is why moving a name
-  such as `empty?` is only tested.
+- A function with no component can hide a forbidden link. That's one that no rule matches, or a
+  helper at a tree's root. The calls that it makes are unassigned, unless they're callbacks, so they
+  aren't forbidden or new, and they keep no `allow` off the unseen links.
+- They apply once a design is accepted. That a good design is accepted, even after a move or a
+  deletion, and that a bad one is refused, is only tested.
+- What a pattern matches is proved by the `glob` package, except for a pattern with a `?` on a name
+  that isn't ASCII. There, the proofs take its answer as it is.
+- `with_function_in` is proved to make just the move that you ask for, unless the function's name
+  has a `?` in it. Moving a name such as `empty?` is only tested.
 - Indexes, arithmetic and `times` are checked at run time wherever they aren't proved.
 
 ## What's only tested

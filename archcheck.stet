@@ -55,6 +55,10 @@ pub fn assign(pattern: Str, path: Str) -> Rule { Rule { pattern, role: :member(p
 // Makes the functions that match a pattern transparent: their calls count as their caller's.
 pub fn helper(pattern: Str) -> Rule { Rule { pattern, role: :helper } }
 
+// Returns the pattern that matches this name and no other, whatever its characters. A wildcard may
+// be joined to either end, as in `exact("db.(*Conn).") + "*"`.
+pub fn exact(name: Str) -> Text { name }
+
 // Lets one component and its parts call another and its parts.
 pub fn allow(from: Str, to: Str) -> Permission { Permission { effect: :allow, from, to } }
 

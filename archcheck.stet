@@ -8,6 +8,7 @@ import ./src/design
 import ./src/diagram { Diagram }
 import ./src/faults { faults_by_name, faults_in }
 import ./src/links
+import ./src/meaning { matches }
 import ./src/promises { is_baseline_of, is_true_against, is_true_of }
 import ./src/recording { Recording }
 import ./src/report { report_on }
@@ -57,7 +58,11 @@ pub fn helper(pattern: Str) -> Rule { Rule { pattern, role: :helper } }
 
 // Returns the pattern that matches this name and no other, whatever its characters. A wildcard may
 // be joined to either end, as in `exact("db.(*Conn).") + "*"`.
-pub fn exact(name: Str) -> Text { name }
+pub fn exact(name: Str) -> Text {
+  claim every other: Text { matches(result, other) == (other == name) }
+
+  name
+}
 
 // Lets one component and its parts call another and its parts.
 pub fn allow(from: Str, to: Str) -> Permission { Permission { effect: :allow, from, to } }

@@ -1,4 +1,4 @@
-import archcheck { Design, Totals, allow, assign, call, check, component, exact, helper }
+import archcheck { Design, Totals, allow, assign, call, callback, check, component, exact, helper }
 
 fn flat_design(entry_points: [Text]) -> Design {
   Design {
@@ -32,4 +32,46 @@ test "a wildcard may follow a name that ends in a backslash" {
   report = check(Design { ..flat_design([]), rules }, [call(`App\Ui\show`, [call(`App\Db\query`)])])
   expect report.forbidden.map(link => (link.from, link.to, link.reason))
     == [("ui", "db", :undeclared)]
+}
+
+fn words(letters: [Str], longest: Int) -> List<Text> {
+  if longest == 0 { return [""] }
+  [""] + words(letters, longest - 1).flat_map(word => letters.map(letter => "{word}{letter}"))
+}
+
+const awkward_names = words(["a", "€", "*", "?", `\`, "["], 3)
+
+// Returns those of some names that a pattern matches, as a rule in a check.
+fn matched_by(pattern: Str, names: [Text]) -> List<Text> {
+  design = Design { components: [component("app")], rules: [assign(pattern, "app")] }
+  unmatched = Set.of(check(design, names.map(name => call(name))).unassigned)
+  names.filter(name => not unmatched.has(name))
+}
+
+test "any name that's made exact matches itself, and not what it looks like" (name: Text) {
+  others = [name.replace("*", "x"), name.replace("?", "x"), name.replace(`\`, ""), name + "x"]
+  expect matched_by(exact(name), [name] + others.filter(other => other != name)) == [name]
+}
+
+test "every short name that's made exact matches only itself, or takes a wildcard at either end" {
+  for name in awkward_names {
+    expect matched_by(exact(name), awkward_names) == [name]
+    expect matched_by(exact(name) + "*", awkward_names)
+      == awkward_names.filter(other => other.starts_with(name))
+    expect matched_by("*" + exact(name), awkward_names)
+      == awkward_names.filter(other => other.ends_with(name))
+    expect matched_by("?" + exact(name) + "?", ["é{name}é", "é{name}", name]) == ["é{name}é"]
+  }
+}
+
+test "a name that's made exact may be a helper, a callback or a dispatcher" {
+  (pattern, other) = each(("f*", "fx"), ("é?", "éx"), (`f\x`, "fx"))
+  var design = flat_design([])
+  design.rules = [helper(exact("run.{pattern}"))] + design.rules
+  expect design.role_of("run.{pattern}") == :helper and design.role_of("run.{other}") == none
+
+  design.callbacks = [callback(exact("db.{pattern}"), "orders.start", exact("ui.{pattern}"))]
+  (caller, target) = (each(pattern, other), each(pattern, other))
+  totals = check(design, [call("ui.{caller}", [call("db.{target}")])]).totals
+  expect totals.permitted == if caller == pattern and target == pattern { 1 } else { 0 }
 }

@@ -30,6 +30,7 @@
 11. Every `allow` that no recorded call relies on is listed as unseen, and isn't marked as spare.
 12. An `allow` is marked as spare only if recorded calls rely on it, and each would still have its
     link allowed without it. Listing it changes nothing else in a report.
+13. A name that I make exact matches itself and nothing else, whatever its characters.
 
 ## Other rules that a user would notice
 - A registration holds for the whole recording, since call trees don't show arguments.

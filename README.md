@@ -67,7 +67,17 @@ with `stet build demo/main.stet -o tmp/demo`.
 - **The first rule that matches a function decides,** so put narrow rules before wide ones. A call
   to or from a function that none matches is unassigned.
 - **A pattern matches a whole name.** `*` matches any text, `?` matches one character, and `\`
-  escapes the next. `registered_by` is an exact name.
+  escapes the next. `registered_by` is a plain name, and not a pattern.
+- **A name that you paste in needs `exact` if it has a `*`, `?` or `\`.** Otherwise the entry point
+  `db.(*Conn).Query` admits `db.(*rawConn).Query` too, and hides that bypass. `exact(name)` is the
+  pattern for that name and no other. It goes wherever a pattern does, and you can join a wildcard
+  to either end:
+
+  ```stet
+  component("db", entry_points: [exact("db.(*Conn).Query"), exact("db.valid?")])
+  assign(exact(`App\Db\`) + "*", "db")
+  ```
+
 - **A call within one component is internal. Any other needs an `allow`,** even between a component
   and its own part. `allow("data", "data")` lets all the parts of `data` call each other.
 - **The most specific permission decides.** One overrides another if it's narrower at one end and no
@@ -246,6 +256,8 @@ src/promises.stet and proved.stet state them, in the terms that src/meaning.stet
   `reason`. Tightening drops them and no others, but keeps the `not_seen` ones if you ask it to. It
   makes no recorded call new.
 - **A move leaves exactly as many new calls as it states,** if nothing else in the design changes.
+- **A name that's made exact matches itself and nothing else,** whatever its characters. So
+  `with_function_in` makes just the move that you ask for.
 
 Where the proofs stop:
 
@@ -254,10 +266,9 @@ Where the proofs stop:
   aren't forbidden or new, and they keep no `allow` off the unseen links.
 - They apply once a design is accepted. That a good design is accepted, even after a move or a
   deletion, and that a bad one is refused, is only tested.
-- What a pattern matches is proved by the `glob` package, except for a pattern with a `?` on a name
-  that isn't ASCII. There, the proofs take its answer as it is.
-- `with_function_in` is proved to make just the move that you ask for, unless the function's name
-  has a `?` in it. Moving a name such as `empty?` is only tested.
+- What a pattern matches is proved, except for a pattern that has a wildcard and a `?` (even an
+  escaped one), on a name that isn't ASCII. There, the proofs take the `glob` package's answer as it
+  is. Joining a wildcard to an exact name is only tested.
 - Indexes, arithmetic and `times` are checked at run time wherever they aren't proved.
 
 ## What's only tested

@@ -9,6 +9,7 @@ import ./src/diagram { Diagram }
 import ./src/faults { faults_by_name, faults_in }
 import ./src/links
 import ./src/meaning { matches }
+import ./src/patterns
 import ./src/promises { is_baseline_of, is_true_against, is_true_of }
 import ./src/recording { Recording }
 import ./src/report { report_on }
@@ -61,7 +62,7 @@ pub fn helper(pattern: Str) -> Rule { Rule { pattern, role: :helper } }
 pub fn exact(name: Str) -> Text {
   claim every other: Text { matches(result, other) == (other == name) }
 
-  name
+  patterns.literal(name)
 }
 
 // Lets one component and its parts call another and its parts.

@@ -185,9 +185,7 @@ pub fn a_move_removes_what_it_states(design: Design, trees: [CallTree], at: Size
   before = check(design, trees)
   move = before.moves.get(at) else return true
   after = check(design.with_function_in(move.function, move.to), trees)
-
-  // `with_function_in` is only tested on a name with a `?` in it.
-  move.function.has('?') or after.totals.forbidden == before.totals.forbidden - move.removes
+  after.totals.forbidden == before.totals.forbidden - move.removes
 }
 
 // Deleting the unseen links, and checking the same trees again, changes no total.
@@ -336,9 +334,7 @@ pub fn a_move_leaves_what_it_states(
   move = before.moves.get(at) else return true
   after = check(design.with_function_in(move.function, move.to), trees, accepted).comparison
     else return false
-
-  // `with_function_in` is only tested on a name with a `?` in it.
-  move.function.has('?') or compared.new_after_move.get(move.function) == after.new
+  compared.new_after_move.get(move.function) == after.new
 }
 
 // A baseline changes no total, list or move.

@@ -1,10 +1,7 @@
 // The intended architecture, as the user writes it.
 
-part proofs/design
-
-import glob
-import ./meaning { is_moved, matches, role }
-import ./patterns { includes, only_match, overlap }
+import ./meaning { is_moved, role }
+import ./patterns { includes, is_match, literal, only_match, overlap }
 
 // A component's path says where it's nested: "shop/orders" is a part of "shop".
 pub data Component {
@@ -42,32 +39,15 @@ pub data Design {
 pub fn Design.role_of(self, function: Str) -> Role? {
   claim result == role(self, function)
 
-  @rules.first_where(rule => glob.matches_wildcard(rule.pattern, function))?.role
+  @rules.first_where(rule => is_match(rule.pattern, function))?.role
 }
 
 // Returns this design with one function in another component, and every other where it was.
 pub fn Design.with_function_in(take self, function: Str, path: Str) -> Design {
-  // glob's proofs don't cover a pattern with a `?` in it, even an escaped one, on every name.
-  claim if not function.has('?') { is_moved(result, old self, function, path) }
+  claim is_moved(result, old self, function, path)
 
   @rules.insert(0, Rule { pattern: literal(function), role: :member(path) })
   self
-}
-
-// Returns the pattern that matches only this name, even if it's `operator*` or `empty?`.
-fn literal(name: Str) -> Text {
-  claim every other: Text {
-    if not name.has('?') or other.is_ascii() { matches(result, other) == (other == name) }
-  }
-
-  proof replacing_escapes(name)
-  prove every other: Text {
-    glob.matches_bytewise(escaped(name), other) == (other == name)
-  } by {
-    escaped_matches_itself(name, other)
-  }
-
-  name.replace(`\`, `\\`).replace("*", `\*`).replace("?", `\?`)
 }
 
 pub type DesignError =

@@ -1,8 +1,8 @@
 // The functions that have been seen, and what the design says about each.
 
-import glob
 import ./design { Callback, Design }
 import ./meaning { callbacks_to, is_entry_point, matches }
+import ./patterns { is_match }
 import ./routes { Route }
 
 // A position in the design's list of components.
@@ -70,14 +70,14 @@ pub fn Function.new(design: Design, name: Str) -> Function {
       entry_of.has(done) == is_entry_point(design.components[done], name)
     }
 
-    if component.entry_points.any(entry => glob.matches_wildcard(entry, name)) { entry_of.push(id) }
+    if component.entry_points.any(entry => is_match(entry, name)) { entry_of.push(id) }
   }
 
   is_helper = role is some(:helper)
   callbacks = if is_helper {
     []
   } else {
-    design.callbacks.filter(callback => glob.matches_wildcard(callback.pattern, name))
+    design.callbacks.filter(callback => is_match(callback.pattern, name))
   }
 
   Function {
@@ -98,7 +98,7 @@ fn patterns_matching(callbacks: [Callback], name: Str) -> List<Text> {
   }
 
   patterns = callbacks.map(callback => callback.called_by)
-  Set.of(patterns.filter(pattern => glob.matches_wildcard(pattern, name))).keys()
+  Set.of(patterns.filter(pattern => is_match(pattern, name))).keys()
 }
 
 // Matches each name against the design's patterns once, however often it's called.
@@ -157,6 +157,12 @@ pub fn FunctionTable.sources_of(self, route: Route) -> List<FunctionId> {
       named.relayed.has(callback) == route.dispatchers.has(callback.called_by)
     }
 
+    prove fired == callbacks_to(@design, named.target)
+      .filter(callback => matches(callback.called_by, named.caller) or named.relayed.has(callback))
+    prove is_excused == any callback in fired {
+      matches(callback.called_by, named.caller) or meaning.is_helper(@design, named.caller)
+    }
+
     prove names == meaning.sources(@design, named)
   }
 
@@ -172,7 +178,7 @@ pub fn FunctionTable.sources_of(self, route: Route) -> List<FunctionId> {
 fn is_dispatcher(function: Function, callback: Callback) -> Bool {
   claim result == matches(callback.called_by, function.name)
 
-  glob.matches_wildcard(callback.called_by, function.name)
+  is_match(callback.called_by, function.name)
 }
 
 // Whether these are all the functions that answer for a call, and no others.

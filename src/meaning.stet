@@ -9,16 +9,23 @@ import ./lines { Section }
 import ./permissions { decides, is_allowed, is_within, survives }
 import ./trees { Call }
 
-// glob gives a definition of matching, except for a pattern with a `?` and a name that isn't ASCII.
-// There, the claims take its answer as it is.
+// glob gives a definition of matching, which the claims use except for a pattern that has both a
+// wildcard and a `?`, on a name that isn't ASCII. There, they take its answer as it is.
 pub spec fn matches(pattern: Str, name: Str) -> Bool {
   opaque
 
-  if not pattern.has('?') or name.is_ascii() {
+  if is_exact(pattern) or not pattern.has('?') or name.is_ascii() {
     glob.matches_bytewise(pattern, name)
   } else {
     glob.matches_wildcard(pattern, name)
   }
+}
+
+// Whether each `*` and `?` in a pattern is escaped.
+pub spec fn is_exact(pattern: [u8]) -> Bool {
+  first = pattern.first() else return true
+  first is not '*' | '?'
+    and is_exact(pattern[if first == '\\' and pattern.size > 1 { 2 } else { 1 }..])
 }
 
 // The first rule that matches a name decides.

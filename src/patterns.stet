@@ -1,16 +1,64 @@
-// Compares patterns with each other. glob compares a pattern with a name.
+// Makes patterns, and compares them with names and with each other.
+
+part proofs/patterns
+
+import glob
+import ./meaning { is_exact, matches }
 
 type Piece = any_text | any_character | character(Char)
 
-// Returns the one name that a pattern matches, or none if it has a wildcard.
-pub fn only_match(pattern: Str) -> Text? {
-  var name = ""
-  for piece in pieces_of(pattern) {
-    :character(character) = piece else return none
-    name.push_char(character)
+// Returns the pattern that matches only this name, even if it's `operator*` or `empty?`.
+pub fn literal(name: Str) -> Text {
+  claim every other: Text { matches(result, other) == (other == name) }
+
+  proof replacing_escapes(name)
+  prove every other: Text {
+    glob.matches_bytewise(escaped(name), other) == (other == name)
+  } by {
+    escaped_matches_itself(name, other)
   }
 
-  name
+  name.replace(`\`, `\\`).replace("*", `\*`).replace("?", `\?`)
+}
+
+pub fn is_match(pattern: Str, name: Str) -> Bool {
+  claim result == matches(pattern, name)
+
+  // glob's proofs don't cover even an escaped `?`, on a name that isn't ASCII.
+  if not name.is_ascii() and pattern.has('?') and only_match(pattern) is some(only) {
+    return only == name
+  }
+
+  glob.matches_wildcard(pattern, name)
+}
+
+// Returns the one name that a pattern matches, or none if it has a wildcard.
+pub fn only_match(pattern: Str) -> Text? {
+  claim (result is not none) == is_exact(pattern)
+  claim if result is some(only) {
+    every name: Text { matches(pattern, name) == (name == only) }
+  }
+
+  var only = List<u8>(), at = 0
+  while at < pattern.size {
+    invariant is_exact(pattern.bytes[at..]) == is_exact(pattern)
+    invariant only + unescaped(pattern.bytes[at..]) == unescaped(pattern)
+
+    if pattern[at] is '*' | '?' { return none }
+
+    // A backslash at the very end has nothing to escape, and matches itself.
+    if pattern[at] == '\\' and at + 1 < pattern.size { at += 1 }
+    only.push(pattern[at])
+    at += 1
+  }
+
+  prove every name: Text {
+    glob.matches_bytewise(pattern, name) == (name.bytes == unescaped(pattern))
+  } by {
+    exact_matches_one(pattern, name)
+  }
+
+  only.into_text() else panic("only whole backslashes were left out")
 }
 
 // Whether some name matches both patterns.

@@ -1,9 +1,9 @@
-// Why an escaped name matches only itself.
+// Why an escaped name matches only itself, and a pattern with no wildcard only one name.
 
-part of design
+part of patterns
 
 spec fn escaped(name: [u8]) -> [u8] {
-  claim result.has('?') == name.has('?')
+  claim is_exact(result)
 
   first = name.first() else return []
   (if first is '\\' | '*' | '?' { ['\\', first] } else { [first] }) + escaped(name[1..])
@@ -13,6 +13,23 @@ proof fn escaped_matches_itself(name: [u8], other: [u8]) {
   claim glob.matches_bytewise(escaped(name), other) == (other == name)
 
   if name.size > 0 and other.size > 0 { escaped_matches_itself(name[1..], other[1..]) }
+}
+
+spec fn unescaped(pattern: [u8]) -> [u8] {
+  first = pattern.first() else return []
+  at = if first == '\\' and pattern.size > 1 { 1 } else { 0 }
+  [pattern[at]] + unescaped(pattern[at + 1..])
+}
+
+proof fn exact_matches_one(pattern: [u8], name: [u8]) {
+  require is_exact(pattern)
+
+  claim glob.matches_bytewise(pattern, name) == (name == unescaped(pattern))
+
+  if pattern.size > 0 and name.size > 0 {
+    at = if pattern[0] == '\\' and pattern.size > 1 { 1 } else { 0 }
+    exact_matches_one(pattern[at + 1..], name[1..])
+  }
 }
 
 proof fn replacing_escapes(name: [u8]) {

@@ -125,10 +125,25 @@ test "an allow that's left off the list may stand in for another" {
     == ["app/orders -> data/vault: spare", "app -> data"]
 }
 
-test "a call that's already forbidden keeps no spare allow off the list" {
+test "a bypass keeps its link, so that it can be mended" {
   design = design_with([wide, from_orders], ["db.query"])
-  expect unseen_lines(design, [locking]) == ["app -> data", "app/orders -> data: spare"]
+  expect unseen_lines(design, [locking]) == ["app -> data"]
   expect unseen_lines(design, each([locking, placing], [placing, locking])) == ["app -> data"]
+  expect unseen_lines(design, [locking, listing]) == ["app/orders -> data: spare"]
+}
+
+test "a known violation's registrant keeps its link, so that the call doesn't become new" {
+  var design = design_with([wide, from_orders, deny("app/ui", "data")])
+  design.callbacks = [callback("db.query", "orders.start", "util.emit")]
+  trees = [call("ui.list", [call("util.emit", [call("db.query")])])]
+  baseline = Baseline.parse("ui.list -> db.query")
+  before = check(design, trees, against: baseline)
+  expect before.totals == Totals { internal: 1, forbidden: 1 } and before.comparison?.known == 1
+  expect unseen_lines(design, trees) == ["app -> data"]
+
+  design.permissions.retain(permission => not before.unseen.has(permission))
+  after = check(design, trees, against: baseline)
+  expect after.comparison?.new == 0 and after.comparison?.known == 1
 }
 
 test "an unassigned call keeps the allow of its registrant, since it could become forbidden" {

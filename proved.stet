@@ -7,7 +7,7 @@ import ./src/meaning {
   callbacks_to, caller_at, count_new, count_with, is_at_fault, is_fault_in, is_new, home, is_helper,
   is_unjudged_for, judgment, matches, named_in, route_of, sources, verdict_on,
 }
-import ./src/permissions { is_within }
+import ./src/permissions { is_allowed, is_within }
 import ./src/promises { is_line_for, is_recorded }
 import ./src/report { no_verdict_changes }
 import ./src/trees { Call, all_calls }
@@ -188,16 +188,44 @@ pub fn a_move_removes_what_it_states(design: Design, trees: [CallTree], at: Size
   after.totals.forbidden == before.totals.forbidden - move.removes
 }
 
-// Deleting the unseen links, and checking the same trees again, changes no total.
-pub fn unseen_links_can_go(design: Design, trees: [CallTree]) -> Bool {
+// Deleting the unseen links, and checking the same trees against any baseline again, changes no
+// total, and nor does it change how many calls are new.
+pub fn unseen_links_can_go(design: Design, trees: [CallTree], accepted: Baseline) -> Bool {
   claim if succeeds { result }
 
-  before = check(design, trees)
+  before = check(design, trees, accepted)
   permissions = design.permissions.filter(permission => not before.unseen.has(permission))
   trimmed = Design { ..design, permissions }
-  after = check(trimmed, trees)
+  after = check(trimmed, trees, accepted)
   proof no_verdict_changes(design, trimmed, before.unseen, all_calls(trees))
-  after.totals == before.totals
+  after.totals == before.totals and after.comparison?.new == before.comparison?.new
+}
+
+// Deleting them takes no allowed link from anyone who answers for a call, even a forbidden one, and
+// the very same calls are new.
+pub proof fn unseen_links_take_no_link(
+  design: Design,
+  trimmed: Design,
+  trees: [CallTree],
+  accepted: Baseline,
+) {
+  require identical(trimmed, Design { ..design, permissions: trimmed.permissions })
+
+  claim if check(design, trees) returns report {
+    if trimmed.permissions == design.permissions.filter(p => not report.unseen.has(p)) {
+      every call in all_calls(trees) {
+        route = route_of(design, call)
+        is_new(trimmed, accepted, route_of(trimmed, call)) == is_new(design, accepted, route)
+          and every source in sources(design, route) {
+            if home(design, source) is some(from) and home(design, route.target) is some(to) {
+              from == to
+                or not is_allowed(design.permissions, from, to)
+                or is_allowed(trimmed.permissions, from, to)
+            }
+          }
+      }
+    }
+  }
 }
 
 // Take any call with only helpers between it and some function above it. If that function may not

@@ -146,17 +146,21 @@ test "deleting all the unseen links changes no verdict, and leaves none unseen" 
   pruned = without(design, before.unseen)
   after = check(pruned, trees)
   expect after.totals == before.totals and confirmed_calls(after) == confirmed_calls(before)
-
-  // A link that only forbidden calls took may be lost, and leave another of its allows unused.
-  expect after.unseen == [] or allowed_links(pruned, trees) != allowed_links(design, trees)
+  expect after.unseen == []
 }
 
-test "every spare allow is listed, unless deleting them all would forbid a call" (seed: u64) {
+test "deleting all the unseen links takes no allowed link from anyone" (seed: u64) {
+  (design, trees) = random_case(seed)
+  pruned = without(design, check(design, trees).unseen)
+  expect allowed_links(pruned, trees) == allowed_links(design, trees)
+}
+
+test "every spare allow is listed, unless deleting them all would take a link" (seed: u64) {
   (design, trees) = random_case(seed)
   report = check(design, trees)
   spare = spare_of(design, trees)
-  after = check(without(design, report.unseen + spare), trees)
-  expect (report.spare == spare) == (after.totals.forbidden == report.totals.forbidden)
+  pruned = without(design, report.unseen + spare)
+  expect (report.spare == spare) == (allowed_links(pruned, trees) == allowed_links(design, trees))
 }
 
 test "the order of the trees doesn't matter" (seed: u64) {
@@ -223,6 +227,15 @@ test "tightening drops just the stale entries, and makes no call new" (
 
   after = compared(design, trees, tightened)
   expect after.new == before.new and after.new_links == before.new_links and after.stale == kept
+}
+
+test "deleting all the unseen links leaves the same calls new, and the same at fault" (seed: u64) {
+  (design, trees) = random_case(seed)
+  pruned = without(design, check(design, trees).unseen)
+  baseline = Baseline(random_entries(seed))
+  expect compared(pruned, trees, baseline).new_links.map(link => link.calls)
+    == compared(design, trees, baseline).new_links.map(link => link.calls)
+  expect take_baseline(pruned, trees) == take_baseline(design, trees)
 }
 
 test "taking a suggested move leaves as many new calls as it states" (seed: u64) {

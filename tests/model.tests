@@ -328,14 +328,13 @@ pub fn spare_of(design: Design, trees: [CallTree]) -> List<Permission> {
   })
 }
 
-// Tries deleting each along with all that's listed so far, and counts all the calls again.
+// Tries deleting each along with all that's listed so far, and judges all the links again.
 fn listed_spare(design: Design, trees: [CallTree]) -> List<Permission> {
-  calls = calls_in(design, trees)
-  before = total(design, calls, :forbidden)
-  pruned = without(design, unused(design, calls))
+  before = allowed_links(design, trees)
+  pruned = without(design, unused(design, calls_in(design, trees)))
   var listed = List<Permission>()
   for p in spare_of(design, trees) {
-    if total(without(pruned, listed + [p]), calls, :forbidden) == before { listed.push(p) }
+    if allowed_links(without(pruned, listed + [p]), trees) == before { listed.push(p) }
   }
 
   listed

@@ -1,16 +1,7 @@
 # Notes
 
 ## Open questions about the spec
-- **Should a spare `allow` be listed if it can't be deleted along with the other unseen links?** No,
-  since that would break rule 6. If only `app/orders` calls `data`, then `app -> data` is unused,
-  and `app/orders -> data` is spare only thanks to it. Two spare ones can also stand in for each
-  other. So the spare ones are taken in the order first declared, and one is left out just if
-  deleting it, with the unused ones and the spare ones listed so far, would make a recorded call
-  forbidden. The alternative is to list them all, and have rule 6 cover only the unmarked lines.
-- **Should a call that's already forbidden keep a spare `allow` off the list too?** No, since rule 6
-  doesn't ask for it. So deleting all the unseen links may leave a bypass's link undeclared, or put
-  one more of those who answer for a forbidden callback at fault, which a baseline shows as new. The
-  alternative is to keep every recorded link allowed, and list fewer spare ones.
+None.
 
 ## Rules that must always hold
 1. Every call that I recorded is counted once, as internal, permitted, forbidden or unassigned.
@@ -20,7 +11,8 @@
 4. No call between components is permitted unless I allowed it, and the most specific permission
    decides.
 5. No call from outside a component is permitted to go round its entry points.
-6. If I delete the links that are reported as unseen, no recorded call becomes forbidden.
+6. If I delete all the unseen links, everyone who answers for a recorded call keeps each link that
+   was allowed, and against any baseline the same calls are new.
 7. If any call is unassigned, the `unassigned` list names a function that's the reason.
 8. A baseline never hides a new violation. Each forbidden call is counted once, as known or new, and
    it's new exactly when someone at fault has no entry.

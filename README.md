@@ -122,11 +122,12 @@ without it. If `app -> data` is in use, `app/orders -> data` may only say the sa
 relies on the permissions that decide its link, for everyone who answers for it, and even if it goes
 round an entry point. A repeat doesn't make an `allow` spare.
 
-**You can delete all the unseen links together,** and no recorded call becomes forbidden. So a spare
-`allow` is left off the list if it couldn't go with the others. If only `app/orders` calls `data`,
-then `app -> data` is listed as unused, and `app/orders -> data` isn't listed. Of two that stand in
-only for each other, the one declared first is listed. A call that's already forbidden, such as a
-bypass, keeps nothing off the list, and so may lose its link.
+**You can delete all the unseen links together.** Everyone who answers for a recorded call keeps each
+link that was allowed, even if the call is forbidden, and against any baseline the same calls are
+new. So the spare allows are taken in the order first declared, and one is left off the list just if
+deleting it, with the unused ones and the spare ones listed so far, would take such a link. If only
+`app/orders` calls `data`, then `app -> data` is listed as unused, and `app/orders -> data` isn't
+listed.
 
 Moves are alternatives, and don't add up. Take one with
 `design.with_function_in(move.function, move.to)`, and check again.
@@ -238,11 +239,11 @@ src/promises.stet and proved.stet state them, in the terms that src/meaning.stet
 - **No permitted call goes round an entry point.** Each call that goes round one is in `bypasses`,
   and each that's there does go round those of the component that it's under. A bypass has that
   component's `entry_points` and at least one call, and its `count` is the sum of its calls'.
-- **Deleting all the unseen links changes no call's verdict.** They're exactly the `allow`s that no
-  call relies on, and those in `spare`. It may still put someone else at fault for a call that's
-  already forbidden, and a baseline then shows that call as new.
+- **Deleting all the unseen links takes no allowed link** from anyone who answers for a recorded
+  call. It changes no total, and against any baseline the same calls are new. The unseen links are
+  exactly the `allow`s that no call relies on, and those in `spare`.
 - **Each link in `spare` is spare.** A spare `allow` is left off the list only if deleting it, along
-  with the unseen links, would forbid a recorded call that isn't forbidden now.
+  with the unseen links, would take an allowed link from someone who answers for a recorded call.
 - **A move removes exactly as many violations as it states,** if nothing else in the design changes.
   It's from the function's own component to a declared one. If moving a function out of its
   component would help, its best move is suggested.

@@ -197,7 +197,7 @@ pub fn unseen_links_can_go(design: Design, trees: [CallTree], accepted: Baseline
   permissions = design.permissions.filter(permission => not before.unseen.has(permission))
   trimmed = Design { ..design, permissions }
   after = check(trimmed, trees, accepted)
-  proof no_verdict_changes(design, trimmed, before.unseen, all_calls(trees))
+  proof no_verdict_changes(design, trimmed, before.unseen, all_calls(trees), accepted)
   after.totals == before.totals and after.comparison?.new == before.comparison?.new
 }
 
@@ -224,6 +224,12 @@ pub proof fn unseen_links_take_no_link(
             }
           }
       }
+    }
+  }
+
+  if check(design, trees) returns report {
+    if trimmed.permissions == design.permissions.filter(p => not report.unseen.has(p)) {
+      no_verdict_changes(design, trimmed, report.unseen, all_calls(trees), accepted)
     }
   }
 }

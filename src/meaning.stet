@@ -276,13 +276,10 @@ pub spec fn is_unused(design: Design, calls: [Call], p: Permission) -> Bool {
 pub spec fn is_spare(design: Design, calls: [Call], p: Permission) -> Bool {
   p.effect is :allow
     and (any call in calls { relies_on(design, route_of(design, call), p) })
-    and every call in calls { not loses_link(design, route_of(design, call), [p]) }
+    and not takes_a_link(design, calls, [p])
 }
 
-// Whether deleting some permissions would take away the link of a call that isn't forbidden.
-pub spec fn forbids_more(design: Design, calls: [Call], deleted: [Permission]) -> Bool {
-  any call in calls {
-    route = route_of(design, call)
-    verdict_on(design, route) is not :forbidden and loses_link(design, route, deleted)
-  }
+// Whether deleting some permissions would take away the link of any call, even a forbidden one.
+pub spec fn takes_a_link(design: Design, calls: [Call], deleted: [Permission]) -> Bool {
+  any call in calls { loses_link(design, route_of(design, call), deleted) }
 }

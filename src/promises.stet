@@ -9,7 +9,7 @@ import ./lines { Section }
 import ./links { Bypass, Evidence, Link }
 import ./meaning {
   NamedRoute, count_new, count_with, is_fault_in, is_new, goes_round, home, is_moved,
-  is_unjudged_for, judgment, named_in, forbids_more, is_spare, is_unused, role, route_of,
+  is_unjudged_for, judgment, named_in, takes_a_link, is_spare, is_unused, role, route_of,
   verdict_on,
 }
 import ./report { Move, Report }
@@ -130,9 +130,9 @@ pub spec fn are_unseen(
     unseen.has(p) == (is_unused(design, calls, p) or spare.has(p))
   })
     and (every p in spare { is_spare(design, calls, p) })
-    and not forbids_more(design, calls, unseen)
+    and not takes_a_link(design, calls, unseen)
     and every p in design.permissions {
-      if is_spare(design, calls, p) { spare.has(p) or forbids_more(design, calls, unseen + [p]) }
+      if is_spare(design, calls, p) { spare.has(p) or takes_a_link(design, calls, unseen + [p]) }
     }
 }
 

@@ -15,8 +15,8 @@ import ./links {
   Bypass, Link, bypasses, is_behind, is_under, links_with, lists_bypasses, lists_lines,
 }
 import ./meaning {
-  NamedRoute, count_new, count_with, home, is_moved, is_unjudged_for, judgment, named_in,
-  loses_link, forbids_more, route_of, sources, verdict_on,
+  NamedRoute, count_new, count_with, home, is_moved, is_new, is_unjudged_for, judgment, named_in,
+  loses_link, takes_a_link, route_of, sources, verdict_on,
 }
 import ./moves {
   Relocation, are_best_moves, best_moves, gain, moved, moved_by_name, moving_follows,

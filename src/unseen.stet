@@ -7,8 +7,7 @@ import ./diagram { Diagram }
 import ./functions { ComponentId, Function, are_sources }
 import ./links { ends_of }
 import ./meaning {
-  NamedRoute, forbids_more, home, is_spare, is_unused, loses_link, relies_on, route_of, sources,
-  verdict_on,
+  NamedRoute, takes_a_link, home, is_spare, is_unused, loses_link, relies_on, route_of, sources,
 }
 import ./permissions {
   are_covering, decides, deciding, is_allowed, only_covering_matter, survives, survives_by_deciders,
@@ -16,19 +15,12 @@ import ./permissions {
 }
 import ./promises { are_unseen }
 import ./recording { Traffic, accounts_for, each_call_is_merged }
-import ./totals { charge, charges_by_name, is_violation }
 import ./trees { Call }
 
 pub data Unseen { links: List<Permission>, spare: List<Permission> }
 
 // A link that recorded calls take, for any of those who answer for them.
-pub type UsedLink {
-  from: Text,
-  to: Text,
-  covering: List<Permission>,
-  // Whether any of those calls isn't forbidden, and so would become forbidden without the link.
-  must_stay: Bool,
-}
+pub type UsedLink { from: Text, to: Text, covering: List<Permission> }
 
 // Both lists are in the order first declared.
 pub fn unseen_links(permissions: [Permission], used: [Frozen<UsedLink>]) -> Unseen {
@@ -62,7 +54,7 @@ pub fn unseen_links(permissions: [Permission], used: [Frozen<UsedLink>]) -> Unse
   prove needless.all_distinct(p => p)
   prove spare.all_distinct(p => p)
   prove can_be_added(spare, before)
-  add_spare(edit listed, spare, used.filter(link => link.must_stay))
+  add_spare(edit listed, spare, used)
   prove every p: Permission { spare.has(p) or listed.keys().has(p) == before.has(p) }
   prove every p in listed.keys() { needless.has(p) }
 
@@ -135,7 +127,7 @@ fn UsedLink.is_allowed_without(self, deleted: Set<Permission>) -> Bool {
 }
 
 // Returns the links that calls take and that are allowed, since no other relies on an allow. A
-// callback takes the link of each of its registrants, and a bypass still takes its link.
+// callback takes the link of each of its registrants, even if the call is forbidden.
 pub fn used_links(
   diagram: Diagram,
   functions: [Function],
@@ -144,13 +136,12 @@ pub fn used_links(
   claim are_used_in(result, diagram, functions, traffic)
 
   var used = List<Frozen<UsedLink>>()
-  for (from, to), must_stay in ends_seen(diagram, functions, traffic) {
+  for (from, to) in ends_seen(functions, traffic) {
     if diagram.allows(from, to) {
       used.push(Frozen.of(UsedLink {
         from: diagram.components[from].path,
         to: diagram.components[to].path,
         covering: diagram.covering(from, to),
-        must_stay,
       }))
     }
   }
@@ -158,28 +149,16 @@ pub fn used_links(
   used
 }
 
-// For each pair of components that calls go between, whether any of those calls isn't forbidden.
-fn ends_seen(
-  diagram: Diagram,
-  functions: [Function],
-  traffic: [Traffic],
-) -> Map<(ComponentId, ComponentId), Bool> {
+// Returns each pair of components that calls go between.
+fn ends_seen(functions: [Function], traffic: [Traffic]) -> Set<(ComponentId, ComponentId)> {
   claim every ends: (ComponentId, ComponentId) {
     result.has(ends) == any calls in traffic { joins(ends, functions, calls) }
   }
 
-  claim every ends: (ComponentId, ComponentId) {
-    (result.get(ends) == true) == any calls in traffic {
-      joins(ends, functions, calls) and not is_violation(diagram, functions, calls)
-    }
-  }
-
-  var seen = Map<(ComponentId, ComponentId), Bool>()
+  var seen = Set<(ComponentId, ComponentId)>()
   for calls in traffic {
-    must_stay = charge(diagram, functions, calls).verdict is not :forbidden
     for source in calls.sources {
-      ends = ends_of(functions[source], functions[calls.route.target]) else continue
-      seen[ends] = must_stay or seen.get(ends) == true
+      if ends_of(functions[source], functions[calls.route.target]) is some(ends) { seen.add(ends) }
     }
   }
 

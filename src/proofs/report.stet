@@ -209,22 +209,26 @@ proof fn unassigned_by_name(
   }
 }
 
-// Each call keeps its verdict if the unseen links are deleted.
+// If the unseen links are deleted, each call keeps its verdict, and is new just if it was.
 pub proof fn no_verdict_changes(
   design: Design,
   after: Design,
   unseen: [Permission],
   calls: [Call],
+  accepted: Baseline,
 ) {
-  require not forbids_more(design, calls, unseen), every p in unseen { p.effect is :allow }
+  require not takes_a_link(design, calls, unseen), every p in unseen { p.effect is :allow }
   require identical(after, Design { ..design, permissions: after.permissions })
   require every p: Permission {
     after.permissions.has(p) == (design.permissions.has(p) and not unseen.has(p))
   }
 
   claim every call in calls {
-    verdict_on(after, route_of(after, call)) == verdict_on(design, route_of(design, call))
+    is_new(after, accepted, route_of(after, call))
+      == is_new(design, accepted, route_of(design, call))
   }
+
+  claim count_new(after, accepted, calls) == count_new(design, accepted, calls)
 
   claim every verdict: Verdict {
     count_with(after, calls, verdict) == count_with(design, calls, verdict)
@@ -232,8 +236,11 @@ pub proof fn no_verdict_changes(
 
   prove every call in calls {
     verdict_on(after, route_of(after, call)) == verdict_on(design, route_of(design, call))
+      and is_new(after, accepted, route_of(after, call))
+        == is_new(design, accepted, route_of(design, call))
   } by {
-    route_keeps_verdict(design, after, unseen, route_of(design, call))
+    prove route_of(after, call) == route_of(design, call)
+    route_keeps_verdict(design, after, unseen, route_of(design, call), accepted)
   }
 }
 
@@ -242,6 +249,7 @@ proof fn route_keeps_verdict(
   after: Design,
   unseen: [Permission],
   route: NamedRoute,
+  accepted: Baseline,
 ) {
   require identical(after, Design { ..design, permissions: after.permissions })
   require every p in unseen { p.effect is :allow }
@@ -249,16 +257,16 @@ proof fn route_keeps_verdict(
     after.permissions.has(p) == (design.permissions.has(p) and not unseen.has(p))
   }
 
-  require verdict_on(design, route) is :forbidden or not loses_link(design, route, unseen)
+  require not loses_link(design, route, unseen)
 
   claim verdict_on(after, route) == verdict_on(design, route)
+  claim is_new(after, accepted, route) == is_new(design, accepted, route)
 
-  // Whoever was at fault still is, and anyone else keeps their verdict unless they lose their link.
+  prove sources(after, route) == sources(design, route)
+
+  // Nobody loses a link, and deleting allows gives nobody one.
   prove every source in sources(design, route) {
-    if judgment(design, source, route.target) is :forbidden
-        or not loses_link(design, route, unseen) {
-      judgment(after, source, route.target) == judgment(design, source, route.target)
-    }
+    judgment(after, source, route.target) == judgment(design, source, route.target)
   } by {
     if home(design, source) is some(from) and home(design, route.target) is some(to) {
       more_allow_more(after.permissions, design.permissions, from, to)

@@ -28,11 +28,7 @@ spec fn is_link_of(
   functions: [Function],
   traffic: [Traffic],
 ) -> Bool {
-  is_between(link, ends, diagram)
-    and (any calls in traffic { joins(ends, functions, calls) })
-    and link.must_stay == any calls in traffic {
-      joins(ends, functions, calls) and not is_violation(diagram, functions, calls)
-    }
+  is_between(link, ends, diagram) and any calls in traffic { joins(ends, functions, calls) }
 }
 
 spec fn is_open(ends: (ComponentId, ComponentId), diagram: Diagram) -> Bool {
@@ -69,21 +65,15 @@ spec fn takes(design: Design, route: NamedRoute, from: Text, to: Text) -> Bool {
 
 spec fn are_used(used: [Frozen<UsedLink>], design: Design, calls: [Call]) -> Bool {
   (every link in used {
-    is_sound(link.value, design.permissions) and any call in calls {
-      takes(design, route_of(design, call), link.from, link.to)
-        and (not link.must_stay or verdict_on(design, route_of(design, call)) is not :forbidden)
-    }
+    is_sound(link.value, design.permissions)
+      and any call in calls { takes(design, route_of(design, call), link.from, link.to) }
   })
     and every call in calls {
       every from: Text {
         every to: Text {
           if takes(design, route_of(design, call), from, to)
               and is_allowed(design.permissions, from, to) {
-            any link in used {
-              link.from == from
-                and link.to == to
-                and (link.must_stay or verdict_on(design, route_of(design, call)) is :forbidden)
-            }
+            any link in used { link.from == from and link.to == to }
           }
         }
       }
@@ -104,13 +94,6 @@ pub proof fn used_by_name(
   claim are_used(used, design, calls)
 
   each_call_is_merged(design, functions, traffic, calls)
-  prove every merged in traffic {
-    is_violation(diagram, functions, merged)
-      == (verdict_on(design, merged.route.named(functions)) is :forbidden)
-  } by {
-    charges_by_name(design, diagram, functions, merged)
-  }
-
   prove every merged in traffic {
     every from: Text {
       every to: Text {
@@ -266,7 +249,6 @@ spec fn are_unseen_among(
   permissions: [Permission],
   used: [Frozen<UsedLink>],
 ) -> Bool {
-  at_risk = used.filter(link => link.must_stay)
   (every p: Permission {
     found.links.has(p)
       == (found.spare.has(p)
@@ -275,10 +257,10 @@ spec fn are_unseen_among(
     and (every p in found.spare {
       p.effect is :allow and is_relied_on(p, used) and not is_needed(p, used)
     })
-    and all_survive(at_risk, found.links)
+    and all_survive(used, found.links)
     and every p in permissions {
       if p.effect is :allow and not is_needed(p, used) {
-        found.links.has(p) or not all_survive(at_risk, found.links + [p])
+        found.links.has(p) or not all_survive(used, found.links + [p])
       }
     }
 }
@@ -291,9 +273,7 @@ proof fn lists_enough(
   permissions: [Permission],
   used: [Frozen<UsedLink>],
 ) {
-  spec at_risk = used.filter(link => link.must_stay)
-
-  require are_allowed(used), has_all_that_can_go(listed, unused, spare, at_risk)
+  require are_allowed(used), has_all_that_can_go(listed, unused, spare, used)
   require every p: Permission {
     is_allow = permissions.has(p) and p.effect is :allow
     unused.has(p) == (is_allow and not is_relied_on(p, used))
@@ -306,10 +286,10 @@ proof fn lists_enough(
 
   claim are_unseen_among(found, permissions, used)
 
-  unused_can_go(at_risk, unused)
-  deleting_less(at_risk, found.links, listed)
-  prove every p in spare { listed.has(p) or not all_survive(at_risk, found.links + [p]) } by {
-    deleting_less(at_risk, listed + [p], found.links + [p])
+  unused_can_go(used, unused)
+  deleting_less(used, found.links, listed)
+  prove every p in spare { listed.has(p) or not all_survive(used, found.links + [p]) } by {
+    deleting_less(used, listed + [p], found.links + [p])
   }
 }
 
@@ -340,8 +320,7 @@ pub proof fn unseen_by_name(
 
   losses_by_name(found.links, used, design, calls)
   prove every p in design.permissions {
-    forbids_more(design, calls, found.links + [p])
-      != all_survive(used.filter(link => link.must_stay), found.links + [p])
+    takes_a_link(design, calls, found.links + [p]) != all_survive(used, found.links + [p])
   } by {
     losses_by_name(found.links + [p], used, design, calls)
   }
@@ -363,7 +342,7 @@ proof fn relies_by_name(p: Permission, used: [Frozen<UsedLink>], design: Design,
 proof fn needs_by_name(p: Permission, used: [Frozen<UsedLink>], design: Design, calls: [Call]) {
   require are_used(used, design, calls), p.effect is :allow
 
-  claim is_needed(p, used) == any call in calls { loses_link(design, route_of(design, call), [p]) }
+  claim is_needed(p, used) == takes_a_link(design, calls, [p])
 
   losses_by_name([p], used, design, calls)
   prove every link in used {
@@ -385,10 +364,7 @@ proof fn losses_by_name(
 ) {
   require are_used(used, design, calls)
 
-  claim all_survive(used, deleted)
-    != any call in calls { loses_link(design, route_of(design, call), deleted) }
-  claim all_survive(used.filter(link => link.must_stay), deleted)
-    != forbids_more(design, calls, deleted)
+  claim all_survive(used, deleted) != takes_a_link(design, calls, deleted)
 
   prove every link in used {
     survives(link.covering, deleted, link.from, link.to)

@@ -1,0 +1,35 @@
+#!/bin/sh
+# Checks that some ways to write a large design cost about what a plain one does. stet counts the
+# work and the memory, so the result doesn't depend on how fast or busy the machine is.
+
+status=0
+
+# Prints the work and the most bytes held, for a line that's run in tests/FILE.tests.
+cost() {
+  stet eval "tests/$1.tests" --for 5m --cost "$2" |
+    sed -n 's/.*cost: \([0-9]*\) units of work, and \([0-9]*\) bytes.*/\1 \2/p'
+}
+
+# Sets the line that the next ones are compared with.
+plain() {
+  file=$1 plain=$2
+  set -- $(cost "$file" "$plain")
+  plain_work=$1 plain_bytes=$2
+}
+
+# A line may take these percentages of the plain one's work and memory.
+within() {
+  set -- "$@" $(cost "$file" "$3")
+  if [ -z "$5" ] || [ -z "$plain_bytes" ]; then
+    echo "$3: it couldn't be measured"
+    status=1
+  elif [ $((100 * $4)) -gt $(($1 * plain_work)) ] || [ $((100 * $5)) -gt $(($2 * plain_bytes)) ]; then
+    echo "$3: $((100 * $4 / plain_work))% of the work and $((100 * $5 / plain_bytes))% of the memory of $plain"
+    status=1
+  fi
+}
+
+plain ring 'plain_ring(500)'
+within 150 125 'idle_pool(500)'
+within 150 125 'busy_pool(500)'
+exit $status

@@ -1,0 +1,45 @@
+// A ring of components with 200 functions each, and other ways to write its design, which
+// test/budgets.sh measures.
+
+import archcheck {
+  CallTree, Design, Report, Totals, allow, assign, call, callback, check, component, helper,
+}
+
+fn ring(count: Int) -> Design {
+  Design {
+    components: List.filled_by(count, at => component("m{at}")),
+    rules: [helper("util.*")] + List.filled_by(count, at => assign("m{at}.*", "m{at}")),
+    permissions: List.filled_by(count, at => allow("m{at}", "m{(at + 1) % count}")),
+  }
+}
+
+// Each function calls the one of the same name in the next component.
+fn round_the_ring(count: Int) -> List<CallTree> {
+  List.filled_by(200 * count, at => {
+    (from, function) = (at / 200, at % 200)
+    call("m{from}.f{function}", [call("m{(from + 1) % count}.f{function}")])
+  })
+}
+
+fn plain_ring(count: Int) -> Totals { check(ring(count), round_the_ring(count)).totals }
+
+// 300 functions hand work of any name to a pool.
+fn with_pool(count: Int, jobs: [CallTree]) -> Report {
+  callbacks = List.filled_by(300, at => callback("*", "m{at % count}.submit{at}", "util.pool"))
+  check(Design { ..ring(count), callbacks }, round_the_ring(count) + jobs)
+}
+
+const job = call("m0.submit0", [call("util.pool", [call("m1.job")])])
+
+fn idle_pool(count: Int) -> Totals { with_pool(count, []).totals }
+
+fn busy_pool(count: Int) -> Totals { with_pool(count, [job]).totals }
+
+test "a pool's registrants answer only for the calls that go through it" {
+  expect idle_pool(5) == Totals { permitted: 1000 }
+
+  report = with_pool(5, [job])
+  expect report.totals == Totals { internal: 1, permitted: 1000, forbidden: 1 }
+  expect report.forbidden.flat_map(link => link.calls.map(seen => (seen.caller, seen.target)))
+    == [("m2.submit2", "m1.job")]
+}

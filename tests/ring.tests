@@ -35,6 +35,36 @@ fn idle_pool(count: Int) -> Totals { with_pool(count, []).totals }
 
 fn busy_pool(count: Int) -> Totals { with_pool(count, [job]).totals }
 
+// Each of these is spelled differently, and matches every function of the ring.
+fn nth_wide_pattern(at: Int) -> Text {
+  "*".repeat(at / 50) + "m" + "*".repeat(1 + at / 10 % 5) + "." + "*".repeat(1 + at % 10)
+}
+
+fn unlike_patterns(count: Int) -> Totals {
+  registered(count, List.filled_by(300, at => (nth_wide_pattern(at), "util.pool")))
+}
+
+fn unlike_dispatchers(count: Int) -> Totals {
+  registered(count, List.filled_by(300, at => ("*", "util.pool{at}")))
+}
+
+fn wide_dispatchers(count: Int) -> Totals {
+  registered(count, List.filled_by(300, at => ("m1.job", nth_wide_pattern(at))))
+}
+
+// Some functions have a registration of their own too, so that few have just the same ones.
+fn wide_and_narrow(count: Int) -> Totals {
+  registered(count, List.filled_by(300 + 10 * count, at => {
+    if at < 10 * count { ("m{at / 10}.f{at % 10}", "util.emit") } else { ("*", "util.pool") }
+  }))
+}
+
+// Checks the ring and one job, with a registration for each pattern and its `called_by`.
+fn registered(count: Int, patterns: [(Text, Text)]) -> Totals {
+  callbacks = patterns.map(((pattern, called_by)) => callback(pattern, "m0.submit0", called_by))
+  check(Design { ..ring(count), callbacks }, round_the_ring(count) + [job]).totals
+}
+
 test "a pool's registrants answer only for the calls that go through it" {
   expect idle_pool(5) == Totals { permitted: 1000 }
 

@@ -1,4 +1,5 @@
 import ../archcheck { allow, assign, component, helper }
+import ./functions { FunctionTable }
 
 const shop = Design {
   components: [
@@ -16,15 +17,17 @@ const shop = Design {
   permissions: [allow("ui", "shop"), allow("shop", "shop/db")],
 }
 
+fn function(name: Str) -> Function { FunctionTable(shop).look_up(name) }
+
 fn verdict(caller: Str, target: Str) -> Verdict {
-  Diagram(shop).judge(Function(shop, caller), Function(shop, target))
+  Diagram(shop).judge(function(caller), function(target))
 }
 
 test "the first rule that matches a function places it" {
-  expect Function(shop, "db.show").home == 0
-  expect Function(shop, "db.shown").home == 2
-  expect Function(shop, "db.retry") is Function { is_helper: true, home: none, .. }
-  expect Function(shop, "my.db.show") is Function { is_helper: false, home: none, .. }
+  expect function("db.show").home == 0
+  expect function("db.shown").home == 2
+  expect function("db.retry") is Function { is_helper: true, home: none, .. }
+  expect function("my.db.show") is Function { is_helper: false, home: none, .. }
 }
 
 test "only a call within one component is internal" {

@@ -3,6 +3,7 @@
 import ./design { Callback, Design }
 import ./meaning { callbacks_to, is_entry_point, matches }
 import ./patterns { is_match }
+import ./registrations { Registrations, filter_twice, is_fired }
 import ./routes { Route }
 
 // A position in the design's list of components.
@@ -18,10 +19,10 @@ pub data Function {
   home: ComponentId?,
   // Every component whose entry points match the name, since a move may take the function there.
   entry_of: List<ComponentId>,
-  // The registrations that make this function a callback.
-  callbacks: List<Callback>,
-  // Their `called_by` patterns, so that recording a call needn't read every registration.
-  called_by: Set<Text>,
+  // The registrations that make this function a callback, which only the proofs keep.
+  callbacks: ProofOnly<List<Callback>>,
+  // Their patterns, each once.
+  registered_as: Frozen<List<Text>>,
   // For a helper, each `called_by` pattern that matches it.
   dispatches: List<Text>,
 } where not is_helper or home is none
@@ -37,13 +38,13 @@ pub spec fn Function.follows(self, design: Design) -> Bool {
 
 // The same, for the registrations that it's a callback of or a dispatcher for.
 pub spec fn Function.follows_callbacks(self, design: Design) -> Bool {
-  @callbacks == callbacks_to(design, @name)
-    and (every callback in @callbacks { @called_by.has(callback.called_by) })
-    and every callback in design.callbacks {
-      if @is_helper {
+  @callbacks == callbacks_to(design, @name) and every callback in design.callbacks {
+    @registered_as.value.has(callback.pattern)
+        == (not @is_helper and matches(callback.pattern, @name))
+      and if @is_helper {
         @dispatches.has(callback.called_by) == matches(callback.called_by, @name)
       }
-    }
+  }
 }
 
 pub spec fn Function.is_in(self, design: Design, path: Text?) -> Bool {
@@ -51,11 +52,63 @@ pub spec fn Function.is_in(self, design: Design, path: Text?) -> Bool {
   design.components.get(id) is some(component) and path == component.path
 }
 
-// The design has to be valid.
-pub fn Function.new(design: Design, name: Str) -> Function {
-  claim result.name == name and result.follows(design)
-  claim result.follows_callbacks(design)
+// Matches each name against the design's patterns once, however often it's called.
+pub type FunctionTable {
+  pub readonly design: Design,
+  pub readonly registrations: Registrations,
+  ids: Map<Text, FunctionId> = Map(),
+  pub readonly functions: List<Function> = [],
+  // The functions that match the same registrations share one `registered_as`.
+  pattern_lists: Set<Frozen<List<Text>>> = Set(),
+}
+  claim @registrations.callbacks == @design.callbacks
+  claim every function in @functions { function.follows(@design) }
+  claim every function in @functions { function.follows_callbacks(@design) }
+  claim every id, function in @functions { @ids.get(function.name) == id }
+  claim every name, id in @ids { id < @functions.size and @functions[id].name == name }
 
+// The design has to be valid.
+pub fn FunctionTable.new(design: Design) -> FunctionTable {
+  claim identical(result.design, design)
+
+  var table = FunctionTable { design, registrations: Registrations(design.callbacks) }
+
+  // A registrant answers for its callbacks even if it ran before the recording began.
+  for callback in design.callbacks { _ = table.id_of(callback.registered_by) }
+  table
+}
+
+pub fn FunctionTable.id_of(edit self, name: Str) -> FunctionId {
+  claim result < @functions.size and @functions[result].name == name
+  claim identical(@design, old @design) and (old @functions).is_prefix_of(@functions)
+
+  if @ids.get(name) is some(known) { return known }
+
+  var function = @look_up(name)
+  function.registered_as = shared_copy(edit @pattern_lists, function.registered_as)
+  id = @functions.size
+  @ids[name] = id
+  @functions.push(function)
+  id
+}
+
+fn shared_copy(
+  edit lists: Set<Frozen<List<Text>>>,
+  list: Frozen<List<Text>>,
+) -> Frozen<List<Text>> {
+  claim result.value == list.value
+
+  if lists.position(list) is some(at) { return lists.key_at(at) }
+  lists.add(list)
+  list
+}
+
+// Returns what the design says about a name, without adding it to the table.
+pub fn FunctionTable.look_up(self, name: Str) -> Function {
+  claim result.name == name and result.follows(@design)
+  claim result.follows_callbacks(@design)
+
+  design = @design
   role = design.role_of(name)
   var home: ComponentId? = none
   if role is some(:member(path)) {
@@ -74,64 +127,16 @@ pub fn Function.new(design: Design, name: Str) -> Function {
   }
 
   is_helper = role is some(:helper)
-  callbacks = if is_helper {
-    []
-  } else {
-    design.callbacks.filter(callback => is_match(callback.pattern, name))
-  }
-
+  patterns = if is_helper { [] } else { @registrations.patterns_for(name) }
   Function {
     name,
     is_helper,
     home,
     entry_of,
-    callbacks,
-    called_by: Set.of(callbacks.map(callback => callback.called_by)),
-    dispatches: if is_helper { patterns_matching(design.callbacks, name) } else { [] },
+    callbacks: proof_only(design.callbacks.filter(callback => patterns.has(callback.pattern))),
+    registered_as: Frozen.of(patterns),
+    dispatches: if is_helper { @registrations.dispatched_by(name) } else { [] },
   }
-}
-
-// Returns each `called_by` pattern that matches a name, once.
-fn patterns_matching(callbacks: [Callback], name: Str) -> List<Text> {
-  claim every callback in callbacks {
-    result.has(callback.called_by) == matches(callback.called_by, name)
-  }
-
-  patterns = callbacks.map(callback => callback.called_by)
-  Set.of(patterns.filter(pattern => is_match(pattern, name))).keys()
-}
-
-// Matches each name against the design's patterns once, however often it's called.
-pub type FunctionTable {
-  pub readonly design: Design,
-  ids: Map<Text, FunctionId> = Map(),
-  pub readonly functions: List<Function> = [],
-}
-  claim every function in @functions { function.follows(@design) }
-  claim every function in @functions { function.follows_callbacks(@design) }
-  claim every id, function in @functions { @ids.get(function.name) == id }
-  claim every name, id in @ids { id < @functions.size and @functions[id].name == name }
-
-pub fn FunctionTable.new(design: Design) -> FunctionTable {
-  claim identical(result.design, design)
-
-  var table = FunctionTable { design }
-
-  // A registrant answers for its callbacks even if it ran before the recording began.
-  for callback in design.callbacks { _ = table.id_of(callback.registered_by) }
-  table
-}
-
-pub fn FunctionTable.id_of(edit self, name: Str) -> FunctionId {
-  claim result < @functions.size and @functions[result].name == name
-  claim identical(@design, old @design) and (old @functions).is_prefix_of(@functions)
-
-  if @ids.get(name) is some(known) { return known }
-
-  id = @functions.size
-  @ids[name] = id
-  @functions.push(Function(@design, name))
-  id
 }
 
 // Returns the functions that answer for a call: its caller, unless that only dispatched it, and
@@ -140,10 +145,8 @@ pub fn FunctionTable.sources_of(self, route: Route) -> List<FunctionId> {
   claim if route.is_among(@functions) { are_sources(result, @design, @functions, route) }
 
   caller = @functions[route.caller]
-  fired = @functions[route.target].callbacks.filter(callback => {
-    route.dispatchers.has(callback.called_by) or is_dispatcher(caller, callback)
-  })
-
+  patterns = @functions[route.target].registered_as.value
+  fired = @registrations.fired(patterns, caller.name, route.dispatchers)
   is_excused = fired.any(callback => caller.is_helper or is_dispatcher(caller, callback))
 
   var sources: List<FunctionId> = if is_excused { [] } else { [route.caller] }
@@ -155,6 +158,22 @@ pub fn FunctionTable.sources_of(self, route: Route) -> List<FunctionId> {
     registered = @functions[route.target].callbacks
     prove every callback in registered {
       named.relayed.has(callback) == route.dispatchers.has(callback.called_by)
+    }
+
+    prove every callback in @design.callbacks {
+      is_fired(callback, patterns, caller.name, route.dispatchers)
+        == (not meaning.is_helper(@design, named.target)
+          and matches(callback.pattern, named.target)
+          and (matches(callback.called_by, named.caller) or named.relayed.has(callback)))
+    }
+
+    if not meaning.is_helper(@design, named.target) {
+      filter_twice(
+        @design.callbacks,
+        callback => matches(callback.pattern, named.target),
+        callback => matches(callback.called_by, named.caller) or named.relayed.has(callback),
+        callback => is_fired(callback, patterns, caller.name, route.dispatchers),
+      )
     }
 
     prove fired == callbacks_to(@design, named.target)

@@ -1,4 +1,5 @@
 import ../archcheck { assign, component }
+import ./functions { FunctionTable }
 import ./routes { Route }
 
 const gated = Design {
@@ -7,7 +8,8 @@ const gated = Design {
 }
 
 test "calls that are listed under the same source share a line, whoever else answers for them" {
-  functions = ["db.emit", "db.lock", "ui.start", "ui.stop"].map(name => Function(gated, name))
+  table = FunctionTable(gated)
+  functions = ["db.emit", "db.lock", "ui.start", "ui.stop"].map(name => table.look_up(name))
   route = Route { caller: 0, target: 1 }
   traffic = [
     Traffic { route, count: 1, sources: [0] },

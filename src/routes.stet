@@ -26,7 +26,9 @@ pub spec fn Route.named(self, functions: [Function]) -> NamedRoute {
     caller: name_at(functions, @caller),
     helper: if @helper is some(id) { name_at(functions, id) } else { none },
     target: name_at(functions, @target),
-    relayed: if functions.get(@target) is some(target) {
+    // A proof's list may be of any size, and a route's may not.
+    relayed: if functions.get(@target) is some(target)
+        and target.callbacks.size <= Size.max_items() {
       target.callbacks.filter(callback => @dispatchers.has(callback.called_by))
     } else {
       []
@@ -79,7 +81,9 @@ pub fn routes_of(frames: [Frame], ids: [FunctionId], table: FunctionTable) -> Li
     }
 
     target = table.functions[ids[at]]
-    dispatchers = passed[parent].value.filter(pattern => target.called_by.has(pattern))
+    dispatchers = passed[parent].value.filter(called_by => {
+      table.registrations.has(target.registered_as.value, called_by)
+    })
 
     proof if is_numbered {
       relays_agree(table.design, frames[at].call(), target, passed[parent].value, dispatchers)
@@ -147,8 +151,8 @@ proof fn relays_agree(design: Design, call: Call, target: Function, passed: [Tex
     passed.has(callback.called_by) == passes(design, call, callback.called_by)
   }
 
-  require every pattern: Text {
-    kept.has(pattern) == (passed.has(pattern) and target.called_by.has(pattern))
+  require every callback in target.callbacks {
+    kept.has(callback.called_by) == passed.has(callback.called_by)
   }
 
   claim target.callbacks.filter(callback => kept.has(callback.called_by))

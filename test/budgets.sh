@@ -21,7 +21,7 @@ plain() {
 within() {
   set -- "$@" $(cost "$file" "$3")
   if [ -z "$5" ] || [ -z "$plain_bytes" ]; then
-    echo "$3: it couldn't be measured"
+    echo "$3: stet gave no cost, as when a line fails or runs too long"
     status=1
   elif [ $((100 * $4)) -gt $(($1 * plain_work)) ] || [ $((100 * $5)) -gt $(($2 * plain_bytes)) ]; then
     echo "$3: $((100 * $4 / plain_work))% of the work and $((100 * $5 / plain_bytes))% of the memory of $plain"
@@ -32,6 +32,10 @@ within() {
 plain ring 'plain_ring(500)'
 within 150 125 'idle_pool(500)'
 within 150 125 'busy_pool(500)'
+within 100 175 'exact_rules(500)'
+
+plain ring 'wildcard_entry_points(500)'
+within 100 125 'exact_entry_points(500)'
 
 # Registrations that apply to few calls take no memory for each function, however they're written.
 plain ring 'plain_ring(100)'

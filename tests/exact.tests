@@ -75,3 +75,16 @@ test "a name that's made exact may be a helper, a callback or a dispatcher" {
   totals = check(design, [call("ui.{caller}", [call("db.{target}")])]).totals
   expect totals.permitted == if caller == pattern and target == pattern { 1 } else { 0 }
 }
+
+test "the first rule that matches decides, whether it's exact or not" {
+  rules = [
+    helper("util.*"),
+    assign("ui.a", "db"),
+    assign("ui.*", "ui"),
+    assign("ui.b", "orders"),
+    assign("ui.a", "orders"),
+  ]
+
+  report = check(Design { ..flat_design([]), rules }, [call("ui.b", [call("ui.a")])])
+  expect report.forbidden.map(link => (link.from, link.to)) == [("ui", "db")]
+}

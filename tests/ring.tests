@@ -65,6 +65,36 @@ fn registered(count: Int, patterns: [(Text, Text)]) -> Totals {
   check(Design { ..ring(count), callbacks }, round_the_ring(count) + [job]).totals
 }
 
+fn with_entry_points(count: Int, endings: [Text]) -> Totals {
+  var design = ring(count)
+  for edit entered in design.components {
+    entered.entry_points = endings.map(ending => "{entered.path}.{ending}")
+  }
+
+  check(design, round_the_ring(count)).totals
+}
+
+// These two admit the same functions, which are half of each component's.
+fn wildcard_entry_points(count: Int) -> Totals { with_entry_points(count, ["f?", "f??"]) }
+
+fn exact_entry_points(count: Int) -> Totals {
+  with_entry_points(count, List.filled_by(100, at => "f{at}"))
+}
+
+// Each function has a rule of its own, as a linker's map would give them.
+fn linked_ring(count: Int) -> Design {
+  rules = List.filled_by(200 * count, at => assign("m{at / 200}.f{at % 200}", "m{at / 200}"))
+  Design { ..ring(count), rules: [helper("util.*")] + rules }
+}
+
+fn exact_rules(count: Int) -> Totals { check(linked_ring(count), round_the_ring(count)).totals }
+
+test "entry points and rules may be listed by their exact names" {
+  expect exact_entry_points(5) == Totals { permitted: 500, forbidden: 500 }
+  expect wildcard_entry_points(5) == exact_entry_points(5)
+  expect exact_rules(5) == Totals { permitted: 1000 }
+}
+
 test "a pool's registrants answer only for the calls that go through it" {
   expect idle_pool(5) == Totals { permitted: 1000 }
 

@@ -39,8 +39,8 @@ within 100 125 'exact_entry_points(500)'
 
 # Registrations that apply to few calls take no memory for each function, however they're written.
 plain ring 'plain_ring(100)'
-within 1500 125 'unlike_dispatchers(100)'
+within 150 125 'unlike_dispatchers(100)'
 within 150 125 'wide_dispatchers(100)'
-within 1500 125 'wide_and_narrow(100)'
+within 150 125 'wide_and_narrow(100)'
 within 5000 125 'unlike_patterns(100)'  # Each name is matched against each of those patterns.
 exit $status

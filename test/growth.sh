@@ -25,7 +25,9 @@ grows deep_dispatchers 2000 2
 grows busy_dispatcher 2000 2
 grows one_busy_caller 2000 2  # distinct calls
 grows one_busy_target 2000 2
-grows chained_layers 200 4    # functions times patterns, and the square of the components
+grows exact_names 1000 2      # patterns that have no wildcard
+grows exact_dispatchers 1000 2
+grows chained_layers 200 4    # functions times wildcards, and the square of the components
 grows own_handlers 200 4
 grows shared_handlers 60 4    # distinct calls times their registrants
 grows dense_links 40 8        # distinct calls, and permissions, times components

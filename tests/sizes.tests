@@ -2,7 +2,7 @@
 
 import archcheck {
   Baseline, CallTree, Design, Entry, take_baseline, Totals, allow, assign, call, callback, check,
-  component, helper,
+  component, exact, helper,
 }
 
 fn layers(count: Int) -> Design {
@@ -145,6 +145,38 @@ fn registrants_at_fault(count: Int) -> Int {
   design.callbacks = List.filled_by(count, at => callback("*.on_*", "layer0.f{at}", "bus"))
   own = List.filled_by(count, at => call("layer0.f{at}", [call("layer2.f")]))
   half_accepted(design, own + [call("bus", List.filled_by(count, at => call("layer1.on_{at}")))])
+}
+
+// A name that has to be escaped, and isn't ASCII.
+fn pasted(kind: Str, at: Int) -> Text { "(*{kind}).é?\\{at}" }
+
+// Every pattern is an exact name, in each place where one can go. Each handler is an entry point,
+// and is run by a helper of its own.
+fn exact_names(count: Int) -> Int {
+  var design = Design { components: [component("ui"), component("db")], rules: [] }
+  var trees = List<CallTree>()
+  for at in 0..count {
+    (start, emit, handler) = (pasted("start", at), pasted("emit", at), pasted("handler", at))
+    design.rules += [assign(exact(start), "ui"), helper(exact(emit)), assign(exact(handler), "db")]
+    design.components[1].entry_points.push(exact(handler))
+    design.callbacks.push(callback(exact(handler), start, exact(emit)))
+    trees.push(call(start, [call(emit, [call(handler)])]))
+  }
+
+  half_accepted(design, trees)
+}
+
+// Each of many dispatchers, which aren't helpers, may run work of any name.
+fn exact_dispatchers(count: Int) -> Totals {
+  var design = layers(4)
+  design.callbacks =
+    List.filled_by(count, at => callback("*", "layer0.f", exact(pasted("bus", at))))
+  check(design, List.filled_by(count, at => call(pasted("bus", at), [call("layer1.f{at}")]))).totals
+}
+
+test "thousands of patterns may be exact names" {
+  expect exact_names(2000) == 1000
+  expect exact_dispatchers(2000) == Totals { forbidden: 2000 }
 }
 
 test "each of 20,000 helpers in a chain may dispatch a callback" {

@@ -1,6 +1,7 @@
 // The intended architecture, as the user writes it.
 
 import ./meaning { is_moved, role }
+import ./pattern_index { PatternIndex }
 import ./patterns { includes, is_match, literal, only_match, overlap }
 
 // A component's path says where it's nested: "shop/orders" is a part of "shop".
@@ -40,6 +41,22 @@ pub fn Design.role_of(self, function: Str) -> Role? {
   claim result == role(self, function)
 
   @rules.first_where(rule => is_match(rule.pattern, function))?.role
+}
+
+// Finds the roles of many functions, without trying each exact rule on each.
+pub type Roles { pub readonly rules: List<Rule>, index: PatternIndex }
+  claim @index.patterns == @rules.map(rule => rule.pattern)
+
+pub fn Roles.new(rules: [Rule]) -> Roles {
+  claim result.rules == rules
+
+  Roles { rules, index: PatternIndex(rules.map(rule => rule.pattern)) }
+}
+
+pub fn Roles.of(self, function: Str) -> Role? {
+  claim every design: Design { design.rules != @rules or result == role(design, function) }
+
+  @rules[try @index.first_match(function)].role
 }
 
 // Returns this design with one function in another component, and every other where it was.
@@ -98,12 +115,13 @@ pub fn Design.validate(self) fails DesignError {
     if effects.get_or_insert((from, to), effect) != effect { fail :contradiction(from, to) }
   }
 
-  for callback in @callbacks { @check_callback(callback) }
+  roles = Roles(@rules)
+  for callback in @callbacks { roles.check_callback(callback) }
 }
 
-fn Design.check_callback(self, callback: Callback) fails DesignError {
+fn Roles.check_callback(self, callback: Callback) fails DesignError {
   // Otherwise a misspelled name would turn forbidden calls into unassigned ones.
-  if @role_of(callback.registered_by) is not some(:member(_)) {
+  if @of(callback.registered_by) is not some(:member(_)) {
     fail :unassigned_registrant(callback.registered_by)
   }
 
@@ -114,11 +132,13 @@ fn Design.check_callback(self, callback: Callback) fails DesignError {
 }
 
 // Whether one `helper` rule covers a pattern, and no `assign` before it takes any of its names.
-fn Design.names_only_helpers(self, pattern: Str) -> Bool {
-  if only_match(pattern) is some(name) { return @role_of(name) is some(:helper) }
+fn Roles.names_only_helpers(self, pattern: Str) -> Bool {
+  if only_match(pattern) is some(name) { return @of(name) is some(:helper) }
 
-  at = @rules.find_where(rule => rule.role is :helper and includes(rule.pattern, pattern))
-    else return false
+  // Only a wildcard can cover a wildcard.
+  at = @index.wildcards.first_where(
+    at => @rules[at].role is :helper and includes(@rules[at].pattern, pattern)
+  ) else return false
   @rules[..at].all(rule => rule.role is :helper or not overlap(rule.pattern, pattern))
 }
 

@@ -1,6 +1,7 @@
 // The functions that have been seen, and what the design says about each.
 
-import ./design { Callback, Design }
+import ./design { Callback, Design, Roles }
+import ./entry_points { EntryPoints }
 import ./meaning { callbacks_to, is_entry_point, matches }
 import ./patterns { is_match }
 import ./registrations { Registrations, filter_twice, is_fired }
@@ -55,12 +56,15 @@ pub spec fn Function.is_in(self, design: Design, path: Text?) -> Bool {
 // Matches each name against the design's patterns once, however often it's called.
 pub type FunctionTable {
   pub readonly design: Design,
+  roles: Roles,
+  entry_points: EntryPoints,
   pub readonly registrations: Registrations,
   ids: Map<Text, FunctionId> = Map(),
   pub readonly functions: List<Function> = [],
   // The functions that match the same registrations share one `registered_as`.
   pattern_lists: Set<Frozen<List<Text>>> = Set(),
 }
+  claim @roles.rules == @design.rules and @entry_points.components == @design.components
   claim @registrations.callbacks == @design.callbacks
   claim every function in @functions { function.follows(@design) }
   claim every function in @functions { function.follows_callbacks(@design) }
@@ -71,7 +75,12 @@ pub type FunctionTable {
 pub fn FunctionTable.new(design: Design) -> FunctionTable {
   claim identical(result.design, design)
 
-  var table = FunctionTable { design, registrations: Registrations(design.callbacks) }
+  var table = FunctionTable {
+    design,
+    roles: Roles(design.rules),
+    entry_points: EntryPoints(design.components),
+    registrations: Registrations(design.callbacks),
+  }
 
   // A registrant answers for its callbacks even if it ran before the recording began.
   for callback in design.callbacks { _ = table.id_of(callback.registered_by) }
@@ -109,21 +118,11 @@ pub fn FunctionTable.look_up(self, name: Str) -> Function {
   claim result.follows_callbacks(@design)
 
   design = @design
-  role = design.role_of(name)
+  role = @roles.of(name)
   var home: ComponentId? = none
   if role is some(:member(path)) {
     home = design.components.find_where(component => component.path == path)
       else panic("a valid design declares each rule's component")
-  }
-
-  var entry_of = List<ComponentId>()
-  for id, component in design.components {
-    invariant every done in entry_of { done < id }
-    invariant every done in 0..id {
-      entry_of.has(done) == is_entry_point(design.components[done], name)
-    }
-
-    if component.entry_points.any(entry => is_match(entry, name)) { entry_of.push(id) }
   }
 
   is_helper = role is some(:helper)
@@ -132,7 +131,7 @@ pub fn FunctionTable.look_up(self, name: Str) -> Function {
     name,
     is_helper,
     home,
-    entry_of,
+    entry_of: @entry_points.entered_by(name),
     callbacks: proof_only(design.callbacks.filter(callback => patterns.has(callback.pattern))),
     registered_as: Frozen.of(patterns),
     dispatches: if is_helper { @registrations.dispatched_by(name) } else { [] },

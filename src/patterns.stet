@@ -63,6 +63,8 @@ pub fn only_match(pattern: Str) -> Text? {
 
 // Whether some name matches both patterns.
 pub fn overlap(first: Str, second: Str) -> Bool {
+  if only_match(first) is some(name) { return is_match(second, name) }
+
   (a, b) = (pieces_of(first), pieces_of(second))
   lines_up(a.size, b.size, (i, j) => {
     if a.get(i) is some(:any_text) or b.get(j) is some(:any_text) {

@@ -5,17 +5,25 @@ part proofs/registrations
 
 import ./design { Callback }
 import ./meaning { matches }
-import ./patterns { is_match }
+import ./pattern_index { PatternIndex }
 
 pub type Registrations {
   pub readonly callbacks: List<Callback>,
   // Their positions, by `pattern` and then by `called_by`.
   positions: Map<Text, Map<Text, List<Size>>>,
-  // Each `called_by`, once.
-  dispatchers: List<Text>,
+  // Each `pattern` once, and each `called_by` once.
+  patterns: PatternIndex,
+  dispatchers: PatternIndex,
+  // For each `pattern`, the `called_by` patterns that it's registered with.
+  dispatchers_of: Map<Text, PatternIndex>,
 }
   claim are_filed(@positions, @callbacks)
-  claim every callback in @callbacks { @dispatchers.has(callback.called_by) }
+  claim every callback in @callbacks {
+    @patterns.patterns.has(callback.pattern)
+      and @dispatchers.patterns.has(callback.called_by)
+      and @dispatchers_of.get(callback.pattern) is some(index)
+      and index.patterns.has(callback.called_by)
+  }
 
 pub fn Registrations.new(callbacks: [Callback]) -> Registrations {
   claim result.callbacks == callbacks
@@ -27,8 +35,18 @@ pub fn Registrations.new(callbacks: [Callback]) -> Registrations {
     positions.get_or_insert(callback.pattern, Map()).get_or_insert(callback.called_by, []).push(at)
   }
 
-  dispatchers = Set.of(callbacks.map(callback => callback.called_by)).into_list()
-  Registrations { callbacks, positions, dispatchers }
+  var dispatchers_of = Map<Text, PatternIndex>()
+  for pattern, group in positions {
+    invariant every done, indexed in positions {
+      _rest.has(done) or dispatchers_of.get(done)?.patterns == indexed.keys()
+    }
+
+    dispatchers_of[pattern] = PatternIndex(group.keys())
+  }
+
+  patterns = PatternIndex(positions.keys())
+  dispatchers = PatternIndex(Set.of(callbacks.map(callback => callback.called_by)).into_list())
+  Registrations { callbacks, positions, patterns, dispatchers, dispatchers_of }
 }
 
 // Returns each `pattern` that matches a name, once.
@@ -37,7 +55,7 @@ pub fn Registrations.patterns_for(self, name: Str) -> List<Text> {
     result.has(callback.pattern) == matches(callback.pattern, name)
   }
 
-  @positions.filter_map((pattern, _) => if is_match(pattern, name) { copy pattern } else { none })
+  @patterns.matching(name)
 }
 
 // Returns each `called_by` that matches a name, once.
@@ -46,7 +64,7 @@ pub fn Registrations.dispatched_by(self, name: Str) -> List<Text> {
     result.has(callback.called_by) == matches(callback.called_by, name)
   }
 
-  @dispatchers.filter(called_by => is_match(called_by, name))
+  @dispatchers.matching(name)
 }
 
 // Whether any registration has one of these patterns, and this `called_by`.
@@ -63,13 +81,7 @@ pub fn Registrations.has(self, patterns: [Text], called_by: Str) -> Bool {
 pub fn Registrations.fired(self, patterns: [Text], caller: Str, relayed: [Text]) -> List<Callback> {
   claim result == @callbacks.filter(callback => is_fired(callback, patterns, caller, relayed))
 
-  var found = patterns.flat_map(pattern => fired_in(@positions[pattern], caller, relayed))
-  prove every pattern in patterns {
-    every at in fired_in(@positions[pattern], caller, relayed) {
-      @callbacks.get(at) is some(callback) and is_fired(callback, patterns, caller, relayed)
-    }
-  }
-
+  var found = patterns.flat_map(pattern => @fired_as(pattern, caller, relayed))
   prove every at in found {
     @callbacks.get(at) is some(callback) and is_fired(callback, patterns, caller, relayed)
   }
@@ -84,19 +96,17 @@ pub fn Registrations.fired(self, patterns: [Text], caller: Str, relayed: [Text])
   found.map(at => @callbacks[at])
 }
 
-fn fired_in(group: Map<Text, List<Size>>, caller: Str, relayed: [Text]) -> List<Size> {
+// Returns the positions of those that have this pattern.
+fn Registrations.fired_as(self, pattern: Text, caller: Str, relayed: [Text]) -> List<Size> {
   claim every at: Size {
-    result.has(at) == any called_by, filed in group {
-      filed.has(at) and (matches(called_by, caller) or relayed.has(called_by))
-    }
+    result.has(at)
+      == (@callbacks.get(at) is some(callback) and is_fired(callback, [pattern], caller, relayed))
   }
 
-  var found = List<Size>()
-  for called_by, filed in group {
-    if is_match(called_by, caller) or relayed.has(called_by) { found.extend(filed) }
-  }
-
-  found
+  var dispatchers = @dispatchers_of[pattern].matching(caller)
+  dispatchers.extend(relayed)
+  group = @positions[pattern]
+  dispatchers.flat_map(called_by => group.get(called_by) else [])
 }
 
 pub spec fn is_fired(callback: Callback, patterns: [Text], caller: Str, relayed: [Text]) -> Bool {

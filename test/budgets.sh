@@ -43,4 +43,10 @@ within 150 125 'unlike_dispatchers(100)'
 within 150 125 'wide_dispatchers(100)'
 within 150 125 'wide_and_narrow(100)'
 within 5000 125 'unlike_patterns(100)'  # Each name is matched against each of those patterns.
+
+plain modules 'denied_to_a_neighbor(3000)'
+within 200 125 'denied_to_the_app(3000)'
+
+plain modules 'allowed_to_a_neighbor(4000)'
+within 200 125 'allowed_to_the_app(4000)'
 exit $status

@@ -49,4 +49,9 @@ within 200 125 'denied_to_the_app(3000)'
 
 plain modules 'allowed_to_a_neighbor(4000)'
 within 200 125 'allowed_to_the_app(4000)'
+
+# A link costs only the permissions that cover it, however many cover its caller.
+plain modules 'from_modules(1000)'
+within 125 125 'to_modules(1000)'
+within 200 150 'both_ways(1000)'
 exit $status

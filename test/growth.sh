@@ -1,11 +1,13 @@
 #!/bin/sh
-# Checks that the work grows no faster than README.md says, for each shape in tests/sizes.tests.
+# Checks that the work grows no faster than README.md says, for each shape in tests/sizes.tests
+# and tests/modules.tests.
 # stet counts the work, so the result doesn't depend on how fast or busy the machine is.
 
 status=0
+file=tests/sizes.tests
 
 work() {
-  stet eval tests/sizes.tests --cost "$1($2)" | sed -n 's/.*cost: \([0-9]*\) units.*/\1/p'
+  stet eval "$file" --cost "$1($2)" | sed -n 's/.*cost: \([0-9]*\) units.*/\1/p'
 }
 
 # Doubling the size may multiply the work by this factor, and by a quarter more.
@@ -36,4 +38,10 @@ grows spare_links 20 8
 grows nested_spare_links 16 16  # links times the permissions that cover each
 grows many_entries 2000 2     # a baseline's entries
 grows registrants_at_fault 60 4
+
+file=tests/modules.tests
+grows from_modules 400 4      # the square of the components, whichever end is the parent
+grows to_modules 400 4
+grows both_ways 400 4
+grows allowed_and_denied 400 4
 exit $status

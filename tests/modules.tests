@@ -56,6 +56,24 @@ fn allowed_to_the_app(count: Int) -> Totals {
   check(open_modules(count), calls_ahead(count, 1)).totals
 }
 
+// Each module calls 20 others, so that the links are many too. `permissions_of` is given its path.
+fn busy_app(count: Int, permissions_of: fn(Text) -> List<Permission>) -> Totals {
+  permissions = List.filled_by(count, at => "app/m{at}").flat_map(path => permissions_of(path))
+  check(app_of(count, permissions), calls_ahead(count, 20)).totals
+}
+
+fn from_modules(count: Int) -> Totals { busy_app(count, path => [allow(path, "app")]) }
+
+fn to_modules(count: Int) -> Totals { busy_app(count, path => [allow("app", path)]) }
+
+fn both_ways(count: Int) -> Totals {
+  busy_app(count, path => [allow(path, "app"), allow("app", path)])
+}
+
+fn allowed_and_denied(count: Int) -> Totals {
+  busy_app(count, path => [allow(path, "app"), deny("app", path)])
+}
+
 test "each module may have a private part, which the rest of the app is denied" {
   report = with_private_parts(100, _ => "app")
   expect report.totals == Totals { permitted: 1, forbidden: 1 }

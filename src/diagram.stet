@@ -1,11 +1,11 @@
 // Judges a call from one function to another, by the permissions and the entry points.
 
+import ./coverage { Coverage, is_row_of }
 import ./design { Component, Design, Permission }
 import ./functions { ComponentId, Function }
 import ./meaning { goes_round, judgment }
 import ./permissions {
-  are_covering, are_outgoing, covering_link, decides, deciding, is_allowed, is_within,
-  only_outgoing_matter,
+  are_covering, covering_link, decides, deciding, is_allowed, is_within, only_covering_matter,
 }
 
 pub table Verdict | severity: Int {
@@ -20,49 +20,29 @@ pub table Verdict | severity: Int {
 pub type Diagram {
   pub readonly components: List<Component>,
   pub readonly permissions: List<Permission>,
-  // For each calling component, the permissions that cover it, so that a link needn't read them
-  // all.
-  outgoing: List<List<Permission>>,
+  coverage: Coverage,
   // For each calling component, whether it may call each component.
   allowed: List<List<Bool>>,
   // For each component, the components with entry points that it's within.
   gates: List<List<ComponentId>>,
 }
   claim @allowed.size == @components.size and @gates.size == @components.size
-  claim @outgoing.size == @components.size and every from, outgoing in @outgoing {
-    are_outgoing(outgoing, @components[from].path, @permissions)
-  }
+  claim @coverage.paths == @components.map(component => component.path)
+  claim @coverage.permissions == @permissions
   claim every from, row in @allowed {
-    is_row_of(row, @components[from].path, @components, @permissions)
+    is_row_of(row, @coverage.paths[from], @coverage.paths, @permissions)
   }
   claim every id, gates in @gates { are_gates_of(gates, @components[id].path, @components) }
 
+// The design has to be valid.
 pub fn Diagram.new(design: Design) -> Diagram {
   claim result.components == design.components and result.permissions == design.permissions
 
   Design { components, permissions, .. } = design
-  var outgoing = List<List<Permission>>()
-  var allowed = List<List<Bool>>(), gates = List<List<ComponentId>>()
-  for component in components {
-    outgoing.push(outgoing_of(component.path, permissions))
-    allowed.push(row_of(component.path, components, permissions))
-    gates.push(gates_of(component.path, components))
-  }
-
-  Diagram { components, permissions, outgoing, allowed, gates }
-}
-
-fn outgoing_of(from: Str, permissions: [Permission]) -> List<Permission> {
-  claim are_outgoing(result, from, permissions)
-
-  permissions.filter(permission => is_within(from, permission.from))
-}
-
-fn row_of(from: Str, components: [Component], permissions: [Permission]) -> List<Bool> {
-  claim is_row_of(result, from, components, permissions)
-
-  outgoing = outgoing_of(from, permissions)
-  components.map(to => is_allowed(outgoing, from, to.path))
+  coverage = Coverage(components.map(component => component.path), permissions)
+  allowed = coverage.allowed_links()
+  gates = components.map(component => gates_of(component.path, components))
+  Diagram { components, permissions, coverage, allowed, gates }
 }
 
 fn gates_of(path: Str, components: [Component]) -> List<ComponentId> {
@@ -84,23 +64,16 @@ pub fn Diagram.covering(self, from: ComponentId, to: ComponentId) -> List<Permis
     and to < @components.size
     and are_covering(result, @permissions, @components[from].path, @components[to].path)
 
-  covering_link(@outgoing[from], @components[from].path, @components[to].path)
+  covering_link(@coverage.of_link(from, to), @components[from].path, @components[to].path)
 }
 
 // Returns the most specific permissions that allow a link, or that deny it.
 pub fn Diagram.deciders(self, from: ComponentId, to: ComponentId) -> List<Permission> {
   claim every p: Permission { result.has(p) == decides_between(p, self, (from, to)) }
 
-  proof if from < @components.size and to < @components.size {
-    only_outgoing_matter(
-      @outgoing[from],
-      @permissions,
-      @components[from].path,
-      @components[to].path,
-    )
-  }
-
-  deciding(@outgoing[from], @components[from].path, @components[to].path)
+  covering = @coverage.of_link(from, to)
+  proof only_covering_matter(covering, @permissions, @components[from].path, @components[to].path)
+  deciding(covering, @components[from].path, @components[to].path)
 }
 
 // Whether a call from a component would go round the entry points of one of its target's gates.
@@ -194,16 +167,6 @@ pub spec fn decides_between(
   (some(from), some(to)) =
     (diagram.components.get(ends.0), diagram.components.get(ends.1)) else return false
   decides(p, diagram.permissions, from.path, to.path)
-}
-
-spec fn is_row_of(
-  row: [Bool],
-  from: Str,
-  components: [Component],
-  permissions: [Permission],
-) -> Bool {
-  row.size == components.size
-    and every id, to in components { row[id] == is_allowed(permissions, from, to.path) }
 }
 
 spec fn are_gates_of(gates: [ComponentId], path: Str, components: [Component]) -> Bool {

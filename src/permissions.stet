@@ -64,8 +64,34 @@ fn has_exception(denial: Permission, permissions: [Permission], from: Str, to: S
   permissions.any(p => p.effect is :allow and covers(p, from, to) and overrides(p, denial))
 }
 
+// The same, given the positions of just those that cover the link. All of their paths enclose its
+// ends, so the longer of two is the narrower, and none has to be read.
+pub fn is_allowed_by(covering: [Size], permissions: [Permission]) -> Bool {
+  claim every from: Text {
+    every to: Text {
+      if are_covering_at(covering, permissions, from, to) {
+        result == is_allowed(permissions, from, to)
+      }
+    }
+  }
+
+  not covering.is_empty() and covering.all(at => {
+    permissions[at].effect is :allow
+      or covering.any(other => is_exception(permissions[other], permissions[at]))
+  })
+}
+
+fn is_exception(p: Permission, denial: Permission) -> Bool {
+  claim result == (p.effect is :allow and is_deeper(p, denial))
+
+  p.effect is :allow
+    and p.from.size >= denial.from.size
+    and p.to.size >= denial.to.size
+    and (p.from.size > denial.from.size or p.to.size > denial.to.size)
+}
+
 // The claims have their own terms, so that a slip in `covers` or `overrides` can't reach them.
-spec fn applies(p: Permission, from: Str, to: Str) -> Bool {
+pub spec fn applies(p: Permission, from: Str, to: Str) -> Bool {
   is_within(from, p.from) and is_within(to, p.to)
 }
 
@@ -84,6 +110,12 @@ spec fn is_deeper_than_opponents(p: Permission, all: [Permission], from: Str, to
 
 pub spec fn are_covering(covering: [Permission], all: [Permission], from: Str, to: Str) -> Bool {
   every p: Permission { covering.has(p) == (all.has(p) and applies(p, from, to)) }
+}
+
+pub spec fn are_covering_at(positions: [Size], all: [Permission], from: Str, to: Str) -> Bool {
+  every at: Size {
+    positions.has(at) == (all.get(at) is some(p) and applies(p, from, to))
+  }
 }
 
 // Whether a link would be allowed if some permissions were deleted, with any repeats of them.

@@ -35,22 +35,7 @@ proof fn exceptions_end(p: Permission, all: [Permission], from: Text, to: Text) 
   }
 }
 
-pub spec fn are_outgoing(outgoing: [Permission], from: Str, permissions: [Permission]) -> Bool {
-  every p: Permission {
-    outgoing.has(p) == (permissions.has(p) and is_within(from, p.from))
-  }
-}
-
-// Permissions that don't cover the caller have no say in a link.
-pub proof fn only_outgoing_matter(outgoing: [Permission], all: [Permission], from: Text, to: Text) {
-  require are_outgoing(outgoing, from, all)
-
-  claim every p: Permission { decides(p, outgoing, from, to) == decides(p, all, from, to) }
-
-  prove is_allowed(outgoing, from, to) == is_allowed(all, from, to)
-}
-
-// Nor do those that don't cover the target.
+// Permissions that don't cover a link have no say in it.
 pub proof fn only_covering_matter(covering: [Permission], all: [Permission], from: Text, to: Text) {
   require are_covering(covering, all, from, to)
 

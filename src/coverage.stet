@@ -144,13 +144,7 @@ fn inverse_of(lists: [List<Size>]) -> List<List<Size>> {
   claim are_inverse(result, lists)
 
   var inverse = List.filled(lists.size, List<Size>())
-  for at, ids in lists {
-    invariant inverse.size == lists.size and every id, list in inverse {
-      every item: Size { list.has(item) == (item < at and lists[item].has(id)) }
-    }
-
-    add_to_each(edit inverse, ids, at)
-  }
+  for at, ids in lists { add_to_each(edit inverse, ids, at) }
 
   inverse
 }
@@ -162,15 +156,7 @@ fn add_to_each(edit lists: List<List<Size>>, ids: [Size], added: Size) {
     }
   }
 
-  for at, next in ids {
-    invariant lists.size == (old lists).size and every id, list in lists {
-      every item: Size {
-        list.has(item) == ((old lists)[id].has(item) or (item == added and ids[..at].has(id)))
-      }
-    }
-
-    lists[next].push(added)
-  }
+  for next in ids { lists[next].push(added) }
 }
 
 fn ends_of_each(paths: [Text], permissions: [Permission]) -> List<(ComponentId, ComponentId)> {

@@ -17,11 +17,7 @@ pub fn EntryPoints.new(components: [Component]) -> EntryPoints {
   claim result.components == components
 
   var owners = Map<Text, List<ComponentId>>()
-  for id, component in components {
-    invariant are_owners(owners, components[..id])
-
-    add_owner(edit owners, component.entry_points, id)
-  }
+  for id, component in components { add_owner(edit owners, component.entry_points, id) }
 
   index = PatternIndex(owners.keys())
   EntryPoints { components: proof_only(components), owners, index }

@@ -18,7 +18,6 @@ proof fn in_order(positions: [Size], callbacks: [Callback], is_chosen: fn(Callba
     last = callbacks.size - 1
     earlier = if is_chosen(callbacks[last]) { positions[..positions.size - 1] } else { positions }
     in_order(earlier, callbacks[..last], is_chosen)
-    prove earlier.map(at => callbacks[at]) == earlier.map(at => callbacks[..last][at])
   }
 }
 

@@ -239,7 +239,6 @@ pub proof fn no_verdict_changes(
       and is_new(after, accepted, route_of(after, call))
         == is_new(design, accepted, route_of(design, call))
   } by {
-    prove route_of(after, call) == route_of(design, call)
     route_keeps_verdict(design, after, unseen, route_of(design, call), accepted)
   }
 }

@@ -319,6 +319,8 @@ pub proof fn unseen_by_name(
   }
 
   losses_by_name(found.links, used, design, calls)
+
+  // The same goes for the list with one more allow, which is why a spare one may be left out.
   prove every p in design.permissions {
     takes_a_link(design, calls, found.links + [p]) != all_survive(used, found.links + [p])
   } by {
@@ -371,16 +373,5 @@ proof fn losses_by_name(
       == survives(design.permissions, deleted, link.from, link.to)
   } by {
     survives_by_covering(link.covering, design.permissions, deleted, link.from, link.to)
-  }
-
-  prove every call in calls {
-    route = route_of(design, call)
-    every source in sources(design, route) {
-      if home(design, source) is some(from)
-          and home(design, route.target) is some(to)
-          and from != to {
-        takes(design, route, from, to)
-      }
-    }
   }
 }

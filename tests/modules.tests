@@ -75,10 +75,11 @@ fn allowed_and_denied(count: Int) -> Totals {
 }
 
 test "each module may have a private part, which the rest of the app is denied" {
-  report = with_private_parts(100, _ => "app")
+  set_time_limit(120s)
+  report = with_private_parts(3000, _ => "app")
   expect report.totals == Totals { permitted: 1, forbidden: 1 }
   expect report.forbidden.map(link => link.reason) == [:denied([deny("app", "app/m1/impl")])]
-  expect report.unseen == List.filled_by(100, at => allow("app/m{at}", "app/m{at}/impl"))
+  expect report.unseen == List.filled_by(3000, at => allow("app/m{at}", "app/m{at}/impl"))
   expect report.moves == [
     Move { function: "impl1.f", from: "app/m1/impl", to: "app", removes: 1 },
     Move { function: "m0.f", from: "app/m0", to: "app/m1", removes: 1 },
@@ -86,6 +87,7 @@ test "each module may have a private part, which the rest of the app is denied" 
 }
 
 test "the app may be allowed to call each module" {
-  report = check(open_modules(100), calls_ahead(100, 1))
-  expect report.totals == Totals { permitted: 100 } and report.unseen == []
+  set_time_limit(120s)
+  report = check(open_modules(4000), calls_ahead(4000, 1))
+  expect report.totals == Totals { permitted: 4000 } and report.unseen == []
 }

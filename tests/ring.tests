@@ -90,16 +90,18 @@ fn linked_ring(count: Int) -> Design {
 fn exact_rules(count: Int) -> Totals { check(linked_ring(count), round_the_ring(count)).totals }
 
 test "entry points and rules may be listed by their exact names" {
-  expect exact_entry_points(5) == Totals { permitted: 500, forbidden: 500 }
+  set_time_limit(120s)
+  expect exact_entry_points(500) == Totals { permitted: 50_000, forbidden: 50_000 }
   expect wildcard_entry_points(5) == exact_entry_points(5)
-  expect exact_rules(5) == Totals { permitted: 1000 }
+  expect exact_rules(500) == Totals { permitted: 100_000 }
 }
 
 test "a pool's registrants answer only for the calls that go through it" {
-  expect idle_pool(5) == Totals { permitted: 1000 }
+  set_time_limit(120s)
+  expect idle_pool(500) == Totals { permitted: 100_000 }
 
-  report = with_pool(5, [job])
-  expect report.totals == Totals { internal: 1, permitted: 1000, forbidden: 1 }
+  report = with_pool(500, [job])
+  expect report.totals == Totals { internal: 1, permitted: 100_000, forbidden: 1 }
   expect report.forbidden.flat_map(link => link.calls.map(seen => (seen.caller, seen.target)))
     == [("m2.submit2", "m1.job")]
 }

@@ -26,8 +26,9 @@ None.
 
 ## Other rules that a user would notice
 - A registration holds for the whole recording, since call trees don't show arguments.
-- `registered_by` is an exact name even if it looks like a pattern, and a move may be suggested for
-  it.
+- `registered_by` is a plain name even if it looks like a pattern, so it doesn't take `exact`. A move
+  may be suggested for it.
+- A bypass shows its component's entry points as patterns, with the escapes that `exact` added.
 - A `called_by` is never refused for matching helpers.
 - Only one of those who answer for a call is named in a link: the first with the worst verdict,
   taking the caller first and then the registrants in the order declared. So mending its link may

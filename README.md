@@ -132,22 +132,37 @@ listed.
 Moves are alternatives, and don't add up. Take one with
 `design.with_function_in(move.function, move.to)`, and check again.
 
-Time grows with the trees' nodes, with functions times patterns, and with the components times each
-of these: the components, the permissions that cover each, and the distinct calls. test/large.stet
-checks 4 million calls among 100,000 functions and 500 components, in about 7 seconds and 210 MB.
+Time grows with the trees' nodes, with functions times the patterns that have a wildcard, and with
+the components times each of these: the components, the permissions, and the distinct functions and
+calls. Memory grows with the design, with the distinct functions and calls, and by a byte for each
+pair of components. test/large.stet checks 4 million calls among 100,000 functions and 500
+components, in about 5 seconds and 190 MB.
 
-- **A callback's call** counts once for each registrant. A node counts once for each different
-  `called_by` pattern that the helpers between it and its caller match, in time and in the memory
-  that recording its tree takes.
+- **A pattern with no wildcard is looked up,** wherever it's used, and so is one that `exact` made.
+  With a rule for each of 100,000 functions, 100,000 calls take about 0.2 seconds and 135 MB. With
+  50,000 entry points, and half of those calls going round them, they take about a second. Joining a
+  wildcard to a name makes it a pattern like any other. `design.role_of(name)` tries the rules in
+  turn.
+- **A pair of components** counts once for each permission that covers it, and a denial among those
+  once for each of the others. An app of 3,000 modules, each with a private part that the app is
+  denied, takes about 0.3 seconds and 45 MB.
+- **A registration** takes no memory for each function that it matches. Functions that match the
+  same patterns share one list of them. With 300 registrations of `*`, or with none, 100,000 calls
+  take about 0.8 seconds and 100 MB.
+- **A callback's call** counts once for each registration that applies. Any call to a function that
+  registrations match takes time for each of their different patterns, and for each different
+  `called_by` of theirs that has a wildcard. A node counts once for each different `called_by`
+  pattern that the helpers between it and its caller match, in time and in the memory that recording
+  its tree takes.
 - **Finding the spare allows** takes time for each permission that covers a link in use. A whole
-  check of 45,000 permissions among 300 components takes about 0.2 seconds. If a spare `allow` has
+  check of 45,000 permissions among 300 components takes about 0.1 seconds. If a spare `allow` has
   to be left off the list, the links that need it are judged about twice more for each doubling of
   the number of spare ones.
 - **If many components share an entry point pattern,** such as `*.open`, a call to a function that
   matches it counts once for each of them, and so does that function's memory. If they all share it,
   time can grow with the distinct calls times the square of the components. 500 components with
-  50,000 such entry points take about 4 seconds and 500 MB, where patterns of their own take 2 or 3
-  seconds and 150 MB or less.
+  50,000 such entry points take about 1.5 seconds and 500 MB, where patterns of their own take 1 to
+  3 seconds and 130 MB or less.
 
 ## Baselines
 
@@ -215,7 +230,7 @@ with an `InvalidLine` that has its `line_number`.
 
 Taking, writing, reading and checking against 100,000 entries adds under a second in
 test/large_baseline.stet. Stale entries cost more, since each name in them is matched against the
-design's patterns. If all 100,000 are stale, with 200,000 names and 1,000 patterns, they add about 4
+design's patterns. If all 100,000 are stale, with 200,000 names and 1,000 wildcards, they add about 4
 seconds and 100 MB.
 
 ## What's proved
@@ -284,9 +299,10 @@ every kind of pattern. With the examples, that's all that checks:
   it's behind no unassigned call;
 - which bypassed component, spare `allow` or move is named when several could be.
 
-Which designs are refused is tested on random ones, with and without a slip, and test/growth.sh checks
-how the work grows. The report's text, the errors' messages and the builders, such as `allow`, are
-tested by examples.
+Which designs are refused is tested on random ones, with and without a slip. test/growth.sh checks
+how the work grows, and test/budgets.sh that other ways to write a large design cost about as much
+work and memory as a plain one. The report's text, the errors' messages and the builders, such as
+`allow`, are tested by examples.
 
 A baseline's text is only tested. That it reads back unchanged is tried on random names, and on every
 short name made of awkward pieces, such as quotes, arrows and line breaks. Its exact form, and which

@@ -348,6 +348,14 @@ pub fn tightening_is_safe(
   prove count_new(design, tightened, all_calls(trees))
     == count_new(design, accepted, all_calls(trees))
 
+  // What's stale afterward was stale before, for the same reason, and so was kept on purpose.
+  prove every stale in after.stale {
+    tightened.has(stale.entry)
+      and any was in before.stale { was.entry == stale.entry and was.reason == stale.reason }
+  }
+
+  prove every stale in after.stale { keep_not_seen and stale.reason is :not_seen }
+
   after.new == before.new
     and tightened.entries().all(entry => accepted.has(entry))
     and after.stale.all(stale => keep_not_seen and stale.reason is :not_seen)

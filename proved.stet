@@ -354,8 +354,6 @@ pub fn tightening_is_safe(
       and any was in before.stale { was.entry == stale.entry and was.reason == stale.reason }
   }
 
-  prove every stale in after.stale { keep_not_seen and stale.reason is :not_seen }
-
   after.new == before.new
     and tightened.entries().all(entry => accepted.has(entry))
     and after.stale.all(stale => keep_not_seen and stale.reason is :not_seen)

@@ -323,8 +323,6 @@ pub proof fn unseen_by_name(
   // The same goes for the list with one more allow, which is why a spare one may be left out.
   prove every p in design.permissions {
     takes_a_link(design, calls, found.links + [p]) != all_survive(used, found.links + [p])
-  } by {
-    losses_by_name(found.links + [p], used, design, calls)
   }
 }
 

@@ -101,7 +101,7 @@ test "a long recording lists what's spare so far, with or without a baseline" {
   expect checker.report(against).spare == [from_orders]
 }
 
-// The rest are about rule 6 in NOTES.md: all the unseen links can be deleted together.
+// The rest are about the rule that all the unseen links can be deleted together.
 
 test "an allow isn't listed if only an unused one would stand in for it" {
   expect unseen_lines(design_with([wide, from_orders]), [placing]) == ["app -> data"]

@@ -1,9 +1,5 @@
 import glob { matches_wildcard }
-
-fn words(letters: [Str], longest: Int) -> List<Text> {
-  if longest == 0 { return [""] }
-  [""] + words(letters, longest - 1).flat_map(word => letters.map(letter => "{word}{letter}"))
-}
+import ../tests/helpers { words }
 
 test "every two short patterns compare as the names that they match do" {
   names = words(["a", "b", "x"], 4)

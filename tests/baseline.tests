@@ -1,31 +1,17 @@
 import archcheck {
-  Baseline, CallTree, Checker, Comparison, Design, Evidence, Link, check, Entry, allow, assign,
-  call, callback, component, helper, take_baseline,
+  Baseline, CallTree, Checker, Comparison, Design, check, Entry, call, callback, take_baseline,
 }
-
-const layered = Design {
-  components: [component("ui"), component("orders"), component("db")],
-  rules: [
-    helper("util.*"),
-    assign("ui.*", "ui"),
-    assign("orders.*", "orders"),
-    assign("db.*", "db"),
-  ],
-  permissions: [allow("ui", "orders"), allow("orders", "db")],
-}
+import ./helpers { compared, gated_design, layered_design }
 
 const registered = Design {
-  ..layered,
+  ..layered_design,
   callbacks: [
     callback("db.query", "ui.start", "util.emit"),
     callback("db.query", "ui.reload", "util.emit"),
   ],
 }
 
-const gated = Design {
-  ..layered,
-  components: [component("ui"), component("orders"), component("db", ["db.query"])],
-}
+const gated = gated_design(["db.query"])
 
 fn old_trees() -> List<CallTree> {
   [
@@ -48,8 +34,8 @@ fn querying(functions: [Text]) -> Baseline {
 }
 
 test "a baseline is taken of those at fault, and not of helpers or of permitted calls" {
-  expect take_baseline(layered, old_trees()) == querying(["ui.export"])
-  expect take_baseline(layered, []) == Baseline()
+  expect take_baseline(layered_design, old_trees()) == querying(["ui.export"])
+  expect take_baseline(layered_design, []) == Baseline()
 }
 
 test "each registrant at fault gets an entry, though a link names only one" {
@@ -69,21 +55,17 @@ test "a baseline may be taken at any point in a long recording" {
   expect checker.take_baseline() == querying(["ui.export", "ui.reload", "ui.start"])
 }
 
-fn compared(design: Design, trees: [CallTree], baseline: Baseline) -> Comparison {
-  check(design, trees, against: baseline).comparison else panic("a baseline was given")
-}
-
 fn new_and_known(found: Comparison) -> (Int, Int) { (found.new, found.known) }
 
 test "an entry accepts any number of calls, through any helper" {
-  baseline = take_baseline(layered, old_trees())
+  baseline = take_baseline(layered_design, old_trees())
   expect "{baseline}" == "ui.export -> db.query\n"
-  expect new_and_known(compared(layered, old_trees(), baseline)) == (0, 3)
-  expect compared(layered, old_trees(), baseline).stale == []
+  expect new_and_known(compared(layered_design, old_trees(), baseline)) == (0, 3)
+  expect compared(layered_design, old_trees(), baseline).stale == []
   expect new_and_known(
-    compared(layered, [call("ui.export", [call("db.query", times: 50)])], baseline)
+    compared(layered_design, [call("ui.export", [call("db.query", times: 50)])], baseline)
   ) == (0, 50)
-  expect new_and_known(compared(layered, old_trees(), Baseline.parse(""))) == (3, 0)
+  expect new_and_known(compared(layered_design, old_trees(), Baseline.parse(""))) == (3, 0)
 }
 
 test "a callback is new unless every registrant at fault has an entry" {
@@ -108,7 +90,7 @@ test "a known bypass is still listed as a bypass" {
 }
 
 test "a long recording may be compared with any baseline, or with none" {
-  var checker = Checker(layered)
+  var checker = Checker(layered_design)
   for tree in old_trees() { checker.record(tree) }
   baseline = checker.take_baseline()
   checker.record(call("ui.list", [call("db.query", times: 2)]))
@@ -123,7 +105,7 @@ test "each stale entry says what the design makes of it, and tightening drops it
       + [Entry { function: "db.query", target: "db.lock" }]
   )
 
-  expect "{check(layered, newer_trees(), against: baseline)}".contains("""
+  expect "{check(layered_design, newer_trees(), against: baseline)}".contains("""
     Stale baseline entries
       db.query -> db.lock: now internal
       orders.place -> db.query: now permitted
@@ -134,7 +116,7 @@ test "each stale entry says what the design makes of it, and tightening drops it
     Confirmed links
     """)
 
-  found = compared(layered, newer_trees(), baseline)
+  found = compared(layered_design, newer_trees(), baseline)
   expect new_and_known(found) == (2, 3)
   expect baseline.tightened(found) == querying(["ui.export"])
   expect baseline.tightened(found, keep_not_seen: true) == querying(["ui.*", "ui.export", "ui.old"])
@@ -142,19 +124,19 @@ test "each stale entry says what the design makes of it, and tightening drops it
 
 test "an entry that names a helper is stale" {
   baseline = Baseline.parse("ui.export -> util.retry\nutil.retry -> db.query")
-  found = compared(layered, old_trees(), baseline)
+  found = compared(layered_design, old_trees(), baseline)
   expect found.new == 3
     and found.stale.map(stale => stale.reason) == [:now_internal, :now_unassigned]
 }
 
 test "a dispatcher's entry accepts no registrant's fault" {
-  design = Design { ..layered, callbacks: [callback("db.query", "ui.start", "ui.emit")] }
+  design = Design { ..layered_design, callbacks: [callback("db.query", "ui.start", "ui.emit")] }
   found = compared(design, [call("ui.emit", [call("db.query")])], querying(["ui.emit"]))
   expect found.new == 1 and found.stale.map(stale => stale.reason) == [:not_seen]
 }
 
 test "the report's text shows what's new, what's stale and what each move leaves" {
-  expect "{check(layered, newer_trees(), against: querying(["ui.export", "ui.old"]))}" == """
+  expect "{check(layered_design, newer_trees(), against: querying(["ui.export", "ui.old"]))}" == """
     8 calls: 1 internal, 2 permitted, 5 forbidden, 0 unassigned
     Against the baseline: 2 new, 3 known
 
@@ -190,7 +172,7 @@ test "the text leaves out the baseline's empty sections" {
 
 test "a move may leave more new calls than there are now" {
   tree = call("ui.export", [call("db.query", times: 5), call("ui.draw")])
-  report = check(layered, [tree], against: querying(["ui.export"]))
+  report = check(layered_design, [tree], against: querying(["ui.export"]))
   expect report.comparison.map(new_and_known) == (0, 5)
   expect "{report}".ends_with("""
     Suggested moves (each on its own)
@@ -201,14 +183,14 @@ test "a move may leave more new calls than there are now" {
 
 test "a stale entry accepts a call that a move makes forbidden" {
   tree = call("ui.export", [call("db.query", times: 5), call("ui.draw")])
-  found = compared(layered, [tree], Baseline.parse("ui.export -> ui.draw"))
+  found = compared(layered_design, [tree], Baseline.parse("ui.export -> ui.draw"))
   expect found.new == 5 and found.new_after_move["ui.export"] == 0
 }
 
 test "moving a registrant leaves a callback new while any other at fault has no entry" {
   registrants: List<Text> = ["ui.a", "ui.b", "ui.c", "ui.d"]
   design = Design {
-    ..layered,
+    ..layered_design,
     callbacks: registrants.map(name => callback("db.query", name, "util.emit")),
   }
 

@@ -1,23 +1,12 @@
 // Callbacks that a helper dispatches, as a timer, a thread pool or an event loop does.
 
 import archcheck {
-  CallTree, Callback, Design, Evidence, Link, Move, Report, Totals, allow, assign, call, callback,
-  check, component, helper,
+  CallTree, Callback, Design, Evidence, Link, Move, Report, Totals, call, callback, check,
 }
-
-const layers = Design {
-  components: [component("ui"), component("orders"), component("db")],
-  rules: [
-    helper("util.*"),
-    assign("ui.*", "ui"),
-    assign("orders.*", "orders"),
-    assign("db.*", "db"),
-  ],
-  permissions: [allow("ui", "orders"), allow("orders", "db")],
-}
+import ./helpers { gated_design, layered_design }
 
 fn report_with(callbacks: [Callback], tree: CallTree) -> Report {
-  check(Design { ..layers, callbacks }, [tree])
+  check(Design { ..layered_design, callbacks }, [tree])
 }
 
 fn calls_of(links: [Link]) -> List<Evidence> { links.flat_map(link => link.calls) }
@@ -147,8 +136,7 @@ test "an unassigned caller leaves a helper's callback unassigned, unless it's fo
 
 test "a bypass is listed under the caller, or else under the first registrant declared" {
   design = Design {
-    ..layers,
-    components: [component("ui"), component("orders"), component("db", ["db.query"])],
+    ..gated_design(["db.query"]),
     callbacks: [
       callback("db.lock", "ui.start", "util.inner"),
       callback("db.lock", "orders.setup", "util.outer"),

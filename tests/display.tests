@@ -1,5 +1,5 @@
 import archcheck { Design, DesignError, allow, assign, call, check, component, deny }
-import ./shop { shop_design }
+import ./helpers { shop_design }
 
 test "a callback's line names its registrant, its dispatcher and its helper" {
   tree = call("bus.tick", [call("db.query", times: 1200), call("util.each", [call("db.query")])])

@@ -1,42 +1,25 @@
-import archcheck { Design, Totals, allow, assign, call, callback, check, component, exact, helper }
-
-fn flat_design(entry_points: [Text]) -> Design {
-  Design {
-    components: [component("ui"), component("orders"), component("db", entry_points)],
-    rules: [
-      helper("util.*"),
-      assign("ui.*", "ui"),
-      assign("orders.*", "orders"),
-      assign("db.*", "db"),
-    ],
-    permissions: [allow("ui", "orders"), allow("orders", "db")],
-  }
-}
+import archcheck { Design, Totals, assign, call, callback, check, component, exact, helper }
+import ./helpers { gated_design, layered_design, words }
 
 const pasted: List<Text> = ["db.(*Conn).Query", "db.valid?"]
 const lookalikes: List<Text> = ["db.(*rawConn).Query", "db.valid!"]
 const placing = call("orders.place", (pasted + lookalikes).map(name => call(name)))
 
 test "an entry point that's made exact admits no other name" {
-  report = check(flat_design(pasted.map(name => exact(name))), [placing])
+  report = check(gated_design(pasted.map(name => exact(name))), [placing])
   expect report.totals == Totals { permitted: 2, forbidden: 2 }
   expect report.bypasses.flat_map(bypass => bypass.calls.map(seen => seen.target)) == lookalikes
 }
 
 test "a name that isn't made exact is still a pattern" {
-  expect check(flat_design(pasted), [placing]).totals == Totals { permitted: 4 }
+  expect check(gated_design(pasted), [placing]).totals == Totals { permitted: 4 }
 }
 
 test "a wildcard may follow a name that ends in a backslash" {
   rules = [helper("util.*"), assign(exact(`App\Db\`) + "*", "db"), assign("App*", "ui")]
-  report = check(Design { ..flat_design([]), rules }, [call(`App\Ui\show`, [call(`App\Db\query`)])])
+  report = check(Design { ..layered_design, rules }, [call(`App\Ui\show`, [call(`App\Db\query`)])])
   expect report.forbidden.map(link => (link.from, link.to, link.reason))
     == [("ui", "db", :undeclared)]
-}
-
-fn words(letters: [Str], longest: Int) -> List<Text> {
-  if longest == 0 { return [""] }
-  [""] + words(letters, longest - 1).flat_map(word => letters.map(letter => "{word}{letter}"))
 }
 
 const awkward_names = words(["a", "€", "*", "?", `\`, "["], 3)
@@ -66,7 +49,7 @@ test "every short name that's made exact matches only itself, or takes a wildcar
 
 test "a name that's made exact may be a helper, a callback or a dispatcher" {
   (pattern, other) = each(("f*", "fx"), ("é?", "éx"), (`f\x`, "fx"))
-  var design = flat_design([])
+  var design = layered_design
   design.rules = [helper(exact("run.{pattern}"))] + design.rules
   expect design.role_of("run.{pattern}") == :helper and design.role_of("run.{other}") == none
 
@@ -85,6 +68,6 @@ test "the first rule that matches decides, whether it's exact or not" {
     assign("ui.a", "orders"),
   ]
 
-  report = check(Design { ..flat_design([]), rules }, [call("ui.b", [call("ui.a")])])
+  report = check(Design { ..layered_design, rules }, [call("ui.b", [call("ui.a")])])
   expect report.forbidden.map(link => (link.from, link.to)) == [("ui", "db")]
 }

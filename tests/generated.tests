@@ -1,10 +1,11 @@
 // Tries the rules on small random designs, which use few names so that everything overlaps.
 
 import archcheck {
-  Baseline, CallTree, Comparison, Design, DesignError, Effect, Entry, Report, Evidence, Permission,
-  Rule, allow, assign, call, callback, check, component, deny, helper, take_baseline,
+  Baseline, CallTree, Design, DesignError, Effect, Entry, Report, Evidence, Permission, Rule, allow,
+  assign, call, callback, check, component, deny, helper, take_baseline,
 }
 import random { Rng }
+import ./helpers { compared }
 import ./model {
   allowed_links, comparison_of, exactly, faults_of, home, report_of, spare_of, without,
 }
@@ -201,10 +202,6 @@ test "against an empty baseline, the new links are the forbidden ones" (seed: u6
   (design, trees) = random_case(seed)
   report = check(design, trees, against: Baseline())
   expect report.comparison?.new_links == report.forbidden and report.comparison?.known == 0
-}
-
-fn compared(design: Design, trees: [CallTree], baseline: Baseline) -> Comparison {
-  check(design, trees, against: baseline).comparison else panic("a baseline was given")
 }
 
 test "a baseline that's taken, written and read back leaves nothing new or stale" (seed: u64) {

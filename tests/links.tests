@@ -1,7 +1,7 @@
 import archcheck {
   Bypass, Design, Evidence, Link, allow, assign, call, callback, check, component, deny, helper,
 }
-import ./shop { shop_design }
+import ./helpers { shop_design }
 
 test "a confirmed link names its permission and its calls, busiest first" {
   report = check(shop_design, [

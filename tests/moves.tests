@@ -1,5 +1,5 @@
-import archcheck { CallTree, Design, Move, assign, call, check, component }
-import ./shop { shop_design }
+import archcheck { CallTree, Design, assign, call, check, component }
+import ./helpers { shop_design }
 
 // Returns the suggested moves, after trying each to see that it does what it says.
 fn tried_moves(design: Design, trees: [CallTree]) -> List<Text> {

@@ -4,16 +4,12 @@
 import archcheck { Design, Rule, assign, callback, component, helper }
 import glob { matches_wildcard }
 import random { Rng }
+import ./helpers { words }
 
 // No drawn pattern spells out x, so it stands for every other character.
 const names = words(["é", "*", "x"], 5)
 const registrant = "xxxxx"
 const pieces: List<Text> = ["*", "*", "?", "é", `\é`, `\*`]
-
-fn words(letters: [Str], longest: Int) -> List<Text> {
-  if longest == 0 { return [""] }
-  [""] + words(letters, longest - 1).flat_map(word => letters.map(letter => "{word}{letter}"))
-}
 
 fn random_pattern(edit rng: Rng) -> Text {
   List.filled_by(rng.below(4), _ => pieces[rng.below(pieces.size)]).join("")

@@ -1,5 +1,5 @@
 import archcheck { CallTree, Checker, Design, Totals, call, check, deny }
-import ./shop { shop_design }
+import ./helpers { shop_design }
 
 fn totals_of(tree: CallTree) -> Totals { check(shop_design, [tree]).totals }
 

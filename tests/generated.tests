@@ -24,7 +24,7 @@ fn random_rule(edit rng: Rng, pattern: Str) -> Rule {
   if rng.below(7) == 0 { helper(pattern) } else { assign(pattern, pick(edit rng, paths)) }
 }
 
-// A callback's pattern is refused if it covers only helpers, which registrations.tests checks.
+// A callback's pattern is refused if it covers only helpers, which design.tests checks.
 fn may_register(design: Design, registrant: Str, pattern: Str) -> Bool {
   trial = Design { ..design, callbacks: [callback(pattern, registrant, pattern)] }
   trial.validate() catch :helper_in_callback(_) { return false }

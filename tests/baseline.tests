@@ -1,5 +1,6 @@
 import archcheck {
-  Baseline, CallTree, Checker, Comparison, Design, check, Entry, call, callback, take_baseline,
+  Baseline, CallTree, Checker, Comparison, Design, Entry, Stale, Totals, call, callback, check,
+  take_baseline,
 }
 import ./helpers { compared, gated_design, layered_design }
 
@@ -197,4 +198,19 @@ test "moving a registrant leaves a callback new while any other at fault has no 
   trees = [emitted(), call("ui.c", [call("db.lock")])]
   expect compared(design, trees, querying(["ui.a", "ui.b"])).new_after_move["ui.c"] == 4
   expect compared(design, trees, querying(["ui.a", "ui.b", "ui.d"])).new_after_move["ui.c"] == 0
+}
+
+test "an empty recording has nothing new, and leaves every allow and entry unseen" {
+  report = check(layered_design, [], against: querying(["ui.export"]))
+  expect report.totals == Totals {} and report.comparison.map(new_and_known) == (0, 0)
+  expect report.unseen == layered_design.permissions
+  expect report.comparison?.stale
+    == [Stale { entry: Entry { function: "ui.export", target: "db.query" }, reason: :not_seen }]
+}
+
+test "an unassigned call is neither new nor known" {
+  tree = call("ui.list", [call("lib.map", [call("db.query")])])
+  report = check(layered_design, [tree], against: querying(["ui.export"]))
+  expect report.totals == Totals { unassigned: 2 } and report.unassigned == ["lib.map"]
+  expect report.comparison.map(new_and_known) == (0, 0)
 }

@@ -1,7 +1,8 @@
 // Callbacks that a helper dispatches, as a timer, a thread pool or an event loop does.
 
 import archcheck {
-  CallTree, Callback, Design, Evidence, Link, Move, Report, Totals, call, callback, check,
+  CallTree, Callback, Design, Evidence, Link, Move, Report, Totals, assign, call, callback, check,
+  component,
 }
 import ./helpers { gated_design, layered_design }
 
@@ -147,4 +148,57 @@ test "a bypass is listed under the caller, or else under the first registrant de
   tree = call(caller, [call("util.outer", [call("util.inner", [call("db.lock")])])])
   bypasses = check(design, [tree]).bypasses
   expect bypasses.flat_map(bypass => bypass.calls).map(seen => seen.caller) == [named]
+}
+
+const emitted_once = call("orders.place", [call("util.emit", [call("db.query")])])
+
+test "a registrant's name is plain even if it looks like a pattern, and it may be moved" {
+  report = report_with([callback("db.query", "ui.*", "util.emit")], emitted_once)
+  expect report.totals == Totals { internal: 1, forbidden: 1 }
+  expect "{report}".contains(
+    " ui.* -> db.query: 1 call, called back by orders.place, through util.emit\n"
+  )
+  expect report.moves == [
+    Move { function: "db.query", from: "db", to: "orders", removes: 1 },
+    Move { function: "ui.*", from: "ui", to: "orders", removes: 1 },
+  ]
+}
+
+test "a registration with a misspelled `called_by` is accepted, and never applies" {
+  report = report_with([callback("db.query", "ui.start", "util.emitt")], emitted_once)
+  expect report.totals == Totals { internal: 1, permitted: 1 }
+}
+
+test "a caller that answers only as a registrant takes its place among them" {
+  (registrants, line) = each(
+    (["ui.start", "ui.run"], "ui.start -> db.query: 1 call, called back by ui.run"),
+    (["ui.run", "ui.start"], "ui.run -> db.query: 1 call"),
+  )
+
+  callbacks = registrants.map(name => callback("db.query", name, "ui.run"))
+  report = report_with(callbacks, call("ui.run", [call("db.query")]))
+  expect report.totals == Totals { forbidden: 1 }
+  expect "{report}".contains(" {line}\n")
+}
+
+test "a call's link and its bypass may name different functions" {
+  var design = gated_design(["db.query"])
+  design.components.push(component("db/pool"))
+  design.rules.push(assign("pool.*", "db/pool"))
+  design.callbacks = [callback("db.lock", "orders.start", "util.emit")]
+  report = check(design, [call("pool.run", [call("util.emit", [call("db.lock")])])])
+  expect "{report}" == """
+    2 calls: 1 internal, 0 permitted, 1 forbidden, 0 unassigned
+
+    Forbidden links
+      db/pool -> db: 1 call, not declared
+        pool.run -> db.lock: 1 call, through util.emit
+
+    Bypassed entry points
+      db (enter by db.query): 1 call
+        orders.start -> db.lock: 1 call, called back by pool.run, through util.emit
+
+    Unseen links
+      ui -> orders
+    """
 }

@@ -71,3 +71,10 @@ test "the first rule that matches decides, whether it's exact or not" {
   report = check(Design { ..layered_design, rules }, [call("ui.b", [call("ui.a")])])
   expect report.forbidden.map(link => (link.from, link.to)) == [("ui", "db")]
 }
+
+test "a bypass shows its entry points with the escapes that made them exact" {
+  design = gated_design(pasted.map(name => exact(name)))
+  expect "{check(design, [call("orders.place", [call("db.valid!")])])}".contains(
+    `db (enter by db.(\*Conn).Query, db.valid\?): 1 call` + "\n"
+  )
+}

@@ -1,7 +1,8 @@
 import archcheck {
-  Bypass, Design, Evidence, Link, allow, assign, call, callback, check, component, deny, helper,
+  Bypass, Design, Evidence, Link, Totals, allow, assign, call, callback, check, component, deny,
+  helper,
 }
-import ./helpers { shop_design }
+import ./helpers { layered_design, shop_design }
 
 test "a confirmed link names its permission and its calls, busiest first" {
   report = check(shop_design, [
@@ -130,4 +131,12 @@ test "a helper or a dispatcher with an empty name doesn't make the trees' order 
   direct = call("click", [call("query")])
   indirect = call("click", [call("", [call("query")])])
   expect check(design, [indirect, direct]) == check(design, [direct, indirect])
+}
+
+test "an internal call uses no permission, and no denial forbids it" {
+  (own, is_unseen) = each((deny("ui", "ui"), false), (allow("ui", "ui"), true))
+  design = Design { ..layered_design, permissions: layered_design.permissions + [own] }
+  report = check(design, [call("ui.a", [call("ui.b")])])
+  expect report.totals == Totals { internal: 1 } and report.spare == []
+  expect report.unseen == if is_unseen { design.permissions } else { layered_design.permissions }
 }

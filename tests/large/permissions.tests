@@ -1,8 +1,45 @@
-// Apps of many modules, whose permissions are given to the whole app. test/budgets.sh measures
-// them.
+// Designs with many permissions: between layers, spare, or given to the whole of an app.
 
 import archcheck {
   CallTree, Design, Move, Permission, Report, Totals, allow, assign, call, check, component, deny,
+}
+import ./helpers { bare_layers }
+
+// Each layer may call every layer below it, and does.
+fn dense_links(count: Int) -> Totals {
+  var design = bare_layers(count), trees = List<CallTree>()
+  for from in 0..count {
+    design.permissions += List.filled_by(from, to => allow("layer{from}", "layer{to}"))
+    trees.push(call("layer{from}.f", List.filled_by(from, to => call("layer{to}.f"))))
+  }
+
+  check(design, trees).totals
+}
+
+// Every part of `a` may call every part of `b`, and does, and the allows from `a` itself are
+// unused. So each caller's allow for all of `b` has to stay, and the rest are listed as spare.
+fn spare_links(count: Int) -> Int {
+  callers = List.filled_by(count, at => "a/{at}")
+  targets = List.filled_by(count, at => "b/{at}") + ["b"]
+  spare_between(["a"] + callers, targets, callers)
+}
+
+// The same, with each part inside the last, so that many allows cover each link.
+fn nested_spare_links(count: Int) -> Int {
+  callers = List.filled_by(count, at => "a" + "/x".repeat(count - at))
+  targets = List.filled_by(count, at => "b" + "/x".repeat(count - at)) + ["b"]
+  spare_between(callers + ["a"], targets, callers)
+}
+
+fn spare_between(sources: [Text], targets: [Text], callers: [Text]) -> Int {
+  design = Design {
+    components: (sources + targets).map(path => component(path)),
+    rules: (sources + targets).map(path => assign("{path}.f", path)),
+    permissions: sources.flat_map(from => targets.map(to => allow(from, to))),
+  }
+
+  trees = callers.map(from => call("{from}.f", targets.map(to => call("{to}.f"))))
+  check(design, trees).spare.size
 }
 
 // Each module has a private part, which only it may call. `denied` says who else is denied it.
@@ -72,6 +109,15 @@ fn both_ways(count: Int) -> Totals {
 
 fn allowed_and_denied(count: Int) -> Totals {
   busy_app(count, path => [allow(path, "app"), deny("app", path)])
+}
+
+test "300 layers may each call every layer below" {
+  expect dense_links(300) == Totals { permitted: 44_850 }
+}
+
+test "thousands of allows may be spare, side by side or nested" {
+  expect spare_links(100) == 10_000
+  expect nested_spare_links(40) == 40 * 41 - 1
 }
 
 test "each module may have a private part, which the rest of the app is denied" {

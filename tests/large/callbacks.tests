@@ -1,27 +1,39 @@
-// A ring of components with 200 functions each, and other ways to write its design, which
-// test/budgets.sh measures.
+// Designs with many registrations, or with many calls that a few apply to.
 
-import archcheck {
-  CallTree, Design, Report, Totals, allow, assign, call, callback, check, component, helper,
+import archcheck { CallTree, Design, Report, Totals, call, callback, check, helper }
+import ./helpers { bare_layers, ring, round_the_ring }
+
+// Each handler may have been registered by any of the registrants.
+fn shared_handlers(count: Int) -> Totals {
+  var design = bare_layers(20)
+  design.callbacks = List.filled_by(count, at => callback("*.on_*", "layer{at % 20}.f{at}", "bus"))
+  check(design, [call("bus", List.filled_by(count, at => call("layer{at % 20}.on_{at}")))]).totals
 }
 
-fn ring(count: Int) -> Design {
-  Design {
-    components: List.filled_by(count, at => component("m{at}")),
-    rules: [helper("util.*")] + List.filled_by(count, at => assign("m{at}.*", "m{at}")),
-    permissions: List.filled_by(count, at => allow("m{at}", "m{(at + 1) % count}")),
-  }
+// Each handler has a registrant of its own.
+fn own_handlers(count: Int) -> Totals {
+  var design = bare_layers(4)
+  design.callbacks = List.filled_by(count, at => callback("*.on_{at}", "layer0.f{at}", "bus"))
+  check(design, [call("bus", List.filled_by(count, at => call("layer1.on_{at}")))]).totals
 }
 
-// Each function calls the one of the same name in the next component.
-fn round_the_ring(count: Int) -> List<CallTree> {
-  List.filled_by(200 * count, at => {
-    (from, function) = (at / 200, at % 200)
-    call("m{from}.f{function}", [call("m{(from + 1) % count}.f{function}")])
-  })
+// Each helper in a chain is a dispatcher, and runs the same callback.
+fn deep_dispatchers(count: Int) -> Totals {
+  var design = bare_layers(4), tree = call("layer1.f")
+  design.rules.push(helper("util.*"))
+  design.callbacks = [callback("layer1.f", "layer2.f", "util.*")]
+  for at in 0..count { tree = call("util.f{at}", [call("layer1.f"), tree]) }
+  check(design, [call("layer1.g", [tree])]).totals
 }
 
-fn plain_ring(count: Int) -> Totals { check(ring(count), round_the_ring(count)).totals }
+// A helper runs one handler over and over, and only the last of its many registrations applies.
+fn busy_dispatcher(count: Int) -> Totals {
+  var design = bare_layers(4)
+  design.rules.push(helper("util.*"))
+  design.callbacks = List.filled_by(count, at => callback("layer1.f", "layer0.f", "*.emit{at}"))
+  tree = call("layer1.g", [call("util.emit{count - 1}", [call("layer1.f")])])
+  check(design, List.filled(count, tree)).totals
+}
 
 // 300 functions hand work of any name to a pool.
 fn with_pool(count: Int, jobs: [CallTree]) -> Report {
@@ -65,35 +77,12 @@ fn registered(count: Int, patterns: [(Text, Text)]) -> Totals {
   check(Design { ..ring(count), callbacks }, round_the_ring(count) + [job]).totals
 }
 
-fn with_entry_points(count: Int, endings: [Text]) -> Totals {
-  var design = ring(count)
-  for edit entered in design.components {
-    entered.entry_points = endings.map(ending => "{entered.path}.{ending}")
-  }
-
-  check(design, round_the_ring(count)).totals
+test "each of 20,000 helpers in a chain may dispatch a callback" {
+  expect deep_dispatchers(20_000) == Totals { internal: 20_000, forbidden: 20_001 }
 }
 
-// These two admit the same functions, which are half of each component's.
-fn wildcard_entry_points(count: Int) -> Totals { with_entry_points(count, ["f?", "f??"]) }
-
-fn exact_entry_points(count: Int) -> Totals {
-  with_entry_points(count, List.filled_by(100, at => "f{at}"))
-}
-
-// Each function has a rule of its own, as a linker's map would give them.
-fn linked_ring(count: Int) -> Design {
-  rules = List.filled_by(200 * count, at => assign("m{at / 200}.f{at % 200}", "m{at / 200}"))
-  Design { ..ring(count), rules: [helper("util.*")] + rules }
-}
-
-fn exact_rules(count: Int) -> Totals { check(linked_ring(count), round_the_ring(count)).totals }
-
-test "entry points and rules may be listed by their exact names" {
-  set_time_limit(120s)
-  expect exact_entry_points(500) == Totals { permitted: 50_000, forbidden: 50_000 }
-  expect wildcard_entry_points(5) == exact_entry_points(5)
-  expect exact_rules(500) == Totals { permitted: 100_000 }
+test "700 functions may register the same handlers" {
+  expect shared_handlers(700) == Totals { forbidden: 700 }
 }
 
 test "a pool's registrants answer only for the calls that go through it" {

@@ -4,10 +4,10 @@ import ./archcheck {
   Baseline, CallTree, Callback, Design, Entry, Evidence, Report, check, take_baseline,
 }
 import ./src/meaning {
-  callbacks_to, caller_at, count_new, count_with, is_at_fault, is_fault_in, is_new, home, is_helper,
-  is_unjudged_for, judgment, matches, named_in, route_of, sources, verdict_on,
+  callbacks_to, caller_at, count_new, count_with, is_allowed, is_at_fault, is_fault_in, is_new,
+  home, is_helper, is_unjudged_for, judgment, matches, named_in, route_of, sources, verdict_on,
 }
-import ./src/permissions { is_allowed, is_within }
+import ./src/permissions { is_within }
 import ./src/promises { is_line_for, is_recorded }
 import ./src/report { no_verdict_changes }
 import ./src/trees { Call, all_calls }

@@ -3,14 +3,15 @@
 
 import ./design { Permission }
 import ./functions { ComponentId }
-import ./permissions { applies, are_covering_at, is_allowed, is_allowed_by, is_within }
+import ./meaning { applies, is_allowed }
+import ./permissions { all_apply, are_covering, is_allowed_by, is_within, only_covering_matter }
 
 pub type Coverage {
   // The components' paths.
   pub readonly paths: List<Text>,
   pub readonly permissions: List<Permission>,
   // For each component, those that it's within, and those that are within it. Both include itself.
-  enclosing: List<List<ComponentId>>,
+  pub readonly enclosing: List<List<ComponentId>>,
   parts: List<List<ComponentId>>,
   // For each permission, the components that it names.
   ends: List<(ComponentId, ComponentId)>,
@@ -22,8 +23,8 @@ pub type Coverage {
   claim @declared.size == @paths.size and are_filed(@declared, @ends)
 
 // Each permission has to name declared components.
-pub fn Coverage.new(paths: [Text], permissions: [Permission]) -> Coverage {
-  claim result.paths == paths and result.permissions == permissions
+pub fn Coverage.new(take paths: List<Text>, take permissions: List<Permission>) -> Coverage {
+  claim result.paths == old paths and result.permissions == old permissions
 
   enclosing = enclosing_each(paths)
   ends = ends_of_each(paths, permissions)
@@ -32,12 +33,10 @@ pub fn Coverage.new(paths: [Text], permissions: [Permission]) -> Coverage {
 }
 
 // Returns the permissions that cover a link, in the order declared.
-pub fn Coverage.of_link(self, from: ComponentId, to: ComponentId) -> List<Permission> {
+pub fn Coverage.of_link(self, from: ComponentId, to: ComponentId) -> List<read Permission> {
   require from < @paths.size, to < @paths.size
 
-  claim every p: Permission {
-    result.has(p) == (@permissions.has(p) and applies(p, @paths[from], @paths[to]))
-  }
+  claim are_covering(result, @permissions, @paths[from], @paths[to])
 
   var found = List<Size>()
   for nth, outer in @enclosing[from] {
@@ -53,8 +52,9 @@ pub fn Coverage.of_link(self, from: ComponentId, to: ComponentId) -> List<Permis
 
   prove every at, p in @permissions { found.has(at) == applies(p, @paths[from], @paths[to]) }
   found.sort()
-  covering = found.map(at => @permissions[at])
+  covering: List<read Permission> = found.map(at => @permissions[at])
   prove every at in found { covering.has(@permissions[at]) }
+  prove every p in @permissions { covering.has(p) or not applies(p, @paths[from], @paths[to]) }
   covering
 }
 
@@ -90,34 +90,42 @@ pub fn Coverage.allowed_links(self) -> List<List<Bool>> {
     and every from, row in result { is_row_of(row, @paths[from], @paths, @permissions) }
 
   // These lists are used again for each row, since there may be millions of links.
-  var covering = List.filled(@paths.size, List<Size>()), rows = List<List<Bool>>()
+  var covering = List.filled(@paths.size, List<read Permission>()), rows = List<List<Bool>>()
   for nth, from in @paths {
     invariant covering.size == @paths.size and rows.size == nth
     invariant every done, row in rows { is_row_of(row, @paths[done], @paths, @permissions) }
 
     @find_covering(edit covering, from)
-    rows.push(covering.map(positions => is_allowed_by(positions, @permissions)))
+    prove every to, found in covering {
+      is_allowed(found, from, @paths[to]) == is_allowed(@permissions, from, @paths[to])
+    } by {
+      only_covering_matter(found, @permissions, from, @paths[to])
+    }
+
+    prove every to, found in covering { all_apply(found, from, @paths[to]) }
+    rows.push(covering.map(found => is_allowed_by(found)))
   }
 
   rows
 }
 
-// Sets each component's list to the positions of the permissions that cover a link to it.
-fn Coverage.find_covering(self, edit covering: List<List<Size>>, from: Str) {
+// Sets each component's list to the permissions that cover a link to it.
+fn Coverage.find_covering(self, edit covering: List<List<read Permission>>, from: Str) {
+  from self
   require covering.size == @paths.size
 
-  claim covering.size == @paths.size and every to, positions in covering {
-    are_covering_at(positions, @permissions, from, @paths[to])
-  }
+  claim covering.size == @paths.size
+    and every to, found in covering { are_covering(found, @permissions, from, @paths[to]) }
 
-  for edit positions in covering { positions.clear() }
+  for edit found in covering { found.clear() }
 
   for at, permission in @permissions {
-    invariant covering.size == @paths.size and every to, positions in covering {
-      are_covering_at(positions, @permissions[..at], from, @paths[to])
-    }
+    invariant covering.size == @paths.size
+      and every to, found in covering { are_covering(found, @permissions[..at], from, @paths[to]) }
 
-    if is_within(from, permission.from) { add_to_each(edit covering, @parts[@ends[at].1], at) }
+    if is_within(from, permission.from) {
+      add_to_each(edit covering, @parts[@ends[at].1], permission)
+    }
   }
 }
 
@@ -149,9 +157,11 @@ fn inverse_of(lists: [List<Size>]) -> List<List<Size>> {
   inverse
 }
 
-fn add_to_each(edit lists: List<List<Size>>, ids: [Size], added: Size) {
+fn add_to_each<T: Copy + Equal>(edit lists: List<List<T>>, ids: [Size], added: T) {
+  from added
+
   claim lists.size == (old lists).size and every id, list in lists {
-    every item: Size {
+    every item: T {
       list.has(item) == ((old lists)[id].has(item) or (item == added and ids.has(id)))
     }
   }

@@ -3,9 +3,9 @@
 import ./coverage { Coverage, is_row_of }
 import ./design { Component, Design, Permission }
 import ./functions { ComponentId, Function }
-import ./meaning { goes_round, judgment }
+import ./meaning { decides, goes_round, is_allowed, judgment }
 import ./permissions {
-  are_covering, covering_link, decides, deciding, is_allowed, is_within, only_covering_matter,
+  are_covering, deciding, is_within, are_once_each, only_covering_matter, repeats_change_nothing,
 }
 
 pub table Verdict | severity: Int {
@@ -19,8 +19,9 @@ pub table Verdict | severity: Int {
 // on the function are worked out once.
 pub type Diagram {
   pub readonly components: List<Component>,
-  pub readonly permissions: List<Permission>,
-  coverage: Coverage,
+  // The design's permissions, which only the proofs keep. `coverage` has each of them once.
+  pub readonly permissions: ProofOnly<List<Permission>>,
+  pub readonly coverage: Coverage,
   // For each calling component, whether it may call each component.
   allowed: List<List<Bool>>,
   // For each component, the components with entry points that it's within.
@@ -28,7 +29,7 @@ pub type Diagram {
 }
   claim @allowed.size == @components.size and @gates.size == @components.size
   claim @coverage.paths == @components.map(component => component.path)
-  claim @coverage.permissions == @permissions
+  claim are_once_each(@coverage.permissions, @permissions)
   claim every from, row in @allowed {
     is_row_of(row, @coverage.paths[from], @coverage.paths, @permissions)
   }
@@ -39,41 +40,43 @@ pub fn Diagram.new(design: Design) -> Diagram {
   claim result.components == design.components and result.permissions == design.permissions
 
   Design { components, permissions, .. } = design
-  coverage = Coverage(components.map(component => component.path), permissions)
+  paths = components.map(component => component.path)
+  coverage = Coverage(paths, Set.of(permissions).into_list())
   allowed = coverage.allowed_links()
-  gates = components.map(component => gates_of(component.path, components))
-  Diagram { components, permissions, coverage, allowed, gates }
+  proof repeats_change_nothing(coverage.permissions, permissions)
+  gates = coverage.enclosing.map(ids => with_entry_points(ids, components))
+  Diagram { components, permissions: proof_only(permissions), coverage, allowed, gates }
 }
 
-fn gates_of(path: Str, components: [Component]) -> List<ComponentId> {
-  claim are_gates_of(result, path, components)
-
-  var gates = List<ComponentId>()
-  for id, component in components {
-    if not component.entry_points.is_empty() and is_within(path, component.path) { gates.push(id) }
+fn with_entry_points(ids: [ComponentId], components: [Component]) -> List<ComponentId> {
+  claim every id: ComponentId {
+    result.has(id)
+      == (ids.has(id) and components.get(id) is some(gate) and gate.entry_points.size > 0)
   }
 
-  gates
+  ids.filter(id => not components[id].entry_points.is_empty())
 }
 
 pub fn Diagram.allows(self, from: ComponentId, to: ComponentId) -> Bool { @allowed[from][to] }
 
 // Returns the permissions that cover a link, each once.
-pub fn Diagram.covering(self, from: ComponentId, to: ComponentId) -> List<Permission> {
+pub fn Diagram.covering(self, from: ComponentId, to: ComponentId) -> List<read Permission> {
   claim from < @components.size
     and to < @components.size
     and are_covering(result, @permissions, @components[from].path, @components[to].path)
 
-  covering_link(@coverage.of_link(from, to), @components[from].path, @components[to].path)
+  @coverage.of_link(from, to)
 }
 
 // Returns the most specific permissions that allow a link, or that deny it.
 pub fn Diagram.deciders(self, from: ComponentId, to: ComponentId) -> List<Permission> {
-  claim every p: Permission { result.has(p) == decides_between(p, self, (from, to)) }
+  claim from < @components.size and to < @components.size and every p: Permission {
+    result.has(p) == decides(p, @permissions, @components[from].path, @components[to].path)
+  }
 
-  covering = @coverage.of_link(from, to)
+  covering = @covering(from, to)
   proof only_covering_matter(covering, @permissions, @components[from].path, @components[to].path)
-  deciding(covering, @components[from].path, @components[to].path)
+  deciding(covering)
 }
 
 // Whether a call from a component would go round the entry points of one of its target's gates.
@@ -155,18 +158,6 @@ pub spec fn Diagram.forbids(self, caller: Function, target: Function) -> Bool {
 
   not is_allowed(@permissions, from.path, to.path)
     or any gate in 0..@components.size { @goes_round(caller, target, gate) }
-}
-
-pub spec fn decides_between(
-  p: Permission,
-  diagram: Diagram,
-  ends: (ComponentId, ComponentId),
-) -> Bool {
-  opaque
-
-  (some(from), some(to)) =
-    (diagram.components.get(ends.0), diagram.components.get(ends.1)) else return false
-  decides(p, diagram.permissions, from.path, to.path)
 }
 
 spec fn are_gates_of(gates: [ComponentId], path: Str, components: [Component]) -> Bool {

@@ -6,7 +6,7 @@ import ./baseline { Baseline, Entry }
 import ./design { Callback, Component, Design, Permission, Role }
 import ./diagram { Verdict }
 import ./lines { Section }
-import ./permissions { decides, is_allowed, is_within, survives }
+import ./permissions { is_within }
 import ./trees { Call }
 
 // glob gives a definition of matching, which the claims use except for a pattern that has both a
@@ -39,6 +39,64 @@ pub spec fn is_helper(design: Design, name: Str) -> Bool { role(design, name) is
 // The path of a function's component.
 pub spec fn home(design: Design, name: Str) -> Text? {
   if role(design, name) is some(:member(path)) { path } else { none }
+}
+
+// A permission covers the links from its first component, or any part of it, to its second, or any
+// part of that.
+pub spec fn applies(p: Permission, from: Str, to: Str) -> Bool {
+  is_within(from, p.from) and is_within(to, p.to)
+}
+
+// Of two paths that enclose the same component, the longer is the deeper.
+pub spec fn is_deeper(p: Permission, other: Permission) -> Bool {
+  p.from.size >= other.from.size
+    and p.to.size >= other.to.size
+    and p.from.size + p.to.size > other.from.size + other.to.size
+}
+
+// A link is allowed if something allows it, and every denial of it has a deeper exception.
+pub spec fn is_allowed(permissions: [Permission], from: Str, to: Str) -> Bool {
+  // A denial of this very link can't be got round.
+  claim if permissions.any(p => p.effect is :deny and p.from == from and p.to == to) { not result }
+
+  // A permission that's more specific than all that disagree with it decides.
+  claim every p in permissions {
+    if applies(p, from, to) and is_deeper_than_opponents(p, permissions, from, to) {
+      result == (p.effect is :allow)
+    }
+  }
+
+  (any p in permissions { p.effect is :allow and applies(p, from, to) })
+    and every denial in permissions {
+      if denial.effect is :deny and applies(denial, from, to) {
+        any p in permissions {
+          p.effect is :allow and applies(p, from, to) and is_deeper(p, denial)
+        }
+      }
+    }
+}
+
+spec fn is_deeper_than_opponents(p: Permission, all: [Permission], from: Str, to: Str) -> Bool {
+  every other in all {
+    if other.effect != p.effect and applies(other, from, to) { is_deeper(p, other) }
+  }
+}
+
+// Whether a permission is among the most specific for a link, and is on the side that won.
+pub spec fn decides(p: Permission, all: [Permission], from: Str, to: Str) -> Bool {
+  opaque
+
+  all.has(p)
+    and applies(p, from, to)
+    and (p.effect is :allow) == is_allowed(all, from, to)
+    and every other in all { not (applies(other, from, to) and is_deeper(other, p)) }
+}
+
+// Whether a link would be allowed if some permissions were deleted, with any repeats of them.
+pub spec fn survives(all: [Permission], deleted: [Permission], from: Str, to: Str) -> Bool {
+  opaque
+
+  is_allowed(all.filter(p => not deleted.has(p)), from, to)
 }
 
 pub spec fn is_entry_point(component: Component, name: Str) -> Bool {

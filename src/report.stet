@@ -4,7 +4,7 @@ part proofs/report
 
 import ./baseline { Baseline }
 import ./design { Design, Permission }
-import ./diagram { Diagram, Verdict, decides_between }
+import ./diagram { Diagram, Verdict }
 import ./display { report_text }
 import ./faults { Comparison, compare, counts_new_by_name, new_in, states_each }
 import ./functions { ComponentId, Function, FunctionId, are_sources }
@@ -82,7 +82,7 @@ pub fn report_on(diagram: Diagram, recorded: Recording, against: read Baseline?)
   forbidden = links_with(:forbidden, diagram, functions, forbidden_lines)
   bypassed = bypasses(diagram, functions, bypass_lines)
   used = used_links(diagram, functions, traffic)
-  unseen = unseen_links(diagram.permissions, used)
+  unseen = unseen_links(diagram.coverage.permissions, used)
   unassigned = unassigned_names(diagram, functions, traffic)
   relocations = best_moves(diagram, functions, traffic)
   moves = suggest_moves(relocations, diagram, functions)
@@ -104,7 +104,7 @@ pub fn report_on(diagram: Diagram, recorded: Recording, against: read Baseline?)
     )
     bypasses_by_name(bypassed, bypass_lines, design, diagram, functions, traffic, calls)
     used_by_name(used, design, diagram, functions, traffic, calls)
-    unseen_by_name(unseen, used, design, calls)
+    unseen_by_name(unseen, diagram.coverage.permissions, used, design, calls)
     unassigned_by_name(unassigned, design, diagram, functions, traffic, calls)
     moves_by_name(moves, design, diagram, functions, traffic, calls)
     if against is some(accepted) and comparison is some(compared) {

@@ -2,6 +2,14 @@
 
 part of permissions
 
+// Going by the paths' lengths is the same as asking which components are nested in which.
+pub proof fn deeper_is_narrower(p: Permission, other: Permission, from: Text, to: Text) {
+  require applies(p, from, to), applies(other, from, to)
+
+  claim is_deeper(p, other)
+    == (applies(other, p.from, p.to) and (p.from != other.from or p.to != other.to))
+}
+
 pub proof fn only_deciders_matter(all: [Permission], kept: [Permission], from: Text, to: Text) {
   require every p in kept { all.has(p) }
   require every p in all {
@@ -41,6 +49,14 @@ pub proof fn only_covering_matter(covering: [Permission], all: [Permission], fro
 
   claim is_allowed(covering, from, to) == is_allowed(all, from, to)
   claim every p: Permission { decides(p, covering, from, to) == decides(p, all, from, to) }
+}
+
+pub proof fn repeats_change_nothing(distinct: [Permission], all: [Permission]) {
+  require are_once_each(distinct, all)
+
+  claim every from: Text {
+    every to: Text { is_allowed(distinct, from, to) == is_allowed(all, from, to) }
+  }
 }
 
 // Deleting allows never allows a link.

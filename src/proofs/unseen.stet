@@ -38,19 +38,19 @@ spec fn is_open(ends: (ComponentId, ComponentId), diagram: Diagram) -> Bool {
 }
 
 spec fn are_used_in(
-  used: [Frozen<UsedLink>],
+  used: [UsedLink],
   diagram: Diagram,
   functions: [Function],
   traffic: [Traffic],
 ) -> Bool {
   (every link in used {
-    is_sound(link.value, diagram.permissions) and any ends: (ComponentId, ComponentId) {
-      is_link_of(link.value, ends, diagram, functions, traffic)
+    is_sound(link, diagram.permissions) and any ends: (ComponentId, ComponentId) {
+      is_link_of(link, ends, diagram, functions, traffic)
     }
   })
     and every ends: (ComponentId, ComponentId) {
       if is_open(ends, diagram) and (any calls in traffic { joins(ends, functions, calls) }) {
-        any link in used { is_link_of(link.value, ends, diagram, functions, traffic) }
+        any link in used { is_link_of(link, ends, diagram, functions, traffic) }
       }
     }
 }
@@ -63,9 +63,9 @@ spec fn takes(design: Design, route: NamedRoute, from: Text, to: Text) -> Bool {
     and any source in sources(design, route) { home(design, source) == from }
 }
 
-spec fn are_used(used: [Frozen<UsedLink>], design: Design, calls: [Call]) -> Bool {
+spec fn are_used(used: [UsedLink], design: Design, calls: [Call]) -> Bool {
   (every link in used {
-    is_sound(link.value, design.permissions)
+    is_sound(link, design.permissions)
       and any call in calls { takes(design, route_of(design, call), link.from, link.to) }
   })
     and every call in calls {
@@ -81,7 +81,7 @@ spec fn are_used(used: [Frozen<UsedLink>], design: Design, calls: [Call]) -> Boo
 }
 
 pub proof fn used_by_name(
-  used: [Frozen<UsedLink>],
+  used: [UsedLink],
   design: Design,
   diagram: Diagram,
   functions: [Function],
@@ -136,26 +136,26 @@ proof fn takes_by_name(
   }
 }
 
-spec fn are_allowed(used: [Frozen<UsedLink>]) -> Bool {
+spec fn are_allowed(used: [UsedLink]) -> Bool {
   every link in used { is_allowed(link.covering, link.from, link.to) }
 }
 
-spec fn is_relied_on(p: Permission, used: [Frozen<UsedLink>]) -> Bool {
+spec fn is_relied_on(p: Permission, used: [UsedLink]) -> Bool {
   any link in used { decides(p, link.covering, link.from, link.to) }
 }
 
-spec fn is_needed(p: Permission, used: [Frozen<UsedLink>]) -> Bool {
+spec fn is_needed(p: Permission, used: [UsedLink]) -> Bool {
   any link in used {
     decides(p, link.covering, link.from, link.to)
       and not survives(link.covering, [p], link.from, link.to)
   }
 }
 
-spec fn all_survive(links: [Frozen<UsedLink>], deleted: [Permission]) -> Bool {
+spec fn all_survive(links: [UsedLink], deleted: [Permission]) -> Bool {
   every link in links { survives(link.covering, deleted, link.from, link.to) }
 }
 
-proof fn unused_can_go(links: [Frozen<UsedLink>], deleted: [Permission]) {
+proof fn unused_can_go(links: [UsedLink], deleted: [Permission]) {
   require are_allowed(links),
     every p in deleted { p.effect is :allow and not is_relied_on(p, links) }
 
@@ -166,7 +166,7 @@ proof fn unused_can_go(links: [Frozen<UsedLink>], deleted: [Permission]) {
   }
 }
 
-proof fn deleting_less(links: [Frozen<UsedLink>], fewer: [Permission], more: [Permission]) {
+proof fn deleting_less(links: [UsedLink], fewer: [Permission], more: [Permission]) {
   require every p in fewer { more.has(p) }
   require every p in more { p.effect is :allow }
 
@@ -192,7 +192,7 @@ proof fn halves_suffice(
   before: [Permission],
   spare: [Permission],
   half: Size,
-  links: [Frozen<UsedLink>],
+  links: [UsedLink],
 ) {
   require half <= spare.size, can_be_added(spare, before)
   require has_all_that_can_go(between, before, spare[..half], links)
@@ -214,8 +214,8 @@ proof fn only_lost_matter(
   before: [Permission],
   everything: [Permission],
   spare: [Permission],
-  lost: [Frozen<UsedLink>],
-  links: [Frozen<UsedLink>],
+  lost: [UsedLink],
+  links: [UsedLink],
 ) {
   require can_be_added(spare, before), has_all_that_can_go(after, restored, spare, lost)
   require every p: Permission {
@@ -237,18 +237,14 @@ spec fn has_all_that_can_go(
   after: [Permission],
   before: [Permission],
   spare: [Permission],
-  at_risk: [Frozen<UsedLink>],
+  at_risk: [UsedLink],
 ) -> Bool {
   (every p: Permission { spare.has(p) or after.has(p) == before.has(p) })
     and (not all_survive(at_risk, before) or all_survive(at_risk, after))
     and every p in spare { after.has(p) or not all_survive(at_risk, after + [p]) }
 }
 
-spec fn are_unseen_among(
-  found: Unseen,
-  permissions: [Permission],
-  used: [Frozen<UsedLink>],
-) -> Bool {
+spec fn are_unseen_among(found: Unseen, permissions: [Permission], used: [UsedLink]) -> Bool {
   (every p: Permission {
     found.links.has(p)
       == (found.spare.has(p)
@@ -271,7 +267,7 @@ proof fn lists_enough(
   unused: [Permission],
   spare: [Permission],
   permissions: [Permission],
-  used: [Frozen<UsedLink>],
+  used: [UsedLink],
 ) {
   require are_allowed(used), has_all_that_can_go(listed, unused, spare, used)
   require every p: Permission {
@@ -295,12 +291,13 @@ proof fn lists_enough(
 
 pub proof fn unseen_by_name(
   found: Unseen,
-  used: [Frozen<UsedLink>],
+  permissions: [Permission],
+  used: [UsedLink],
   design: Design,
   calls: [Call],
 ) {
-  require are_used(used, design, calls)
-  require not are_allowed(used) or are_unseen_among(found, design.permissions, used)
+  require are_used(used, design, calls), are_once_each(permissions, design.permissions)
+  require not are_allowed(used) or are_unseen_among(found, permissions, used)
 
   claim are_unseen(found.links, found.spare, design, calls)
 
@@ -326,7 +323,7 @@ pub proof fn unseen_by_name(
   }
 }
 
-proof fn relies_by_name(p: Permission, used: [Frozen<UsedLink>], design: Design, calls: [Call]) {
+proof fn relies_by_name(p: Permission, used: [UsedLink], design: Design, calls: [Call]) {
   require are_used(used, design, calls), p.effect is :allow
 
   claim is_relied_on(p, used) == any call in calls { relies_on(design, route_of(design, call), p) }
@@ -339,7 +336,7 @@ proof fn relies_by_name(p: Permission, used: [Frozen<UsedLink>], design: Design,
   }
 }
 
-proof fn needs_by_name(p: Permission, used: [Frozen<UsedLink>], design: Design, calls: [Call]) {
+proof fn needs_by_name(p: Permission, used: [UsedLink], design: Design, calls: [Call]) {
   require are_used(used, design, calls), p.effect is :allow
 
   claim is_needed(p, used) == takes_a_link(design, calls, [p])
@@ -356,12 +353,7 @@ proof fn needs_by_name(p: Permission, used: [Frozen<UsedLink>], design: Design, 
   }
 }
 
-proof fn losses_by_name(
-  deleted: [Permission],
-  used: [Frozen<UsedLink>],
-  design: Design,
-  calls: [Call],
-) {
+proof fn losses_by_name(deleted: [Permission], used: [UsedLink], design: Design, calls: [Call]) {
   require are_used(used, design, calls)
 
   claim all_survive(used, deleted) != takes_a_link(design, calls, deleted)

@@ -85,8 +85,9 @@ proof fn registrant_answers(design: Design, call: Call, at: Size, callback: Call
   claim sources(design, route_of(design, call)).has(callback.registered_by)
 
   route = route_of(design, call)
-  fired = callbacks_to(design, route.target)
-    .filter(other => matches(other.called_by, route.caller) or route.relayed.has(other))
+  fired = callbacks_to(design, route.target).filter(
+    other => matches(other.called_by, route.caller) or route.helper_registrations.has(other)
+  )
   prove fired.has(callback)
   prove fired.map(other => other.registered_by).has(callback.registered_by)
 }

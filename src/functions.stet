@@ -25,27 +25,24 @@ pub data Function {
   // Their patterns, each once.
   registered_as: Frozen<List<Text>>,
   // For a helper, each `called_by` pattern that matches it.
-  dispatches: List<Text>,
+  called_by_patterns: List<Text>,
 } where not is_helper or home is none
 
 // Whether all that's stored about a function is what the design says of its name.
 pub spec fn Function.follows(self, design: Design) -> Bool {
   @is_helper == meaning.is_helper(design, @name)
     and @is_in(design, meaning.home(design, @name))
-    and every id, component in design.components {
+    and (every id, component in design.components {
       @entry_of.has(id) == is_entry_point(component, @name)
+    })
+    and @callbacks == callbacks_to(design, @name)
+    and every callback in design.callbacks {
+      @registered_as.value.has(callback.pattern)
+          == (not @is_helper and matches(callback.pattern, @name))
+        and if @is_helper {
+          @called_by_patterns.has(callback.called_by) == matches(callback.called_by, @name)
+        }
     }
-}
-
-// The same, for the registrations that it's a callback of or a dispatcher for.
-pub spec fn Function.follows_callbacks(self, design: Design) -> Bool {
-  @callbacks == callbacks_to(design, @name) and every callback in design.callbacks {
-    @registered_as.value.has(callback.pattern)
-        == (not @is_helper and matches(callback.pattern, @name))
-      and if @is_helper {
-        @dispatches.has(callback.called_by) == matches(callback.called_by, @name)
-      }
-  }
 }
 
 pub spec fn Function.is_in(self, design: Design, path: Text?) -> Bool {
@@ -67,7 +64,6 @@ pub type FunctionTable {
   claim @roles.rules == @design.rules and @entry_points.components == @design.components
   claim @registrations.callbacks == @design.callbacks
   claim every function in @functions { function.follows(@design) }
-  claim every function in @functions { function.follows_callbacks(@design) }
   claim every id, function in @functions { @ids.get(function.name) == id }
   claim every name, id in @ids { id < @functions.size and @functions[id].name == name }
 
@@ -115,7 +111,6 @@ fn shared_copy(
 // Returns what the design says about a name, without adding it to the table.
 pub fn FunctionTable.look_up(self, name: Str) -> Function {
   claim result.name == name and result.follows(@design)
-  claim result.follows_callbacks(@design)
 
   design = @design
   role = @roles.of(name)
@@ -134,7 +129,7 @@ pub fn FunctionTable.look_up(self, name: Str) -> Function {
     entry_of: @entry_points.entered_by(name),
     callbacks: proof_only(design.callbacks.filter(callback => patterns.has(callback.pattern))),
     registered_as: Frozen.of(patterns),
-    dispatches: if is_helper { @registrations.dispatched_by(name) } else { [] },
+    called_by_patterns: if is_helper { @registrations.called_by_patterns_for(name) } else { [] },
   }
 }
 
@@ -145,7 +140,7 @@ pub fn FunctionTable.sources_of(self, route: Route) -> List<FunctionId> {
 
   caller = @functions[route.caller]
   patterns = @functions[route.target].registered_as.value
-  fired = @registrations.fired(patterns, caller.name, route.dispatchers)
+  fired = @registrations.fired(patterns, caller.name, route.called_by_patterns)
   is_excused = fired.any(callback => caller.is_helper or is_dispatcher(caller, callback))
 
   var sources: List<FunctionId> = if is_excused { [] } else { [route.caller] }
@@ -156,27 +151,31 @@ pub fn FunctionTable.sources_of(self, route: Route) -> List<FunctionId> {
     named = route.named(@functions)
     registered = @functions[route.target].callbacks
     prove every callback in registered {
-      named.relayed.has(callback) == route.dispatchers.has(callback.called_by)
+      named.helper_registrations.has(callback) == route.called_by_patterns.has(callback.called_by)
     }
 
     prove every callback in @design.callbacks {
-      is_fired(callback, patterns, caller.name, route.dispatchers)
+      is_fired(callback, patterns, caller.name, route.called_by_patterns)
         == (not meaning.is_helper(@design, named.target)
           and matches(callback.pattern, named.target)
-          and (matches(callback.called_by, named.caller) or named.relayed.has(callback)))
+          and (matches(callback.called_by, named.caller)
+            or named.helper_registrations.has(callback)))
     }
 
     if not meaning.is_helper(@design, named.target) {
       filter_twice(
         @design.callbacks,
         callback => matches(callback.pattern, named.target),
-        callback => matches(callback.called_by, named.caller) or named.relayed.has(callback),
-        callback => is_fired(callback, patterns, caller.name, route.dispatchers),
+        callback => matches(callback.called_by, named.caller)
+          or named.helper_registrations.has(callback),
+        callback => is_fired(callback, patterns, caller.name, route.called_by_patterns),
       )
     }
 
-    prove fired == callbacks_to(@design, named.target)
-      .filter(callback => matches(callback.called_by, named.caller) or named.relayed.has(callback))
+    prove fired == callbacks_to(@design, named.target).filter(
+      callback => matches(callback.called_by, named.caller)
+        or named.helper_registrations.has(callback)
+    )
     prove is_excused == any callback in fired {
       matches(callback.called_by, named.caller) or meaning.is_helper(@design, named.caller)
     }

@@ -138,8 +138,10 @@ pub spec fn sources(design: Design, route: NamedRoute) -> [Text] {
 
   claim every source in result { source.size <= Size.max_items() }
 
-  fired = callbacks_to(design, route.target)
-    .filter(callback => matches(callback.called_by, route.caller) or route.relayed.has(callback))
+  fired = callbacks_to(design, route.target).filter(
+    callback => matches(callback.called_by, route.caller)
+      or route.helper_registrations.has(callback)
+  )
   is_excused = any callback in fired {
     matches(callback.called_by, route.caller) or is_helper(design, route.caller)
   }
@@ -210,7 +212,7 @@ pub data NamedRoute {
   helper: Text?,
   target: Text,
   // The target's registrations whose `called_by` matches any of those helpers.
-  relayed: List<Callback>,
+  helper_registrations: List<Callback>,
 }
 
 // However many helpers come between, a call's caller is the nearest function above it that isn't
@@ -234,7 +236,7 @@ pub spec fn route_of(design: Design, call: Call) -> NamedRoute {
     caller: (call.stack.get(at) else call.node).function,
     helper: call.stack.get(at + 1)?.function,
     target: call.node.function,
-    relayed: callbacks_to(design, call.node.function)
+    helper_registrations: callbacks_to(design, call.node.function)
       .filter(callback => passes(design, call, callback.called_by)),
   }
 }

@@ -14,7 +14,7 @@ pub data Route {
   helper: FunctionId? = none,
   target: FunctionId,
   // The `called_by` patterns of the target's registrations that match any of those helpers.
-  dispatchers: List<Text> = [],
+  called_by_patterns: List<Text> = [],
 }
 
 pub spec fn Route.is_among(self, functions: [Function]) -> Bool {
@@ -27,9 +27,9 @@ pub spec fn Route.named(self, functions: [Function]) -> NamedRoute {
     helper: if @helper is some(id) { name_at(functions, id) } else { none },
     target: name_at(functions, @target),
     // A proof's list may be of any size, and a route's may not.
-    relayed: if functions.get(@target) is some(target)
+    helper_registrations: if functions.get(@target) is some(target)
         and target.callbacks.size <= Size.max_items() {
-      target.callbacks.filter(callback => @dispatchers.has(callback.called_by))
+      target.callbacks.filter(callback => @called_by_patterns.has(callback.called_by))
     } else {
       []
     },
@@ -57,20 +57,20 @@ pub fn routes_of(frames: [Frame], ids: [FunctionId], table: FunctionTable) -> Li
   // For each frame, the `called_by` patterns that match a helper on the way to the calls it makes.
   // Frames share a list until a helper adds to it, since a chain of helpers may be very long.
   no_patterns = Frozen.of(List<Text>())
-  var passed: List<Frozen<List<Text>>> = [no_patterns]
+  var called_by_patterns_at: List<Frozen<List<Text>>> = [no_patterns]
   var routes: List<Route> = [Route { caller: ids[0], target: ids[0] }]
   for at in 1..frames.size {
-    invariant routes.size == at and passed.size == at
+    invariant routes.size == at and called_by_patterns_at.size == at
     invariant not is_numbered or every done in 1..at {
       routes[done].is_among(table.functions)
         and routes[done].target == ids[done]
         and routes[done].named(table.functions) == route_of(table.design, frames[done].call())
     }
 
-    invariant passed[0].value.size == 0
+    invariant called_by_patterns_at[0].value.size == 0
     invariant not is_numbered or every done in 1..at {
       every callback in table.design.callbacks {
-        passed[done].value.has(callback.called_by)
+        called_by_patterns_at[done].value.has(callback.called_by)
           == passes_on(table.design, frames[done].call(), callback.called_by)
       }
     }
@@ -81,12 +81,18 @@ pub fn routes_of(frames: [Frame], ids: [FunctionId], table: FunctionTable) -> Li
     }
 
     target = table.functions[ids[at]]
-    dispatchers = passed[parent].value.filter(called_by => {
+    called_by_patterns = called_by_patterns_at[parent].value.filter(called_by => {
       table.registrations.has(target.registered_as.value, called_by)
     })
 
     proof if is_numbered {
-      relays_agree(table.design, frames[at].call(), target, passed[parent].value, dispatchers)
+      keeps_registrations(
+        table.design,
+        frames[at].call(),
+        target,
+        called_by_patterns_at[parent].value,
+        called_by_patterns,
+      )
     }
 
     // The root is a caller even if it's a helper.
@@ -97,15 +103,19 @@ pub fn routes_of(frames: [Frame], ids: [FunctionId], table: FunctionTable) -> Li
           caller: above.caller,
           helper: above.helper else ids[parent],
           target: ids[at],
-          dispatchers,
+          called_by_patterns,
         }
       } else {
         Route { caller: ids[parent], target: ids[at] }
       }
     )
 
-    passed.push(
-      if target.is_helper { with_all(passed[parent], target.dispatches) } else { no_patterns }
+    called_by_patterns_at.push(
+      if target.is_helper {
+        with_all(called_by_patterns_at[parent], target.called_by_patterns)
+      } else {
+        no_patterns
+      }
     )
   }
 
@@ -145,18 +155,24 @@ proof fn one_call_deeper(design: Design, parent: Call, call: Call) {
 }
 
 // Keeping only the patterns that a target is registered with loses none of its registrations.
-proof fn relays_agree(design: Design, call: Call, target: Function, passed: [Text], kept: [Text]) {
-  require target.follows_callbacks(design), target.name == call.node.function
+proof fn keeps_registrations(
+  design: Design,
+  call: Call,
+  target: Function,
+  all: [Text],
+  kept: [Text],
+) {
+  require target.follows(design), target.name == call.node.function
   require every callback in design.callbacks {
-    passed.has(callback.called_by) == passes(design, call, callback.called_by)
+    all.has(callback.called_by) == passes(design, call, callback.called_by)
   }
 
   require every callback in target.callbacks {
-    kept.has(callback.called_by) == passed.has(callback.called_by)
+    kept.has(callback.called_by) == all.has(callback.called_by)
   }
 
   claim target.callbacks.filter(callback => kept.has(callback.called_by))
-    == route_of(design, call).relayed
+    == route_of(design, call).helper_registrations
 
   prove every callback in target.callbacks {
     kept.has(callback.called_by) == passes(design, call, callback.called_by)

@@ -1,10 +1,12 @@
 // The functions that have been seen, and what the design says about each.
 
+part proofs/functions
+
 import ./design { Callback, Design, Roles }
 import ./entry_points { EntryPoints }
-import ./meaning { callbacks_to, is_entry_point, matches }
+import ./meaning { NamedRoute, callbacks_to, is_entry_point, matches }
 import ./patterns { is_match }
-import ./registrations { Registrations, filter_twice, is_fired }
+import ./registrations { Registrations, is_fired }
 import ./routes { Route }
 
 // A position in the design's list of components.
@@ -141,62 +143,20 @@ pub fn FunctionTable.sources_of(self, route: Route) -> List<FunctionId> {
   caller = @functions[route.caller]
   patterns = @functions[route.target].registered_as.value
   fired = @registrations.fired(patterns, caller.name, route.called_by_patterns)
-  is_excused = fired.any(callback => caller.is_helper or is_dispatcher(caller, callback))
-
+  is_excused = fired.any(callback => caller.is_helper or is_match(callback.called_by, caller.name))
   var sources: List<FunctionId> = if is_excused { [] } else { [route.caller] }
-  spec first = sources.size
-  spec names =
-    sources.map(id => @functions[id].name) + fired.map(callback => callback.registered_by)
-  proof if route.is_among(@functions) {
-    named = route.named(@functions)
-    registered = @functions[route.target].callbacks
-    prove every callback in registered {
-      named.helper_registrations.has(callback) == route.called_by_patterns.has(callback.called_by)
-    }
-
-    prove every callback in @design.callbacks {
-      is_fired(callback, patterns, caller.name, route.called_by_patterns)
-        == (not meaning.is_helper(@design, named.target)
-          and matches(callback.pattern, named.target)
-          and (matches(callback.called_by, named.caller)
-            or named.helper_registrations.has(callback)))
-    }
-
-    if not meaning.is_helper(@design, named.target) {
-      filter_twice(
-        @design.callbacks,
-        callback => matches(callback.pattern, named.target),
-        callback => matches(callback.called_by, named.caller)
-          or named.helper_registrations.has(callback),
-        callback => is_fired(callback, patterns, caller.name, route.called_by_patterns),
-      )
-    }
-
-    prove fired == callbacks_to(@design, named.target).filter(
-      callback => matches(callback.called_by, named.caller)
-        or named.helper_registrations.has(callback)
-    )
-    prove is_excused == any callback in fired {
-      matches(callback.called_by, named.caller) or meaning.is_helper(@design, named.caller)
-    }
-
-    prove names == meaning.sources(@design, named)
-  }
-
+  spec (first, names) = (sources.size, answering(caller, is_excused, fired))
   for at, callback in fired {
     invariant stand_for(sources, names[..first + at], @functions)
 
     sources.push_unique(@ids[callback.registered_by])
   }
 
+  proof if route.is_among(@functions) { sources_by_name(self, route, fired, is_excused) }
   sources
 }
 
-fn is_dispatcher(function: Function, callback: Callback) -> Bool {
-  claim result == matches(callback.called_by, function.name)
-
-  is_match(callback.called_by, function.name)
-}
+// The rest of this file is the terms of the claims above.
 
 // Whether these are all the functions that answer for a call, and no others.
 pub spec fn are_sources(

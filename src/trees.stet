@@ -1,5 +1,7 @@
 // Recorded call trees, and the flat form in which the rest of the package reads them.
 
+part proofs/trees
+
 pub type Times = Int where it >= 1
 
 // A function, and the calls that it made. The root is where the recording began, and isn't a call.
@@ -33,8 +35,6 @@ pub data Frame { node: read CallTree, parent: Size, stack: ProofOnly<List<CallTr
 
 pub spec fn Frame.call(self) -> Call { Call { stack: @stack, node: @node } }
 
-spec fn Frame.calls_below(self) -> [Call] { calls_in(@node, @stack) }
-
 // Whether each frame's stack is its parent's, and then its parent.
 pub spec fn are_stacked(frames: [Frame]) -> Bool {
   frames.size > 0 and frames[0].stack.size == 0 and every at in 1..frames.size {
@@ -57,63 +57,15 @@ pub fn flatten(tree: CallTree) -> List<Frame> {
   var frames: List<Frame> = [Frame { node: tree, parent: 0, stack: proof_only([]) }]
   var parent = 0
   while parent < frames.size {
-    // Each call is either listed, or below a frame whose children haven't been listed yet.
-    invariant frames[1..].sum(frame => frame.node.times)
-        + frames[parent..].sum(frame => call_count(frame.node))
-      == call_count(tree)
-    invariant are_stacked(frames)
-    invariant is_permutation(
-      frames[1..].map(frame => frame.call())
-        + frames[parent..].flat_map(frame => frame.calls_below()),
-      calls_in(tree, []),
-    )
+    invariant is_listed_up_to(parent, frames, tree)
 
     node = frames[parent].node
     stack: ProofOnly<List<CallTree>> = proof_only(frames[parent].stack + [node])
     children = node.calls.map(call => Frame { node: call, parent, stack })
-    proof level_by_level(node.calls, children, stack)
-    prove is_permutation(
-      frames[parent].calls_below(),
-      children.map(frame => frame.call()) + children.flat_map(frame => frame.calls_below()),
-    )
-    prove children.sum(frame => frame.node.times) == node.calls.sum(call => call.times)
-    prove call_count(node)
-      == node.calls.sum(call => call.times) + node.calls.sum(call => call_count(call))
-    spec before = frames
+    proof one_more_parent(parent, frames, children, tree)
     frames.extend(children)
-    prove identical(
-      frames[1..].map(frame => frame.call()),
-      before[1..].map(frame => frame.call()) + children.map(frame => frame.call()),
-    )
-    prove identical(
-      before[parent..].flat_map(frame => frame.calls_below()),
-      before[parent].calls_below() + before[parent + 1..].flat_map(frame => frame.calls_below()),
-    )
-    prove identical(frames[parent + 1..], before[parent + 1..] + children)
-    prove identical(
-      frames[parent + 1..].flat_map(frame => frame.calls_below()),
-      before[parent + 1..].flat_map(frame => frame.calls_below())
-        + children.flat_map(frame => frame.calls_below()),
-    )
     parent += 1
   }
 
   frames
-}
-
-// Listing all the children before any of their descendants only changes the order.
-proof fn level_by_level(nodes: [CallTree], frames: [Frame], stack: [CallTree]) {
-  require frames.size == nodes.size
-  require every at, frame in frames {
-    identical(frame.node, nodes[at]) and identical(frame.stack, stack)
-  }
-
-  claim is_permutation(
-    nodes.flat_map(node => [Call { stack, node }] + calls_in(node, stack)),
-    frames.map(frame => frame.call()) + frames.flat_map(frame => frame.calls_below()),
-  )
-
-  if nodes.size > 0 {
-    level_by_level(nodes[..nodes.size - 1], frames[..nodes.size - 1], stack)
-  }
 }

@@ -26,57 +26,58 @@ pub type UsedLink { from: Str, to: Str, covering: List<read Permission> }
 
 // It's given each permission once, and both lists are in that order.
 pub fn unseen_links(permissions: [Permission], used: [UsedLink]) -> Unseen {
-  claim if permissions.all_distinct(p => p) and are_allowed(used) {
-    are_unseen_among(result, permissions, used)
-  }
+  spec is_valid = permissions.all_distinct(p => p) and are_allowed(used)
 
-  // An allow is needed if a link that relies on it wouldn't be allowed without it.
-  var relied_on = Set<Permission>(), needed = Set<Permission>()
-  for at, link in used {
-    invariant every p: Permission { relied_on.has(p) == is_relied_on(p, used[..at]) }
-    invariant every p: Permission { needed.has(p) == is_needed(p, used[..at]) }
+  claim if is_valid { are_unseen_among(result, permissions, used) }
 
-    deciders = deciding(link.covering)
-    relied_on.extend(deciders)
-    needed.extend(deciders.filter(p => not link.is_allowed_without(Set.of([p]))))
-  }
-
-  prove every p: Permission {
-    relied_on.has(p) == is_relied_on(p, used) and needed.has(p) == is_needed(p, used)
-  }
-
-  prove every p in needed { relied_on.has(p) }
+  Reliance { relied_on, needed } = reliance_of(used)
   needless = permissions.filter(p => p.effect is :allow and not needed.has(p))
-  prove every p: Permission {
-    needless.has(p) == (permissions.has(p) and p.effect is :allow and not needed.has(p))
-  }
-
   unused = needless.filter(p => not relied_on.has(p))
   spare = needless.filter(p => relied_on.has(p))
-  var listed = Set.of(unused)
-  spec before = listed.keys()
-  prove if permissions.all_distinct(p => p) { can_be_added(spare, before) }
-  at_risk: List<read UsedLink> = used.map(link => link)
-  add_spare(edit listed, spare, at_risk)
-  proof if permissions.all_distinct(p => p) {
-    prove every p: Permission { spare.has(p) or listed.keys().has(p) == before.has(p) }
-    prove every p in listed.keys() { needless.has(p) }
-  }
-
+  listed = with_spare(unused, spare, used)
   found = Unseen {
     links: needless.filter(p => listed.has(p)),
     spare: spare.filter(p => listed.has(p)),
   }
 
-  prove every p in found.links { listed.keys().has(p) }
-  prove every p in found.spare { listed.keys().has(p) }
-  prove every p in spare { found.spare.has(p) or not listed.keys().has(p) }
-  proof if permissions.all_distinct(p => p) and are_allowed(used) {
-    prove every p in listed.keys() { found.links.has(p) }
-    lists_enough(found, listed.keys(), before, spare, permissions, used)
+  proof if is_valid {
+    lists_enough(found, listed.keys(), needless, unused, spare, permissions, used)
   }
 
   found
+}
+
+// The allows that links rely on, and those of them that a link wouldn't be allowed without.
+type Reliance { relied_on: Set<Permission>, needed: Set<Permission> }
+
+fn reliance_of(used: [UsedLink]) -> Reliance {
+  claim every p: Permission {
+    result.relied_on.has(p) == is_relied_on(p, used) and result.needed.has(p) == is_needed(p, used)
+  }
+
+  var relied_on = Set<Permission>(), needed = Set<Permission>()
+  for at, link in used {
+    invariant every p: Permission { relied_on.has(p) == is_relied_on(p, used[..at]) }
+    invariant every p: Permission { needed.has(p) == is_needed(p, used[..at]) }
+
+    deciders = link.deciders()
+    relied_on.extend(deciders)
+    needed.extend(deciders.filter(p => not link.is_allowed_without(Set.of([p]))))
+  }
+
+  Reliance { relied_on, needed }
+}
+
+// Returns the unused allows, and as many of the spare ones as can be deleted along with them.
+fn with_spare(unused: [Permission], spare: [Permission], used: [UsedLink]) -> Set<Permission> {
+  claim if can_be_added(spare, unused) { has_all_that_can_go(result.keys(), unused, spare, used) }
+
+  var listed = Set.of(unused)
+  spec before = listed.keys()
+  at_risk: List<read UsedLink> = used.map(link => link)
+  add_spare(edit listed, spare, at_risk)
+  proof if can_be_added(spare, unused) { deleting_less(used, before, unused) }
+  listed
 }
 
 // An allow may be spare only thanks to an unused one, or to another spare one, and the user deletes
@@ -92,35 +93,52 @@ fn add_spare(edit listed: Set<Permission>, spare: [Permission], at_risk: [read U
   claim terminates
   decreases spare.size
 
+  lost = add_all_or_none(edit listed, spare, at_risk)
+  if lost.is_empty() or spare.size <= 1 { return }
+
+  half = spare.size / 2
+  spec before = listed.keys()
+  add_spare(edit listed, spare[..half], lost)
+  spec between = listed.keys()
+  add_spare(edit listed, spare[half..], lost)
+  proof if are_new {
+    halves_suffice(listed.keys(), between, before, spare, half, lost)
+  }
+}
+
+// Returns the links that would be lost if all of these were added, and adds them if there are none.
+fn add_all_or_none(
+  edit listed: Set<Permission>,
+  spare: [Permission],
+  at_risk: [read UsedLink],
+) -> List<read UsedLink> {
+  spec before = (old listed).keys()
+
+  claim if can_be_added(spare, before) { was_tried(listed.keys(), before, spare, result, at_risk) }
+
   listed.extend(spare)
   spec everything = listed.keys()
   lost = at_risk.filter(link => not link.is_allowed_without(listed))
-  if lost.is_empty() { return }
-
-  for at, p in spare {
-    invariant every other: Permission {
-      listed.has(other) == (everything.has(other) and not spare[..at].has(other))
-    }
-
-    _ = listed.swap_remove(p)
+  if not lost.is_empty() { remove_each(edit listed, spare) }
+  proof if can_be_added(spare, before) {
+    trying_all(listed.keys(), before, everything, spare, lost, at_risk)
   }
 
-  spec before = listed.keys()
-  if spare.size > 1 {
-    half = spare.size / 2
-    add_spare(edit listed, spare[..half], lost)
-    spec between = listed.keys()
-    add_spare(edit listed, spare[half..], lost)
-    proof if are_new {
-      halves_suffice(listed.keys(), between, before, spare, half, lost)
-    }
-  } else {
-    proof if are_new and spare.size == 1 { deleting_less(lost, everything, before + [spare[0]]) }
+  lost
+}
+
+fn remove_each(edit listed: Set<Permission>, removed: [Permission]) {
+  claim every p: Permission {
+    listed.has(p) == ((old listed).has(p) and not removed.has(p))
   }
 
-  proof if are_new {
-    only_lost_matter(listed.keys(), before, (old listed).keys(), everything, spare, lost, at_risk)
-  }
+  for p in removed { _ = listed.swap_remove(p) }
+}
+
+fn UsedLink.deciders(self) -> List<Permission> {
+  claim every p: Permission { result.has(p) == decides(p, @covering, @from, @to) }
+
+  deciding(@covering)
 }
 
 fn UsedLink.is_allowed_without(self, deleted: Set<Permission>) -> Bool {

@@ -20,18 +20,3 @@ proof fn in_order(positions: [Size], callbacks: [Callback], is_chosen: fn(Callba
     in_order(earlier, callbacks[..last], is_chosen)
   }
 }
-
-pub proof fn filter_twice(
-  callbacks: [Callback],
-  first: fn(Callback) -> Bool,
-  second: fn(Callback) -> Bool,
-  both: fn(Callback) -> Bool,
-) {
-  require every callback in callbacks { both(callback) == (first(callback) and second(callback)) }
-
-  claim callbacks.filter(first).filter(second) == callbacks.filter(both)
-
-  if callbacks.size > 0 {
-    filter_twice(callbacks[..callbacks.size - 1], first, second, both)
-  }
-}

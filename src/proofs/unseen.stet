@@ -233,6 +233,60 @@ proof fn only_lost_matter(
   deleting_less(links, after, everything)
 }
 
+// Either all that can go has been added, or nothing has, and then only the lost links matter.
+spec fn was_tried(
+  listed: [Permission],
+  before: [Permission],
+  spare: [Permission],
+  lost: [UsedLink],
+  links: [UsedLink],
+) -> Bool {
+  if lost.size == 0 or spare.size <= 1 { return has_all_that_can_go(listed, before, spare, links) }
+
+  can_be_added(spare, listed) and every after: List<Permission> {
+    if has_all_that_can_go(after, listed, spare, lost) {
+      has_all_that_can_go(after, before, spare, links)
+    }
+  }
+}
+
+proof fn trying_all(
+  listed: [Permission],
+  before: [Permission],
+  everything: [Permission],
+  spare: [Permission],
+  lost: [UsedLink],
+  links: [UsedLink],
+) {
+  require can_be_added(spare, before)
+  require every p: Permission { everything.has(p) == (before.has(p) or spare.has(p)) }
+  require every p: Permission {
+    listed.has(p) == if lost.size == 0 { everything.has(p) } else { before.has(p) }
+  }
+
+  require identical(
+    lost,
+    links.filter(link => not survives(link.covering, everything, link.from, link.to)),
+  )
+
+  claim was_tried(listed, before, spare, lost, links)
+
+  if lost.size == 0 {
+    deleting_less(links, listed, everything)
+  } else if spare.size <= 1 {
+    if spare.size == 1 { deleting_less(lost, everything, listed + [spare[0]]) }
+    only_lost_matter(listed, listed, before, everything, spare, lost, links)
+  } else {
+    prove every after: List<Permission> {
+      if has_all_that_can_go(after, listed, spare, lost) {
+        has_all_that_can_go(after, before, spare, links)
+      }
+    } by {
+      only_lost_matter(after, listed, before, everything, spare, lost, links)
+    }
+  }
+}
+
 spec fn has_all_that_can_go(
   after: [Permission],
   before: [Permission],
@@ -264,23 +318,32 @@ spec fn are_unseen_among(found: Unseen, permissions: [Permission], used: [UsedLi
 proof fn lists_enough(
   found: Unseen,
   listed: [Permission],
+  needless: [Permission],
   unused: [Permission],
   spare: [Permission],
   permissions: [Permission],
   used: [UsedLink],
 ) {
-  require are_allowed(used), has_all_that_can_go(listed, unused, spare, used)
+  require are_allowed(used), spare.all_distinct(p => p)
+  require not can_be_added(spare, unused) or has_all_that_can_go(listed, unused, spare, used)
   require every p: Permission {
-    is_allow = permissions.has(p) and p.effect is :allow
-    unused.has(p) == (is_allow and not is_relied_on(p, used))
-      and spare.has(p) == (is_allow and is_relied_on(p, used) and not is_needed(p, used))
+    needless.has(p) == (permissions.has(p) and p.effect is :allow and not is_needed(p, used))
   }
 
   require every p: Permission {
-    found.links.has(p) == listed.has(p) and found.spare.has(p) == (spare.has(p) and listed.has(p))
+    unused.has(p) == (needless.has(p) and not is_relied_on(p, used))
+      and spare.has(p) == (needless.has(p) and is_relied_on(p, used))
+  }
+
+  require every p: Permission {
+    found.links.has(p) == (needless.has(p) and listed.has(p))
+      and found.spare.has(p) == (spare.has(p) and listed.has(p))
   }
 
   claim are_unseen_among(found, permissions, used)
+
+  prove can_be_added(spare, unused)
+  prove every p: Permission { found.links.has(p) == listed.has(p) }
 
   unused_can_go(used, unused)
   deleting_less(used, found.links, listed)

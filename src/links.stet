@@ -1,5 +1,7 @@
 // Groups calls into links between components.
 
+part proofs/links
+
 import ./design { Permission }
 import ./diagram { Diagram, Verdict }
 import ./functions { ComponentId, Function }
@@ -38,77 +40,23 @@ pub fn links_with(
 
   claim lists_lines(result, diagram, functions, lines)
 
-  groups = group_by_ends(functions, lines).into_list()
-  spec all = groups
-  var links = List<Link>()
-  for at, ((from, to), calls) in take groups {
-    invariant links.size == at and every done, link in links {
-      link.from == diagram.components[all[done].0.0].path
-        and link.to == diagram.components[all[done].0.1].path
-        and link.count == all[done].1.sum(seen => seen.count)
-        and is_permutation(link.calls, all[done].1)
-    }
+  ends = lines.map(((line, _)) => {
+    ends_of(functions[line.source], functions[line.target])
+      else panic("a call that's permitted or forbidden is between two components")
+  })
 
-    invariant links.sum(link => link.count)
-      == all[..at].sum(group => group.1.sum(seen => seen.count))
+  groups = group_lines(lines, ends)
+  var links = groups.map(((from, to), group) => Link {
+    from: diagram.components[from].path,
+    to: diagram.components[to].path,
+    reason: reason_for(verdict, diagram, from, to),
+    count: group.sum(entry => entry.1),
+    calls: evidence_for(functions, group),
+  })
 
-    links.push(Link {
-      from: diagram.components[from].path,
-      to: diagram.components[to].path,
-      reason: reason_for(verdict, diagram, from, to),
-      count: calls.sum(call => call.count),
-      calls: busiest_first(calls),
-    })
-  }
-
-  prove lists_lines(links, diagram, functions, lines)
+  proof links_list_lines(links, groups, ends, diagram, functions, lines)
   links.sort_by(link => (-link.count, link.from[..], link.to[..]))
   links
-}
-
-fn group_by_ends(
-  functions: [Function],
-  lines: [(Line, Times)],
-) -> Map<(ComponentId, ComponentId), List<Evidence>> {
-  claim result.values().sum(group => group.sum(seen => seen.count)) == lines.sum(entry => entry.1)
-  claim every _, group in result { group.size > 0 }
-  claim every ends, group in result {
-    every seen in group {
-      any entry in lines { shows_link(seen, ends, functions, entry) }
-    }
-  }
-
-  claim every entry in lines {
-    any ends, group in result {
-      any seen in group { shows_link(seen, ends, functions, entry) }
-    }
-  }
-
-  var groups = Map<(ComponentId, ComponentId), List<Evidence>>()
-  for at, (line, count) in lines {
-    invariant groups.values().sum(group => group.sum(seen => seen.count))
-      == lines[..at].sum(entry => entry.1)
-    invariant every _, group in groups { group.size > 0 }
-    invariant every ends, group in groups {
-      every seen in group {
-        any done in lines { shows_link(seen, ends, functions, done) }
-      }
-    }
-
-    invariant every done in lines[..at] {
-      any ends, group in groups {
-        any seen in group { shows_link(seen, ends, functions, done) }
-      }
-    }
-
-    ends = ends_of(functions[line.source], functions[line.target])
-      else panic("a call that's permitted or forbidden is between two components")
-    seen = evidence(functions, line, count)
-    prove shows_link(seen, ends, functions, lines[at])
-    groups.get_or_insert(ends, []).push(seen)
-  }
-
-  groups
 }
 
 // Returns the bypassed components, busiest first. That includes calls whose link isn't allowed
@@ -116,55 +64,33 @@ fn group_by_ends(
 pub fn bypasses(diagram: Diagram, functions: [Function], lines: [(Line, Times)]) -> List<Bypass> {
   claim lists_bypasses(result, diagram, functions, lines)
 
-  groups = group_by_gate(diagram, functions, lines).into_list()
-  spec all = groups
-  var found = List<Bypass>()
-  for at, (gate, calls) in take groups {
-    invariant found.size == at and every done, bypass in found {
-      bypass.component == diagram.components[all[done].0].path
-        and bypass.entry_points == diagram.components[all[done].0].entry_points
-        and bypass.count == all[done].1.sum(seen => seen.count)
-        and is_permutation(bypass.calls, all[done].1)
-    }
+  gates = lines.map(((line, _)) => {
+    diagram.bypassed(functions[line.source], functions[line.target])
+      else panic("a call is only among the bypasses if it goes round an entry point")
+  })
 
-    found.push(Bypass {
-      component: diagram.components[gate].path,
-      entry_points: diagram.components[gate].entry_points,
-      count: calls.sum(call => call.count),
-      calls: busiest_first(calls),
-    })
-  }
+  groups = group_lines(lines, gates)
+  var found = groups.map((gate, group) => Bypass {
+    component: diagram.components[gate].path,
+    entry_points: diagram.components[gate].entry_points,
+    count: group.sum(entry => entry.1),
+    calls: evidence_for(functions, group),
+  })
 
-  prove lists_bypasses(found, diagram, functions, lines)
+  proof bypasses_list_lines(found, groups, gates, diagram, functions, lines)
   found.sort_by(bypass => (-bypass.count, bypass.component[..]))
   found
 }
 
-fn group_by_gate(
-  diagram: Diagram,
-  functions: [Function],
-  lines: [(Line, Times)],
-) -> Map<ComponentId, List<Evidence>> {
-  claim every _, group in result { group.size > 0 }
-  claim every gate, group in result {
-    every seen in group {
-      any entry in lines { shows_bypass(seen, gate, diagram, functions, entry) }
-    }
-  }
+// Files each line under the key at the same position.
+fn group_lines<K: Key + Copy>(lines: [(Line, Times)], keys: [K]) -> Map<K, List<(Line, Times)>> {
+  claim are_groups(result, lines, keys)
 
-  claim every entry in lines {
-    any gate, group in result {
-      any seen in group { shows_bypass(seen, gate, diagram, functions, entry) }
-    }
-  }
+  var groups = Map<K, List<(Line, Times)>>()
+  for at, entry in lines {
+    invariant are_groups(groups, lines[..at], keys)
 
-  var groups = Map<ComponentId, List<Evidence>>()
-  for at, (line, count) in lines {
-    gate = diagram.bypassed(functions[line.source], functions[line.target])
-      else panic("a call is only among the bypasses if it goes round an entry point")
-    seen = evidence(functions, line, count)
-    prove shows_bypass(seen, gate, diagram, functions, lines[at])
-    groups.get_or_insert(gate, []).push(seen)
+    groups.get_or_insert(keys[at], []).push(entry)
   }
 
   groups
@@ -196,9 +122,11 @@ fn evidence(functions: [Function], line: Line, count: Times) -> Evidence {
   }
 }
 
-fn busiest_first(take calls: List<Evidence>) -> List<Evidence> {
-  claim is_permutation(result, old calls)
+// Shows each of some lines, busiest first.
+fn evidence_for(functions: [Function], lines: [(Line, Times)]) -> List<Evidence> {
+  claim shows_each(result, functions, lines)
 
+  var calls = lines.map(((line, count)) => evidence(functions, line, count))
   calls.sort_by(call => {
     (
       -call.count,
@@ -229,6 +157,17 @@ pub spec fn shows(seen: Evidence, functions: [Function], entry: (Line, Times)) -
     })
     and seen.dispatcher != seen.caller
     and seen.count == count
+}
+
+spec fn shows_each(calls: [Evidence], functions: [Function], lines: [(Line, Times)]) -> Bool {
+  calls.size == lines.size
+    and calls.sum(seen => seen.count) == lines.sum(entry => entry.1)
+    and (every seen in calls {
+      any entry in lines { shows(seen, functions, entry) }
+    })
+    and every entry in lines {
+      any seen in calls { shows(seen, functions, entry) }
+    }
 }
 
 pub spec fn shows_link(

@@ -59,18 +59,13 @@ pub spec fn are_best_moves(
 pub fn best_moves(diagram: Diagram, functions: [Function], traffic: [Traffic]) -> List<Relocation> {
   claim are_best_moves(result, diagram, functions, traffic)
 
-  touching = index_by_function(functions.size, traffic)
-  culprits = traffic.map(calls => two_culprits(diagram, functions, calls))
-  var trial = copy functions, moves = List<Relocation>()
-  for id, positions in touching {
-    // Each function is back in its own component before the next is tried.
-    invariant identical(trial, functions)
+  var trial = Trial(diagram, functions, traffic), moves = List<Relocation>()
+  for id in 0..functions.size {
+    invariant trial.is_of(diagram, functions, traffic)
     invariant moves.all_distinct(move => move.function)
       and every move in moves { move.function < id }
 
-    affected = positions.map(at => narrowed(traffic[at], id, culprits[at]))
-    proof narrowed_gain_alike(diagram, functions, traffic, culprits, positions, affected, id)
-    if best_move(diagram, edit trial, affected, id) is some(move) { moves.push(move) }
+    if trial.best_move(id) is some(move) { moves.push(move) }
   }
 
   moves
@@ -91,26 +86,112 @@ pub fn violations_after(
   }
 
   total = count_violations(diagram, functions, traffic)
-  touching = index_by_function(functions.size, traffic)
-  culprits = traffic.map(calls => two_culprits(diagram, functions, calls))
-  var trial = copy functions, left = List<Int>()
+  var trial = Trial(diagram, functions, traffic), left = List<Int>()
   for nth, move in moves {
-    invariant identical(trial, functions)
+    invariant trial.is_of(diagram, functions, traffic)
     invariant left.size == nth and every at, done in moves[..nth] {
       left[at] == total - gain(diagram, functions, traffic, done.function, done.to)
     }
 
-    id = move.function
-    affected = touching[id].map(at => narrowed(traffic[at], id, culprits[at]))
-    proof narrowed_gain_alike(diagram, functions, traffic, culprits, touching[id], affected, id)
+    affected = trial.affected_by(move.function)
     unaffected = total - count_violations(diagram, functions, affected)
-    from = trial[id].home else panic("only a function that has a component is moved")
-    trial[id].home = move.to
-    left.push(unaffected + count_violations(diagram, trial, affected))
-    trial[id].home = from
+    left.push(unaffected + trial.violations_if_moved(affected, move.function, move.to))
   }
 
   left
+}
+
+// Tries moves on a copy of the functions, and judges again only the traffic that each one affects.
+type Trial {
+  diagram: read Diagram,
+  functions: List<Function>,
+  traffic: [Traffic],
+  // For each function, the positions of the traffic whose verdict depends on where it lives.
+  touching: List<List<Size>>,
+  // For each position, its `two_culprits`.
+  culprits: List<List<FunctionId>>,
+}
+  claim @touching.size == @functions.size and every id, positions in @touching {
+    positions == positions_touching(@traffic, @traffic.size, id)
+  }
+  claim @culprits.size == @traffic.size
+    and every at, found in @culprits { are_culprits(found, @diagram, @functions, @traffic[at]) }
+
+spec fn Trial.is_of(self, diagram: Diagram, functions: [Function], traffic: [Traffic]) -> Bool {
+  identical(@diagram, diagram) and identical(@functions, functions) and identical(@traffic, traffic)
+}
+
+fn Trial.new(diagram: Diagram, functions: [Function], traffic: [Traffic]) -> Trial {
+  claim result.is_of(diagram, functions, traffic)
+
+  touching = index_by_function(functions.size, traffic)
+  culprits = traffic.map(calls => two_culprits(diagram, functions, calls))
+  Trial { diagram, functions, traffic, touching, culprits }
+}
+
+// Returns all that has to be judged again if this function is moved.
+fn Trial.affected_by(self, id: FunctionId) -> List<Traffic> {
+  claim every to: ComponentId {
+    gain(@diagram, @functions, result, id, to) == gain(@diagram, @functions, @traffic, id, to)
+  }
+
+  affected = @touching[id].map(at => narrowed(@traffic[at], id, @culprits[at]))
+  proof narrowed_gain_alike(@diagram, @functions, @traffic, @culprits, @touching[id], affected, id)
+  affected
+}
+
+// Counts with a function in another component, and then puts it back.
+inline fn Trial.violations_if_moved(
+  edit self,
+  affected: [Traffic],
+  id: FunctionId,
+  to: ComponentId,
+) -> Int {
+  claim identical(self, old self)
+  claim result == violations(@diagram, moved(@functions, id, to), affected)
+
+  from = @functions[id].home else panic("only a function that has a component is moved")
+  @functions[id].home = to
+  count = count_violations(@diagram, @functions, affected)
+  @functions[id].home = from
+  count
+}
+
+// Tries a function in each component. A tie goes to the first.
+fn Trial.best_move(edit self, id: FunctionId) -> Relocation? {
+  claim identical(self, old self)
+  claim if result is some(move) {
+    move.function == id
+      and @functions[id].home == move.from
+      and move.to < @diagram.components.size
+      and 0 < move.removes == gain(@diagram, @functions, @traffic, id, move.to)
+  }
+
+  claim every to in 0..@diagram.components.size {
+    gain(@diagram, @functions, @traffic, id, to) <= (result?.removes else 0)
+  }
+
+  from = try @functions[id].home
+  affected = @affected_by(id)
+  before = count_violations(@diagram, @functions, affected)
+  var best = from, fewest = before
+  for to in 0..@diagram.components.size {
+    invariant identical(self, old self) and fewest <= before
+    invariant fewest == before
+      or (best < @diagram.components.size
+        and fewest == violations(@diagram, moved(@functions, id, best), affected))
+    invariant every tried in 0..to {
+      fewest <= violations(@diagram, moved(@functions, id, tried), affected)
+    }
+
+    if fewest == 0 { break }
+
+    left = @violations_if_moved(affected, id, to)
+    if left < fewest { (best, fewest) = (to, left) }
+  }
+
+  if fewest == before { return none }
+  Relocation { function: id, from, to: best, removes: before - fewest }
 }
 
 // Returns the first two sources that some calls are forbidden to, or as many as there are. If one
@@ -138,49 +219,6 @@ fn narrowed(calls: Traffic, id: FunctionId, culprits: [FunctionId]) -> Traffic {
   Traffic { route: calls.route, count: calls.count, sources: [id] + culprits }
 }
 
-// Tries a function in each component, and then puts it back. A tie goes to the first component.
-fn best_move(
-  diagram: Diagram,
-  edit functions: List<Function>,
-  affected: [Traffic],
-  id: FunctionId,
-) -> Relocation? {
-  claim identical(functions, old functions)
-  claim if result is some(move) {
-    move.function == id
-      and functions[id].home == move.from
-      and move.to < diagram.components.size
-      and 0 < move.removes == gain(diagram, functions, affected, id, move.to)
-  }
-
-  claim every to in 0..diagram.components.size {
-    gain(diagram, functions, affected, id, to) <= (result?.removes else 0)
-  }
-
-  from = try functions[id].home
-  before = count_violations(diagram, functions, affected)
-  var best = from, fewest = before
-  for to in 0..diagram.components.size {
-    invariant identical(functions, old functions) and fewest <= before
-    invariant fewest == before
-      or (best < diagram.components.size
-        and fewest == violations(diagram, moved(functions, id, best), affected))
-    invariant every tried in 0..to {
-      fewest <= violations(diagram, moved(functions, id, tried), affected)
-    }
-
-    if fewest == 0 { break }
-
-    functions[id].home = to
-    left = count_violations(diagram, functions, affected)
-    if left < fewest { (best, fewest) = (to, left) }
-    functions[id].home = from
-  }
-
-  if fewest == before { return none }
-  Relocation { function: id, from, to: best, removes: before - fewest }
-}
-
 // This is inline because the search calls it for every function in every component.
 inline fn count_violations(diagram: Diagram, functions: [Function], traffic: [Traffic]) -> Int {
   claim result == violations(diagram, functions, traffic)
@@ -193,7 +231,6 @@ inline fn count_violations(diagram: Diagram, functions: [Function], traffic: [Tr
   total
 }
 
-// Lists, for each function, the positions of the traffic whose verdict depends on where it lives.
 fn index_by_function(function_count: Size, traffic: [Traffic]) -> List<List<Size>> {
   claim result.size == function_count
   claim every id, positions in result { positions == positions_touching(traffic, traffic.size, id) }
@@ -220,39 +257,5 @@ fn push_to_each(edit lists: List<List<Size>>, ids: Set<FunctionId>, position: Si
     }
 
     lists[next].push(position)
-  }
-}
-
-spec fn touches(calls: Traffic, id: FunctionId) -> Bool {
-  calls.route.target == id or calls.sources.has(id)
-}
-
-// The positions before `end` of the traffic that touches a function.
-spec fn positions_touching(traffic: [Traffic], end: Int, id: FunctionId) -> [Int] {
-  claim every at in result { 0 <= at < traffic.size }
-  claim if 0 <= end <= traffic.size {
-    result.map(at => traffic[at]) == traffic[..end].filter(calls => touches(calls, id))
-  }
-
-  calls = traffic.get(end - 1) else return []
-  positions_touching(traffic, end - 1, id) + if touches(calls, id) { [end - 1] } else { [] }
-}
-
-// This is why the search needn't judge the whole recording again for each move.
-proof fn only_touching_traffic_matters(
-  diagram: Diagram,
-  functions: [Function],
-  traffic: [Traffic],
-  id: FunctionId,
-  to: ComponentId,
-) {
-  claim gain(diagram, functions, traffic.filter(calls => touches(calls, id)), id, to)
-    == gain(diagram, functions, traffic, id, to)
-
-  if traffic.last() is some(calls) {
-    only_touching_traffic_matters(diagram, functions, traffic[..traffic.size - 1], id, to)
-    prove touches(calls, id)
-      or is_violation(diagram, moved(functions, id, to), calls)
-        == is_violation(diagram, functions, calls)
   }
 }

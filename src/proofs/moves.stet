@@ -207,3 +207,37 @@ proof fn narrowed_gain_alike(
     only_touching_traffic_matters(diagram, functions, traffic, id, to)
   }
 }
+
+spec fn touches(calls: Traffic, id: FunctionId) -> Bool {
+  calls.route.target == id or calls.sources.has(id)
+}
+
+// The positions before `end` of the traffic that touches a function.
+spec fn positions_touching(traffic: [Traffic], end: Int, id: FunctionId) -> [Int] {
+  claim every at in result { 0 <= at < traffic.size }
+  claim if 0 <= end <= traffic.size {
+    result.map(at => traffic[at]) == traffic[..end].filter(calls => touches(calls, id))
+  }
+
+  calls = traffic.get(end - 1) else return []
+  positions_touching(traffic, end - 1, id) + if touches(calls, id) { [end - 1] } else { [] }
+}
+
+// This is why the search needn't judge the whole recording again for each move.
+proof fn only_touching_traffic_matters(
+  diagram: Diagram,
+  functions: [Function],
+  traffic: [Traffic],
+  id: FunctionId,
+  to: ComponentId,
+) {
+  claim gain(diagram, functions, traffic.filter(calls => touches(calls, id)), id, to)
+    == gain(diagram, functions, traffic, id, to)
+
+  if traffic.last() is some(calls) {
+    only_touching_traffic_matters(diagram, functions, traffic[..traffic.size - 1], id, to)
+    prove touches(calls, id)
+      or is_violation(diagram, moved(functions, id, to), calls)
+        == is_violation(diagram, functions, calls)
+  }
+}

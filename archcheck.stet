@@ -13,10 +13,9 @@ import ./src/patterns
 import ./src/promises { is_baseline_of, is_true_against, is_true_of }
 import ./src/recording { Recording }
 import ./src/report { report_on }
+import ./src/suggestions
 import ./src/totals
 import ./src/trees
-
-pub type Move = report.Move
 
 pub type Design = design.Design
 pub type Component = design.Component
@@ -37,6 +36,7 @@ pub type Link = links.Link
 pub type Reason = links.Reason
 pub type Bypass = links.Bypass
 pub type Evidence = links.Evidence
+pub type Move = suggestions.Move
 
 pub type Baseline = baseline.Baseline
 pub type Entry = baseline.Entry

@@ -9,8 +9,8 @@ import ./src/meaning {
 }
 import ./src/permissions { is_within }
 import ./src/promises { is_line_for, is_recorded }
-import ./src/report { no_verdict_changes }
 import ./src/trees { Call, all_calls }
+import ./src/unseen { no_verdict_changes }
 
 // Take any call with only helpers between it and some function above it. If that function may not
 // call the target, and it isn't a callback, the report names the two of them.

@@ -3,7 +3,8 @@
 import ./design { Permission }
 import ./faults { Comparison, Stale }
 import ./links { Bypass, Evidence, Link, Reason }
-import ./report { Move, Report }
+import ./report { Report }
+import ./suggestions { Move }
 import ./totals { Totals }
 
 // A section with nothing in it is left out.

@@ -12,7 +12,8 @@ import ./meaning {
   is_unjudged_for, judgment, named_in, takes_a_link, is_spare, is_unused, role, route_of,
   verdict_on,
 }
-import ./report { Move, Report }
+import ./report { Report }
+import ./suggestions { Move }
 import ./totals { Totals, total_of }
 import ./trees { Call }
 

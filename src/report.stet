@@ -1,4 +1,4 @@
-// What a check finds.
+// Defines the report, and assembles it from what the other modules find.
 
 part proofs/report
 
@@ -6,37 +6,27 @@ import ./baseline { Baseline }
 import ./design { Design, Permission }
 import ./diagram { Diagram, Verdict }
 import ./display { report_text }
-import ./faults { Comparison, compare, counts_new_by_name, new_in, states_each }
-import ./functions { ComponentId, Function, FunctionId, are_sources }
+import ./faults { Comparison, compare }
+import ./functions { Function }
 import ./lines {
   Line, Section, are_lines, count_listed, line_by_name, line_of, lines_in, names_by_name,
 }
 import ./links {
   Bypass, Link, bypasses, is_behind, is_under, links_with, lists_bypasses, lists_lines,
 }
-import ./meaning {
-  NamedRoute, count_new, count_with, home, is_moved, is_new, is_unjudged_for, judgment, named_in,
-  loses_link, takes_a_link, route_of, sources, verdict_on,
-}
-import ./moves {
-  Relocation, are_best_moves, best_moves, gain, moved, moved_by_name, moving_follows,
-  recounts_by_name,
-}
-import ./permissions { more_allow_more }
+import ./meaning { count_with, named_in, verdict_on }
+import ./moves { best_moves }
 import ./promises {
-  are_best, are_bypasses, are_exact, are_unassigned, are_unseen, belongs_in, belongs_under,
-  is_line_for, is_true_against, is_true_of, leave_as_stated, lists_calls, removed,
+  are_bypasses, belongs_in, belongs_under, is_line_for, is_true_against, is_true_of, lists_calls,
 }
 import ./recording { Recording, Traffic, accounts_for, each_call_is_merged }
+import ./suggestions { Move, leaves_by_name, moves_by_name, suggest_moves }
 import ./totals {
-  Totals, charge, charged_with, charges_by_name, count_verdicts, counts_by_name, worst_verdict,
+  Totals, charged_with, charges_by_name, count_verdicts, counts_by_name, worst_verdict,
 }
 import ./trees { Call, Times }
+import ./unassigned { unassigned_by_name, unassigned_names }
 import ./unseen { unseen_by_name, unseen_links, used_by_name, used_links }
-
-// Moving this one function would lower the violation count by `removes`, after allowing for any
-// violations that the move would add.
-pub data Move { function: Text, from: Text, to: Text, removes: Int }
 
 pub data Report {
   // These add up to the number of recorded calls. `forbidden` is the violation count.
@@ -125,143 +115,5 @@ pub fn report_on(diagram: Diagram, recorded: Recording, against: read Baseline?)
     unassigned,
     moves,
     comparison,
-  }
-}
-
-fn unassigned_names(diagram: Diagram, functions: [Function], traffic: [Traffic]) -> List<Text> {
-  claim lists_unassigned(result, diagram, functions, traffic)
-
-  answering = unjudged_sources(diagram, functions, traffic)
-  var names = List<Text>()
-  for id, function in functions {
-    invariant every name: Text {
-      names.has(name) == any done in 0..id {
-        functions[done].name == name and is_listed(done, diagram, functions, traffic)
-      }
-    }
-
-    // A helper only answers for a call if it's the root of that call's tree.
-    if function.home is none and (not function.is_helper or answering.has(id)) {
-      names.push(function.name)
-    }
-  }
-
-  names.sorted()
-}
-
-// Returns the functions that answer for an unassigned call.
-fn unjudged_sources(
-  diagram: Diagram,
-  functions: [Function],
-  traffic: [Traffic],
-) -> Set<FunctionId> {
-  claim every id: FunctionId {
-    result.has(id) == answers_unjudged(id, diagram, functions, traffic)
-  }
-
-  var found = Set<FunctionId>()
-  for calls in traffic {
-    if charge(diagram, functions, calls).verdict is :unassigned { found.extend(calls.sources) }
-  }
-
-  found
-}
-
-fn suggest_moves(relocations: [Relocation], diagram: Diagram, functions: [Function]) -> List<Move> {
-  claim every traffic: List<Traffic> {
-    if are_best_moves(relocations, diagram, functions, traffic) {
-      misses_none(result, diagram, functions, traffic)
-        and every move in result { is_exact(move, diagram, functions, traffic) }
-    }
-  }
-
-  claim every move in result {
-    any relocation in relocations { is_named(move, relocation, diagram, functions) }
-  }
-
-  var suggested = relocations.map(move => Move {
-    function: functions[move.function].name,
-    from: diagram.components[move.from].path,
-    to: diagram.components[move.to].path,
-    removes: move.removes,
-  })
-
-  suggested.sort_by(move => (-move.removes, move.function[..]))
-  suggested
-}
-
-spec fn answers_unjudged(
-  id: FunctionId,
-  diagram: Diagram,
-  functions: [Function],
-  traffic: [Traffic],
-) -> Bool {
-  any calls in traffic {
-    worst_verdict(diagram, functions, calls) is :unassigned and calls.sources.has(id)
-  }
-}
-
-spec fn is_listed(
-  id: FunctionId,
-  diagram: Diagram,
-  functions: [Function],
-  traffic: [Traffic],
-) -> Bool {
-  function = functions.get(id) else return false
-  function.home is none
-    and (not function.is_helper or answers_unjudged(id, diagram, functions, traffic))
-}
-
-spec fn lists_unassigned(
-  names: [Text],
-  diagram: Diagram,
-  functions: [Function],
-  traffic: [Traffic],
-) -> Bool {
-  every name: Text {
-    names.has(name) == any id, function in functions {
-      function.name == name and is_listed(id, diagram, functions, traffic)
-    }
-  }
-}
-
-spec fn is_named(
-  move: Move,
-  relocation: Relocation,
-  diagram: Diagram,
-  functions: [Function],
-) -> Bool {
-  functions.get(relocation.function)?.name == move.function
-    and diagram.components.get(relocation.to)?.path == move.to
-}
-
-// Moving the function that's named to the component that's named removes what the move says.
-spec fn is_exact(move: Move, diagram: Diagram, functions: [Function], traffic: [Traffic]) -> Bool {
-  opaque
-
-  any id, function in functions {
-    function.name == move.function
-      and function.home is some(from)
-      and diagram.components.get(from)?.path == move.from
-      and any to, component in diagram.components {
-        component.path == move.to and 0 < move.removes == gain(diagram, functions, traffic, id, to)
-      }
-  }
-}
-
-spec fn misses_none(
-  moves: [Move],
-  diagram: Diagram,
-  functions: [Function],
-  traffic: [Traffic],
-) -> Bool {
-  opaque
-
-  every id, function in functions {
-    every to in 0..diagram.components.size {
-      gain(diagram, functions, traffic, id, to) <= 0 or any move in moves {
-        move.function == function.name and move.removes >= gain(diagram, functions, traffic, id, to)
-      }
-    }
   }
 }

@@ -2,17 +2,18 @@
 
 part proofs/unseen
 
+import ./baseline { Baseline }
 import ./design { Design, Permission }
-import ./diagram { Diagram }
+import ./diagram { Diagram, Verdict }
 import ./functions { ComponentId, Function, are_sources }
 import ./links { ends_of }
 import ./meaning {
-  NamedRoute, decides, home, is_allowed, is_spare, is_unused, relies_on, route_of, sources,
-  survives, takes_a_link,
+  NamedRoute, count_new, count_with, decides, home, is_allowed, is_new, is_spare, is_unused,
+  judgment, loses_link, relies_on, route_of, sources, survives, takes_a_link, verdict_on,
 }
 import ./permissions {
-  all_apply, are_covering, are_once_each, deciding, is_allowed_by, only_covering_matter,
-  survives_as, survives_by_covering, survives_by_deciders, survives_less,
+  all_apply, are_covering, are_once_each, deciding, is_allowed_by, more_allow_more,
+  only_covering_matter, survives_as, survives_by_covering, survives_by_deciders, survives_less,
 }
 import ./promises { are_unseen }
 import ./recording { Traffic, accounts_for, each_call_is_merged }

@@ -428,3 +428,73 @@ proof fn losses_by_name(deleted: [Permission], used: [UsedLink], design: Design,
     survives_by_covering(link.covering, design.permissions, deleted, link.from, link.to)
   }
 }
+
+// If the unseen links are deleted, each call keeps its verdict, and is new just if it was.
+pub proof fn no_verdict_changes(
+  design: Design,
+  after: Design,
+  unseen: [Permission],
+  calls: [Call],
+  accepted: Baseline,
+) {
+  require not takes_a_link(design, calls, unseen), every p in unseen { p.effect is :allow }
+  require identical(after, Design { ..design, permissions: after.permissions })
+  require every p: Permission {
+    after.permissions.has(p) == (design.permissions.has(p) and not unseen.has(p))
+  }
+
+  claim every call in calls {
+    is_new(after, accepted, route_of(after, call))
+      == is_new(design, accepted, route_of(design, call))
+  }
+
+  claim count_new(after, accepted, calls) == count_new(design, accepted, calls)
+
+  claim every verdict: Verdict {
+    count_with(after, calls, verdict) == count_with(design, calls, verdict)
+  }
+
+  prove every call in calls {
+    verdict_on(after, route_of(after, call)) == verdict_on(design, route_of(design, call))
+      and is_new(after, accepted, route_of(after, call))
+        == is_new(design, accepted, route_of(design, call))
+  } by {
+    route_keeps_verdict(design, after, unseen, route_of(design, call), accepted)
+  }
+}
+
+proof fn route_keeps_verdict(
+  design: Design,
+  after: Design,
+  unseen: [Permission],
+  route: NamedRoute,
+  accepted: Baseline,
+) {
+  require identical(after, Design { ..design, permissions: after.permissions })
+  require every p in unseen { p.effect is :allow }
+  require every p: Permission {
+    after.permissions.has(p) == (design.permissions.has(p) and not unseen.has(p))
+  }
+
+  require not loses_link(design, route, unseen)
+
+  claim verdict_on(after, route) == verdict_on(design, route)
+  claim is_new(after, accepted, route) == is_new(design, accepted, route)
+
+  prove sources(after, route) == sources(design, route)
+
+  // Nobody loses a link, and deleting allows gives nobody one.
+  prove every source in sources(design, route) {
+    judgment(after, source, route.target) == judgment(design, source, route.target)
+  } by {
+    if home(design, source) is some(from) and home(design, route.target) is some(to) {
+      more_allow_more(after.permissions, design.permissions, from, to)
+      more_allow_more(
+        design.permissions.filter(p => not unseen.has(p)),
+        after.permissions,
+        from,
+        to,
+      )
+    }
+  }
+}

@@ -62,7 +62,7 @@ pub fn helper(pattern: Str) -> Rule { Rule { pattern, role: :helper } }
 pub fn exact(name: Str) -> Text {
   claim every other: Text { matches(result, other) == (other == name) }
 
-  patterns.literal(name)
+  patterns.exact(name)
 }
 
 // Lets one component and its parts call another and its parts.

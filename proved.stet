@@ -4,13 +4,13 @@ import ./archcheck {
   Baseline, CallTree, Callback, Design, Entry, Evidence, Report, check, take_baseline,
 }
 import ./src/meaning {
-  callbacks_to, caller_at, count_new, count_with, is_allowed, is_at_fault, is_fault_in, is_new,
-  home, is_helper, is_unjudged_for, judgment, matches, named_in, route_of, sources, verdict_on,
+  callbacks_to, caller_at, count_new, count_with, is_allowed, is_fault_in, is_new, home, is_helper,
+  is_unjudged_for, judgment, matches, named_in, route_of, sources, verdict_on,
 }
 import ./src/permissions { is_within }
 import ./src/promises { is_line_for, is_recorded }
 import ./src/trees { Call, all_calls }
-import ./src/unseen { no_verdict_changes }
+import ./src/unseen { same_verdicts_and_new_calls }
 
 // Take any call with only helpers between it and some function above it. If that function may not
 // call the target, and it isn't a callback, the report names the two of them.
@@ -198,7 +198,7 @@ pub fn unseen_links_can_go(design: Design, trees: [CallTree], accepted: Baseline
   permissions = design.permissions.filter(permission => not before.unseen.has(permission))
   trimmed = Design { ..design, permissions }
   after = check(trimmed, trees, accepted)
-  proof no_verdict_changes(design, trimmed, before.unseen, all_calls(trees), accepted)
+  proof same_verdicts_and_new_calls(design, trimmed, before.unseen, all_calls(trees), accepted)
   after.totals == before.totals and after.comparison?.new == before.comparison?.new
 }
 
@@ -230,7 +230,7 @@ pub proof fn unseen_links_take_no_link(
 
   if check(design, trees) returns report {
     if trimmed.permissions == design.permissions.filter(p => not report.unseen.has(p)) {
-      no_verdict_changes(design, trimmed, report.unseen, all_calls(trees), accepted)
+      same_verdicts_and_new_calls(design, trimmed, report.unseen, all_calls(trees), accepted)
     }
   }
 }

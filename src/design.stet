@@ -2,7 +2,7 @@
 
 import ./meaning { is_moved, role }
 import ./pattern_index { PatternIndex }
-import ./patterns { includes, is_match, literal, only_match, overlap }
+import ./patterns { exact, includes, is_match, only_match, overlap }
 
 // A component's path says where it's nested: "shop/orders" is a part of "shop".
 pub data Component {
@@ -63,7 +63,7 @@ pub fn Roles.of(self, function: Str) -> Role? {
 pub fn Design.with_function_in(take self, function: Str, path: Str) -> Design {
   claim is_moved(result, old self, function, path)
 
-  @rules.insert(0, Rule { pattern: literal(function), role: :member(path) })
+  @rules.insert(0, Rule { pattern: exact(function), role: :member(path) })
   self
 }
 

@@ -3,7 +3,7 @@
 import ./coverage { Coverage, is_row_of }
 import ./design { Component, Design, Permission }
 import ./functions { ComponentId, Function }
-import ./meaning { decides, goes_round, is_allowed, judgment }
+import ./meaning { decides, is_allowed, judgment }
 import ./permissions {
   are_covering, deciding, is_within, are_once_each, only_covering_matter, repeats_change_nothing,
 }

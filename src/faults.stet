@@ -10,7 +10,7 @@ import ./lines {
   Line, Section, are_lines, count_listed, line_by_name, line_of, lines_in, names_by_name,
 }
 import ./links { Link, is_under, links_with, lists_lines }
-import ./meaning { count_new, count_with, is_at_fault, is_fault_in, is_new, judgment, named_in }
+import ./meaning { count_new, count_with, is_at_fault, is_fault_in, is_new, judgment }
 import ./moves { Relocation, moved, violations_after }
 import ./promises { are_stale, has_right_reason, is_line_for, is_new_in, lists_new_calls }
 import ./recording { Recording, Traffic, accounts_for, each_call_is_merged, merging_keeps_counts }

@@ -7,7 +7,7 @@ import ./design { Design }
 import ./diagram { Diagram, Verdict }
 import ./functions { Function, FunctionId, are_sources }
 import ./links { Evidence, shows }
-import ./meaning { could_be_named, judgment, named_in, sources }
+import ./meaning { could_be_named, judgment, named_in }
 import ./promises { is_line_for, is_recorded }
 import ./recording { Traffic, accounts_for, merging_keeps_counts }
 import ./totals { charge, charges_by_name, worst_verdict }

@@ -1,5 +1,6 @@
 // Finds which of many patterns match a name. A design may have an exact one for every function, so
-// those are looked up, and only the ones with a wildcard are tried in turn.
+// those are looked up, and only the ones with a wildcard are tried in turn. Those go straight to
+// glob, since all that `is_match` adds is for an exact pattern.
 
 import glob
 import ./meaning { is_exact, matches }
@@ -38,7 +39,7 @@ pub fn PatternIndex.first_match(self, name: Str) -> Size? {
   first_exact = @exact.get(name)?.min()
   for at in @wildcards {
     if first_exact is some(first) and first < at { break }
-    if is_wildcard_match(@patterns[at], name) { return at }
+    if glob.matches_wildcard(@patterns[at], name) { return at }
   }
 
   first_exact
@@ -50,15 +51,9 @@ pub fn PatternIndex.matching(self, name: Str) -> List<Text> {
     result.has(pattern) == (@patterns.has(pattern) and matches(pattern, name))
   }
 
-  var found = @wildcards.filter(at => is_wildcard_match(@patterns[at], name))
+  var found = @wildcards.filter(at => glob.matches_wildcard(@patterns[at], name))
   if @exact.get(name) is some(positions) { found.extend(positions) }
   found.map(at => @patterns[at])
-}
-
-fn is_wildcard_match(pattern: Str, name: Str) -> Bool {
-  claim is_exact(pattern) or result == matches(pattern, name)
-
-  glob.matches_wildcard(pattern, name)
 }
 
 spec fn are_exact_in(exact: Map<Text, List<Size>>, patterns: [Text]) -> Bool {

@@ -8,7 +8,7 @@ import ./meaning { is_exact, matches }
 type Piece = any_text | any_character | character(Char)
 
 // Returns the pattern that matches only this name, even if it's `operator*` or `empty?`.
-pub fn literal(name: Str) -> Text {
+pub fn exact(name: Str) -> Text {
   claim every other: Text { matches(result, other) == (other == name) }
 
   proof replacing_escapes(name)
@@ -21,6 +21,7 @@ pub fn literal(name: Str) -> Text {
   name.replace(`\`, `\\`).replace("*", `\*`).replace("?", `\?`)
 }
 
+// Tries one pattern on one name. To try many patterns on each of many names, use a PatternIndex.
 pub fn is_match(pattern: Str, name: Str) -> Bool {
   claim result == matches(pattern, name)
 

@@ -24,7 +24,7 @@ pub spec fn is_true_of(found: Report, design: Design, calls: [Call]) -> Bool {
     and are_bypasses(found.bypasses, design, calls)
     and are_unseen(found.unseen, found.spare, design, calls)
     and are_unassigned(found.unassigned, design, calls)
-    and are_exact(found.moves, design, calls)
+    and remove_as_stated(found.moves, design, calls)
     and are_best(found.moves, design, calls)
 }
 
@@ -155,7 +155,7 @@ pub spec fn are_unassigned(names: [Text], design: Design, calls: [Call]) -> Bool
 
 // Each move is from the function's own component to a declared one. In any design that differs by
 // just that move, the calls have exactly as many fewer violations as it says.
-pub spec fn are_exact(moves: [Move], design: Design, calls: [Call]) -> Bool {
+pub spec fn remove_as_stated(moves: [Move], design: Design, calls: [Call]) -> Bool {
   opaque
 
   every move in moves {

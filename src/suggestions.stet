@@ -11,7 +11,7 @@ import ./meaning { count_new, home, is_moved }
 import ./moves {
   Relocation, are_best_moves, gain, moved, moved_by_name, moving_follows, recounts_by_name,
 }
-import ./promises { are_best, are_exact, leave_as_stated, removed }
+import ./promises { are_best, leave_as_stated, remove_as_stated, removed }
 import ./recording { Traffic, accounts_for }
 import ./totals { counts_by_name }
 import ./trees { Call }
@@ -29,7 +29,7 @@ pub fn suggest_moves(
   claim every traffic: List<Traffic> {
     if are_best_moves(relocations, diagram, functions, traffic) {
       misses_none(result, diagram, functions, traffic)
-        and every move in result { is_exact(move, diagram, functions, traffic) }
+        and every move in result { gains_as_stated(move, diagram, functions, traffic) }
     }
   }
 
@@ -61,7 +61,7 @@ pub spec fn is_named(
 }
 
 // Moving the function that's named to the component that's named removes what the move says.
-pub spec fn is_exact(
+pub spec fn gains_as_stated(
   move: Move,
   diagram: Diagram,
   functions: [Function],

@@ -27,7 +27,6 @@ pub data Charge { source: FunctionId, verdict: Verdict }
 // Charges calls to the first of their sources that has the worst verdict, so that a registrant who
 // may use a callback never covers for one who may not.
 pub fn charge(diagram: Diagram, functions: [Function], calls: Traffic) -> Charge {
-  claim (result.verdict is :forbidden) == is_violation(diagram, functions, calls)
   claim result.verdict == worst_verdict(diagram, functions, calls)
   claim calls.sources.has(result.source) and result.source < functions.size
   claim result.verdict == diagram.verdict(functions[result.source], functions[calls.route.target])

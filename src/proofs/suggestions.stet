@@ -12,10 +12,10 @@ pub proof fn moves_by_name(
 ) {
   require diagram.follows(design), accounts_for(design, functions, traffic, calls)
   require functions.all_distinct(function => function.name)
-  require every move in moves { is_exact(move, diagram, functions, traffic) }
+  require every move in moves { gains_as_stated(move, diagram, functions, traffic) }
   require misses_none(moves, diagram, functions, traffic)
 
-  claim are_exact(moves, design, calls)
+  claim remove_as_stated(moves, design, calls)
   claim are_best(moves, design, calls)
 
   counts_by_name(design, diagram, functions, traffic, calls, :forbidden)

@@ -430,7 +430,7 @@ proof fn losses_by_name(deleted: [Permission], used: [UsedLink], design: Design,
 }
 
 // If the unseen links are deleted, each call keeps its verdict, and is new just if it was.
-pub proof fn no_verdict_changes(
+pub proof fn same_verdicts_and_new_calls(
   design: Design,
   after: Design,
   unseen: [Permission],
@@ -459,11 +459,11 @@ pub proof fn no_verdict_changes(
       and is_new(after, accepted, route_of(after, call))
         == is_new(design, accepted, route_of(design, call))
   } by {
-    route_keeps_verdict(design, after, unseen, route_of(design, call), accepted)
+    route_is_judged_alike(design, after, unseen, route_of(design, call), accepted)
   }
 }
 
-proof fn route_keeps_verdict(
+proof fn route_is_judged_alike(
   design: Design,
   after: Design,
   unseen: [Permission],

@@ -22,26 +22,28 @@
 
 ## Other rules that a user would notice
 
+### Recording
+- A tree may have any depth. `check` and `record` fail with `TooManyCalls` if the total wouldn't fit
+  in an Int, and a tree that's refused changes nothing.
+
 ### Judging a call
 - A call to a helper is internal, or unassigned if its caller has no component.
 - An internal call uses no permission, and no denial forbids it.
 - A permission that's repeated counts as one.
-- A registration holds for the whole recording, since call trees don't show arguments.
-- A rule that earlier rules hide completely is accepted, and does nothing.
+- A helper is never a callback. A helper at a tree's root has no component.
 - Of the verdicts of those who answer for a call, the worst is forbidden, then unassigned, then
   permitted. The call uses the permissions of them all, and moves take them all into account.
 
 ### Listing a call
 - A call is listed under only one of those who answer for it, so mending that one's link may reveal
-  the next one's. The caller is tried first, and then the registrants in the order declared. A caller
-  that answers only as a registrant takes its place among them. A link names the first with the worst
-  verdict, and a bypass names the first whose call would be a bypass, who may be someone else.
+  the next one's. The caller is tried first, and then the registrants in the order declared. A
+  caller that answers only as a registrant takes its place among them. A link names the first with
+  the worst verdict, and a bypass names the first whose call would be a bypass, who may be someone
+  else.
 - A call that bypasses several nested components is listed once, under the outermost.
 - A call that's listed under a registrant shows the caller as its `dispatcher`, unless they're the
   same function. A call's `helper` is the first one below the caller, even if that's a helper at the
   root. Calls that would be shown alike share one line, with their total.
-- A confirmed link names the permissions that decide it, even those that are spare.
-- A link that only bypassing calls used isn't confirmed, and is unseen only if it's spare.
 - A bypass shows its component's entry points as patterns, with the escapes that `exact` added.
 - A helper is in the `unassigned` list exactly when it's a tree's root and answers for an unassigned
   call, even one whose target has no component either.
@@ -49,17 +51,36 @@
   are ordered by their code points, and not by how they're quoted.
 - The report's text prints names as they are, even one with a line break.
 
+### Unseen links
+- A call relies on the permissions that decide its link, even if it's forbidden or goes round an
+  entry point. So a link that only bypassing calls used isn't confirmed, and is unseen only if it's
+  spare.
+- The spare allows are taken in the order first declared. One is left off the list just if deleting
+  it, with the unused ones and the spare ones listed so far, would take an allowed link from someone
+  who answers for a recorded call.
+- A spare allow's line in the report's text ends in `: spare`. A confirmed link that it decides
+  still names it.
+
 ### Moves
 - If two components are equally good for a move, the one that was declared first is suggested.
-- A registrant may be suggested for a move, even if it's in no tree or its name looks like a pattern.
-  A helper or an unassigned function never is.
+- A registrant may be suggested for a move, even if it's in no tree or its name looks like a
+  pattern. A helper or an unassigned function never is.
 - A move leaves every component's entry point patterns as they are.
 
 ### Baselines
+- An entry has exact names, and not patterns. It covers bypasses too, and calls through any helper
+  or dispatcher. `Baseline(entries)` builds a baseline, and `entries()` lists them.
+- A baseline's entries, the lines of its text and the stale entries are in order of function and
+  then target.
 - A stale entry whose function is a helper is `now unassigned`. One whose target is a helper is
   `now internal`, if its function has a component.
-- In a baseline's text, a line of only spaces and tabs is blank, and spaces may come before a
-  comment's `#`. Otherwise a tab isn't a space, and a carriage return is only part of a CRLF.
+- A name is written as a JSON string if it's empty, begins with `#`, or has a space, a `"` or an
+  ASCII control character.
+- `Baseline.parse` skips blank lines and those that begin with `#`. It accepts any order, repeats,
+  CRLF, no final line feed, extra spaces and needless quotes. Any other line refuses the whole text,
+  and the failure has its `line_number`.
+- A line of only spaces and tabs is blank, and spaces may come before a comment's `#`. Otherwise a
+  tab isn't a space, and a carriage return is only part of a CRLF.
 - An entry's line is refused if its arrow lacks a space on either side, even beside a quote, or if a
   name lacks the quotes that it would be written with. So no comment can follow an entry.
 - A quoted name with half a surrogate pair, such as `"\ud83d"`, is refused, since no name has one.

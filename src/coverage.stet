@@ -53,7 +53,6 @@ pub fn Coverage.of_link(self, from: ComponentId, to: ComponentId) -> List<read P
   prove every at, p in @permissions { found.has(at) == applies(p, @paths[from], @paths[to]) }
   found.sort()
   covering: List<read Permission> = found.map(at => @permissions[at])
-  prove every at in found { covering.has(@permissions[at]) }
   prove every p in @permissions { covering.has(p) or not applies(p, @paths[from], @paths[to]) }
   covering
 }

@@ -57,6 +57,7 @@ pub fn flatten(tree: CallTree) -> List<Frame> {
   var frames: List<Frame> = [Frame { node: tree, parent: 0, stack: proof_only([]) }]
   var parent = 0
   while parent < frames.size {
+    // Each call is either listed, or below a frame whose children haven't been listed yet.
     invariant is_listed_up_to(parent, frames, tree)
 
     node = frames[parent].node

@@ -4,7 +4,7 @@ part of trees
 
 spec fn Frame.calls_below(self) -> [Call] { calls_in(@node, @stack) }
 
-// Each call is either listed, or below a frame whose children haven't been listed yet.
+// Whether the frames, and the calls below those from `parent` on, are just the tree's calls.
 spec fn is_listed_up_to(parent: Int, frames: [Frame], tree: CallTree) -> Bool {
   are_stacked(frames)
     and 0 <= parent <= frames.size

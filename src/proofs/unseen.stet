@@ -343,7 +343,6 @@ proof fn lists_enough(
   claim are_unseen_among(found, permissions, used)
 
   prove can_be_added(spare, unused)
-  prove every p: Permission { found.links.has(p) == listed.has(p) }
 
   unused_can_go(used, unused)
   deleting_less(used, found.links, listed)

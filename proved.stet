@@ -4,7 +4,7 @@ import ./archcheck {
   Baseline, CallTree, Callback, Design, Entry, Evidence, Report, check, take_baseline,
 }
 import ./src/meaning {
-  callbacks_to, caller_at, count_new, count_with, is_allowed, is_fault_in, is_new, home, is_helper,
+  callbacks_to, caller_at, count_new, count_with, home, is_allowed, is_fault_in, is_helper, is_new,
   is_unjudged_for, judgment, matches, named_in, route_of, sources, verdict_on,
 }
 import ./src/permissions { is_within }

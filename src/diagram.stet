@@ -5,7 +5,7 @@ import ./design { Component, Design, Permission }
 import ./functions { ComponentId, Function }
 import ./meaning { decides, is_allowed, judgment }
 import ./permissions {
-  are_covering, deciding, is_within, are_once_each, only_covering_matter, repeats_change_nothing,
+  are_covering, are_once_each, deciding, is_within, only_covering_matter, repeats_change_nothing,
 }
 
 pub table Verdict | severity: Int {

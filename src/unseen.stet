@@ -14,6 +14,7 @@ import ./meaning {
 import ./permissions {
   all_apply, are_covering, are_once_each, deciding, is_allowed_by, more_allow_more,
   only_covering_matter, survives_as, survives_by_covering, survives_by_deciders, survives_less,
+  survives_trimmed,
 }
 import ./promises { are_unseen }
 import ./recording { Traffic, accounts_for, each_call_is_merged }
@@ -75,8 +76,7 @@ fn with_spare(unused: [Permission], spare: [Permission], used: [UsedLink]) -> Se
 
   var listed = Set.of(unused)
   spec before = listed.keys()
-  at_risk: List<read UsedLink> = used.map(link => link)
-  add_spare(edit listed, spare, at_risk)
+  add_spare(edit listed, spare, used)
   proof if can_be_added(spare, unused) { deleting_less(used, before, unused) }
   listed
 }
@@ -84,7 +84,7 @@ fn with_spare(unused: [Permission], spare: [Permission], used: [UsedLink]) -> Se
 // An allow may be spare only thanks to an unused one, or to another spare one, and the user deletes
 // them all together. So each is added in turn, unless one of the links at risk would then be lost.
 // They're tried all at once, and then by halves, since thousands may cover the same link.
-fn add_spare(edit listed: Set<Permission>, spare: [Permission], at_risk: [read UsedLink]) {
+fn add_spare(edit listed: Set<Permission>, spare: [Permission], at_risk: [UsedLink]) {
   spec are_new = can_be_added(spare, (old listed).keys())
 
   claim if are_new {
@@ -108,11 +108,12 @@ fn add_spare(edit listed: Set<Permission>, spare: [Permission], at_risk: [read U
 }
 
 // Returns the links that would be lost if all of these were added, and adds them if there are none.
+// Those links leave out what's already listed, so that each later try has less to read.
 fn add_all_or_none(
   edit listed: Set<Permission>,
   spare: [Permission],
-  at_risk: [read UsedLink],
-) -> List<read UsedLink> {
+  at_risk: [UsedLink],
+) -> List<UsedLink> {
   spec before = (old listed).keys()
 
   claim if can_be_added(spare, before) { was_tried(listed.keys(), before, spare, result, at_risk) }
@@ -121,11 +122,12 @@ fn add_all_or_none(
   spec everything = listed.keys()
   lost = at_risk.filter(link => not link.is_allowed_without(listed))
   if not lost.is_empty() { remove_each(edit listed, spare) }
+  trimmed = lost.map(link => link.without(listed))
   proof if can_be_added(spare, before) {
-    trying_all(listed.keys(), before, everything, spare, lost, at_risk)
+    trying_all(listed.keys(), before, everything, spare, lost, trimmed, at_risk)
   }
 
-  lost
+  trimmed
 }
 
 fn remove_each(edit listed: Set<Permission>, removed: [Permission]) {
@@ -140,6 +142,15 @@ fn UsedLink.deciders(self) -> List<Permission> {
   claim every p: Permission { result.has(p) == decides(p, @covering, @from, @to) }
 
   deciding(@covering)
+}
+
+fn UsedLink.without(take self, deleted: Set<Permission>) -> UsedLink {
+  from self
+
+  claim is_without(result, old self, deleted.keys())
+
+  @covering.retain(p => not deleted.has(p))
+  self
 }
 
 fn UsedLink.is_allowed_without(self, deleted: Set<Permission>) -> Bool {

@@ -122,3 +122,17 @@ pub proof fn survives_by_covering(
 
   survives_as(covering.filter(p => not deleted.has(p)), all, deleted, from, to)
 }
+
+pub proof fn survives_trimmed(
+  trimmed: [Permission],
+  all: [Permission],
+  deleted: [Permission],
+  from: Text,
+  to: Text,
+) {
+  require every p: Permission { deleted.has(p) or trimmed.has(p) == all.has(p) }
+
+  claim survives(trimmed, deleted, from, to) == survives(all, deleted, from, to)
+
+  survives_as(trimmed.filter(p => not deleted.has(p)), all, deleted, from, to)
+}

@@ -256,6 +256,7 @@ proof fn trying_all(
   everything: [Permission],
   spare: [Permission],
   lost: [UsedLink],
+  trimmed: [UsedLink],
   links: [UsedLink],
 ) {
   require can_be_added(spare, before)
@@ -269,7 +270,10 @@ proof fn trying_all(
     links.filter(link => not survives(link.covering, everything, link.from, link.to)),
   )
 
-  claim was_tried(listed, before, spare, lost, links)
+  require trimmed.size == lost.size,
+    every at, link in trimmed { is_without(link, lost[at], listed) }
+
+  claim was_tried(listed, before, spare, trimmed, links)
 
   if lost.size == 0 {
     deleting_less(links, listed, everything)
@@ -278,12 +282,62 @@ proof fn trying_all(
     only_lost_matter(listed, listed, before, everything, spare, lost, links)
   } else {
     prove every after: List<Permission> {
-      if has_all_that_can_go(after, listed, spare, lost) {
+      if has_all_that_can_go(after, listed, spare, trimmed) {
         has_all_that_can_go(after, before, spare, links)
       }
     } by {
+      trimming_changes_nothing(after, listed, spare, trimmed, lost)
       only_lost_matter(after, listed, before, everything, spare, lost, links)
     }
+  }
+}
+
+spec fn is_without(trimmed: UsedLink, link: UsedLink, deleted: [Permission]) -> Bool {
+  trimmed.from == link.from and trimmed.to == link.to and every p: Permission {
+    trimmed.covering.has(p) == (link.covering.has(p) and not deleted.has(p))
+  }
+}
+
+// What's listed stays listed, so it doesn't matter whether a link still has it.
+proof fn trimming_changes_nothing(
+  after: [Permission],
+  listed: [Permission],
+  spare: [Permission],
+  trimmed: [UsedLink],
+  links: [UsedLink],
+) {
+  require can_be_added(spare, listed), has_all_that_can_go(after, listed, spare, trimmed)
+  require trimmed.size == links.size,
+    every at, link in trimmed { is_without(link, links[at], listed) }
+
+  claim has_all_that_can_go(after, listed, spare, links)
+
+  survive_alike(listed, listed, trimmed, links)
+  survive_alike(after, listed, trimmed, links)
+  prove every p in spare {
+    all_survive(trimmed, after + [p]) == all_survive(links, after + [p])
+  } by {
+    survive_alike(after + [p], listed, trimmed, links)
+  }
+}
+
+proof fn survive_alike(
+  deleted: [Permission],
+  listed: [Permission],
+  trimmed: [UsedLink],
+  links: [UsedLink],
+) {
+  require every p in listed { deleted.has(p) }
+  require trimmed.size == links.size,
+    every at, link in trimmed { is_without(link, links[at], listed) }
+
+  claim all_survive(trimmed, deleted) == all_survive(links, deleted)
+
+  prove every at, link in links {
+    survives(trimmed[at].covering, deleted, link.from, link.to)
+      == survives(link.covering, deleted, link.from, link.to)
+  } by {
+    survives_trimmed(trimmed[at].covering, link.covering, deleted, link.from, link.to)
   }
 }
 
